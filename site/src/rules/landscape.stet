@@ -1,0 +1,33 @@
+// The land as it is before anything is planted.
+import ./grid { Cell, cell_count }
+
+// In meters above the sea.
+pub type Altitude = Int where 0 <= it <= 5000, "Enter an altitude from 0 to 5,000 m."
+
+// Villagers have reserved some land, and only open land is left to plant.
+pub table Land | label: Str     | is_reserved: Bool {
+  open         | "Open land"    | false
+  forest       | "Old forest"   | false
+  farm         | "Farm"         | true
+  grazing      | "Grazing land" | true
+  village      | "Village"      | true
+}
+
+pub data Ground { altitude: Altitude, land: Land }
+
+// A remnant of forest, in one piece. Its heart is the cell that routes are drawn from.
+pub data Patch { name: Text, heart: Cell, cells: List<Cell> }
+
+// The same seed always makes the same landscape, so a saved plan needs only this.
+pub type Seed = Int where 1 <= it <= 9999, "Enter a number from 1 to 9999."
+
+pub data Landscape { seed: Seed, ground: List<Ground>, patches: List<Patch> }
+  where ground.size == cell_count
+
+pub fn Landscape.land(self, cell: Cell) -> Land { @ground[cell].land }
+
+pub fn Landscape.altitude(self, cell: Cell) -> Altitude { @ground[cell].altitude }
+
+pub fn Landscape.patch_at(self, cell: Cell) -> read Patch? {
+  @patches.first_where(patch => patch.cells.has(cell))
+}
