@@ -1,0 +1,49 @@
+// The trees that the nursery offers, and what the planner has entered about each.
+import ./landscape { Altitude }
+
+pub table Species | label: Str | latin: Str {
+  wanza           | "Wanza"    | "Cordia africana"
+  girar           | "Girar"    | "Vachellia abyssinica"
+  bisana          | "Bisana"   | "Croton macrostachyus"
+  zigba           | "Zigba"    | "Afrocarpus falcatus"
+  weira           | "Weira"    | "Olea europaea"
+  tid             | "Tid"      | "Juniperus procera"
+  koso            | "Koso"     | "Hagenia abyssinica"
+}
+
+pub const species_count = 7
+
+// The percentage of seedlings that are expected to die. At 100, no order would be large enough.
+pub type Loss = Int where 0 <= it <= 99, "Enter a loss from 0 to 99%."
+
+// In centimeters a year.
+pub type Growth = Int where 1 <= it <= 300, "Enter a growth from 1 to 300 cm a year."
+
+// In meters.
+pub type FullHeight = Int where 1 <= it <= 60, "Enter a height from 1 to 60 m."
+
+// A plan is followed for this many years after it's planted.
+pub const last_year = 30
+pub type Year = Int where 0 <= it <= last_year
+
+pub data Profile {
+  lowest: Altitude,
+  highest: Altitude,
+  loss: Loss,
+  growth: Growth,
+  full_height: FullHeight,
+} where lowest <= highest
+
+pub fn Profile.can_grow_at(self, altitude: Altitude) -> Bool { @lowest <= altitude <= @highest }
+
+// A tree grows steadily until it reaches its full height. The result is in centimeters.
+pub fn Profile.height(self, altitude: Altitude, year: Year) -> Int {
+  claim 0 <= result <= @full_height * 100
+  claim if year == 0 { result == 0 }
+
+  min(@growth * year * pace_at(altitude) / 100, @full_height * 100)
+}
+
+// The percentage of its usual growth that a tree manages. Above 2,000 m the cold takes one point
+// for each 30 m.
+fn pace_at(altitude: Altitude) -> Int { 100 - max(0, altitude - 2000) / 30 }
