@@ -1,0 +1,46 @@
+import ./samples {
+  at, church_forest, empty_plan, highland, plan_with, quick_pioneers, valley_shade,
+}
+
+test "planting is refused on reserved land and in old forest" {
+  var plan = empty_plan()
+  expect plan.plant(at("M4"), quick_pioneers) fails :reserved(:farm)
+  expect plan.plant(at("O5"), quick_pioneers) fails :reserved(:village)
+  expect plan.plant(at("S7"), quick_pioneers) fails :reserved(:grazing)
+  expect plan.plant(at("K5"), quick_pioneers) fails :already_forest
+  expect plan.planted_cells().is_empty()
+}
+
+test "planting is allowed up to the very end of a species' range" {
+  var plan = empty_plan()
+  plan.plant(at("K7"), valley_shade)                                     // At 2,200 m.
+  expect plan.plant(at("L6"), valley_shade) fails :out_of_range(:wanza)  // At 2,220 m.
+  expect plan.plant(at("K7"), highland) fails :out_of_range(:koso)
+  expect plan.plantings[at("K7")] == valley_shade
+}
+
+test "the last seedling can be used, and no more" {
+  // A cell of pioneers takes 706 Girar and 445 Bisana, and two take 1,412 and 889.
+  var plan = plan_with(quick_pioneers, "K6")
+  plan.supply = 2300
+  expect plan.plant(at("K7"), quick_pioneers) fails :too_few_seedlings
+  plan.supply = 2301
+  plan.plant(at("K7"), quick_pioneers)
+  expect plan.seedlings() == 2301
+}
+
+test "a plan that's over its supply can be made cheaper, but not dearer" {
+  var plan = plan_with(church_forest, "K6 K7")
+  plan.supply = 0
+  plan.plant(at("K6"), quick_pioneers)
+  expect plan.plant(at("K6"), church_forest) fails :too_few_seedlings
+}
+
+test "narrowing a species' range clears just the cells that it no longer suits" {
+  var plan = plan_with(quick_pioneers, "K6 K7")  // At 2,140 and 2,200 m.
+  plan.plant(at("L7"), church_forest)
+  var catalog = plan.catalog
+  catalog.profiles[Int(Species.girar)].highest = 2199
+  plan.revise(catalog)
+  expect plan.planted_cells() == [at("K6"), at("L7")]
+}

@@ -1,0 +1,30 @@
+// What the tests share. generator.tests has a drawing of the first landscape.
+import ./catalog { MixId }
+import ./generator
+import ./grid { Cell }
+import ./plan { Plan }
+
+pub const valley_shade: MixId = 0
+pub const quick_pioneers: MixId = 1
+pub const church_forest: MixId = 2
+pub const highland: MixId = 3
+
+// The cell with a name such as "C12".
+pub fn at(name: Str) -> Cell {
+  grid.all_cells.first_where(cell => grid.name_of(cell) == name)
+    else panic("there's no cell {name}")
+}
+
+pub fn empty_plan() -> Plan {
+  Plan(generator.generate(1), catalog.starting_catalog(), 60_000)
+}
+
+// `names` has the cells' names, with spaces between them.
+pub fn plan_with(mix: MixId, names: Str) -> Plan {
+  var plan = empty_plan()
+  for name in names.split(' ') {
+    plan.plant(at(name), mix) catch _ { panic("{name} can't be planted") }
+  }
+
+  plan
+}
