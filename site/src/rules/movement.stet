@@ -1,0 +1,138 @@
+// Where an animal can get to. It walks through wooded cells, and can cross a short gap between two.
+import ./grid { Cell, cell_count, distance }
+
+// The map as one animal sees it. `widest_gap` is how many open cells it will cross at a time.
+pub data Woods { is_wooded: List<Bool>, widest_gap: Size } where is_wooded.size == cell_count
+
+pub spec fn can_hop(woods: Woods, from: Cell, to: Cell) -> Bool {
+  woods.is_wooded[from] and woods.is_wooded[to] and distance(from, to) - 1 <= woods.widest_gap
+}
+
+// A route lists the cells that the animal stops in.
+pub spec fn is_route(woods: Woods, route: [Cell], from: Cell, to: Cell) -> Bool {
+  route.size > 0
+    and route[0] == from
+    and route[route.size - 1] == to
+    and woods.is_wooded[from]
+    and every i in 1..route.size { can_hop(woods, route[i - 1], route[i]) }
+}
+
+pub spec fn can_travel(woods: Woods, from: Cell, to: Cell) -> Bool {
+  any route: List<Cell> { is_route(woods, route, from, to) }
+}
+
+// Says which cell to hop to next on the way home, and how many hops are left.
+data Signpost { next: Cell, hops: Size }
+
+spec fn leads_home(woods: Woods, home: Cell, signposts: [Signpost?]) -> Bool {
+  signposts.size == cell_count and every cell: Cell {
+    if signposts[cell] is some(post) {
+      woods.is_wooded[cell]
+        and if post.hops == 0 {
+          cell == home
+        } else {
+          can_hop(woods, cell, post.next)
+            and signposts[post.next] is some(next)
+            and next.hops == post.hops - 1
+        }
+    }
+  }
+}
+
+spec fn is_explored(woods: Woods, signposts: [Signpost?], cell: Cell) -> Bool {
+  every other: Cell {
+    if can_hop(woods, other, cell) { signposts[other] is not none }
+  }
+}
+
+// All the cells from which the animal can get home.
+pub type Range { pub readonly woods: Woods, pub readonly home: Cell, signposts: List<Signpost?> }
+  claim leads_home(@woods, @home, @signposts)
+  claim if @woods.is_wooded[@home] { @signposts[@home] is not none }
+  claim every cell: Cell {
+    if @signposts[cell] is not none { is_explored(@woods, @signposts, cell) }
+  }
+
+// Searches outward from home, so each route has as few hops as it can.
+pub fn Range.new(take woods: Woods, home: Cell) -> Range {
+  claim result.woods == old woods and result.home == home
+
+  var signposts = List.filled<Signpost?>(cell_count, none)
+  var queue = List<Cell>(), done = 0
+  if woods.is_wooded[home] {
+    signposts[home] = Signpost { next: home, hops: 0 }
+    queue.push(home)
+  }
+
+  while done < queue.size {
+    invariant 0 <= done <= queue.size and leads_home(woods, home, signposts)
+    invariant if woods.is_wooded[home] { signposts[home] is not none }
+    invariant every cell: Cell { (signposts[cell] is not none) == queue.has(cell) }
+    invariant every i in 0..done { is_explored(woods, signposts, queue[i]) }
+
+    cell = queue[done]
+    hops = (signposts[cell] else panic("a cell gets its signpost as it joins the queue")).hops + 1
+    nearby = grid.cells_within(cell, woods.widest_gap + 1)
+    for at, near in nearby {
+      invariant done < queue.size and queue[done] == cell and leads_home(woods, home, signposts)
+      invariant signposts[cell] is some(post) and post.hops == hops - 1
+      invariant if woods.is_wooded[home] { signposts[home] is not none }
+      invariant every other: Cell { (signposts[other] is not none) == queue.has(other) }
+      invariant every i in 0..done { is_explored(woods, signposts, queue[i]) }
+      invariant every i in 0..at {
+        if woods.is_wooded[nearby[i]] { signposts[nearby[i]] is not none }
+      }
+
+      proof grid.distance_is_the_same_both_ways(cell, near)
+      prove nearby.has(near)
+      if woods.is_wooded[near] and signposts[near] is none {
+        signposts[near] = Signpost { next: cell, hops }
+        queue.push(near)
+      }
+    }
+
+    prove every other: Cell {
+      if can_hop(woods, other, cell) { nearby.has(other) }
+    } by {
+      grid.distance_is_the_same_both_ways(cell, other)
+    }
+
+    done += 1
+  }
+
+  Range { woods, home, signposts }
+}
+
+// The way home from a cell, if there is one.
+pub fn Range.route_from(self, start: Cell) -> List<Cell>? {
+  claim match result {
+    some(route) => is_route(@woods, route, start, @home)
+    none => not can_travel(@woods, start, @home)
+  }
+
+  prove every way: List<Cell> {
+    if is_route(@woods, way, start, @home) { @signposts[start] is not none }
+  } by {
+    routes_have_signposts(self, way, start, 0)
+  }
+
+  var post = try @signposts[start]
+  var route: List<Cell> = [start]
+  while post.hops > 0 {
+    invariant route.size > 0 and @signposts[route[route.size - 1]] == post
+    invariant is_route(@woods, route, start, route[route.size - 1])
+
+    route.push(post.next)
+    post = @signposts[post.next] else panic("each signpost points to another")
+  }
+
+  route
+}
+
+// The search misses nothing, since every stop on any route home has a signpost.
+proof fn routes_have_signposts(range: Range, route: [Cell], start: Cell, stop: Size) {
+  require is_route(range.woods, route, start, range.home) and stop < route.size
+  claim range.signposts[route[stop]] is not none
+
+  if stop + 1 < route.size { routes_have_signposts(range, route, start, stop + 1) }
+}
