@@ -1,0 +1,53 @@
+// The animals, and which cells count as woodland for each of them.
+import ./grid { Cell }
+import ./movement { Woods }
+import ./plan { Plan }
+import ./species { Year }
+
+// `widest_gap` is in cells, and `least_canopy` in meters. The figures are made up.
+pub table Animal | label: Str | full_name: Str             | widest_gap: Size | least_canopy: Size {
+  colobus        | "Colobus"  | "Guereza colobus"          | 0                | 10
+  bushbuck       | "Bushbuck" | "Menelik's bushbuck"       | 1                | 2
+  turaco         | "Turaco"   | "White-cheeked turaco"     | 2                | 6
+  hornbill       | "Hornbill" | "Silvery-cheeked hornbill" | 3                | 12
+}
+
+// The height of what's planted in a cell, in centimeters.
+pub fn canopy(plan: Plan, cell: Cell, year: Year) -> Int? {
+  plan.catalog.canopy(try plan.plantings[cell], plan.landscape.altitude(cell), year)
+}
+
+pub fn Animal.can_use(self, plan: Plan, cell: Cell, year: Year) -> Bool {
+  plan.landscape.land(cell) == :forest
+    or (canopy(plan, cell, year) is some(height) and height >= @least_canopy * 100)
+}
+
+// The first year in which a cell is of use to the animal, if it ever is.
+pub fn Animal.first_use(self, plan: Plan, cell: Cell) -> Year? {
+  for year in 0..=species.last_year {
+    if @can_use(plan, cell, year) { return year }
+  }
+
+  none
+}
+
+pub fn Animal.woods(self, plan: Plan, year: Year) -> Woods {
+  claim result.widest_gap == @widest_gap
+  claim every cell: Cell {
+    result.is_wooded[cell] == match plan.plantings[cell] {
+      some(mix) =>
+        plan.catalog.canopy(mix, plan.landscape.altitude(cell), year) >= @least_canopy * 100
+      none => plan.landscape.land(cell) == :forest
+    }
+  }
+
+  // No link is ever promised on the strength of seedlings that have only just gone in.
+  claim every cell: Cell {
+    if year == 0 and result.is_wooded[cell] { plan.landscape.land(cell) == :forest }
+  }
+
+  Woods {
+    is_wooded: List.filled_by(grid.cell_count, cell => @can_use(plan, cell, year)),
+    widest_gap: @widest_gap,
+  }
+}

@@ -1,0 +1,57 @@
+import ./animals { Animal }
+import ./landscape { Seed }
+import ./model { Scatter }
+import ./plan { Plan }
+import ./samples { church_forest, empty_plan, plan_with, quick_pioneers }
+import ./species { Year }
+
+fn linked_names(plan: Plan, animal: Animal, year: Year) -> List<Text> {
+  patches = plan.landscape.patches
+  linked = groups(animal.woods(plan, year), patches).filter(group => group.is_linked())
+  linked.map(group => group.members.map(id => patches[id].name).join(" "))
+}
+
+test "before anything is planted, only the birds can get between patches" {
+  expect linked_names(empty_plan(), :colobus, 30) == []
+  expect linked_names(empty_plan(), :bushbuck, 30) == []
+  expect linked_names(empty_plan(), :turaco, 0) == ["Mariam Giyorgis Mikael Gabriel Yohannes"]
+}
+
+test "a link appears in the year that its trees are tall enough" {
+  // At 2,140 m these are 113 cm tall after a year, and 226 cm after two.
+  plan = plan_with(quick_pioneers, "K6")
+  expect linked_names(plan, :bushbuck, 1) == []
+  expect linked_names(plan, :bushbuck, 2) == ["Mariam Mikael"]
+}
+
+test "the colobus needs a corridor with no gap, of trees that grow tall" {
+  expect linked_names(plan_with(church_forest, "K6"), :colobus, 30) == []
+  expect linked_names(plan_with(quick_pioneers, "K6 K7"), :colobus, 30) == []
+
+  // K7 is the slower. At 94% of 52.5 cm a year, it takes 21 years to reach 10 m.
+  expect linked_names(plan_with(church_forest, "K6 K7"), :colobus, 20) == []
+  expect linked_names(plan_with(church_forest, "K6 K7"), :colobus, 21) == ["Mariam Mikael"]
+}
+
+test "the groups agree with a plain model" (
+  seed: Seed,
+  attempts: Scatter,
+  animal: Animal,
+  year: Year,
+) {
+  plan = model.scattered_plan(seed, attempts)
+  woods = animal.woods(plan, year)
+  found = groups(woods, plan.landscape.patches)
+  expect found.flat_map(group => group.members).sorted() == List.filled_by<PatchId>(10, id => id)
+
+  var pairs = List<(Int, Int)>()
+  for group in found {
+    for i, later in group.members {
+      for earlier in group.members[..i] { pairs.push((earlier, later)) }
+    }
+  }
+
+  wooded = grid.all_cells.filter(cell => woods.is_wooded[cell])
+  expect pairs.sorted() == model.linked_pairs(plan, wooded, animal.widest_gap)
+  expect found.sum(group => group.pairs()) == pairs.size
+}
