@@ -1,3 +1,8 @@
+import ./map/map { ForestMap }
+
 view Page() {
-  <main class="flow"><h1>"Forest Corridor Planner"</h1></main>
+  <main>
+    <h1>"Forest Corridor Planner"</h1>
+    <ForestMap/>
+  </main>
 }

@@ -1,5 +1,13 @@
 import test_tabs { css, open_tab }
+import ./map/hexes
+import ./rules/samples { at }
 
-test "the page has its title" with test_tabs {
-  expect open_tab("/").texts(css("h1")) == ["Forest Corridor Planner"]
+with test_tabs
+
+test "each kind of land is drawn where it lies" {
+  tab = open_tab("/")
+  for (kind, name) in [("farm", "M4"), ("village", "O5"), ("grazing", "S7"), ("forest", "K5")] {
+    drawn = tab.attribute(css("path.{kind}"), "d") else ""
+    expect drawn.contains(hexes.shape(at(name))) and not drawn.contains(hexes.shape(at("K6")))
+  }
 }

@@ -1,0 +1,24 @@
+test "a point inside a hexagon finds that cell" {
+  for cell in grid.all_cells {
+    for (x, y) in corners {
+      expect cell_under(F64(center(cell).x) + F64(x) * 0.9, F64(center(cell).y) + F64(y) * 0.9)
+        == cell
+    }
+  }
+}
+
+test "a point off the map finds none" {
+  expect cell_under(5.0, 100.0) is none and cell_under(-500.0, 9000.0) is none
+}
+
+test "cells are drawn touching just when they're one step apart" (a: Cell) {
+  for b in grid.all_cells {
+    is_touching = squared_distance(center(a), F64(center(b).x), F64(center(b).y)) <= 28.0 * 28.0
+    expect is_touching == (grid.distance(a, b) <= 1)
+  }
+}
+
+test "an outline leaves out the sides that cells share" {
+  expect outline([0]).bytes.count(byte => byte == 'M') == 6
+  expect outline([0, 1, 32]).bytes.count(byte => byte == 'M') == 12
+}
