@@ -13,3 +13,44 @@
   --tuft: #939c55;
   --old-forest: #23603c;
 }
+
+:root { background: light-dark(#efeadd, #141712) }
+
+.mix-0 { --leaf: #7fc45a }
+.mix-1 { --leaf: #b9cf45 }
+.mix-2 { --leaf: #3fae7c }
+.mix-3 { --leaf: #62b5b8 }
+
+.panel {
+  display: grid;
+  align-content: start;
+  gap: 10px;
+  min-width: 0;
+  padding: 14px;
+  border: 1px solid var(--border);
+  border-radius: 12px;
+  background: var(--card);
+}
+.panel h2 { margin: 0; font-family: var(--font-heading); font-size: 1.2rem }
+.panel p { margin: 0 }
+
+/* One of a few large buttons, with a picture and some lines of text. */
+.choice {
+  justify-content: start;
+  display: flex;
+  align-items: center;
+  gap: 10px;
+  padding: 7px 9px;
+  border: 1px solid var(--border);
+  border-radius: 9px;
+  line-height: 1.3;
+  text-align: start;
+}
+.choice:hover { background: var(--muted) }
+.choice[aria-pressed="true"] {
+  border-color: var(--primary);
+  box-shadow: 0 0 0 1px var(--primary);
+  background: color-mix(in oklab, var(--primary) 9%, var(--card));
+}
+.choice strong { display: block; overflow-wrap: anywhere }
+.choice small { display: block; color: var(--muted-foreground); font-size: 0.82rem }

@@ -1,8 +1,18 @@
+// A planner for woodland corridors. README.md says how its folders fit together.
+import widgets/toasts
+import widgets/tooltips
 import ./map/map { ForestMap }
+import ./panels/palette { Palette }
+import ./panels/top_bar { TopBar }
 
 view Page() {
-  <main>
-    <h1>"Forest Corridor Planner"</h1>
-    <ForestMap/>
-  </main>
+  <div class="page">
+    <TopBar/>
+    <main>
+      <div class="planting"><Palette/></div>
+      <div class="board"><ForestMap/></div>
+    </main>
+    <toasts.ToastList/>
+    <tooltips.Tooltips/>
+  </div>
 }

@@ -58,3 +58,22 @@ pub fn outline(cells: [Cell]) -> Text {
 
   path
 }
+
+// The cells on the straight line between two, including both. Each touches the next.
+pub fn line(from: Cell, to: Cell) -> List<Cell> {
+  steps = grid.distance(from, to)
+  (start, end) = (center(from), center(to))
+  var cells: List<Cell> = [from]
+  for step in 1..=steps {
+    part = F64(step) / F64(steps)
+    x = F64(start.x) + F64(end.x - start.x) * part
+    y = F64(start.y) + F64(end.y - start.y) * part
+    onward = grid.neighbors(cells[step - 1]).filter(cell => grid.distance(cell, to) == steps - step)
+    cells.push(
+      onward.min_by(cell => squared_distance(center(cell), x, y))
+        else panic("some neighbor is nearer")
+    )
+  }
+
+  cells
+}

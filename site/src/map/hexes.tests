@@ -22,3 +22,9 @@ test "an outline leaves out the sides that cells share" {
   expect outline([0]).bytes.count(byte => byte == 'M') == 6
   expect outline([0, 1, 32]).bytes.count(byte => byte == 'M') == 12
 }
+
+test "a line has no holes" (from: Cell, to: Cell) {
+  cells = line(from, to)
+  expect cells.first() == from and cells.last() == to
+  for i in 1..cells.size { expect grid.distance(cells[i - 1], cells[i]) == 1 }
+}

@@ -1,13 +1,53 @@
-// The map, as layers that lie on top of each other.
+// The map. What moves is in a drawing of its own, so that the land under it needn't be repainted.
+import extra/zoomable { Zoomable }
+import ../rules/grid { Cell }
+import ../state/brush
 import ../state/planner
 import ./hexes
+import ./plantings { OutOfRange, Plantings }
 import ./terrain { Ground, OldForest }
 
 pub view ForestMap() {
-  <div class="map">
-    <svg viewBox="0 0 {hexes.width} {hexes.height}" aria-hidden="true">
-      <Ground landscape={planner.landscape}/>
-      <OldForest landscape={planner.landscape}/>
-    </svg>
-  </div>
+  <Zoomable label="Map" most={4.0}>
+    <div class="map">
+      <svg width="2000" viewBox="0 0 {hexes.width} {hexes.height}" aria-hidden="true">
+        <Ground landscape={planner.landscape}/>
+        <OutOfRange/>
+        <Plantings/>
+        <OldForest landscape={planner.landscape}/>
+      </svg>
+      <Surface/>
+    </div>
+  </Zoomable>
+}
+
+view Surface() {
+  <svg
+    id="surface"
+    class.looking={brush.tool == :look}
+    viewBox="0 0 {hexes.width} {hexes.height}"
+    role="application"
+    aria-label="Cells of the map"
+    on.pointerdown={press(event)}
+    on.pointermove={brush.move(event.id, cell_under(event))}
+    on.pointerup={brush.release(event.id)}
+    on.pointercancel={brush.release(event.id)}
+    on.pointerleave={if not event.touch { brush.move(event.id, none) }}
+  >
+    <path class="cursor" d={hexes.outline(brush.footprint)}/>
+  </svg>
+}
+
+fn press(event: PointerEvent) {
+  if event.button != 0 { return }
+  if brush.tool == :look { return brush.move(event.id, cell_under(event)) }
+
+  // Otherwise the frame around the map would take the drag, and pan.
+  event.stop_propagation()
+  brush.press(event.id, cell_under(event))
+}
+
+fn cell_under(event: PointerEvent) -> Cell? {
+  scale = F64(hexes.width) / event.width
+  hexes.cell_under(event.x * scale, event.y * scale)
 }

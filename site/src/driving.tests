@@ -1,0 +1,43 @@
+// Steps and questions that the page tests share.
+import test_tabs { BrowserTab, css, open_tab }
+import ./map/hexes
+import ./rules/grid
+import ./rules/samples { at }
+
+// The first landscape, with nothing planted. rules/generator.tests has a drawing of it.
+pub fn open_empty() -> BrowserTab {
+  tab = open_tab("/")
+  tab.resize(1440, 900)
+  tab
+}
+
+// Where a cell is, in the drawing's own units.
+pub fn place_of(name: Str) -> (F64, F64) {
+  center = hexes.center(at(name))
+  (F64(center.x), F64(center.y))
+}
+
+pub fn point(tab: BrowserTab, name: Str) {
+  (x, y) = place_of(name)
+  tab.point_at(css("#surface"), x, y)
+}
+
+// Presses on the first of these cells, drags through the rest, and lets go.
+pub fn stroke(tab: BrowserTab, names: Str) {
+  for i, name in names.split(' ').list() {
+    point(tab, name)
+    if i == 0 { tab.pointer_down() }
+  }
+
+  tab.pointer_up()
+}
+
+// The names of the cells that the paths with this selector fill.
+pub fn cells_drawn(tab: BrowserTab, selector: Str) -> Text {
+  path = tab.attribute(css(selector), "d") else ""
+  grid.all_cells.filter(cell => path.contains(hexes.shape(cell))).map(grid.name_of).join(" ")
+}
+
+pub fn pioneers(tab: BrowserTab) -> Text { cells_drawn(tab, ".mix-1 .planted") }
+
+pub fn has_toast(tab: BrowserTab, text: Str) -> Bool { tab.has_text(css(".toasts"), text) }

@@ -1,0 +1,38 @@
+// What has been planted, and where the chosen mix can't be.
+import ../rules/catalog { MixId }
+import ../rules/grid { all_cells }
+import ../state/brush
+import ../state/planner
+import ./hexes
+import ./trees { Stand, Trees }
+
+pub view Plantings() {
+  for mix in catalog.all_mixes { <MixPlantings mix={mix}/> }
+}
+
+view MixPlantings(mix: MixId) {
+  live cells = all_cells.filter(cell => planner.current.plantings[cell] == mix)
+
+  <g class="mix-{mix}">
+    <path class="planted" d={hexes.shapes(@cells)}/>
+    <Trees stands={@cells.map(cell => Stand { cell, height: 0 })}/>
+  </g>
+}
+
+pub view OutOfRange() {
+  live cells = all_cells.filter(cell => {
+    brush.tool is :plant(mix) and planner.settled.objection(cell, mix) is some(:out_of_range(_))
+  })
+
+  <pattern
+    id="hatching"
+    width="7"
+    height="7"
+    patternUnits="userSpaceOnUse"
+    patternTransform="rotate(-45)"
+  >
+    <rect class="veil" width="7" height="7"/>
+    <rect class="hatch" width="7" height="1"/>
+  </pattern>
+  <path class="out-of-range" d={hexes.shapes(@cells)} fill="url(#hatching)"/>
+}

@@ -1,0 +1,16 @@
+.mixes { display: grid; grid-template-columns: repeat(auto-fit, minmax(11.5rem, 1fr)); gap: 6px }
+.mix { position: relative; display: grid }
+
+.swatch {
+  display: grid;
+  flex: none;
+  place-items: center;
+  width: 34px;
+  height: 34px;
+  border-radius: 50%;
+  background: var(--leaf);
+  color: #0c2415;
+}
+
+.tools { display: grid; grid-template-columns: 1fr 1fr; gap: 6px }
+.tools [aria-pressed="true"] { border-color: var(--primary); box-shadow: 0 0 0 1px var(--primary) }

@@ -1,0 +1,53 @@
+// The mixes and tools to paint with.
+import icons { Icon }
+import ../rules/catalog { MixId }
+import ../state/brush { Tool }
+import ../state/planner
+import ../wording
+
+pub view Palette() {
+  <section class="panel" aria-labelledby="plant-title">
+    <h2 id="plant-title">"Paint a mix"</h2>
+    <div class="mixes">
+      for mix in catalog.all_mixes { <MixChoice id={mix}/> }
+    </div>
+    <div class="tools">
+      <ToolButton tool={:clear}><Icon name={icons.eraser}/>"Erase"</ToolButton>
+      <ToolButton tool={:look}><Icon name={icons.hand}/>"Look"</ToolButton>
+    </div>
+    <label>
+      <input
+        type="checkbox"
+        role="switch"
+        checked={brush.is_wide}
+        on.change={brush.set_wide(checked)}
+      />
+      "Wide brush"
+    </label>
+  </section>
+}
+
+view MixChoice(id: MixId) {
+  live mix = planner.current.catalog.mixes[id]
+
+  <div class="mix mix-{id}">
+    <ToolButton tool={:plant(id)} class="plain choice" aria-label={@mix.name}>
+      <span class="swatch"><Icon name={icons.trees}/></span>
+      <span>
+        <strong>{@mix.name}</strong>
+        <small>{@mix.species().map(species => Text(species.label)).join(", ")}</small>
+        <small class="range">
+          if planner.current.catalog.range(id) is some((lowest, highest)) {
+            {wording.altitudes(lowest, highest)}
+          } else {
+            "No altitude suits them all"
+          }
+        </small>
+      </span>
+    </ToolButton>
+  </div>
+}
+
+view ToolButton(tool: Tool, children: view(), ...button) {
+  <button aria-pressed={brush.tool == tool} on.click={brush.choose(tool)} ...>children()</button>
+}

@@ -1,0 +1,78 @@
+// What pressing on the map does.
+import widgets/toasts
+import ../map/hexes
+import ../rules/catalog { MixId }
+import ../rules/grid { Cell }
+import ../rules/plan { Refusal }
+import ../wording
+import ./planner
+
+pub type Tool = plant(MixId) | clear | look
+
+// A stroke belongs to the pointer that began it. `last` is none while that's off the map.
+data Stroke { pointer: Int, last: Cell? = none, refusal: (Cell, Refusal)? = none }
+
+pub var tool = Tool.plant(1)
+pub var is_wide = false
+pub var cursor: Cell? = none
+var stroke: Stroke? = none
+
+pub live footprint = if @cursor is some(cell) { reach(cell) } else { [] }
+
+pub fn choose(chosen: Tool) { @tool = chosen }
+
+pub fn set_wide(chosen: Bool) { @is_wide = chosen }
+
+fn reach(cell: Cell) -> List<Cell> {
+  grid.cells_within(cell, if @is_wide and @tool != :look { 1 } else { 0 })
+}
+
+pub fn press(pointer: Int, cell: Cell?) {
+  // A second finger, or a press whose release was never heard, ends the stroke before it.
+  finish()
+  @stroke = Stroke { pointer }
+  move(pointer, cell)
+}
+
+pub fn move(pointer: Int, cell: Cell?) {
+  @cursor = cell
+  if @stroke is not some(ongoing) { return }
+  if ongoing.pointer != pointer or ongoing.last == cell { return }
+
+  // A quick drag skips cells, and a corridor with holes in it would be of no use.
+  passed = if cell is some(to) { hexes.line(ongoing.last else to, to) } else { [] }
+  var refusal = ongoing.refusal
+  for target in passed.flat_map(center => reach(center)) {
+    apply(target) catch reason {
+      // Dragging from one patch to another is no mistake, so any other reason matters more.
+      if refusal is none | some((_, :already_forest)) { refusal = (target, reason) }
+    }
+  }
+
+  @stroke = Stroke { pointer, last: cell, refusal }
+}
+
+pub fn release(pointer: Int) {
+  if @stroke?.pointer == pointer { finish() }
+}
+
+fn apply(cell: Cell) {
+  match @tool {
+    :plant(mix) => planner.plant(cell, mix)
+    :clear => planner.clear(cell)
+    :look => {}
+  }
+}
+
+fn finish() {
+  ended = @stroke.take() else return
+  has_changed = planner.current != planner.settled
+  planner.settle()
+  (cell, reason) = ended.refusal else return
+  if reason != :already_forest or not has_changed {
+    toasts.show(
+      "{grid.name_of(cell)} wasn't planted. {wording.refusal(planner.current, cell, reason)}",
+      kind: :warning,
+    )
+  }
+}

@@ -1,0 +1,87 @@
+import test_tabs { css }
+import ../driving { cells_drawn, has_toast, open_empty, pioneers, place_of, point, stroke }
+
+with test_tabs
+
+test "a quick drag plants every cell on its way, and is undone as one step" {
+  tab = open_empty()
+  stroke(tab, "I3 I9")
+  expect pioneers(tab) == "I5 I6 I7" and tab.count(css(".toast")) == 0
+  point(tab, "K6")
+  expect pioneers(tab) == "I5 I6 I7"
+  tab.click("Undo")
+  expect pioneers(tab) == "" and tab.is_disabled("Undo")
+  tab.click("Redo")
+  expect pioneers(tab) == "I5 I6 I7" and tab.is_disabled("Redo")
+}
+
+test "each refusal says why, and leaves nothing to undo" {
+  tab = open_empty()
+  for (cell, reason) in [
+    ("M4", "Villagers keep this land for farming."),
+    ("S7", "Villagers keep this land for grazing."),
+    ("O5", "People live here."),
+    ("K5", "There's forest here already."),
+    ("F27", "Bisana grows at 1,500–2,600 m, and this is at 2,700 m."),
+  ] {
+    stroke(tab, cell)
+    expect has_toast(tab, "{cell} wasn't planted. {reason}")
+  }
+
+  expect pioneers(tab) == "" and tab.is_disabled("Undo")
+}
+
+test "a wide brush plants around reserved land, and a wide eraser clears" {
+  tab = open_empty()
+  tab.click("Wide brush")
+  stroke(tab, "L6")
+  expect pioneers(tab) == "K6 K7 L5 L6 L7" and has_toast(tab, "M6 wasn't planted.")
+  tab.click("Erase")
+  stroke(tab, "L8")
+  expect pioneers(tab) == "K6 K7 L5 L6"
+}
+
+test "another mix replaces the first, and shades the land that's out of its range" {
+  tab = open_empty()
+  stroke(tab, "K6 K7")
+  expect not cells_drawn(tab, ".out-of-range").contains("L6")
+  tab.click("Valley shade")
+  expect cells_drawn(tab, ".out-of-range").contains("L6")
+  stroke(tab, "K7")
+  expect pioneers(tab) == "K6" and cells_drawn(tab, ".mix-0 .planted") == "K7"
+}
+
+test "looking plants nothing, and painting finds its cells on a zoomed map" {
+  tab = open_empty()
+  tab.click("Look")
+  stroke(tab, "K6 K7")
+  expect pioneers(tab) == ""
+  tab.click("Zoom in")
+  test_tabs.wait(1s)
+  tab.click("Quick pioneers")
+  stroke(tab, "M12 M14")
+  expect pioneers(tab) == "M12 M13 M14"
+}
+
+test "a finger paints, and two quick taps don't zoom" {
+  tab = open_empty()
+  before = tab.bounding_box(css("#surface"))
+  (x, y) = place_of("K6")
+  for _ in 0..2 {
+    tab.finger_down(css("#surface"), x, y)
+    tab.finger_up()
+  }
+
+  test_tabs.wait(1s)
+  expect pioneers(tab) == "K6" and tab.bounding_box(css("#surface")) == before
+}
+
+test "undoing in the middle of a stroke takes back what it has planted so far" {
+  tab = open_empty()
+  stroke(tab, "I5")
+  point(tab, "K6")
+  tab.pointer_down()
+  tab.press_in("Undo", "enter")
+  tab.pointer_up()
+  expect pioneers(tab) == "I5"
+}

@@ -1,0 +1,22 @@
+// Phrases that several parts of the page use.
+import ./rules/grid { Cell }
+import ./rules/plan { Plan, Refusal }
+
+pub fn meters(count: Int) -> Text { "{count.with_commas()} m" }
+
+pub fn altitudes(lowest: Int, highest: Int) -> Text { "{lowest.with_commas()}–{meters(highest)}" }
+
+pub fn refusal(plan: Plan, cell: Cell, reason: Refusal) -> Text {
+  match reason {
+    :reserved(:grazing) => "Villagers keep this land for grazing."
+    :reserved(:village) => "People live here."
+    :reserved(_) => "Villagers keep this land for farming."
+    :already_forest => "There's forest here already."
+    :too_few_seedlings => "There aren't enough seedlings left."
+    :out_of_range(species) => {
+      profile = plan.catalog.profile(species)
+      range = altitudes(profile.lowest, profile.highest)
+      "{species.label} grows at {range}, and this is at {meters(plan.landscape.altitude(cell))}."
+    }
+  }
+}
