@@ -1,15 +1,22 @@
 // Steps and questions that the page tests share.
-import test_tabs { BrowserTab, css, open_tab }
+import json
+import test_tabs { BrowserTab, css, open_blank_tab }
 import ./map/hexes
 import ./rules/grid
-import ./rules/samples { at }
+import ./rules/plan { Plan }
+import ./rules/samples { at, empty_plan }
+import ./rules/saved
 
-// The first landscape, with nothing planted. rules/generator.tests has a drawing of it.
-pub fn open_empty() -> BrowserTab {
-  tab = open_tab("/")
+pub fn open_with(plan: Plan) -> BrowserTab {
+  tab = open_blank_tab()
   tab.resize(1440, 900)
+  tab.store(:local, "plan", json.encode(saved.of(plan)))
+  tab.visit("/")
   tab
 }
+
+// The first landscape, with nothing planted. rules/generator.tests has a drawing of it.
+pub fn open_empty() -> BrowserTab { open_with(empty_plan()) }
 
 // Where a cell is, in the drawing's own units.
 pub fn place_of(name: Str) -> (F64, F64) {

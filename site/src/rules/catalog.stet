@@ -1,4 +1,5 @@
 // The species and the mixes of them that can be painted onto the map.
+import json { Json }
 import ./landscape { Altitude }
 import ./species { Profile, Species, Year, species_count }
 
@@ -13,12 +14,16 @@ pub type Share = Int where 0 <= it <= 100, "Enter a share from 0 to 100%."
 pub data Mix { name: Text, shares: List<Share> }
   where shares.size == species_count and shares.sum() == 100
 
+pub Mix is Json
+
 pub fn Mix.share(self, species: Species) -> Share { @shares[Int(species)] }
 
 pub fn Mix.species(self) -> List<Species> { Species.all.filter(species => @share(species) > 0) }
 
 pub data Catalog { profiles: List<Profile>, mixes: List<Mix> }
   where profiles.size == species_count and mixes.size == mix_count
+
+pub Catalog is Json
 
 pub fn Catalog.profile(self, species: Species) -> Profile { @profiles[Int(species)] }
 

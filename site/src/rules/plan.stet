@@ -5,8 +5,10 @@ import ./landscape { Land, Landscape }
 import ./nursery
 import ./species { Species }
 
+pub const largest_supply = 100_000_000
+
 // How many seedlings the campaign has.
-pub type Supply = Int where 0 <= it <= 100_000_000, "Enter a whole number up to 100,000,000."
+pub type Supply = Int where 0 <= it <= largest_supply, "Enter a whole number up to 100,000,000."
 
 pub type Refusal = reserved(Land) | already_forest | out_of_range(Species) | too_few_seedlings
 

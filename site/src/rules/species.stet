@@ -1,4 +1,5 @@
 // The trees that the nursery offers, and what the planner has entered about each.
+import json { Json }
 import ./landscape { Altitude }
 
 pub table Species | label: Str | latin: Str {
@@ -33,6 +34,8 @@ pub data Profile {
   growth: Growth,
   full_height: FullHeight,
 } where lowest <= highest
+
+pub Profile is Json
 
 pub fn Profile.can_grow_at(self, altitude: Altitude) -> Bool { @lowest <= altitude <= @highest }
 

@@ -1,11 +1,21 @@
-// The plan that's open, and its history.
+// The plan that's open, its history, and its copy in the browser's storage.
+import storage
 import extra/undo
+import widgets/toasts
 import ../rules/catalog { MixId }
 import ../rules/generator
 import ../rules/grid { Cell }
 import ../rules/plan { Plan }
+import ../rules/saved { Saved }
 
-pub var current = Plan(generator.generate(1), catalog.starting_catalog(), 60_000)
+live stored = storage.slot(
+  "plan",
+  first_plan(),
+  from_text: saved.from_json,
+  on.outside_change: follow_other_tab(),
+)
+
+pub var current = restored(@stored.value)
 
 // The plan after the last whole step. It differs from `current` only during a stroke of the brush.
 pub var settled = @current
@@ -36,4 +46,30 @@ pub fn step_forward() {
   if @history.redo(edit @current) { keep() }
 }
 
-fn keep() { @settled = @current }
+fn keep() {
+  @settled = @current
+  @stored.set(saved.of(@current))
+}
+
+fn first_plan() -> Saved {
+  saved.of(Plan(generator.generate(1), catalog.starting_catalog(), 60_000))
+}
+
+fn restored(kept: Saved) -> Plan { kept.restore() else panic("only a valid plan is read") }
+
+// Undo would otherwise erase the other tab's work.
+fn follow_other_tab() {
+  @current = restored(@stored.value)
+  @settled = @current
+  @history.clear()
+}
+
+task report_damage {
+  if @stored.is_unreadable {
+    toasts.show(
+      "Your saved plan couldn't be read, so this is a new one.",
+      kind: :error,
+      duration: 0s,
+    )
+  }
+}

@@ -1,0 +1,31 @@
+import test_tabs { open_tab }
+import ../driving { has_toast, open_empty, open_with, pioneers, stroke }
+import ../rules/samples { plan_with, quick_pioneers }
+
+with test_tabs
+
+test "a plan outlasts a reload, and so does an undo" {
+  tab = open_empty()
+  stroke(tab, "K6")
+  stroke(tab, "K7")
+  tab.click("Undo")
+  tab.reload()
+  expect pioneers(tab) == "K6"
+}
+
+test "two tabs share a plan, and one can't undo the other's work" {
+  first = open_empty()
+  second = open_tab("/")
+  stroke(first, "K6")
+  stroke(second, "K7")
+  expect pioneers(first) == "K6 K7" and pioneers(second) == "K6 K7"
+  expect first.is_disabled("Undo")
+}
+
+test "a damaged plan is reported" {
+  tab = open_with(plan_with(quick_pioneers, "K6"))
+  expect pioneers(tab) == "K6" and not has_toast(tab, "couldn't be read")
+  tab.store(:local, "plan", "nonsense", is_heard: false)
+  tab.reload()
+  expect has_toast(tab, "Your saved plan couldn't be read")
+}
