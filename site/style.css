@@ -21,6 +21,17 @@
 .mix-2 { --leaf: #3fae7c }
 .mix-3 { --leaf: #62b5b8 }
 
+/* A group of linked patches takes its color from its leader, and so keeps it as others join. */
+.group-0 { --group: #2458c5 }
+.group-1 { --group: #8a3fc2 }
+.group-2 { --group: #0a7f8c }
+.group-3 { --group: #8c5a1e }
+.group-4 { --group: #4f46a5 }
+.group-5 { --group: #0f6fa8 }
+.group-6 { --group: #b92d82 }
+.group-7 { --group: #475b70 }
+.group-8 { --group: #772d52 }
+
 .panel {
   display: grid;
   align-content: start;
@@ -32,6 +43,8 @@
   background: var(--card);
 }
 .panel h2 { margin: 0; font-family: var(--font-heading); font-size: 1.2rem }
+.panel > header { display: flex; flex-wrap: wrap; align-items: baseline; justify-content: space-between; gap: 4px 8px }
+.panel small { color: var(--muted-foreground) }
 .panel p { margin: 0 }
 
 /* One of a few large buttons, with a picture and some lines of text. */

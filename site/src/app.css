@@ -8,6 +8,7 @@ main {
 }
 
 .planting { grid-area: planting; display: grid; gap: 14px }
+.findings { grid-area: findings; display: grid; gap: 14px }
 .board {
   grid-area: board;
   overflow: hidden;

@@ -2,6 +2,7 @@
 import widgets/toasts
 import widgets/tooltips
 import ./map/map { ForestMap }
+import ./panels/animal_picker { AnimalPicker }
 import ./panels/palette { Palette }
 import ./panels/top_bar { TopBar }
 
@@ -11,6 +12,7 @@ view Page() {
     <main>
       <div class="planting"><Palette/></div>
       <div class="board"><ForestMap/></div>
+      <div class="findings"><AnimalPicker/></div>
     </main>
     <toasts.ToastList/>
     <tooltips.Tooltips/>

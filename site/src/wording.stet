@@ -1,10 +1,19 @@
 // Phrases that several parts of the page use.
+import ./rules/animals { Animal }
 import ./rules/grid { Cell }
 import ./rules/plan { Plan, Refusal }
 
 pub fn meters(count: Int) -> Text { "{count.with_commas()} m" }
 
 pub fn altitudes(lowest: Int, highest: Int) -> Text { "{lowest.with_commas()}–{meters(highest)}" }
+
+pub fn gap(animal: Animal) -> Text {
+  if animal.widest_gap == 0 {
+    "No gaps"
+  } else {
+    "{meters(animal.widest_gap * grid.meters_across)} gaps"
+  }
+}
 
 pub fn refusal(plan: Plan, cell: Cell, reason: Refusal) -> Text {
   match reason {

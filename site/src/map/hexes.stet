@@ -77,3 +77,8 @@ pub fn line(from: Cell, to: Cell) -> List<Cell> {
 
   cells
 }
+
+// A line through the centers of these cells.
+pub fn through(cells: [Cell]) -> Text {
+  "M{cells.map(cell => "{center(cell).x} {center(cell).y}").join("L")}"
+}

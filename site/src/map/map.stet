@@ -5,6 +5,7 @@ import ../state/brush
 import ../state/planner
 import ./hexes
 import ./plantings { OutOfRange, Plantings }
+import ./routes { PatchLabels, Routes }
 import ./terrain { Ground, OldForest }
 
 pub view ForestMap() {
@@ -34,6 +35,8 @@ view Surface() {
     on.pointercancel={brush.release(event.id)}
     on.pointerleave={if not event.touch { brush.move(event.id, none) }}
   >
+    <Routes/>
+    <PatchLabels/>
     <path class="cursor" d={hexes.outline(brush.footprint)}/>
   </svg>
 }

@@ -1,7 +1,9 @@
 // What has been planted, and where the chosen mix can't be.
+import ../rules/animals
 import ../rules/catalog { MixId }
 import ../rules/grid { all_cells }
 import ../state/brush
+import ../state/outlook
 import ../state/planner
 import ./hexes
 import ./trees { Stand, Trees }
@@ -12,10 +14,14 @@ pub view Plantings() {
 
 view MixPlantings(mix: MixId) {
   live cells = all_cells.filter(cell => planner.current.plantings[cell] == mix)
+  live stands = @cells.filter_map(cell => {
+    Stand { cell, height: try animals.canopy(planner.current, cell, outlook.year) }
+  })
 
   <g class="mix-{mix}">
     <path class="planted" d={hexes.shapes(@cells)}/>
-    <Trees stands={@cells.map(cell => Stand { cell, height: 0 })}/>
+    <path class="usable" d={hexes.shapes(@cells.filter(cell => outlook.woods.is_wooded[cell]))}/>
+    <Trees stands={@stands}/>
   </g>
 }
 

@@ -55,3 +55,8 @@ pub fn routes(woods: Woods, patches: [Patch], group: Group) -> List<List<Cell>> 
   range = Range(woods, patches[group.leader].heart)
   group.members.filter_map(id => range.route_from(patches[id].heart))
 }
+
+// The number of patches in the largest group, or 0 if no two are linked.
+pub fn most_linked(groups: [Group]) -> Int {
+  groups.filter(group => group.is_linked()).map(group => group.members.size).max() else 0
+}

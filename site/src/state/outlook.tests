@@ -1,0 +1,41 @@
+import test_tabs { BrowserTab, css }
+import ../driving { cells_drawn, open_empty, open_with, stroke }
+import ../map/hexes
+import ../rules/samples { at, plan_with, quick_pioneers }
+
+with test_tabs
+
+fn linked_on_map(tab: BrowserTab) -> Text { tab.texts(css(".patch.linked")).join(" ") }
+
+test "each animal has its own links, on the map and in its score" {
+  tab = open_with(plan_with(quick_pioneers, "K6 M10"))
+  expect linked_on_map(tab) == "Mariam Giyorgis Mikael"
+
+  // Both birds have five patches in the west. The hornbill also reaches Selassie.
+  expect tab.texts(css(".score")) == ["0/10", "3/10", "5/10", "6/10"]
+  tab.click("Colobus")
+  expect linked_on_map(tab) == "" and tab.count(css(".traveler")) == 0
+}
+
+test "a route walks through woodland, and leaps the gap" {
+  tab = open_with(plan_with(quick_pioneers, "I6"))
+  leaps = tab.attribute(css(".group-0 .leap"), "d") else ""
+  expect leaps == hexes.through([at("I8"), at("I6")]) + hexes.through([at("I6"), at("H4")])
+  expect tab.count(css(".traveler")) == 1
+}
+
+test "planted ground turns green only for an animal that can use it" {
+  tab = open_with(plan_with(quick_pioneers, "K6"))
+  expect cells_drawn(tab, ".mix-1 .usable") == "K6"
+  tab.click("Hornbill")
+  expect cells_drawn(tab, ".mix-1 .usable") == ""
+}
+
+test "a link appears as it's painted, and goes when it's erased" {
+  tab = open_empty()
+  stroke(tab, "K6")
+  expect linked_on_map(tab) == "Mariam Mikael"
+  tab.click("Erase")
+  stroke(tab, "K6")
+  expect linked_on_map(tab) == ""
+}
