@@ -5,13 +5,14 @@ import ./map/map { ForestMap }
 import ./panels/animal_picker { AnimalPicker }
 import ./panels/palette { Palette }
 import ./panels/top_bar { TopBar }
+import ./panels/years { Years }
 
 view Page() {
   <div class="page">
     <TopBar/>
     <main>
       <div class="planting"><Palette/></div>
-      <div class="board"><ForestMap/></div>
+      <div class="board"><ForestMap/><Years/></div>
       <div class="findings"><AnimalPicker/></div>
     </main>
     <toasts.ToastList/>

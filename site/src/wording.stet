@@ -1,11 +1,19 @@
 // Phrases that several parts of the page use.
 import ./rules/animals { Animal }
 import ./rules/grid { Cell }
+import ./rules/landscape { Patch }
+import ./rules/links { Group }
 import ./rules/plan { Plan, Refusal }
 
 pub fn meters(count: Int) -> Text { "{count.with_commas()} m" }
 
 pub fn altitudes(lowest: Int, highest: Int) -> Text { "{lowest.with_commas()}–{meters(highest)}" }
+
+// As in "Mariam, Mikael and Abo".
+pub fn names(patches: [Patch], group: Group) -> Text {
+  all = group.members.map(id => patches[id].name)
+  if all.size == 1 { all[0] } else { "{all[..all.size - 1].join(", ")} and {all[all.size - 1]}" }
+}
 
 pub fn gap(animal: Animal) -> Text {
   if animal.widest_gap == 0 {

@@ -63,7 +63,7 @@ view Traveler(route: [Cell]) {
 
 pub view PatchLabels() {
   for id, patch in outlook.patches key id {
-    group = outlook.group_of(id)
+    group = links.group_with(outlook.groups, id)
     width = 16 + patch.name.size * 6
     <g
       class="patch group-{group.leader}"

@@ -60,3 +60,7 @@ pub fn routes(woods: Woods, patches: [Patch], group: Group) -> List<List<Cell>> 
 pub fn most_linked(groups: [Group]) -> Int {
   groups.filter(group => group.is_linked()).map(group => group.members.size).max() else 0
 }
+
+pub fn group_with(groups: [Group], patch: PatchId) -> read Group {
+  groups.first_where(group => group.members.has(patch)) else panic("each patch is in a group")
+}

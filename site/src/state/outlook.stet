@@ -1,12 +1,16 @@
 // The animal and the year that are being looked at, and what the plan does for that animal then.
 import ../rules/animals { Animal }
-import ../rules/links { Group, PatchId }
-import ../rules/species { Year }
+import ../rules/links
+import ../rules/species { Year, last_year }
 import ./planner
+
+type Playback = stopped | playing | paused
 
 pub var animal = Animal.bushbuck
 pub var year: Year = 12
+var playback = Playback.stopped
 
+pub live is_playing = @playback == :playing
 pub live patches = planner.landscape.patches
 pub live woods = @animal.woods(planner.current, @year)
 pub live groups = links.groups(@woods, @patches)
@@ -14,8 +18,24 @@ pub live linked_groups = @groups.filter(group => group.is_linked())
 
 pub fn choose_animal(chosen: Animal) { @animal = chosen }
 
-pub fn show_year(chosen: Year) { @year = chosen }
+pub fn show_year(chosen: Year) {
+  @year = chosen
+  @playback = :stopped
+}
 
-pub fn group_of(patch: PatchId) -> Group {
-  @groups.first_where(group => group.members.has(patch)) else panic("each patch is in a group")
+// Playing starts from the year of planting, unless it was paused on the way.
+pub fn toggle_playing() {
+  if @playback == :stopped { @year = 0 }
+  @playback = if @is_playing { :paused } else { :playing }
+}
+
+task grow {
+  run while @is_playing
+
+  while @year < last_year {
+    await sleep(400ms)
+    @year = min(@year + 1, last_year)
+  }
+
+  @playback = :stopped
 }

@@ -1,0 +1,54 @@
+.years {
+  display: grid;
+  grid-template-columns: 7.6rem minmax(0, 1fr);
+  gap: 4px 10px;
+  padding: 10px 16px 8px 14px;
+  border-top: 1px solid var(--border);
+}
+
+.now { display: flex; align-items: center; gap: 8px }
+.now button { flex: none; border-radius: 50% }
+h2 { margin: 0; font-family: var(--font-heading); font-size: 1.2rem; white-space: nowrap }
+
+/* The thumb lines up with the middle of each year's column. */
+input { align-self: center; width: calc(100% - 100% / 31 + 16px); margin: 0 calc(50% / 31 - 8px) }
+
+.names { margin: 0; padding: 0; list-style: none; text-align: end }
+.names li { margin: 0; color: var(--muted-foreground); font-size: 11.5px; line-height: 16px }
+
+.chart { position: relative; cursor: ew-resize; touch-action: pan-y; user-select: none }
+.band { position: absolute; container-type: inline-size }
+.band:not(.linked) { background: linear-gradient(var(--border) 0 0) center / 100% 3px no-repeat }
+.band > div {
+  position: absolute;
+  inset: 1px;
+  overflow: hidden;
+  padding-inline: 6px;
+  border-radius: 5px;
+  background: var(--group);
+  color: #fff;
+  font-size: 12px;
+  line-height: 28px;
+  white-space: nowrap;
+}
+@container (width < 260px) {
+  .band span { display: none }
+}
+@container (width < 26px) {
+  .band > div { padding: 0; text-align: center }
+}
+@container (width < 16px) {
+  .band b { display: none }
+}
+
+.marker {
+  position: absolute;
+  inset-block: -3px;
+  border: 2px solid var(--foreground);
+  border-radius: 6px;
+  background: #fff3;
+  pointer-events: none;
+}
+
+.axis { position: relative; grid-column: 2; height: 16px }
+.axis span { position: absolute; display: flex; justify-content: center; color: var(--muted-foreground); font-size: 11px }
