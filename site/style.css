@@ -11,6 +11,7 @@
   --furrow: #d9a73c;
   --grazing: #d9dda0;
   --tuft: #939c55;
+  --fragile: #d8350f;
   --old-forest: #23603c;
 }
 

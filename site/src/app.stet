@@ -3,6 +3,7 @@ import widgets/toasts
 import widgets/tooltips
 import ./map/map { ForestMap }
 import ./panels/animal_picker { AnimalPicker }
+import ./panels/key_cells { KeyCells }
 import ./panels/palette { Palette }
 import ./panels/top_bar { TopBar }
 import ./panels/years { Years }
@@ -13,7 +14,7 @@ view Page() {
     <main>
       <div class="planting"><Palette/></div>
       <div class="board"><ForestMap/><Years/></div>
-      <div class="findings"><AnimalPicker/></div>
+      <div class="findings"><AnimalPicker/><KeyCells/></div>
     </main>
     <toasts.ToastList/>
     <tooltips.Tooltips/>

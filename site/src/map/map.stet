@@ -7,6 +7,7 @@ import ./hexes
 import ./plantings { OutOfRange, Plantings }
 import ./routes { PatchLabels, Routes }
 import ./terrain { Ground, OldForest }
+import ./warnings { KeyCellMarks, Spotlight }
 
 pub view ForestMap() {
   <Zoomable label="Map" most={4.0}>
@@ -35,7 +36,9 @@ view Surface() {
     on.pointercancel={brush.release(event.id)}
     on.pointerleave={if not event.touch { brush.move(event.id, none) }}
   >
+    <Spotlight/>
     <Routes/>
+    <KeyCellMarks/>
     <PatchLabels/>
     <path class="cursor" d={hexes.outline(brush.footprint)}/>
   </svg>

@@ -27,14 +27,14 @@ pub fn weak_links(woods: Woods, patches: [Patch], planted: [Cell]) -> List<WeakL
     }
   }
 
-  found.sort_by(link => (-link.lost_pairs, -link.hectares_cut_off(patches)))
+  found.sort_by(link => (-link.lost_pairs, -link.cut_off(patches).sum(piece => piece.hectares(patches))))
   found
 }
 
-// The forest outside the largest piece.
-fn WeakLink.hectares_cut_off(self, patches: [Patch]) -> Int {
-  sizes = @pieces.map(piece => piece.hectares(patches))
-  sizes.sum() - (sizes.max() else 0)
+// All the pieces but the one with the most forest.
+pub fn WeakLink.cut_off(self, patches: [Patch]) -> List<Group> {
+  largest = @pieces.max_by(piece => piece.hectares(patches))
+  @pieces.filter(piece => piece != largest)
 }
 
 // The planted cells without which the animal couldn't get home from all of `starts`.

@@ -1,7 +1,9 @@
 // The animal and the year that are being looked at, and what the plan does for that animal then.
 import ../rules/animals { Animal }
+import ../rules/grid { Cell }
 import ../rules/links
 import ../rules/species { Year, last_year }
+import ../rules/weak_links { WeakLink }
 import ./planner
 
 type Playback = stopped | playing | paused
@@ -9,12 +11,20 @@ type Playback = stopped | playing | paused
 pub var animal = Animal.bushbuck
 pub var year: Year = 12
 var playback = Playback.stopped
+var spotlit_cell: Cell? = none
 
 pub live is_playing = @playback == :playing
 pub live patches = planner.landscape.patches
 pub live woods = @animal.woods(planner.current, @year)
 pub live groups = links.groups(@woods, @patches)
 pub live linked_groups = @groups.filter(group => group.is_linked())
+pub live weak = weak_links.weak_links(@woods, @patches, planner.current.planted_cells())
+pub live key_cells = @weak.flat_map(link => link.cells)
+pub live spotlight: WeakLink? = @weak.first_where(link => link.cells.any(cell => cell == @spotlit_cell))
+
+pub fn toggle_spotlight(link: WeakLink) {
+  @spotlit_cell = if @spotlight == link { none } else { link.cells[0] }
+}
 
 pub fn choose_animal(chosen: Animal) { @animal = chosen }
 

@@ -1,0 +1,14 @@
+.halo, .key-cells { fill: none; stroke-linejoin: round }
+.halo { stroke: #fff; stroke-width: 5 }
+.key-cells { stroke: var(--fragile); stroke-width: 2.6 }
+
+.rank circle { fill: var(--fragile); stroke: #fff; stroke-width: 1.5 }
+.rank text { fill: #fff; font-size: 10.5px; font-weight: 700; text-anchor: middle }
+
+.cut-off { fill: var(--fragile); opacity: 0.55 }
+.spotlit { fill: var(--fragile) }
+
+@media (prefers-reduced-motion: no-preference) {
+  .spotlit { animation: throb 0.7s infinite alternate }
+}
+@keyframes throb { to { opacity: 0.15 } }

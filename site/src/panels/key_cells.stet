@@ -1,0 +1,50 @@
+// The planted cells that links depend on, with what losing one would cost.
+import ../rules/grid
+import ../rules/weak_links { WeakLink }
+import ../state/outlook
+import ../wording
+
+pub view KeyCells() {
+  <section class="panel" aria-labelledby="key-cells-title">
+    <header>
+      <h2 id="key-cells-title">"Cells that matter most"</h2>
+      <small>"{outlook.animal.label}, year {outlook.year}"</small>
+    </header>
+    if outlook.linked_groups.is_empty() {
+      <p class="muted">
+        "No patches are linked yet. Plant between two of them, or look at a later year."
+      </p>
+    } else if outlook.weak.is_empty() {
+      <p class="muted">"No link depends on a single planted cell."</p>
+    } else {
+      <p class="muted">"Each is the only way across. Plant beside it to make the link safer."</p>
+      <ol>
+        for i, link in outlook.weak key link.cells[0] { <li><Entry rank={i + 1} link={link}/></li> }
+      </ol>
+    }
+  </section>
+}
+
+view Entry(rank: Int, link: WeakLink) {
+  live cut_off = link.cut_off(outlook.patches).map(piece => wording.names(outlook.patches, piece))
+
+  <button
+    class="plain choice"
+    aria-pressed={outlook.spotlight == link}
+    on.click={outlook.toggle_spotlight(link)}
+  >
+    <span class="rank">"{rank}"</span>
+    <span>
+      <strong>{link.cells.map(grid.name_of).join(", ")}</strong>
+      <small>
+        "Losing {if link.cells.size == 1 { "it" } else { "any one" }} cuts off {@cut_off.join(", and also ")}"
+      </small>
+    </span>
+    <span class="pairs">
+      <b>"−{link.lost_pairs}"</b>
+      <small>
+        if link.lost_pairs == 1 { "pair" } else { "pairs" }
+      </small>
+    </span>
+  </button>
+}
