@@ -4,7 +4,9 @@ import widgets/tooltips
 import ./map/map { ForestMap }
 import ./panels/animal_picker { AnimalPicker }
 import ./panels/key_cells { KeyCells }
+import ./panels/order { NurseryOrder }
 import ./panels/palette { Palette }
+import ./panels/supply { SupplyMeter }
 import ./panels/top_bar { TopBar }
 import ./panels/years { Years }
 
@@ -12,9 +14,10 @@ view Page() {
   <div class="page">
     <TopBar/>
     <main>
-      <div class="planting"><Palette/></div>
+      <div class="planting"><Palette/><SupplyMeter/></div>
       <div class="board"><ForestMap/><Years/></div>
       <div class="findings"><AnimalPicker/><KeyCells/></div>
+      <div class="tables"><NurseryOrder/></div>
     </main>
     <toasts.ToastList/>
     <tooltips.Tooltips/>

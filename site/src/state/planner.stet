@@ -5,7 +5,7 @@ import widgets/toasts
 import ../rules/catalog { MixId }
 import ../rules/generator
 import ../rules/grid { Cell }
-import ../rules/plan { Plan }
+import ../rules/plan { Plan, Supply }
 import ../rules/saved { Saved }
 
 live stored = storage.slot(
@@ -34,6 +34,19 @@ pub fn settle() {
   if @current == @settled { return }
   @history.record(@settled)
   keep()
+}
+
+pub fn set_supply(supply: Supply) {
+  var next = @current
+  next.supply = supply
+  change(next)
+}
+
+// Takes another plan in place of this one, as a step that can be undone.
+pub fn change(take next: Plan) {
+  settle()
+  @current = next
+  settle()
 }
 
 pub fn step_back() {

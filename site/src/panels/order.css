@@ -1,0 +1,1 @@
+.total { text-align: end }

@@ -1,0 +1,53 @@
+import test_tabs { css }
+import ../driving { has_toast, open_empty, open_with, pioneers, stroke }
+import ../rules/samples { at, plan_with, quick_pioneers, valley_shade }
+
+with test_tabs
+
+test "the order lists each species that's planted, and downloads as it's shown" {
+  var plan = plan_with(quick_pioneers, "K6 K7")
+  plan.plant(at("I5"), valley_shade)
+  tab = open_with(plan)
+
+  // 600 / 0.75 is 800, 1,400 / 0.85 is 1,647.06, and 1,000 / 0.9 is 1,111.1.
+  expect tab.texts(css(".order tbody td")) == [
+    "Wanza Cordia africana", "600", "25%", "800",
+    "Girar Vachellia abyssinica", "1,400", "15%", "1,648",
+    "Bisana Croton macrostachyus", "1,000", "10%", "1,112",
+  ]
+  expect tab.is_visible("3,560 seedlings in all, for 3,000 trees")
+  expect tab.is_visible("3,560 to order")
+    and tab.is_visible("56,440 left")
+    and tab.is_visible("3 ha planted")
+  tab.click("Download CSV")
+  expect tab.downloads()[0].text().lines()[1..] == [
+    "Wanza,Cordia africana,600,25,800",
+    "Girar,Vachellia abyssinica,1400,15,1648",
+    "Bisana,Croton macrostachyus,1000,10,1112",
+  ]
+}
+
+test "an empty plan has nothing to order" {
+  tab = open_empty()
+  expect tab.is_visible("Nothing is planted yet.") and tab.is_disabled("Download CSV")
+}
+
+test "painting stops where the seedlings run out" {
+  tab = open_empty()
+  tab.type("Supply", "3000")
+  stroke(tab, "I5 I7")
+  expect pioneers(tab) == "I5 I6" and tab.is_visible("699 left")
+  expect has_toast(tab, "I7 wasn't planted. There aren't enough seedlings left.")
+}
+
+test "a supply that's too small is flagged, and one that isn't a number is ignored" {
+  tab = open_with(plan_with(quick_pioneers, "K6"))
+  for typed in ["1000", "-5", "lots", ""] {
+    tab.type("Supply", typed)
+    tab.press("enter")
+    expect tab.is_visible("151 too many")
+  }
+
+  tab.click("Undo")
+  expect tab.value("Supply") == "60000"
+}
