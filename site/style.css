@@ -68,3 +68,6 @@
 }
 .choice strong { display: block; overflow-wrap: anywhere }
 .choice small { display: block; color: var(--muted-foreground); font-size: 0.82rem }
+
+.field-pairs { display: grid; grid-template-columns: 1fr 1fr; gap: 12px 16px }
+.field-pairs input { width: 100%; min-width: 0 }

@@ -6,6 +6,7 @@ import ./panels/animal_picker { AnimalPicker }
 import ./panels/key_cells { KeyCells }
 import ./panels/order { NurseryOrder }
 import ./panels/palette { Palette }
+import ./panels/species_table { SpeciesTable }
 import ./panels/supply { SupplyMeter }
 import ./panels/top_bar { TopBar }
 import ./panels/years { Years }
@@ -17,7 +18,7 @@ view Page() {
       <div class="planting"><Palette/><SupplyMeter/></div>
       <div class="board"><ForestMap/><Years/></div>
       <div class="findings"><AnimalPicker/><KeyCells/></div>
-      <div class="tables"><NurseryOrder/></div>
+      <div class="tables"><NurseryOrder/><SpeciesTable/></div>
     </main>
     <toasts.ToastList/>
     <tooltips.Tooltips/>

@@ -8,7 +8,7 @@ pub type MixId = Int where 0 <= it < mix_count
 pub const all_mixes: List<MixId> = List.filled_by(mix_count, id => id)
 
 // In percent.
-pub type Share = Int where 0 <= it <= 100, "Enter a share from 0 to 100%."
+pub type Share = Int where 0 <= it <= 100
 
 // There's a share for each species, in the order of `Species.all`.
 pub data Mix { name: Text, shares: List<Share> }

@@ -2,7 +2,7 @@
 import ./grid { Cell, cell_count }
 
 // In meters above the sea.
-pub type Altitude = Int where 0 <= it <= 5000, "Enter an altitude from 0 to 5,000 m."
+pub type Altitude = Int where 0 <= it <= 5000
 
 // Villagers have reserved some land, and only open land is left to plant.
 pub table Land | label: Str     | is_reserved: Bool {

@@ -15,13 +15,13 @@ pub table Species | label: Str | latin: Str {
 pub const species_count = 7
 
 // The percentage of seedlings that are expected to die. At 100, no order would be large enough.
-pub type Loss = Int where 0 <= it <= 99, "Enter a loss from 0 to 99%."
+pub type Loss = Int where 0 <= it <= 99
 
 // In centimeters a year.
-pub type Growth = Int where 1 <= it <= 300, "Enter a growth from 1 to 300 cm a year."
+pub type Growth = Int where 1 <= it <= 300
 
 // In meters.
-pub type FullHeight = Int where 1 <= it <= 60, "Enter a height from 1 to 60 m."
+pub type FullHeight = Int where 1 <= it <= 60
 
 // A plan is followed for this many years after it's planted.
 pub const last_year = 30

@@ -1,0 +1,47 @@
+// The frame of a form that changes a species or a mix.
+import widgets/dialog
+import ../rules/catalog { Catalog }
+import ../rules/plan { Plan }
+import ../state/planner
+
+// What the form's fields come to, or else what's wrong with them.
+pub type Draft = ready(Catalog) | problem(Text)
+
+pub view CatalogDialog(title: Str, draft: Draft, children: view(), on.close) {
+  live cleared = match draft {
+    :ready(catalog) => planner.current.planted_cells().size - revised(catalog).planted_cells().size
+    :problem(_) => 0
+  }
+
+  fn save() {
+    :ready(catalog) = draft else return
+    planner.change(revised(catalog))
+    on.close()
+  }
+
+  <dialog.Dialog aria-label={title} on.close={on.close()}>
+    <form on.submit={save()}>
+      <h2>{title}</h2>
+      children()
+      <div aria-live="polite">
+        if draft is :problem(problem) {
+          <p class="alert danger">{problem}</p>
+        } else if @cleared > 0 {
+          <p class="alert warning">
+            "Saving clears {@cleared.with_noun("planted cell", "planted cells")} that would be out of range."
+          </p>
+        }
+      </div>
+      <footer>
+        <button type="button" on.click={on.close()}>"Cancel"</button>
+        <button class="primary" disabled={draft is :problem(_)}>"Save"</button>
+      </footer>
+    </form>
+  </dialog.Dialog>
+}
+
+fn revised(catalog: Catalog) -> Plan {
+  var plan = planner.current
+  plan.revise(catalog)
+  plan
+}
