@@ -1,5 +1,6 @@
 // The mixes and tools to paint with.
 import icons { Icon }
+import ../editors/mix_editor { MixEditor }
 import ../rules/catalog { MixId }
 import ../state/brush { Tool }
 import ../state/planner
@@ -28,6 +29,7 @@ pub view Palette() {
 }
 
 view MixChoice(id: MixId) {
+  var is_editing = false
   live mix = planner.current.catalog.mixes[id]
 
   <div class="mix mix-{id}">
@@ -45,7 +47,11 @@ view MixChoice(id: MixId) {
         </small>
       </span>
     </ToolButton>
+    <button class="ghost icon small edit" aria-label="Edit {@mix.name}" data-tip="Edit this mix" on.click={@is_editing = true}>
+      <Icon name={icons.pencil}/>
+    </button>
   </div>
+  if @is_editing { <MixEditor id={id} on.close={@is_editing = false}/> }
 }
 
 view ToolButton(tool: Tool, children: view(), ...button) {
