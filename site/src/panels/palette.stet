@@ -5,6 +5,7 @@ import ../rules/catalog { MixId }
 import ../state/brush { Tool }
 import ../state/planner
 import ../wording
+import ./suggestion { SuggestButton }
 
 pub view Palette() {
   <section class="panel" aria-labelledby="plant-title">
@@ -25,6 +26,7 @@ pub view Palette() {
       />
       "Wide brush"
     </label>
+    <SuggestButton/>
   </section>
 }
 

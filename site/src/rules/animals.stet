@@ -1,4 +1,5 @@
 // The animals, and which cells count as woodland for each of them.
+import ./catalog { MixId }
 import ./grid { Cell }
 import ./movement { Woods }
 import ./plan { Plan }
@@ -17,15 +18,17 @@ pub fn canopy(plan: Plan, cell: Cell, year: Year) -> Int? {
   plan.catalog.canopy(try plan.plantings[cell], plan.landscape.altitude(cell), year)
 }
 
+fn Animal.accepts(self, centimeters: Int) -> Bool { centimeters >= @least_canopy * 100 }
+
 pub fn Animal.can_use(self, plan: Plan, cell: Cell, year: Year) -> Bool {
   plan.landscape.land(cell) == :forest
-    or (canopy(plan, cell, year) is some(height) and height >= @least_canopy * 100)
+    or (canopy(plan, cell, year) is some(height) and @accepts(height))
 }
 
-// The first year in which a cell is of use to the animal, if it ever is.
-pub fn Animal.first_use(self, plan: Plan, cell: Cell) -> Year? {
+// The first year in which a mix would be tall enough for the animal in this cell, if it ever would.
+pub fn Animal.first_use(self, plan: Plan, cell: Cell, mix: MixId) -> Year? {
   for year in 0..=species.last_year {
-    if @can_use(plan, cell, year) { return year }
+    if @accepts(plan.catalog.canopy(mix, plan.landscape.altitude(cell), year)) { return year }
   }
 
   none

@@ -1,0 +1,38 @@
+// A button that plants the next link for the chosen animal.
+import icons { Icon }
+import widgets/toasts
+import ../rules/advisor { NoAdvice }
+import ../rules/grid
+import ../state/outlook
+import ../state/planner
+
+pub view SuggestButton() {
+  <button
+    class="primary"
+    data-tip="Plants the fewest cells that join two groups of patches"
+    on.click={suggest()}
+  >
+    <Icon name={icons.sparkles}/>
+    "Suggest a link"
+  </button>
+}
+
+fn suggest() {
+  advice = advisor.next_link(planner.current, outlook.animal) catch reason {
+    toasts.show(explain(reason), kind: if reason == :all_linked { :success } else { :warning })
+    return
+  }
+
+  planner.change(advice.plan)
+  outlook.show_year(max(outlook.year, advice.year))
+  cells = advice.cells.map(grid.name_of).join(", ")
+  toasts.show(
+    "Planted {cells}. The link opens for the {outlook.animal.name} in year {advice.year}."
+  )
+}
+
+table explain(reason: NoAdvice) -> Str {
+  :all_linked        => "By the last year, this animal can reach every patch."
+  :no_way            => "None of your mixes can link any more patches for this animal."
+  :too_few_seedlings => "There aren't enough seedlings left for the shortest link."
+}

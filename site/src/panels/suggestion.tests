@@ -1,0 +1,25 @@
+import test_tabs { css }
+import ../driving { has_toast, open_empty }
+
+with test_tabs
+
+test "a suggestion is planted as one step, and shown in a year when it works" {
+  tab = open_empty()
+  tab.click("Colobus")
+  tab.click("Suggest a link")
+  expect tab.is_visible("2 ha planted") and tab.count(css(".patch.linked")) == 2
+
+  // Valley shade is soonest. Its Girar and Bisana stop at 7 and 11 m, and Wanza makes up the rest.
+  expect tab.is_visible("Year 14") and has_toast(tab, "The link opens for the colobus in year 14.")
+  tab.click("Undo")
+  expect tab.is_visible("0 ha planted")
+}
+
+test "a suggestion that can't be afforded plants nothing" {
+  tab = open_empty()
+  tab.click("Colobus")
+  tab.type("Supply", "2000")
+  tab.click("Suggest a link")
+  expect has_toast(tab, "There aren't enough seedlings left for the shortest link.")
+  expect tab.is_visible("0 ha planted")
+}
