@@ -1,6 +1,7 @@
 // The page's title, and what can be done to the plan as a whole.
 import icons { Icon }
 import ../state/planner
+import ./plan_actions { PlanActions }
 
 pub view TopBar() {
   <header>
@@ -26,5 +27,6 @@ pub view TopBar() {
     >
       <Icon name={icons.redo_2}/>
     </button>
+    <PlanActions/>
   </header>
 }

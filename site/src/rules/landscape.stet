@@ -18,8 +18,10 @@ pub data Ground { altitude: Altitude, land: Land }
 // A remnant of forest, in one piece. Its heart is the cell that routes are drawn from.
 pub data Patch { name: Text, heart: Cell, cells: List<Cell> }
 
+pub const last_seed = 9999
+
 // The same seed always makes the same landscape, so a saved plan needs only this.
-pub type Seed = Int where 1 <= it <= 9999, "Enter a number from 1 to 9999."
+pub type Seed = Int where 1 <= it <= last_seed
 
 pub data Landscape { seed: Seed, ground: List<Ground>, patches: List<Patch> }
   where ground.size == cell_count

@@ -33,7 +33,7 @@ pub fn weak_links(woods: Woods, patches: [Patch], planted: [Cell]) -> List<WeakL
 
 // All the pieces but the one with the most forest.
 pub fn WeakLink.cut_off(self, patches: [Patch]) -> List<Group> {
-  largest = @pieces.max_by(piece => piece.hectares(patches))
+  largest = @pieces.max_by(piece => piece.hectares(patches)) else return []
   @pieces.filter(piece => piece != largest)
 }
 

@@ -8,8 +8,8 @@ import ./planner
 
 type Playback = stopped | playing | paused
 
-pub var animal = Animal.bushbuck
-pub var year: Year = 12
+pub var animal = Animal.colobus
+pub var year: Year = 22
 var playback = Playback.stopped
 var spotlit_cell: Cell? = none
 

@@ -3,14 +3,14 @@ import storage
 import extra/undo
 import widgets/toasts
 import ../rules/catalog { MixId }
-import ../rules/generator
+import ../rules/example { example_plan }
 import ../rules/grid { Cell }
 import ../rules/plan { Plan, Supply }
 import ../rules/saved { Saved }
 
 live stored = storage.slot(
   "plan",
-  first_plan(),
+  saved.of(example_plan()),
   from_text: saved.from_json,
   on.outside_change: follow_other_tab(),
 )
@@ -62,10 +62,6 @@ pub fn step_forward() {
 fn keep() {
   @settled = @current
   @stored.set(saved.of(@current))
-}
-
-fn first_plan() -> Saved {
-  saved.of(Plan(generator.generate(1), catalog.starting_catalog(), 60_000))
 }
 
 fn restored(kept: Saved) -> Plan { kept.restore() else panic("only a valid plan is read") }

@@ -1,0 +1,76 @@
+// Starting over, and moving a plan in and out of a file.
+import icons { Icon }
+import json
+import uploads
+import widgets/menus
+import widgets/toasts
+import ../files
+import ../rules/example { example_plan }
+import ../rules/generator
+import ../rules/landscape { Landscape, last_seed }
+import ../rules/plan { Plan }
+import ../rules/saved
+import ../state/planner
+
+pub view PlanActions() {
+  <menus.Menu class="ghost" aria-label="Start over">
+    view label() { <Icon name={icons.map}/>"Start over" }
+    <menus.MenuItem on.click={start_on(planner.landscape, "The map is cleared.")}>
+      "Clear the map"
+    </menus.MenuItem>
+    <menus.MenuItem on.click={start_on(another_landscape(), "This is a new landscape.")}>
+      "New landscape"
+    </menus.MenuItem>
+    <menus.MenuItem on.click={replace_plan(example_plan(), "This is the example.")}>
+      "Back to the example"
+    </menus.MenuItem>
+  </menus.Menu>
+  <uploads.FileButton
+    class="ghost"
+    aria-label="Open"
+    accept=".json"
+    multiple={false}
+    on.files={for file in value { open_file(file) }}
+  >
+    <Icon name={icons.folder_open}/>
+    <span class="wide-only">"Open"</span>
+  </uploads.FileButton>
+  <button class="ghost" aria-label="Save a copy" on.click={save_file()}>
+    <Icon name={icons.download}/>
+    <span class="wide-only">"Save a copy"</span>
+  </button>
+}
+
+// Any seed but the present one.
+fn another_landscape() -> Landscape {
+  generator.generate((planner.landscape.seed + Random.below(last_seed - 1)) % last_seed + 1)
+}
+
+// What was entered about the species, the mixes and the supply is kept.
+fn start_on(landscape: Landscape, notice: Str) {
+  replace_plan(Plan(landscape, planner.current.catalog, planner.current.supply), notice)
+}
+
+fn replace_plan(plan: Plan, notice: Str) {
+  if plan == planner.current { return toasts.show(notice) }
+  planner.change(plan)
+  toasts.show("{notice} Undo brings back your plan.")
+}
+
+fn save_file() {
+  files.download(
+    "corridor-plan-{planner.landscape.seed}.json",
+    json.encode(saved.of(planner.current)),
+  )
+}
+
+action open_file(file: File) {
+  queue if running
+
+  text = await Files.read_text(file) else ""
+  if saved.from_json(text)?.restore() is some(plan) {
+    replace_plan(plan, "The file is open.")
+  } else {
+    toasts.show("That file isn't a plan, or it breaks the planting rules.", kind: :error)
+  }
+}
