@@ -71,3 +71,8 @@
 
 .field-pairs { display: grid; grid-template-columns: 1fr 1fr; gap: 12px 16px }
 .field-pairs input { width: 100%; min-width: 0 }
+
+/* The map's zoom buttons go below it, where they hide no cells. */
+.zoomable { overflow: visible }
+.zoomable .zoomable-buttons { inset: calc(100% + 6px) 10px auto auto }
+.zoomable .zoomable-buttons button { width: 30px; min-width: 0; height: 30px; min-height: 0 }

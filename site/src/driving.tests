@@ -7,12 +7,13 @@ import ./rules/plan { Plan }
 import ./rules/samples { at, empty_plan }
 import ./rules/saved
 
-// Most tests plan for the bushbuck in year 12, when a single cell can make a link.
+// Most tests plan for the bushbuck in year 12, when a single cell of pioneers can make a link.
 pub fn open_with(plan: Plan) -> BrowserTab {
   tab = open_blank_tab()
   tab.resize(1440, 900)
   tab.store(:local, "plan", json.encode(saved.of(plan)))
   tab.visit("/")
+  tab.click("Quick pioneers")
   tab.click("Bushbuck")
   tab.type("Year", "12")
   tab

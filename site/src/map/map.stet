@@ -5,6 +5,7 @@ import ../state/brush
 import ../state/planner
 import ./hexes
 import ./plantings { OutOfRange, Plantings }
+import ./readout { Legend, Readout }
 import ./routes { PatchLabels, Routes }
 import ./terrain { Ground, OldForest }
 import ./warnings { KeyCellMarks, Spotlight }
@@ -21,6 +22,8 @@ pub view ForestMap() {
       <Surface/>
     </div>
   </Zoomable>
+  <Readout/>
+  <Legend/>
 }
 
 view Surface() {

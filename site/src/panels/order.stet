@@ -29,7 +29,7 @@ fn row_for(line: OrderLine) -> Row {
 
 pub view NurseryOrder() {
   live rows = planner.settled.order().filter(line => line.trees > 0).map(row_for)
-  live table = data_table.table(@rows, row => row.species, columns, is_paged: false)
+  live table = data_table.table(@rows, row => row.species, columns)
 
   <section class="panel order" aria-labelledby="order-title">
     <header>

@@ -3,6 +3,7 @@ import icons { Icon }
 import ../editors/mix_editor { MixEditor }
 import ../rules/catalog { MixId }
 import ../state/brush { Tool }
+import ../state/outlook
 import ../state/planner
 import ../wording
 import ./suggestion { SuggestButton }
@@ -47,6 +48,7 @@ view MixChoice(id: MixId) {
             "No altitude suits them all"
           }
         </small>
+        <Readiness mix={id}/>
       </span>
     </ToolButton>
     <button class="ghost icon small edit" aria-label="Edit {@mix.name}" data-tip="Edit this mix" on.click={@is_editing = true}>
@@ -54,6 +56,20 @@ view MixChoice(id: MixId) {
     </button>
   </div>
   if @is_editing { <MixEditor id={id} on.close={@is_editing = false}/> }
+}
+
+// When the mix is tall enough for the chosen animal, from the bottom of its range to the top.
+view Readiness(mix: MixId) {
+  (animal, entered) = (outlook.animal, planner.settled.catalog)
+  (lowest, highest) = entered.range(mix) else return
+  match (animal.first_use(entered, mix, lowest), animal.first_use(entered, mix, highest)) {
+    (none, _) => <small class="readiness never">"Too short for {animal.name}"</small>
+    (some(soonest), none) => <small class="readiness">"{animal.label}: year {soonest} or later"</small>
+    (some(soonest), some(latest)) => <small class="readiness">
+      "{animal.label}: year {soonest}"
+      if latest > soonest { "–{latest}" }
+    </small>
+  }
 }
 
 view ToolButton(tool: Tool, children: view(), ...button) {

@@ -26,7 +26,7 @@ fn row_for(species: Species) -> Row {
 
 pub view SpeciesTable() {
   var editing: Species? = none
-  live table = data_table.table(Species.all.map(species => row_for(species)), row => row.name, columns, is_paged: false)
+  live table = data_table.table(Species.all.map(species => row_for(species)), row => row.name, columns)
 
   <section class="panel species" aria-labelledby="species-title">
     <h2 id="species-title">"Species"</h2>

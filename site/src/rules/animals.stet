@@ -1,6 +1,7 @@
 // The animals, and which cells count as woodland for each of them.
-import ./catalog { MixId }
+import ./catalog { Catalog, MixId }
 import ./grid { Cell }
+import ./landscape { Altitude }
 import ./movement { Woods }
 import ./plan { Plan }
 import ./species { Year }
@@ -25,10 +26,10 @@ pub fn Animal.can_use(self, plan: Plan, cell: Cell, year: Year) -> Bool {
     or (canopy(plan, cell, year) is some(height) and @accepts(height))
 }
 
-// The first year in which a mix would be tall enough for the animal in this cell, if it ever would.
-pub fn Animal.first_use(self, plan: Plan, cell: Cell, mix: MixId) -> Year? {
+// The first year in which a mix would be tall enough for the animal at this altitude, if it ever would.
+pub fn Animal.first_use(self, catalog: Catalog, mix: MixId, altitude: Altitude) -> Year? {
   for year in 0..=species.last_year {
-    if @accepts(plan.catalog.canopy(mix, plan.landscape.altitude(cell), year)) { return year }
+    if @accepts(catalog.canopy(mix, altitude, year)) { return year }
   }
 
   none

@@ -12,7 +12,7 @@ pub type Tool = plant(MixId) | clear | look
 // A stroke belongs to the pointer that began it. `last` is none while that's off the map.
 data Stroke { pointer: Int, last: Cell? = none, refusal: (Cell, Refusal)? = none }
 
-pub var tool = Tool.plant(1)
+pub var tool = Tool.plant(2)
 pub var is_wide = false
 pub var cursor: Cell? = none
 var stroke: Stroke? = none

@@ -9,7 +9,7 @@ import ./planner
 type Playback = stopped | playing | paused
 
 pub var animal = Animal.colobus
-pub var year: Year = 22
+pub var year: Year = 25
 var playback = Playback.stopped
 var spotlit_cell: Cell? = none
 

@@ -1,0 +1,33 @@
+/* The zoom buttons sit at the end of this line. Its height is fixed so that nothing jumps. */
+.readout {
+  display: flex;
+  align-items: center;
+  height: 42px;
+  margin: 0;
+  padding-inline: 14px 120px;
+  overflow: hidden;
+  font-size: 0.9rem;
+  line-height: 1.3;
+}
+
+.legend {
+  display: flex;
+  flex-wrap: wrap;
+  gap: 2px 12px;
+  margin: 0;
+  padding: 0 14px 9px;
+  color: var(--muted-foreground);
+  font-size: 0.78rem;
+  list-style: none;
+}
+li { display: flex; align-items: center; gap: 5px; margin: 0 }
+i { width: 13px; height: 13px; border-radius: 4px }
+
+.old { background: var(--old-forest) }
+.tall { background: #5cb86b }
+.short { background: radial-gradient(#8fd06a 28%, #8b6642 34%) }
+.farmed { background: repeating-linear-gradient(60deg, var(--farm) 0 3px, var(--furrow) 0 4px) }
+.grazed { background: var(--grazing) }
+.unsuited { background: repeating-linear-gradient(-45deg, #cbc6ba 0 3px, #9a958c 0 4px) }
+.fragile { border: 2px solid var(--fragile) }
+.crossing { width: 16px; height: 0; border-top: 3px dotted #3c74e0; border-radius: 0 }

@@ -1,0 +1,71 @@
+// Under the map, a line about the cell that's pointed at, and a key to what's drawn.
+import ../rules/animals
+import ../rules/catalog { MixId }
+import ../rules/grid { Cell }
+import ../rules/species
+import ../state/brush
+import ../state/outlook
+import ../state/planner
+import ../wording
+
+pub view Readout() {
+  <p class="readout" role="status">
+    if brush.cursor is some(cell) {
+      <span>
+        <b>{grid.name_of(cell)}</b>
+        " · {wording.meters(planner.landscape.altitude(cell))} · {describe(cell)}"
+      </span>
+    } else {
+      <span class="muted">{hint(brush.tool)}</span>
+    }
+  </p>
+}
+
+table hint(tool: brush.Tool) -> Str {
+  :plant(_) => "Drag across open land to plant it. Each cell is a hectare, about 100 m across."
+  :clear    => "Drag across planted cells to clear them."
+  :look     => "Point at a cell to read about it. Zoom in, and drag to move the map."
+}
+
+fn describe(cell: Cell) -> Text {
+  plan = planner.current
+  if plan.plantings[cell] is some(mix)
+      and animals.canopy(plan, cell, outlook.year) is some(height) {
+    // This rounds down, so that trees never read as tall enough before they are.
+    meters = "{height / 100}.{height % 100 / 10} m"
+    weakness = if outlook.key_cells.has(cell) { " A link depends on it." } else { "" }
+    return "{plan.catalog.mixes[mix].name}, {meters} tall. {prospect(cell, mix)}{weakness}"
+  }
+
+  if plan.landscape.patch_at(cell) is some(patch) {
+    return "{patch.name} forest, {patch.cells.size} ha"
+  }
+
+  land = plan.landscape.land(cell).label
+  :plant(mix) = brush.tool else return land
+  match plan.objection(cell, mix) {
+    some(:out_of_range(misfit)) => "{land}, outside {misfit.label}'s range"
+    some(_) => "{land}, reserved by villagers"
+    none => "{land}. {plan.catalog.mixes[mix].name}: {prospect(cell, mix)}"
+  }
+}
+
+fn prospect(cell: Cell, mix: MixId) -> Text {
+  match outlook.animal.first_use(planner.current.catalog, mix, planner.landscape.altitude(cell)) {
+    some(year) => "The {outlook.animal.name} can use it from year {year}."
+    none => "Too short for the {outlook.animal.name}, even in year {species.last_year}."
+  }
+}
+
+pub view Legend() {
+  <ul class="legend" aria-label="Key to the map">
+    <li><i class="old"></i>"Old forest"</li>
+    <li><i class="tall"></i>"Tall enough"</li>
+    <li><i class="short"></i>"Too short"</li>
+    <li><i class="farmed"></i>"Farm"</li>
+    <li><i class="grazed"></i>"Grazing"</li>
+    <li><i class="unsuited"></i>"Wrong altitude"</li>
+    <li><i class="fragile"></i>"A link depends on it"</li>
+    <li><i class="crossing"></i>"Gap crossed"</li>
+  </ul>
+}

@@ -1,0 +1,31 @@
+import test_tabs { BrowserTab, css }
+import ../driving { open_with, point }
+import ../rules/samples { plan_with, quick_pioneers }
+
+with test_tabs
+
+fn reading(tab: BrowserTab, cell: Str) -> Text {
+  point(tab, cell)
+  tab.texts(css(".readout")).join("")
+}
+
+test "the readout describes each kind of cell" {
+  tab = open_with(plan_with(quick_pioneers, "K6"))
+  expect reading(tab, "K6")
+    == "K6 · 2,140 m · Quick pioneers, 8.6 m tall. The bushbuck can use it from year 2. A link depends on it."
+  expect reading(tab, "K5") == "K5 · 2,110 m · Mariam forest, 15 ha"
+  expect reading(tab, "M4") == "M4 · 2,160 m · Farm, reserved by villagers"
+  expect reading(tab, "F27") == "F27 · 2,700 m · Open land, outside Bisana's range"
+  tab.click("Colobus")
+  expect reading(tab, "K7")
+    == "K7 · 2,200 m · Open land. Quick pioneers: Too short for the colobus, even in year 30."
+}
+
+test "each mix says how soon it's of use to the chosen animal" {
+  tab = open_with(plan_with(quick_pioneers, "K6"))
+  tab.click("Colobus")
+
+  // Church forest grows 52.5 cm a year at 2,000 m, and 77% of that at 2,700 m.
+  expect tab.texts(css(".mix-2 .readiness")) == ["Colobus: year 20–25"]
+  expect tab.texts(css(".mix-1 .readiness")) == ["Too short for colobus"]
+}
