@@ -1,6 +1,7 @@
 // A planner for woodland corridors. README.md says how its folders fit together.
 import widgets/toasts
 import widgets/tooltips
+import ./commands
 import ./map/map { ForestMap }
 import ./panels/animal_picker { AnimalPicker }
 import ./panels/key_cells { KeyCells }
@@ -12,7 +13,7 @@ import ./panels/top_bar { TopBar }
 import ./panels/years { Years }
 
 view Page() {
-  <div class="page">
+  <div class="page" on.keydown={commands.press(event)}>
     <TopBar/>
     <main>
       <div class="planting"><Palette/><SupplyMeter/></div>

@@ -3,6 +3,7 @@
 svg { display: block; max-width: 100%; height: auto }
 
 #surface { position: absolute; width: 100%; inset: 0; cursor: crosshair; touch-action: none; will-change: transform }
+#surface:focus-visible { outline-offset: -3px }
 #surface.looking { cursor: inherit; touch-action: inherit }
 
 .cursor {

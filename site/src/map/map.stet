@@ -33,6 +33,8 @@ view Surface() {
     viewBox="0 0 {hexes.width} {hexes.height}"
     role="application"
     aria-label="Cells of the map"
+    tabindex="0"
+    on.keydown={press_key(event)}
     on.pointerdown={press(event)}
     on.pointermove={brush.move(event.id, cell_under(event))}
     on.pointerup={brush.release(event.id)}
@@ -54,6 +56,21 @@ fn press(event: PointerEvent) {
   // Otherwise the frame around the map would take the drag, and pan.
   event.stop_propagation()
   brush.press(event.id, cell_under(event))
+}
+
+fn press_key(event: KeyEvent) {
+  if event.ctrl or event.meta or event.alt { return }
+  match event.key {
+    "ArrowLeft" => brush.nudge(0, -1)
+    "ArrowRight" => brush.nudge(0, 1)
+    "ArrowUp" => brush.nudge(-1, 0)
+    "ArrowDown" => brush.nudge(1, 0)
+    "Enter" | " " => brush.dab()
+    else => return
+  }
+
+  event.prevent_default()
+  event.stop_propagation()
 }
 
 fn cell_under(event: PointerEvent) -> Cell? {

@@ -1,6 +1,7 @@
 // The page's title, and what can be done to the plan as a whole.
 import icons { Icon }
 import ../state/planner
+import ./help { HelpButton }
 import ./plan_actions { PlanActions }
 
 pub view TopBar() {
@@ -28,5 +29,6 @@ pub view TopBar() {
       <Icon name={icons.redo_2}/>
     </button>
     <PlanActions/>
+    <HelpButton/>
   </header>
 }

@@ -9,6 +9,9 @@ import ./planner
 
 pub type Tool = plant(MixId) | clear | look
 
+// The keyboard counts as a pointer, with an id that no real one has.
+const keyboard = -2
+
 // A stroke belongs to the pointer that began it. `last` is none while that's off the map.
 data Stroke { pointer: Int, last: Cell? = none, refusal: (Cell, Refusal)? = none }
 
@@ -54,6 +57,20 @@ pub fn move(pointer: Int, cell: Cell?) {
 
 pub fn release(pointer: Int) {
   if @stroke?.pointer == pointer { finish() }
+}
+
+// Moves the cursor for the arrow keys. It first appears in the middle of the map.
+pub fn nudge(down: Int, across: Int) {
+  @cursor = match @cursor {
+    some(cell) => grid.cell_at(grid.row_of(cell) + down, grid.column_of(cell) + across) else cell
+    none => grid.cell_at(grid.rows / 2, grid.columns / 2)
+  }
+}
+
+// Uses the tool once, at the cursor.
+pub fn dab() {
+  press(keyboard, @cursor)
+  finish()
 }
 
 fn apply(cell: Cell) {

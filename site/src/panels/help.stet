@@ -1,0 +1,39 @@
+// How to use the page, and how it works things out.
+import icons { Icon }
+import widgets/dialog
+import widgets/shortcuts
+import ../commands
+
+pub view HelpButton() {
+  var is_open = false
+
+  <button class="ghost icon" aria-label="Help" data-tip="Help" on.click={@is_open = true}>
+    <Icon name={icons.circle_question_mark}/>
+  </button>
+  if @is_open {
+    <dialog.Dialog aria-label="How it works" on.close={@is_open = false}>
+      <div class="stack">
+        <header>
+          <h2>"How it works"</h2>
+          <button on.click={@is_open = false}>"Close"</button>
+        </header>
+        <p>
+          <b>"Paint. "</b>
+          "Choose a mix, and drag it across open land. Farms, villages and grazing land are reserved, and every species in a mix has to suit the altitude."
+        </p>
+        <p>
+          <b>"Let it grow. "</b>
+          "Everything is planted in year 0. An animal uses a cell once the trees' average height is enough for it, and crosses only so much open ground at a time. Farms and villages count as open ground."
+        </p>
+        <p>
+          <b>"Make it safe. "</b>
+          "A red outline marks a planted cell that's the only way across. These are ranked by how many pairs of patches would be parted if the cell failed."
+        </p>
+        <p class="muted">"The landscape, and the figures for its trees and animals, are made up."</p>
+        <h3>"Keys"</h3>
+        <p>"On the map, the arrows move from cell to cell, and Enter or Space paints."</p>
+        <shortcuts.Sheet commands={commands.all}/>
+      </div>
+    </dialog.Dialog>
+  }
+}
