@@ -3,6 +3,7 @@ import widgets/toasts
 import widgets/tooltips
 import ./commands
 import ./map/map { ForestMap }
+import ./map/readout { Legend, Readout }
 import ./panels/animal_picker { AnimalPicker }
 import ./panels/key_cells { KeyCells }
 import ./panels/order { NurseryOrder }
@@ -16,9 +17,12 @@ view Page() {
   <div class="page" on.keydown={commands.press(event)}>
     <TopBar/>
     <main>
-      <div class="planting"><Palette/><SupplyMeter/></div>
-      <div class="board"><ForestMap/><Years/></div>
-      <div class="findings"><AnimalPicker/><KeyCells/></div>
+      <div class="workbench">
+        <div class="planting"><Palette/><SupplyMeter/></div>
+        <div class="board"><ForestMap/><Readout/></div>
+        <div class="growth"><Legend/><Years/></div>
+        <div class="findings"><AnimalPicker/><KeyCells/></div>
+      </div>
       <div class="tables"><NurseryOrder/><SpeciesTable/></div>
     </main>
     <toasts.ToastList/>

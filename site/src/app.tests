@@ -11,3 +11,17 @@ test "each kind of land is drawn where it lies" {
     expect drawn.contains(hexes.shape(at(name))) and not drawn.contains(hexes.shape(at("K6")))
   }
 }
+
+test "the page fits a phone, a tablet and a laptop" {
+  tab = open_tab("/")
+  for width in [360, 768, 1024, 1366] {
+    tab.resize(width, 800)
+    expect not tab.overflows_horizontally(css("html"))
+    expect tab.bounding_box(css("#surface")).width > F64(width) / 2.0
+  }
+}
+
+test "no run of clicks and keys makes the page panic" {
+  set_time_limit(120s)
+  open_tab("/").run_random_steps(60)
+}

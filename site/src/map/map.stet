@@ -5,7 +5,6 @@ import ../state/brush
 import ../state/planner
 import ./hexes
 import ./plantings { OutOfRange, Plantings }
-import ./readout { Legend, Readout }
 import ./routes { PatchLabels, Routes }
 import ./terrain { Ground, OldForest }
 import ./warnings { KeyCellMarks, Spotlight }
@@ -22,8 +21,6 @@ pub view ForestMap() {
       <Surface/>
     </div>
   </Zoomable>
-  <Readout/>
-  <Legend/>
 }
 
 view Surface() {

@@ -31,3 +31,7 @@ i { width: 13px; height: 13px; border-radius: 4px }
 .unsuited { background: repeating-linear-gradient(-45deg, #cbc6ba 0 3px, #9a958c 0 4px) }
 .fragile { border: 2px solid var(--fragile) }
 .crossing { width: 16px; height: 0; border-top: 3px dotted #3c74e0; border-radius: 0 }
+
+@media (width < 600px) {
+  .readout { height: 56px; padding-inline-start: 10px; font-size: 0.76rem; line-height: 1.15 }
+}

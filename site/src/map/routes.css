@@ -1,7 +1,7 @@
 path { fill: none; stroke-linecap: round }
-.casing { stroke: #fff; stroke-width: 5.5; opacity: 0.9 }
-.walk, .leap { stroke: var(--group); stroke-width: 3 }
-.leap { stroke-dasharray: 0.1 5.5; stroke-width: 3.4 }
+.casing { stroke: #fff; stroke-width: 4.2; opacity: 0.9 }
+.walk, .leap { stroke: var(--group); stroke-width: 2.2 }
+.leap { stroke-dasharray: 0.1 5; stroke-width: 3 }
 
 .traveler { transition: translate 0.8s ease-in-out }
 .traveler circle { fill: #fff; stroke: var(--group); stroke-width: 1.5 }

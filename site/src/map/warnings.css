@@ -1,6 +1,6 @@
 .halo, .key-cells { fill: none; stroke-linejoin: round }
-.halo { stroke: #fff; stroke-width: 5 }
-.key-cells { stroke: var(--fragile); stroke-width: 2.6 }
+.halo { stroke: #fff; stroke-width: 3.8 }
+.key-cells { stroke: var(--fragile); stroke-width: 2 }
 
 .rank circle { fill: var(--fragile); stroke: #fff; stroke-width: 1.5 }
 .rank text { fill: #fff; font-size: 10.5px; font-weight: 700; text-anchor: middle }

@@ -1,4 +1,4 @@
-.mixes { display: grid; grid-template-columns: repeat(auto-fit, minmax(11.5rem, 1fr)); gap: 6px }
+.mixes { display: grid; grid-template-columns: repeat(auto-fit, minmax(10rem, 1fr)); gap: 6px }
 .mix { position: relative; display: grid }
 .edit { position: absolute; inset: 3px 2px auto auto; width: 24px; min-width: 0; height: 24px; min-height: 0; color: var(--muted-foreground) }
 .choice .readiness { color: var(--primary-text) }
@@ -17,3 +17,9 @@
 
 .tools { display: grid; grid-template-columns: 1fr 1fr; gap: 6px }
 .tools [aria-pressed="true"] { border-color: var(--primary); box-shadow: 0 0 0 1px var(--primary) }
+
+@media (width < 480px) {
+  .swatch { width: 8px; height: 100%; border-radius: 4px }
+  .swatch > :global(svg) { display: none }
+  .edit { inset: auto 2px 20px auto }
+}

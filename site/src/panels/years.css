@@ -17,22 +17,31 @@ input { align-self: center; width: calc(100% - 100% / 31 + 16px); margin: 0 calc
 .names li { margin: 0; color: var(--muted-foreground); font-size: 11.5px; line-height: 16px }
 
 .chart { position: relative; cursor: ew-resize; touch-action: pan-y; user-select: none }
-.band { position: absolute; container-type: inline-size }
+.band {
+  --tint: light-dark(var(--group), color-mix(in oklab, var(--group), white 25%));
+  --strength: 22%;
+  position: absolute;
+  container-type: inline-size;
+}
 .band:not(.linked) { background: linear-gradient(var(--border) 0 0) center / 100% 3px no-repeat }
 .band > div {
   position: absolute;
   inset: 1px;
   overflow: hidden;
-  padding-inline: 6px;
+  padding-inline: 4px;
   border-radius: 5px;
-  background: var(--group);
-  color: #fff;
+  border-inline-start: 3px solid var(--tint);
+  background: color-mix(in oklab, var(--tint) var(--strength), var(--card));
   font-size: 12px;
   line-height: 28px;
   white-space: nowrap;
 }
+.band.current { --strength: 42% }
 @container (width < 260px) {
-  .band span { display: none }
+  .area { display: none }
+}
+@container (width < 136px) {
+  .since { display: none }
 }
 @container (width < 26px) {
   .band > div { padding: 0; text-align: center }
@@ -44,11 +53,17 @@ input { align-self: center; width: calc(100% - 100% / 31 + 16px); margin: 0 calc
 .marker {
   position: absolute;
   inset-block: -3px;
-  border: 2px solid var(--foreground);
-  border-radius: 6px;
-  background: #fff3;
+  background: linear-gradient(var(--primary-text) 0 0) center / 2px 100% no-repeat;
+  opacity: 0.8;
   pointer-events: none;
 }
 
 .axis { position: relative; grid-column: 2; height: 16px }
 .axis span { position: absolute; display: flex; justify-content: center; color: var(--muted-foreground); font-size: 11px }
+
+@media (width < 480px) {
+  .years { grid-template-columns: 3.6rem minmax(0, 1fr) }
+  .now { grid-column: 1 / -1 }
+  input { grid-column: 2 }
+  .names { grid-column: 1 }
+}

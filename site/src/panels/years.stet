@@ -86,6 +86,7 @@ view BandBar(band: Band) {
   <div
     class="band group-{band.group.leader}"
     class.linked={@size > 1}
+    class.current={band.from <= outlook.year <= band.to}
     style.top="{band.top * row_pixels}px"
     style.height="{@size * row_pixels}px"
     style.left="{percent(band.from)}%"
@@ -94,9 +95,8 @@ view BandBar(band: Band) {
     if @size > 1 {
       <div role="img" aria-label={@story} data-tip={@story}>
         <b>"{@size}"</b>
-        <span>
-          " linked from year {band.from} · {band.group.hectares(outlook.patches)} ha of old forest"
-        </span>
+        <span class="since">" linked from year {band.from}"</span>
+        <span class="area">" · {band.group.hectares(outlook.patches)} ha of old forest"</span>
       </div>
     }
   </div>
