@@ -1,6 +1,9 @@
 import test_tabs { css, open_tab }
+import ./driving { open_with, stroke }
 import ./map/hexes
-import ./rules/samples { at }
+import ./rules/catalog
+import ./rules/grid
+import ./rules/samples { at, empty_plan }
 
 with test_tabs
 
@@ -24,4 +27,24 @@ test "the page fits a phone, a tablet and a laptop" {
 test "no run of clicks and keys makes the page panic" {
   set_time_limit(120s)
   open_tab("/").run_random_steps(60)
+}
+
+test "a map that's planted all over can still be worked on" {
+  set_time_limit(120s)
+  var plan = empty_plan()
+  plan.supply = 1_000_000
+  for cell in grid.all_cells {
+    for mix in catalog.all_mixes {
+      plan.plant(cell, mix) catch _ { continue }
+    }
+  }
+
+  tab = open_with(plan)
+  tab.type("Year", "30")
+  tab.click("Hornbill")
+  expect tab.texts(css(".score")) == ["10/10", "10/10", "10/10", "10/10"]
+  tab.click("Erase")
+  stroke(tab, "Q14 Q15 Q16 Q17 Q18 Q19")
+  tab.click("Undo")
+  expect tab.is_visible("{plan.planted_cells().size} ha planted")
 }

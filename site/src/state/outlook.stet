@@ -20,7 +20,9 @@ pub live groups = links.groups(@woods, @patches)
 pub live linked_groups = @groups.filter(group => group.is_linked())
 pub live weak = weak_links.weak_links(@woods, @patches, planner.current.planted_cells())
 pub live key_cells = @weak.flat_map(link => link.cells)
-pub live spotlight: WeakLink? = @weak.first_where(link => link.cells.any(cell => cell == @spotlit_cell))
+
+pub live spotlight: WeakLink? =
+  @weak.first_where(link => link.cells.any(cell => cell == @spotlit_cell))
 
 pub fn toggle_spotlight(link: WeakLink) {
   @spotlit_cell = if @spotlight == link { none } else { link.cells[0] }

@@ -39,3 +39,14 @@ test "a link appears as it's painted, and goes when it's erased" {
   stroke(tab, "K6")
   expect linked_on_map(tab) == ""
 }
+
+test "planted trees are drawn larger as they grow" {
+  tab = open_with(plan_with(quick_pioneers, "K6"))
+  radii = [0, 3, 12].map(year => {
+    tab.type("Year", "{year}")
+    path = tab.attribute(css(".mix-1 .crown"), "d") else ""
+    path.split('a').list()[1].cut(' ').0.to_float() else panic("an arc begins with its radius")
+  })
+
+  expect radii[0] < radii[1] < radii[2]
+}
