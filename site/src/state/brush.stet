@@ -31,7 +31,13 @@ fn reach(cell: Cell) -> List<Cell> {
 }
 
 pub fn press(pointer: Int, cell: Cell?) {
-  // A second finger, or a press whose release was never heard, ends the stroke before it.
+  // A second finger means a pinch, so the first wasn't meant to paint.
+  if @stroke is some(ongoing) and ongoing.pointer != pointer {
+    @stroke = none
+    planner.abandon()
+    return toasts.show("To pinch or move the map, choose Look.")
+  }
+
   finish()
   @stroke = Stroke { pointer }
   move(pointer, cell)
@@ -69,6 +75,7 @@ pub fn nudge(down: Int, across: Int) {
 
 // Uses the tool once, at the cursor.
 pub fn dab() {
+  finish()
   press(keyboard, @cursor)
   finish()
 }

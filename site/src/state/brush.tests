@@ -85,3 +85,35 @@ test "undoing in the middle of a stroke takes back what it has planted so far" {
   tab.pointer_up()
   expect pioneers(tab) == "I5"
 }
+
+test "a pinch plants nothing" {
+  tab = open_empty()
+  (first, second, end) = (place_of("K6"), place_of("M12"), place_of("M14"))
+  tab.finger_down(css("#surface"), first.0, first.1)
+  expect pioneers(tab) == "K6"
+  tab.finger_down(css("#surface"), second.0, second.1, finger: 2)
+  tab.finger_move(css("#surface"), end.0, end.1, finger: 2)
+  tab.finger_up(finger: 2)
+  tab.finger_up()
+  expect pioneers(tab) == "" and tab.is_disabled("Undo")
+}
+
+test "a stroke that the browser interrupts is kept as far as it got" {
+  tab = open_empty()
+  (x, y) = place_of("K6")
+  tab.finger_down(css("#surface"), x, y)
+  tab.cancel_touch()
+  point(tab, "I6")
+  expect pioneers(tab) == "K6" and tab.is_enabled("Undo")
+}
+
+test "a double click doesn't zoom, and a right click doesn't plant" {
+  tab = open_empty()
+  tab.click("Wide brush")
+  before = tab.bounding_box(css("#surface"))
+  tab.right_click(css("#surface"))
+  expect pioneers(tab) == ""
+  tab.double_click(css("#surface"))
+  test_tabs.wait(1s)
+  expect pioneers(tab) != "" and tab.bounding_box(css("#surface")) == before
+}

@@ -36,6 +36,9 @@ pub fn settle() {
   keep()
 }
 
+// Takes back all that has been planted or cleared since the last step.
+pub fn abandon() { @current = @settled }
+
 pub fn set_supply(supply: Supply) {
   var next = @current
   next.supply = supply
