@@ -29,7 +29,9 @@ pub view HelpButton() {
           <b>"Make it safe. "</b>
           "A red outline marks a planted cell that's the only way across. These are ranked by how many pairs of patches would be parted if the cell failed."
         </p>
-        <p class="muted">"The landscape, and the figures for its trees and animals, are made up."</p>
+        <p class="muted">
+          "The landscape, and the figures for its trees and animals, are made up."
+        </p>
         <h3>"Keys"</h3>
         <p>"On the map, the arrows move from cell to cell, and Enter or Space paints."</p>
         <shortcuts.Sheet commands={commands.all}/>

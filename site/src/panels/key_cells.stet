@@ -17,7 +17,9 @@ pub view KeyCells() {
     } else if outlook.weak.is_empty() {
       <p class="muted">"No link depends on a single planted cell."</p>
     } else {
-      <p class="muted">"Each is the only way across. Those that link the most pairs of patches come first."</p>
+      <p class="muted">
+        "Each is the only way across. Those that link the most pairs of patches come first."
+      </p>
       <ol>
         for i, link in outlook.weak key link.cells[0] { <li><Entry rank={i + 1} link={link}/></li> }
       </ol>

@@ -51,7 +51,12 @@ view MixChoice(id: MixId) {
         <Readiness mix={id}/>
       </span>
     </ToolButton>
-    <button class="ghost icon small edit" aria-label="Edit {@mix.name}" data-tip="Edit this mix" on.click={@is_editing = true}>
+    <button
+      class="ghost icon small edit"
+      aria-label="Edit {@mix.name}"
+      data-tip="Edit this mix"
+      on.click={@is_editing = true}
+    >
       <Icon name={icons.pencil}/>
     </button>
   </div>
@@ -62,9 +67,12 @@ view MixChoice(id: MixId) {
 view Readiness(mix: MixId) {
   (animal, entered) = (outlook.animal, planner.settled.catalog)
   (lowest, highest) = entered.range(mix) else return
+
   match (animal.first_use(entered, mix, lowest), animal.first_use(entered, mix, highest)) {
     (none, _) => <small class="readiness never">"Too short for {animal.name}"</small>
-    (some(soonest), none) => <small class="readiness">"{animal.label}: year {soonest} or later"</small>
+    (some(soonest), none) => <small class="readiness">
+      "{animal.label}: year {soonest} or later"
+    </small>
     (some(soonest), some(latest)) => <small class="readiness">
       "{animal.label}: year {soonest}"
       if latest > soonest { "–{latest}" }

@@ -18,10 +18,19 @@ pub view SupplyMeter() {
         <p class="danger" role="alert">"{(-@left).with_commas()} too many"</p>
       }
     </div>
-    <progress aria-label="Supply used" class.over={@left < 0} max={max(planner.current.supply, 1)} value={@needed}></progress>
+    <progress
+      aria-label="Supply used"
+      class.over={@left < 0}
+      max={max(planner.current.supply, 1)}
+      value={@needed}
+    ></progress>
     <label class="supply">
       "Supply"
-      <input inputmode="numeric" value={planner.current.supply} on.change={planner.set_supply(value)}/>
+      <input
+        inputmode="numeric"
+        value={planner.current.supply}
+        on.change={planner.set_supply(value)}
+      />
     </label>
   </section>
 }

@@ -57,7 +57,11 @@ fn opening_year(plan: Plan, animal: Animal, route: Attempt) -> Year {
 fn best_choice(plan: Plan, animal: Animal, cell: Cell) -> Choice? {
   altitude = plan.landscape.altitude(cell)
   allowed = catalog.all_mixes.filter(mix => plan.objection(cell, mix) is none)
-  choices = allowed.filter_map(mix => Choice { mix, year: try animal.first_use(plan.catalog, mix, altitude) })
+  choices = allowed.filter_map(mix => Choice {
+    mix,
+    year: try animal.first_use(plan.catalog, mix, altitude),
+  })
+
   choices.min_by(choice => choice.year)
 }
 

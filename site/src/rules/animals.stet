@@ -26,7 +26,8 @@ pub fn Animal.can_use(self, plan: Plan, cell: Cell, year: Year) -> Bool {
     or (canopy(plan, cell, year) is some(height) and @accepts(height))
 }
 
-// The first year in which a mix would be tall enough for the animal at this altitude, if it ever would.
+// The first year in which a mix would be tall enough for the animal at this altitude, if it ever
+// would.
 pub fn Animal.first_use(self, catalog: Catalog, mix: MixId, altitude: Altitude) -> Year? {
   for year in 0..=species.last_year {
     if @accepts(catalog.canopy(mix, altitude, year)) { return year }

@@ -5,7 +5,12 @@ import ./grid
 import ./plan { Plan }
 
 // The cells of each starting mix.
-const cells_by_mix = ["J5 J6 J7 K6 K7 J12 K13 P11 Q12 R12", "", "L7 M8", "O23 O24 O25 O26 F26 F27 F28 F29"]
+const cells_by_mix = [
+  "J5 J6 J7 K6 K7 J12 K13 P11 Q12 R12",
+  "",
+  "L7 M8",
+  "O23 O24 O25 O26 F26 F27 F28 F29",
+]
 
 pub fn example_plan() -> Plan {
   var example = Plan(generator.generate(1), catalog.starting_catalog(), 60_000)

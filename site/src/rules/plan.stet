@@ -49,6 +49,13 @@ pub fn Plan.planted_cells(self) -> List<Cell> {
 }
 
 pub fn Plan.order(self) -> List<nursery.OrderLine> {
+  // After the losses, there are enough of each species for its share of every planted cell.
+  claim every species: Species {
+    percents = @plantings.filter_map(mix => mix).sum(mix => @catalog.mixes[mix].share(species))
+    result[Int(species)].seedlings * (100 - @catalog.profile(species).loss)
+      >= percents * nursery.trees_per_cell
+  }
+
   nursery.order(@catalog, @plantings.filter_map(mix => mix))
 }
 

@@ -27,7 +27,9 @@ pub fn weak_links(woods: Woods, patches: [Patch], planted: [Cell]) -> List<WeakL
     }
   }
 
-  found.sort_by(link => (-link.lost_pairs, -link.cut_off(patches).sum(piece => piece.hectares(patches))))
+  found.sort_by(
+    link => (-link.lost_pairs, -link.cut_off(patches).sum(piece => piece.hectares(patches)))
+  )
   found
 }
 
