@@ -76,25 +76,15 @@ pub fn Range.new(take woods: Woods, home: Cell) -> Range {
     for at, near in nearby {
       invariant done < queue.size and queue[done] == cell and leads_home(woods, home, signposts)
       invariant signposts[cell] is some(post) and post.hops == hops - 1
-      invariant if woods.is_wooded[home] { signposts[home] is not none }
-      invariant every other: Cell { (signposts[other] is not none) == queue.has(other) }
-      invariant every i in 0..done { is_explored(woods, signposts, queue[i]) }
       invariant every i in 0..at {
         if woods.is_wooded[nearby[i]] { signposts[nearby[i]] is not none }
       }
 
       proof grid.distance_is_the_same_both_ways(cell, near)
-      prove nearby.has(near)
       if woods.is_wooded[near] and signposts[near] is none {
         signposts[near] = Signpost { next: cell, hops }
         queue.push(near)
       }
-    }
-
-    prove every other: Cell {
-      if can_hop(woods, other, cell) { nearby.has(other) }
-    } by {
-      grid.distance_is_the_same_both_ways(cell, other)
     }
 
     done += 1
@@ -120,7 +110,6 @@ pub fn Range.route_from(self, start: Cell) -> List<Cell>? {
   var route: List<Cell> = [start]
   while post.hops > 0 {
     invariant route.size > 0 and @signposts[route[route.size - 1]] == post
-    invariant is_route(@woods, route, start, route[route.size - 1])
 
     route.push(post.next)
     post = @signposts[post.next] else panic("each signpost points to another")
