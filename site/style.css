@@ -44,7 +44,13 @@
   background: var(--card);
 }
 .panel h2 { margin: 0; font-family: var(--font-heading); font-size: 1.2rem }
-.panel > header { display: flex; flex-wrap: wrap; align-items: baseline; justify-content: space-between; gap: 4px 8px }
+.panel > header {
+  display: flex;
+  flex-wrap: wrap;
+  align-items: baseline;
+  justify-content: space-between;
+  gap: 4px 8px;
+}
 .panel small { color: var(--muted-foreground) }
 .panel p { margin: 0 }
 

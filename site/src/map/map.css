@@ -2,7 +2,14 @@
 .map { position: relative; background: var(--paper); user-select: none }
 svg { display: block; max-width: 100%; height: auto }
 
-#surface { position: absolute; width: 100%; inset: 0; cursor: crosshair; touch-action: none; will-change: opacity }
+#surface {
+  position: absolute;
+  width: 100%;
+  inset: 0;
+  cursor: crosshair;
+  touch-action: none;
+  will-change: opacity;
+}
 #surface:focus-visible { outline-offset: -3px }
 #surface.looking { cursor: inherit; touch-action: inherit }
 

@@ -27,20 +27,15 @@ fn circles(stands: [Stand], scale: F64) -> Text {
     center = hexes.center(stand.cell)
     for (x, y) in trunks {
       radius = crown_radius(stand.height) * scale * (0.75 + 0.4 * rng.float())
-      path.add(
-        circle(
-          F64(center.x) + x + 3.0 * rng.float() - 1.5,
-          F64(center.y) + y + 3.0 * rng.float() - 1.5,
-          radius,
-        )
-      )
+      (stray_x, stray_y) = (3.0 * rng.float() - 1.5, 3.0 * rng.float() - 1.5)
+      path.add(circle(F64(center.x) + x + stray_x, F64(center.y) + y + stray_y, radius))
     }
   }
 
   path
 }
 
-fn crown_radius(height: Int) -> F64 { 1.5 + 0.3 * F64(min(height, 2000)).sqrt() / 2.5 }
+fn crown_radius(height: Int) -> F64 { 1.5 + 0.12 * F64(min(height, 2000)).sqrt() }
 
 fn circle(x: F64, y: F64, radius: F64) -> Text {
   r = radius.to_fixed(1)

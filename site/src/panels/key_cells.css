@@ -1,4 +1,12 @@
-ol { display: grid; gap: 6px; max-height: 24.5rem; margin: -2px; padding: 2px; overflow-y: auto; list-style: none }
+ol {
+  display: grid;
+  gap: 6px;
+  max-height: 24.5rem;
+  margin: -2px;
+  padding: 2px;
+  overflow-y: auto;
+  list-style: none;
+}
 li { display: grid; margin: 0 }
 p { font-size: 0.9rem }
 

@@ -1,6 +1,14 @@
 .mixes { display: grid; grid-template-columns: repeat(auto-fit, minmax(10rem, 1fr)); gap: 6px }
 .mix { position: relative; display: grid }
-.edit { position: absolute; inset: 3px 2px auto auto; width: 24px; min-width: 0; height: 24px; min-height: 0; color: var(--muted-foreground) }
+.edit {
+  position: absolute;
+  inset: 3px 2px auto auto;
+  width: 24px;
+  min-width: 0;
+  height: 24px;
+  min-height: 0;
+  color: var(--muted-foreground);
+}
 .choice .readiness { color: var(--primary-text) }
 .choice .never { color: light-dark(#a8431a, #f0a080) }
 

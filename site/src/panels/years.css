@@ -59,7 +59,13 @@ input { align-self: center; width: calc(100% - 100% / 31 + 16px); margin: 0 calc
 }
 
 .axis { position: relative; grid-column: 2; height: 16px }
-.axis span { position: absolute; display: flex; justify-content: center; color: var(--muted-foreground); font-size: 11px }
+.axis span {
+  position: absolute;
+  display: flex;
+  justify-content: center;
+  color: var(--muted-foreground);
+  font-size: 11px;
+}
 
 @media (width < 480px) {
   .years { grid-template-columns: 3.6rem minmax(0, 1fr) }

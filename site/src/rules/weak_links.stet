@@ -2,7 +2,7 @@
 import ./grid { Cell }
 import ./landscape { Patch }
 import ./links { Group }
-import ./movement { Range, Woods, can_travel, is_route }
+import ./movement { Range, Woods, can_travel }
 
 // If any one of `cells` fails, a group falls into `pieces`, and this many pairs of patches are
 // parted.

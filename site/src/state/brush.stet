@@ -15,6 +15,7 @@ const keyboard = -2
 // A stroke belongs to the pointer that began it. `last` is none while that's off the map.
 data Stroke { pointer: Int, last: Cell? = none, refusal: (Cell, Refusal)? = none }
 
+// This is Church forest, which suits most of the map and grows tall enough for every animal.
 pub var tool = Tool.plant(2)
 pub var is_wide = false
 pub var cursor: Cell? = none

@@ -79,7 +79,7 @@ fn follow_other_tab() {
 task report_damage {
   if @stored.is_unreadable {
     toasts.show(
-      "Your saved plan couldn't be read, so this is a new one.",
+      "Your saved plan couldn't be read, so this is the example.",
       kind: :error,
       duration: 0s,
     )
