@@ -16,6 +16,7 @@ test "a plan outlasts a reload, and so does an undo" {
 test "two tabs share a plan, and one can't undo the other's work" {
   first = open_empty()
   second = open_tab("/")
+  second.click("Quick pioneers")
   stroke(first, "K6")
   stroke(second, "K7")
   expect pioneers(first) == "K6 K7" and pioneers(second) == "K6 K7"
