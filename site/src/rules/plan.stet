@@ -49,11 +49,13 @@ pub fn Plan.planted_cells(self) -> List<Cell> {
 }
 
 pub fn Plan.order(self) -> List<nursery.OrderLine> {
-  // After the losses, there are enough of each species for its share of every planted cell.
+  // After the losses, there's enough of each species for its share of every planted cell, and one
+  // seedling fewer wouldn't do. Shares and survival are both in percent.
   claim every species: Species {
-    percents = @plantings.filter_map(mix => mix).sum(mix => @catalog.mixes[mix].share(species))
-    result[Int(species)].seedlings * (100 - @catalog.profile(species).loss)
-      >= percents * nursery.trees_per_cell
+    shares = @plantings.filter_map(mix => mix).sum(mix => @catalog.mixes[mix].share(species))
+    survival = 100 - @catalog.profile(species).loss
+    ordered = result[Int(species)].seedlings
+    (ordered - 1) * survival < shares * nursery.trees_per_cell <= ordered * survival
   }
 
   nursery.order(@catalog, @plantings.filter_map(mix => mix))
