@@ -1,5 +1,5 @@
 import test_tabs { css }
-import ../driving { cells_drawn, open_empty, open_with, stroke }
+import ../driving { cells_drawn, open_empty, open_with, place_of, stroke }
 import ../rules/samples { church_forest, plan_with, quick_pioneers }
 
 with test_tabs
@@ -12,6 +12,11 @@ test "key cells are ranked in the list and marked on the map" {
   expect tab.is_visible("Losing it cuts off Mariam")
   expect cells_drawn(tab, ".key-cells") == "K6 M10 Q12"
   expect tab.texts(css("#surface .rank")) == ["1", "2", "3"]
+  for i, name in ["M10", "K6", "Q12"] {
+    (x, y) = place_of(name)
+    badge = tab.attribute(css("#surface .rank", text: "{i + 1}"), "transform")
+    expect badge == "translate({(x + 11.0).to_fixed(0)} {(y - 13.0).to_fixed(0)})"
+  }
 }
 
 test "a corridor's cells are listed together, from the year that it opens" {

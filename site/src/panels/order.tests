@@ -19,6 +19,8 @@ test "the order lists each species that's planted, and downloads as it's shown" 
   expect tab.is_visible("3,560 to order")
     and tab.is_visible("56,440 left")
     and tab.is_visible("3 ha planted")
+  expect tab.attribute(css("progress"), "value") == "3560"
+    and tab.attribute(css("progress"), "max") == "60000"
   tab.click("Download CSV")
   expect tab.downloads()[0].text().lines()[1..] == [
     "Wanza,Cordia africana,600,25,800",

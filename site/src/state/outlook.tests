@@ -15,6 +15,26 @@ test "each animal has its own links, on the map and in its score" {
   expect tab.texts(css(".score")) == ["0/10", "3/10", "5/10", "6/10"]
   tab.click("Colobus")
   expect linked_on_map(tab) == "" and tab.count(css(".traveler")) == 0
+  tab.type("Year", "1")
+  expect tab.texts(css(".score")) == ["0/10", "0/10", "5/10", "6/10"]
+}
+
+test "each animal's needs are stated" {
+  expect open_empty().texts(css(".animals small")) == [
+    "No gaps · 10 m trees",
+    "100 m gaps · 2 m trees",
+    "200 m gaps · 6 m trees",
+    "300 m gaps · 12 m trees",
+  ]
+}
+
+test "a patch's name lies on its heart, in its group's color" {
+  tab = open_with(plan_with(quick_pioneers, "K6 Q12"))
+  for (name, heart, group) in [("Mikael", "I9", 0), ("Selassie", "T14", 1)] {
+    center = hexes.center(at(heart))
+    expect tab.attribute(css(".patch.group-{group}", text: name), "transform")
+      == "translate({center.x} {center.y})"
+  }
 }
 
 test "a route walks through woodland, and leaps the gap" {
