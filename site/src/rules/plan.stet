@@ -36,6 +36,10 @@ spec fn suits(catalog: Catalog, mix: MixId, altitude: Int) -> Bool {
 }
 
 pub fn Plan.new(take landscape: Landscape, take catalog: Catalog, supply: Supply) -> Plan {
+  claim result.landscape == Frozen.of(old landscape)
+  claim result.catalog == old catalog and result.supply == supply
+  claim every cell: Cell { result.plantings[cell] is none }
+
   Plan {
     landscape: Frozen.of(landscape),
     catalog,
@@ -45,6 +49,8 @@ pub fn Plan.new(take landscape: Landscape, take catalog: Catalog, supply: Supply
 }
 
 pub fn Plan.planted_cells(self) -> List<Cell> {
+  claim every cell: Cell { result.has(cell) == (@plantings[cell] is not none) }
+
   all_cells.filter(cell => @plantings[cell] is not none)
 }
 
@@ -58,10 +64,24 @@ pub fn Plan.order(self) -> List<nursery.OrderLine> {
     (ordered - 1) * survival < shares * nursery.trees_per_cell <= ordered * survival
   }
 
+  // There's one line for each species and no others, and it shows the figures that it came from.
+  claim result.size == Species.all.size
+  claim every species: Species {
+    shares = @plantings.filter_map(mix => mix).sum(mix => @catalog.mixes[mix].share(species))
+    line = result[Int(species)]
+    line.species == species
+      and line.loss == @catalog.profile(species).loss
+      and line.trees * 100 == shares * nursery.trees_per_cell
+  }
+
   nursery.order(@catalog, @plantings.filter_map(mix => mix))
 }
 
-pub fn Plan.seedlings(self) -> Int { seedlings_for(@catalog, @plantings) }
+pub fn Plan.seedlings(self) -> Int {
+  claim result == @order().sum(line => line.seedlings)
+
+  seedlings_for(@catalog, @plantings)
+}
 
 fn seedlings_for(catalog: Catalog, plantings: [MixId?]) -> Int {
   nursery.total_seedlings(catalog, plantings.filter_map(mix => mix))
@@ -86,9 +106,14 @@ pub fn Plan.plant(edit self, cell: Cell, mix: MixId) {
   claim succeeds == (old @objection(cell, mix) is none and is_affordable)
   claim if succeeds { identical(self, Plan { ..old self, plantings: wanted }) }
   claim if fails { identical(self, old self) }
+  claim every other: Cell {
+    @plantings[other] == if succeeds and other == cell { some(mix) } else { old @plantings[other] }
+  }
 
-  // Planting never takes an order over the supply.
+  // Planting never takes an order over the supply, or adds to one that's over it already.
   claim if old @seedlings() <= old @supply { @seedlings() <= @supply }
+  spec ordered_before = old @order().sum(line => line.seedlings)
+  claim @order().sum(line => line.seedlings) <= max(@supply, ordered_before)
 
   if @objection(cell, mix) is some(refusal) { fail refusal }
   plantings = with_planting(@plantings, cell, mix)
@@ -105,6 +130,7 @@ fn with_planting(take plantings: List<MixId?>, cell: Cell, mix: MixId) -> List<M
 }
 
 pub fn Plan.clear(edit self, cell: Cell) {
+  claim identical(self, Plan { ..old self, plantings: @plantings })
   claim every other: Cell {
     @plantings[other] == if other == cell { none } else { old @plantings[other] }
   }
@@ -114,7 +140,7 @@ pub fn Plan.clear(edit self, cell: Cell) {
 
 // Changes the species and mixes, and clears the cells that their mixes no longer suit.
 pub fn Plan.revise(edit self, take catalog: Catalog) {
-  claim @catalog == old catalog
+  claim identical(self, Plan { ..old self, catalog: old catalog, plantings: @plantings })
   claim every cell: Cell {
     @plantings[cell] == match old @plantings[cell] {
       some(mix) if suits(@catalog, mix, @landscape.altitude(cell)) => some(mix)

@@ -44,3 +44,9 @@ test "narrowing a species' range clears just the cells that it no longer suits" 
   plan.revise(catalog)
   expect plan.planted_cells() == [at("K6"), at("L7")]
 }
+
+test "erasing a cell returns its seedlings, and leaves the rest of the plan" {
+  var plan = plan_with(quick_pioneers, "K6 K7")
+  plan.clear(at("K7"))
+  expect plan == plan_with(quick_pioneers, "K6") and plan.seedlings() == 706 + 445
+}
