@@ -16,6 +16,8 @@ const lowest_altitude = 1700.0
 const highest_altitude = 3100.0
 
 pub fn generate(seed: Seed) -> Landscape {
+  claim result.seed == seed
+
   var rng = random.new(seed)
   altitudes = raise_hills(seed)
   var land = List.filled(cell_count, Land.open)

@@ -13,6 +13,7 @@ pub fn seedlings_for(trees: Size, loss: Loss) -> Int {
   // The campaign never gets fewer seedlings than it wants trees, nor any of a tree that it doesn't.
   claim result >= trees
   claim if trees == 0 { result == 0 }
+  claim result <= trees * 100
 
   (trees * 100).ceil_div(100 - loss)
 }
@@ -36,5 +37,19 @@ pub fn order(catalog: Catalog, planted: [MixId]) -> List<OrderLine> {
 }
 
 pub fn total_seedlings(catalog: Catalog, planted: [MixId]) -> Int {
+  // Every cell gets at least a seedling for each of its trees, and at worst a hundred.
+  claim planted.size * trees_per_cell <= result <= planted.size * trees_per_cell * 100
+
+  proof cells_are_shared_out(catalog, planted)
   order(catalog, planted).sum(line => line.seedlings)
+}
+
+proof fn cells_are_shared_out(entered: Catalog, planted: [MixId]) {
+  claim Species.all.sum(species => planted.sum(mix => entered.mixes[mix].share(species)))
+    == planted.size * 100
+
+  if planted.last() is some(last) {
+    catalog.shares_make_a_whole(entered.mixes[last])
+    cells_are_shared_out(entered, planted[..planted.size - 1])
+  }
 }

@@ -27,7 +27,7 @@ pub type Plan {
     if @plantings[cell] is some(mix) { suits(@catalog, mix, @landscape.altitude(cell)) }
   }
 
-spec fn suits(catalog: Catalog, mix: MixId, altitude: Int) -> Bool {
+pub spec fn suits(catalog: Catalog, mix: MixId, altitude: Int) -> Bool {
   every species: Species {
     if catalog.mixes[mix].shares[Int(species)] > 0 {
       catalog.profiles[Int(species)].lowest <= altitude <= catalog.profiles[Int(species)].highest
@@ -84,6 +84,9 @@ pub fn Plan.seedlings(self) -> Int {
 }
 
 fn seedlings_for(catalog: Catalog, plantings: [MixId?]) -> Int {
+  // The largest supply is enough for any plan, even one that loses 99 seedlings in 100.
+  claim if plantings.size <= cell_count { result <= largest_supply }
+
   nursery.total_seedlings(catalog, plantings.filter_map(mix => mix))
 }
 

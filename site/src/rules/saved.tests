@@ -1,5 +1,7 @@
+import ./catalog { Mix }
 import ./model { Scatter }
 import ./samples { at, plan_with, quick_pioneers }
+import ./species { Profile }
 
 test "a plan reads back as it was, whatever its supply" (
   seed: Seed,
@@ -24,4 +26,19 @@ test "a file that breaks a rule isn't read" {
   ] {
     expect from_json(text.replace(from, to)) is none
   }
+}
+
+test "the dearest plan there can be reads back, with its edited species and mixes" {
+  var edited = catalog.starting_catalog()
+  for edit profile in edited.profiles {
+    profile = Profile { ..profile, lowest: 0, highest: 5000, loss: 99 }
+  }
+
+  edited.mixes[3] = Mix { name: "\"ዝግባ\" & co", shares: [1, 2, 3, 4, 5, 6, 79] }
+  var original = Plan(generator.generate(landscape.last_seed), edited, plan.largest_supply)
+  open = grid.all_cells.filter(cell => original.landscape.land(cell) == :open)
+  for cell in open { original.plant(cell, 3) }
+  original.supply = 0
+  expect original.seedlings() == open.size * 100_000
+  expect from_json(json.encode(of(original)))?.restore() == original
 }
