@@ -23,6 +23,13 @@ pub fn center(cell: Cell) -> Point {
   }
 }
 
+// The cells that the rules take to touch are those that are drawn side by side.
+pub proof fn touching_cells_are_drawn_so(a: Cell, b: Cell) {
+  across = (center(a).x - center(b).x).abs()
+  down = (center(a).y - center(b).y).abs()
+  claim grid.touches(a, b) == (a != b and across <= cell_width and down <= row_height)
+}
+
 // The cell whose center is nearest, unless the point is off the map.
 pub fn cell_under(x: F64, y: F64) -> Cell? {
   row = ((y - F64(margin)) / F64(row_height)).to_int_clamped(0, grid.rows - 1)
