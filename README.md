@@ -37,8 +37,12 @@ Where the brief is silent, these were decided:
 - **The figures are made up.** The species and animals are real, but the numbers aren't field data.
 - **A cell** is a hexagon of one hectare, and should end up with 1,000 trees. Old forest can't be
   planted. Everything is planted in year 0, and followed to year 30.
-- **Trees** grow steadily to their full height, and more slowly above 2,000 m. A planted cell is
-  woodland for an animal once its trees' average height is enough. Old forest always is.
+- **Trees** grow steadily to their full height. Above 2,000 m they lose 1% of their entered growth
+  for each whole 30 m, so they keep 100% at 2,029 m, 99% at 2,030 m and 80% at 2,600 m.
+- **Heights are rounded down** to a whole centimeter, first for each species and then for a mix's
+  average, which is weighted by the shares. So rounding can delay a link, and never brings one
+  forward. A planted cell is woodland for an animal once that average reaches the animal's height.
+  Old forest always is.
 - **A gap** is the number of cells between two wooded ones, by the shortest way. All open ground is
   alike, so an animal crosses a farm or a village as readily as bare land.
 - **Only planted cells are flagged as weak,** since old forest is taken to stay standing. They're

@@ -29,7 +29,20 @@ pub fn Animal.can_use(self, plan: Plan, cell: Cell, year: Year) -> Bool {
 // The first year in which a mix would be tall enough for the animal at this altitude, if it ever
 // would.
 pub fn Animal.first_use(self, catalog: Catalog, mix: MixId, altitude: Altitude) -> Year? {
+  claim every year: Year {
+    (catalog.canopy(mix, altitude, year) >= @least_canopy * 100)
+      == (result is some(first) and first <= year)
+  }
+
   for year in 0..=species.last_year {
+    prove every later: Year {
+      if year <= later {
+        catalog.canopy(mix, altitude, year) <= catalog.canopy(mix, altitude, later)
+      }
+    } by {
+      catalog.canopies_only_grow(mix, altitude, altitude, year, later)
+    }
+
     if @accepts(catalog.canopy(mix, altitude, year)) { return year }
   }
 

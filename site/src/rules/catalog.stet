@@ -47,16 +47,84 @@ pub fn Catalog.misfit(self, mix: MixId, altitude: Altitude) -> Species? {
 
 // The lowest and highest altitudes that suit all of a mix's species, if any do.
 pub fn Catalog.range(self, mix: MixId) -> (Altitude, Altitude)? {
+  claim every altitude: Altitude {
+    (@misfit(mix, altitude) is none) == (result is some((low, high)) and low <= altitude <= high)
+  }
+
   profiles = @mixes[mix].species().map(species => @profile(species))
   lowest = try profiles.map(profile => profile.lowest).max()
   highest = try profiles.map(profile => profile.highest).min()
   if lowest <= highest { (lowest, highest) } else { none }
 }
 
-// The average height of a mix's trees, in centimeters.
+// The average height of a mix's trees, in centimeters, rounded down.
 pub fn Catalog.canopy(self, mix: MixId, altitude: Altitude, year: Year) -> Int {
+  spec hundred_trees = Species.all.sum(
+    species => @mixes[mix].shares[Int(species)] * @profiles[Int(species)].height(altitude, year)
+  )
+  claim result * 100 <= hundred_trees < (result + 1) * 100
+
   Species.all.sum(species => @mixes[mix].share(species) * @profile(species).height(altitude, year))
     / 100
+}
+
+// A canopy is no lower than the shortest species in its mix, and no higher than the tallest.
+pub proof fn canopy_is_among_its_trees(
+  catalog: Catalog,
+  mix: MixId,
+  altitude: Altitude,
+  year: Year,
+  least: Int,
+  most: Int,
+) {
+  require every species: Species {
+    if catalog.mixes[mix].share(species) > 0 {
+      least <= catalog.profile(species).height(altitude, year) <= most
+    }
+  }
+
+  claim least <= catalog.canopy(mix, altitude, year) <= most
+
+  weighted_sum_is_between(
+    catalog.mixes[mix],
+    Species.all.map(kind => catalog.profile(kind).height(altitude, year)),
+    least,
+    most,
+  )
+}
+
+proof fn weighted_sum_is_between(mix: Mix, heights: [Int], least: Int, most: Int) {
+  require heights.size == species_count
+  require every kind: Species {
+    if mix.share(kind) > 0 { least <= heights[Int(kind)] <= most }
+  }
+
+  claim least * 100 <= Species.all.sum(kind => mix.share(kind) * heights[Int(kind)]) <= most * 100
+
+  shares_make_a_whole(mix)
+  prove every kind: Species {
+    mix.share(kind) * least <= mix.share(kind) * heights[Int(kind)] <= mix.share(kind) * most
+  }
+}
+
+// A canopy is at least as high if it's older, or lower down.
+pub proof fn Catalog.canopies_only_grow(
+  self,
+  mix: MixId,
+  high: Altitude,
+  low: Altitude,
+  early: Year,
+  late: Year,
+) {
+  require low <= high and early <= late
+  claim @canopy(mix, high, early) <= @canopy(mix, low, late)
+
+  prove every kind: Species {
+    share = @mixes[mix].share(kind)
+    share * @profile(kind).height(high, early) <= share * @profile(kind).height(low, late)
+  } by {
+    species.trees_only_grow(@profile(kind), high, low, early, late)
+  }
 }
 
 // These figures are plausible, but they're made up. A planner enters their own.
