@@ -17,8 +17,11 @@ pub spec fn is_route(woods: Woods, route: [Cell], from: Cell, to: Cell) -> Bool 
     and every i in 1..route.size { can_hop(woods, route[i - 1], route[i]) }
 }
 
+// Unlike a list in the code, this can be of any length, so any two can be joined.
+pub spec data Journey { stops: [Cell] }
+
 pub spec fn can_travel(woods: Woods, from: Cell, to: Cell) -> Bool {
-  any route: List<Cell> { is_route(woods, route, from, to) }
+  any journey: Journey { is_route(woods, journey.stops, from, to) }
 }
 
 // Says which cell to hop to next on the way home, and how many hops are left.
@@ -100,10 +103,12 @@ pub fn Range.route_from(self, start: Cell) -> List<Cell>? {
     none => not can_travel(@woods, start, @home)
   }
 
-  prove every way: List<Cell> {
-    if is_route(@woods, way, start, @home) { @signposts[start] is not none }
+  claim (result is not none) == can_travel(@woods, start, @home)
+
+  prove every way: Journey {
+    if is_route(@woods, way.stops, start, @home) { @signposts[start] is not none }
   } by {
-    routes_have_signposts(self, way, start, 0)
+    routes_have_signposts(self, way, start)
   }
 
   var post = try @signposts[start]
@@ -115,13 +120,49 @@ pub fn Range.route_from(self, start: Cell) -> List<Cell>? {
     post = @signposts[post.next] else panic("each signpost points to another")
   }
 
+  proof a_route_is_a_way(@woods, Journey { stops: route }, start, @home)
   route
 }
 
 // The search misses nothing, since every stop on any route home has a signpost.
-proof fn routes_have_signposts(range: Range, route: [Cell], start: Cell, stop: Size) {
-  require is_route(range.woods, route, start, range.home) and stop < route.size
-  claim range.signposts[route[stop]] is not none
+proof fn routes_have_signposts(range: Range, way: Journey, start: Cell) {
+  require is_route(range.woods, way.stops, start, range.home)
+  decreases way.stops.size
+  claim range.signposts[start] is not none
 
-  if stop + 1 < route.size { routes_have_signposts(range, route, start, stop + 1) }
+  if way.stops.size > 1 {
+    routes_have_signposts(range, Journey { stops: way.stops[1..] }, way.stops[1])
+  }
+}
+
+pub proof fn a_route_is_a_way(woods: Woods, journey: Journey, from: Cell, to: Cell) {
+  require is_route(woods, journey.stops, from, to)
+  claim can_travel(woods, from, to)
+}
+
+// A way there is also a way back.
+pub proof fn travel_goes_both_ways(woods: Woods, from: Cell, to: Cell) {
+  require can_travel(woods, from, to)
+  claim can_travel(woods, to, from)
+
+  prove every way: Journey {
+    if is_route(woods, way.stops, from, to) { can_travel(woods, to, from) }
+  } by {
+    a_route_is_a_way(woods, Journey { stops: way.stops.reversed() }, to, from)
+  }
+}
+
+pub proof fn travel_joins_up(woods: Woods, from: Cell, via: Cell, to: Cell) {
+  require can_travel(woods, from, via) and can_travel(woods, via, to)
+  claim can_travel(woods, from, to)
+
+  prove every first: Journey {
+    every second: Journey {
+      if is_route(woods, first.stops, from, via) and is_route(woods, second.stops, via, to) {
+        can_travel(woods, from, to)
+      }
+    }
+  } by {
+    a_route_is_a_way(woods, Journey { stops: first.stops + second.stops[1..] }, from, to)
+  }
 }
