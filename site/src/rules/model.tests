@@ -28,6 +28,14 @@ fn open_cells_between(a: Cell, b: Cell) -> Int {
   down + max(0, halves - down) / 2 - 1
 }
 
+// The patches that are in each group, in order.
+pub fn groups(plan: Plan, wooded: [Cell], widest_gap: Int) -> List<List<Int>> {
+  pairs = linked_pairs(plan, wooded, widest_gap)
+  ids = List.filled_by(plan.landscape.patches.size, id => id)
+  firsts = ids.filter(id => pairs.all(pair => pair.1 != id))
+  firsts.map(first => ids.filter(id => id == first or pairs.has((first, id))))
+}
+
 // Every pair of patches that's linked, with the lower id first.
 pub fn linked_pairs(plan: Plan, wooded: [Cell], widest_gap: Int) -> List<(Int, Int)> {
   var sets = graph.UnionFind.new()

@@ -46,3 +46,31 @@ test "losing each planted cell in turn gives the same answer" (
     expect listed == if lost == 0 { [] } else { [lost] }
   }
 }
+
+test "each entry has the pieces that the model finds, and the worst come first" (
+  seed: Seed,
+  attempts: Scatter,
+  animal: Animal,
+) {
+  plan = model.scattered_plan(seed, attempts)
+  patches = plan.landscape.patches
+  wooded = grid.all_cells.filter(cell => animal.can_use(plan, cell, 30))
+  whole = model.groups(plan, wooded, animal.widest_gap)
+  found = mature_links(plan, animal)
+  var harms = List<(Int, Int)>()
+  for i, link in found {
+    expect found[..i].all(earlier => earlier.pieces != link.pieces)
+    for cell in link.cells {
+      after = model.groups(plan, wooded.filter(other => other != cell), animal.widest_gap)
+      expect link.pieces.map(piece => piece.members.map(id => Int(id)))
+        == after.filter(piece => not whole.has(piece))
+    }
+
+    areas = link.pieces.map(piece => piece.members.sum(id => patches[id].cells.size)).sorted()
+    expect link.cut_off(patches).map(piece => piece.hectares(patches)).sorted()
+      == areas[..areas.size - 1]
+    harms.push((link.lost_pairs, areas[..areas.size - 1].sum()))
+  }
+
+  expect harms == harms.sorted().reversed()
+}
