@@ -166,3 +166,14 @@ pub proof fn travel_joins_up(woods: Woods, from: Cell, via: Cell, to: Cell) {
     a_route_is_a_way(woods, Journey { stops: first.stops + second.stops[1..] }, from, to)
   }
 }
+
+// More woodland never closes a way.
+pub proof fn travel_survives_growth(young: Woods, grown: Woods, from: Cell, to: Cell) {
+  require young.widest_gap == grown.widest_gap
+  require every cell: Cell { if young.is_wooded[cell] { grown.is_wooded[cell] } }
+  claim if can_travel(young, from, to) { can_travel(grown, from, to) }
+
+  prove every way: Journey { if is_route(young, way.stops, from, to) { can_travel(grown, from, to) } } by {
+    a_route_is_a_way(grown, way, from, to)
+  }
+}
