@@ -2,7 +2,8 @@
 import ./catalog { Catalog, MixId }
 import ./grid { Cell }
 import ./landscape { Altitude }
-import ./movement { Woods }
+import ./links { PatchId }
+import ./movement { Journey, Woods, can_travel }
 import ./plan { Plan }
 import ./species { Year }
 
@@ -67,5 +68,69 @@ pub fn Animal.woods(self, plan: Plan, year: Year) -> Woods {
   Woods {
     is_wooded: List.filled_by(grid.cell_count, cell => @can_use(plan, cell, year)),
     widest_gap: @widest_gap,
+  }
+}
+
+// A patch's heart can stand for all of it. Two patches are linked just when the animal can get from
+// any cell of one to any cell of the other.
+pub proof fn hearts_stand_for_patches(
+  plan: Plan,
+  animal: Animal,
+  year: Year,
+  a: PatchId,
+  b: PatchId,
+  from: Cell,
+  to: Cell,
+) {
+  patches = plan.landscape.patches
+
+  require a < patches.size and patches[a].cells.has(from)
+  require b < patches.size and patches[b].cells.has(to)
+
+  woods = animal.woods(plan, year)
+  claim links.are_linked(woods, patches, a, b) == can_travel(woods, from, to)
+
+  (here, there) = (patches[a].heart, patches[b].heart)
+  prove every i, cell in patches[a].cells { can_travel(woods, here, cell) } by {
+    one_piece_can_be_crossed(woods, patches[a].cells, i)
+  }
+
+  prove every i, cell in patches[b].cells { can_travel(woods, there, cell) } by {
+    one_piece_can_be_crossed(woods, patches[b].cells, i)
+  }
+
+  movement.travel_goes_both_ways(woods, here, from)
+  movement.travel_goes_both_ways(woods, there, to)
+  if a == b {
+    movement.travel_joins_up(woods, from, here, to)
+  } else if can_travel(woods, here, there) {
+    movement.travel_joins_up(woods, from, here, there)
+    movement.travel_joins_up(woods, from, there, to)
+  } else if can_travel(woods, from, to) {
+    movement.travel_joins_up(woods, here, from, to)
+    movement.travel_joins_up(woods, here, to, there)
+  }
+}
+
+proof fn one_piece_can_be_crossed(woods: Woods, cells: [Cell], last: Size) {
+  require last < cells.size and landscape.is_one_piece(cells, cells[0])
+  require every cell in cells { woods.is_wooded[cell] }
+  claim every i in 0..=last { can_travel(woods, cells[0], cells[i]) }
+
+  if last == 0 {
+    movement.a_route_is_a_way(woods, Journey { stops: [cells[0]] }, cells[0], cells[0])
+  } else {
+    one_piece_can_be_crossed(woods, cells, last - 1)
+    prove every earlier in 0..last {
+      if grid.touches(cells[earlier], cells[last]) { can_travel(woods, cells[0], cells[last]) }
+    } by {
+      movement.a_route_is_a_way(
+        woods,
+        Journey { stops: [cells[earlier], cells[last]] },
+        cells[earlier],
+        cells[last],
+      )
+      movement.travel_joins_up(woods, cells[0], cells[earlier], cells[last])
+    }
   }
 }

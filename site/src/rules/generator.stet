@@ -22,13 +22,36 @@ pub fn generate(seed: Seed) -> Landscape {
   altitudes = raise_hills(seed)
   var land = List.filled(cell_count, Land.open)
   patches = grow_patches(edit land, edit rng)
-  for _ in 0..village_count { settle_village(edit land, edit rng) }
+  for _ in 0..village_count {
+    invariant land.size == cell_count
+      and every patch in patches { is_remnant(land, patch.cells, patch.heart) }
+
+    settle_village(edit land, edit rng)
+  }
+
   for _ in 0..pasture_count {
+    invariant land.size == cell_count
+      and every patch in patches { is_remnant(land, patch.cells, patch.heart) }
+
     _ = spread(edit land, clearing(land, edit rng), :grazing, rng.between(12, 22), edit rng)
   }
 
   ground = all_cells.map(cell => Ground { altitude: altitudes[cell], land: land[cell] })
-  Landscape { seed, ground, patches }
+  prove every cell: Cell { all_cells[cell] == cell and ground[cell].land == land[cell] }
+  Landscape(seed, ground, patches)
+}
+
+spec fn is_remnant(land: [Land], cells: [Cell], heart: Cell) -> Bool {
+  land.size == cell_count
+    and landscape.is_one_piece(cells, heart)
+    and every cell in cells { land[cell] == :forest }
+}
+
+// Only open land is changed.
+spec fn keeps_marks(before: [Land], after: [Land]) -> Bool {
+  before.size == cell_count
+    and after.size == cell_count
+    and every cell: Cell { before[cell] == :open or after[cell] == before[cell] }
 }
 
 // The land rises to the northeast, with hills on the way. Altitudes are in whole tens of meters.
@@ -50,8 +73,15 @@ fn raise_hills(seed: Seed) -> List<Altitude> {
 
 // The patches are named from west to east.
 fn grow_patches(edit land: List<Land>, edit rng: Rng) -> List<Patch> {
+  require land.size == cell_count
+  claim land.size == cell_count
+  claim every patch in result { is_remnant(land, patch.cells, patch.heart) }
+
   var remnants = List<List<Cell>>()
   for _ in patch_names {
+    invariant land.size == cell_count
+      and every cells in remnants { cells.size > 0 and is_remnant(land, cells, cells[0]) }
+
     heart = clearing(land, edit rng)
     remnants.push(spread(edit land, heart, :forest, rng.between(4, 15), edit rng))
   }
@@ -63,12 +93,18 @@ fn grow_patches(edit land: List<Land>, edit rng: Rng) -> List<Patch> {
 }
 
 fn settle_village(edit land: List<Land>, edit rng: Rng) {
+  require land.size == cell_count
+  claim keeps_marks(old land, land)
+
   fields = spread(edit land, clearing(land, edit rng), :farm, rng.between(20, 32), edit rng)
   for cell in fields[..min(2, fields.size)] { land[cell] = :village }
 }
 
 // Tries a few open cells away from the map's edge, and picks the one with the most room around it.
 fn clearing(land: [Land], edit rng: Rng) -> Cell {
+  require land.size == cell_count
+  claim land[result] == :open
+
   taken = all_cells.filter(cell => land[cell] != :open)
   free = all_cells.filter(cell => is_inland(cell) and is_free(land, cell, []))
   rng.sample(free, 7).max_by(cell => taken.map(other => distance(cell, other)).min() else 0)
@@ -88,15 +124,33 @@ fn is_free(land: [Land], cell: Cell, own_cells: [Cell]) -> Bool {
 
 // Marks up to `size` cells in one piece, and returns them with `start` first.
 fn spread(edit land: List<Land>, start: Cell, kind: Land, size: Int, edit rng: Rng) -> List<Cell> {
+  require land.size == cell_count and land[start] == :open
+  claim keeps_marks(old land, land) and landscape.is_one_piece(result, start)
+  claim every cell in result { (old land)[cell] == :open and land[cell] == kind }
+
   var cells: List<Cell> = [start]
   land[start] = kind
   while cells.size < size {
-    // A cell is listed once for each marked neighbor, which keeps the shape compact.
-    edge = cells.flat_map(grid.neighbors).filter(cell => is_free(land, cell, cells))
+    invariant keeps_marks(old land, land) and landscape.is_one_piece(cells, start)
+    invariant every cell in cells { (old land)[cell] == :open and land[cell] == kind }
+
+    edge = neighbors_of(cells).filter(cell => is_free(land, cell, cells))
     next = rng.sample(edge, 2).min_by(cell => distance(start, cell)) else break
+    prove any i in 0..cells.size { grid.touches(cells[i], next) }
     land[next] = kind
     cells.push(next)
   }
 
   cells
+}
+
+// A cell is listed once for each of these that it touches, which keeps a spreading shape compact.
+fn neighbors_of(cells: [Cell]) -> List<Cell> {
+  claim every near in result {
+    any i in 0..cells.size { grid.touches(cells[i], near) }
+  }
+
+  var found = List<Cell>()
+  for cell in cells { found.append(grid.neighbors(cell)) }
+  found
 }

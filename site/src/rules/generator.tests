@@ -57,3 +57,20 @@ test "the first landscape never changes" {
     """
   expect generate(1).ground.sum(ground => ground.altitude) == 1624220
 }
+
+// The drawing leaves out the hearts, each cell's altitude, and whatever the first seed never meets.
+fn fingerprint(seed: Seed) -> u32 {
+  landscape = generate(seed)
+  var print = u32(0)
+  for ground in landscape.ground {
+    print = print *% 31 +% u32(ground.altitude + Int(ground.land))
+  }
+
+  for cell in landscape.patches.flat_map(patch => patch.cells) { print = print *% 31 +% u32(cell) }
+  print
+}
+
+test "other landscapes never change either" {
+  expect [1, 2, 777, 5000, 9999].map(seed => fingerprint(seed))
+    == [399875836, 1516238979, 2821773020, 4149274538, 1375514062]
+}

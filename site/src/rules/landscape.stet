@@ -23,8 +23,30 @@ pub const last_seed = 9999
 // The same seed always makes the same landscape, so a saved plan needs only this.
 pub type Seed = Int where 1 <= it <= last_seed
 
-pub data Landscape { seed: Seed, ground: List<Ground>, patches: List<Patch> }
-  where ground.size == cell_count
+pub type Landscape {
+  pub readonly seed: Seed,
+  pub readonly ground: List<Ground>,
+  pub readonly patches: List<Patch>,
+} where ground.size == cell_count
+  claim every patch in @patches { is_forest_in_one_piece(@ground, patch) }
+
+pub fn Landscape.new(seed: Seed, take ground: List<Ground>, take patches: List<Patch>) -> Landscape {
+  require ground.size == cell_count
+  proved require every patch in patches { is_forest_in_one_piece(ground, patch) }
+
+  Landscape { seed, ground, patches }
+}
+
+pub spec fn is_forest_in_one_piece(ground: [Ground], patch: Patch) -> Bool {
+  ground.size == cell_count and is_one_piece(patch.cells, patch.heart) and every cell in patch.cells { ground[cell].land == :forest }
+}
+
+// The cells begin with the heart, and each of the others touches an earlier one.
+pub spec fn is_one_piece(cells: [Cell], heart: Cell) -> Bool {
+  cells.size > 0
+    and cells[0] == heart
+    and every later in 1..cells.size { any earlier in 0..later { grid.touches(cells[earlier], cells[later]) } }
+}
 
 pub fn Landscape.land(self, cell: Cell) -> Land { @ground[cell].land }
 
