@@ -25,6 +25,51 @@ test "advice joins groups, and none of its cells can be left out" (
   }
 }
 
+fn wooded_cells(plan: Plan, animal: Animal, year: Year) -> List<Cell> {
+  all_cells.filter(cell => animal.can_use(plan, cell, year))
+}
+
+fn could_be_wooded(plan: Plan, animal: Animal, cell: Cell) -> Bool {
+  catalog.all_mixes.any(mix => {
+    plan.objection(cell, mix) is none
+      and plan.catalog.canopy(mix, plan.landscape.altitude(cell), 30) >= animal.least_canopy * 100
+  })
+}
+
+type Rounds = Int where 0 <= it <= 8
+
+// The first links are a cell or two long, so this takes some advice first, to get to longer ones.
+fn after_advice(take plan: Plan, animal: Animal, rounds: Rounds) -> Plan {
+  for _ in 0..rounds {
+    plan = next_link(plan, animal).plan catch _ { break }
+  }
+
+  plan
+}
+
+test "advice has as few cells as a plain search needs, and is given whenever that finds a way" (
+  seed: Seed,
+  attempts: Scatter,
+  animal: Animal,
+  rounds: Rounds,
+  has_ceiling: Bool,
+) {
+  set_time_limit(120s)
+  var plan = model.scattered_plan(seed, attempts)
+  if has_ceiling {
+    // With nothing growing above 2,500 m, some links have to go round, and some can't be made.
+    var narrowed = plan.catalog
+    for edit profile in narrowed.profiles { profile.highest = min(profile.highest, 2500) }
+    plan.revise(narrowed)
+  }
+
+  plan = after_advice(plan, animal, rounds)
+  wooded = wooded_cells(plan, animal, 30)
+  plantable = all_cells.filter(cell => not wooded.has(cell) and could_be_wooded(plan, animal, cell))
+  advised = some(next_link(plan, animal).cells.size) catch _ { none }
+  expect advised == model.fewest_to_link(plan, wooded, plantable, animal.widest_gap)
+}
+
 test "the first landscape can be wholly linked for any animal, within the supply" (animal: Animal) {
   var plan = empty_plan()
   while group_count(plan, animal) > 1 { plan = next_link(plan, animal).plan }

@@ -56,3 +56,38 @@ pub fn linked_pairs(plan: Plan, wooded: [Cell], widest_gap: Int) -> List<(Int, I
 
   pairs
 }
+
+// The fewest of the `plantable` cells that would link two patches that are apart. From each group,
+// this finds all that can be reached by planting no cell, then one, then two, and so on.
+pub fn fewest_to_link(plan: Plan, wooded: [Cell], plantable: [Cell], widest_gap: Int) -> Int? {
+  patches = plan.landscape.patches
+  var fewest: Int? = none
+  for group in groups(plan, wooded, widest_gap) {
+    own = group.flat_map(id => patches[id].cells)
+    others = patches.flat_map(patch => patch.cells).filter(cell => not own.has(cell))
+    var woods_left: List<Cell> = wooded, open_left: List<Cell> = plantable, latest = own
+    for planted in 0..(fewest else plantable.size + 1) {
+      var reached = List<Cell>()
+      while not latest.is_empty() {
+        reached.extend(latest)
+        latest = take_near(edit woods_left, latest, widest_gap)
+      }
+
+      if reached.any(cell => others.has(cell)) {
+        fewest = planted
+        break
+      }
+
+      latest = take_near(edit open_left, reached, widest_gap)
+    }
+  }
+
+  fewest
+}
+
+// Takes out the cells that are one hop from some cell of `from`.
+fn take_near(edit cells: List<Cell>, from: [Cell], widest_gap: Int) -> List<Cell> {
+  near = cells.filter(cell => from.any(other => open_cells_between(cell, other) <= widest_gap))
+  cells.retain(cell => not near.has(cell))
+  near
+}
