@@ -2,8 +2,8 @@
 import ./animals { Animal }
 import ./catalog { MixId }
 import ./grid { Cell, all_cells }
-import ./links
-import ./movement { Range, Woods }
+import ./links { Group }
+import ./movement { Woods }
 import ./plan { Plan }
 import ./species { Year, last_year }
 
@@ -16,7 +16,7 @@ pub type NoAdvice = all_linked | no_way | too_few_seedlings
 data Choice { mix: MixId, year: Year }
 
 // A route that the search has got as far as `cell` with, and what has to be planted on it.
-data Attempt { start: Cell, cell: Cell, cost: Int, to_plant: List<Cell> }
+data Attempt { cell: Cell, cost: Int, to_plant: List<Cell> }
 
 // This is so much more than a year of waiting that the fewest cells always win.
 const cost_of_a_cell = 100_000
@@ -40,18 +40,23 @@ pub fn next_link(plan: Plan, animal: Animal) -> Advice {
     planted.plant(cell, choice.mix) catch _ { fail NoAdvice.too_few_seedlings }
   }
 
-  Advice { year: opening_year(planted, animal, best), plan: planted, cells: best.to_plant }
+  year = opening_year(planted, animal, groups) else panic("the search ends at another group")
+  Advice { plan: planted, cells: best.to_plant, year }
 }
 
-// The route may also rely on earlier plantings, which can be slower than the new ones.
-fn opening_year(plan: Plan, animal: Animal, route: Attempt) -> Year {
-  for year in 0..last_year {
-    if Range(animal.woods(plan, year), route.start).route_from(route.cell) is not none {
-      return year
-    }
+// The first year in which patches from two of the `former` groups are linked. That can wait on
+// earlier plantings, but not on those that only lead to the rest of either group.
+fn opening_year(plan: Plan, animal: Animal, former: [Group]) -> Year? {
+  for year in 0..=last_year {
+    groups = links.groups(animal.woods(plan, year), plan.landscape.patches)
+    if groups.any(group => not fits_in_one(group, former)) { return year }
   }
 
-  last_year
+  none
+}
+
+fn fits_in_one(group: Group, others: [Group]) -> Bool {
+  others.any(other => group.members.all(id => other.members.has(id)))
 }
 
 fn best_choice(plan: Plan, animal: Animal, cell: Cell) -> Choice? {
@@ -69,7 +74,7 @@ fn best_choice(plan: Plan, animal: Animal, cell: Cell) -> Choice? {
 fn search(woods: Woods, choices: [Choice?], start: Cell, hearts: [Cell]) -> Attempt? {
   var is_seen = List.filled(grid.cell_count, false)
   var queue = Heap<Attempt>()
-  queue.push(Attempt { start, cell: start, cost: 0, to_plant: [] }, is_cheaper)
+  queue.push(Attempt { cell: start, cost: 0, to_plant: [] }, is_cheaper)
   while queue.pop(is_cheaper) is some(attempt) {
     if attempt.cell != start and hearts.has(attempt.cell) { return attempt }
     for cell in grid.cells_within(attempt.cell, woods.widest_gap + 1) {
@@ -79,7 +84,7 @@ fn search(woods: Woods, choices: [Choice?], start: Cell, hearts: [Cell]) -> Atte
         queue.push(Attempt { ..attempt, cell }, is_cheaper)
       } else if choices[cell] is some(choice) {
         cost = attempt.cost + cost_of_a_cell + choice.year
-        queue.push(Attempt { start, cell, cost, to_plant: attempt.to_plant + [cell] }, is_cheaper)
+        queue.push(Attempt { cell, cost, to_plant: attempt.to_plant + [cell] }, is_cheaper)
       }
     }
   }

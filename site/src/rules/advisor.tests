@@ -70,6 +70,22 @@ test "advice has as few cells as a plain search needs, and is given whenever tha
   expect advised == model.fewest_to_link(plan, wooded, plantable, animal.widest_gap)
 }
 
+test "the year that's given is the first in which two patches are linked that never were" (
+  seed: Seed,
+  attempts: Scatter,
+  animal: Animal,
+  rounds: Rounds,
+) {
+  set_time_limit(120s)
+  plan = after_advice(model.scattered_plan(seed, attempts), animal, rounds)
+  advice = next_link(plan, animal) catch _ { return }
+  known = model.linked_pairs(plan, wooded_cells(plan, animal, 30), animal.widest_gap)
+  for year in max(0, advice.year - 1)..=advice.year {
+    pairs = model.linked_pairs(plan, wooded_cells(advice.plan, animal, year), animal.widest_gap)
+    expect pairs.any(pair => not known.has(pair)) == (year == advice.year)
+  }
+}
+
 test "the first landscape can be wholly linked for any animal, within the supply" (animal: Animal) {
   var plan = empty_plan()
   while group_count(plan, animal) > 1 { plan = next_link(plan, animal).plan }
@@ -79,6 +95,12 @@ test "the first landscape can be wholly linked for any animal, within the supply
 test "a link that finishes a slower planting opens when that one has grown" {
   advice = next_link(plan_with(church_forest, "K7"), :colobus)
   expect advice.cells.size == 1 and advice.year == 21
+}
+
+test "a link doesn't wait for a slower one that's elsewhere in its group" {
+  // Church forest joins Giyorgis to Mikael in year 21. The new link is from Giyorgis to Selassie.
+  advice = next_link(after_advice(empty_plan(), :colobus, 4), :colobus)
+  expect advice.cells.map(grid.name_of) == ["P11", "Q12", "R12"] and advice.year == 14
 }
 
 test "there's no advice if seedlings are short, or no tree grows tall enough" {
