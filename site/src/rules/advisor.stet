@@ -2,7 +2,8 @@
 import ./animals { Animal }
 import ./catalog { MixId }
 import ./grid { Cell, all_cells }
-import ./links { Group }
+import ./landscape { Patch }
+import ./links { Group, PatchId, are_linked, share_a_group }
 import ./movement { Woods }
 import ./plan { Plan }
 import ./species { Year, last_year }
@@ -23,6 +24,36 @@ const cost_of_a_cell = 100_000
 
 // Joins two groups that would otherwise still be apart in the last year, with the fewest cells.
 pub fn next_link(plan: Plan, animal: Animal) -> Advice {
+  // Only the cells that it names are changed, and the animal could use none of those before.
+  claim if succeeds {
+    result.plan.landscape == plan.landscape
+      and result.plan.catalog == plan.catalog
+      and result.plan.supply == plan.supply
+  }
+
+  claim if succeeds {
+    every cell: Cell {
+      if result.cells.has(cell) {
+        not animal.woods(plan, last_year).is_wooded[cell]
+      } else {
+        result.plan.plantings[cell] == plan.plantings[cell]
+      }
+    }
+  }
+
+  claim if succeeds {
+    result.plan.seedlings() <= max(plan.supply, plan.seedlings())
+  }
+
+  // In the year that it gives and no sooner, two patches are linked that never would have been.
+  spec before = animal.woods(plan, last_year)
+  claim if succeeds {
+    every year in 0..=result.year {
+      has_new_link(before, animal.woods(result.plan, year), result.plan.landscape.patches)
+        == (year == result.year)
+    }
+  }
+
   woods = animal.woods(plan, last_year)
   groups = links.groups(woods, plan.landscape.patches)
   if groups.size == 1 { fail NoAdvice.all_linked }
@@ -36,27 +67,65 @@ pub fn next_link(plan: Plan, animal: Animal) -> Advice {
 
   var planted = plan
   for cell in best.to_plant {
+    invariant planted.landscape == plan.landscape
+      and planted.catalog == plan.catalog
+      and planted.supply == plan.supply
+    invariant planted.seedlings() <= max(plan.supply, plan.seedlings())
+    invariant every other: Cell {
+      best.to_plant.has(other) or planted.plantings[other] == plan.plantings[other]
+    }
+
     choice = choices[cell] else panic("the search only plants where there's a choice")
     planted.plant(cell, choice.mix) catch _ { fail NoAdvice.too_few_seedlings }
   }
 
-  year = opening_year(planted, animal, groups) else panic("the search ends at another group")
+  year = opening_year(planted, animal, woods) else panic("the search ends at another group")
   Advice { plan: planted, cells: best.to_plant, year }
 }
 
-// The first year in which patches from two of the `former` groups are linked. That can wait on
-// earlier plantings, but not on those that only lead to the rest of either group.
-fn opening_year(plan: Plan, animal: Animal, former: [Group]) -> Year? {
+spec fn has_new_link(before: Woods, after: Woods, patches: [Patch]) -> Bool {
+  any a: PatchId {
+    any b: PatchId {
+      are_linked(after, patches, a, b) and not are_linked(before, patches, a, b)
+    }
+  }
+}
+
+// The first year with a link that there wasn't `before`. That can wait on earlier plantings, but
+// not on those that only lead to the rest of either group.
+fn opening_year(plan: Plan, animal: Animal, before: Woods) -> Year? {
+  claim if result is some(first) {
+    every year in 0..=first {
+      has_new_link(before, animal.woods(plan, year), plan.landscape.patches) == (year == first)
+    }
+  }
+
+  patches = plan.landscape.patches
+  former = links.groups(before, patches)
   for year in 0..=last_year {
-    groups = links.groups(animal.woods(plan, year), plan.landscape.patches)
-    if groups.any(group => not fits_in_one(group, former)) { return year }
+    invariant every past in 0..year { not has_new_link(before, animal.woods(plan, past), patches) }
+
+    if joins_any(links.groups(animal.woods(plan, year), patches), former) { return year }
   }
 
   none
 }
 
-fn fits_in_one(group: Group, others: [Group]) -> Bool {
-  others.any(other => group.members.all(id => other.members.has(id)))
+// Whether some two patches share one of these groups, and didn't share a former one.
+fn joins_any(groups: [Group], former: [Group]) -> Bool {
+  claim result == any a: PatchId {
+    any b: PatchId {
+      share_a_group(groups, a, b) and not share_a_group(former, a, b)
+    }
+  }
+
+  groups.any(group => {
+    group.members.any(
+      a => group.members.any(
+        b => not former.any(other => other.members.has(a) and other.members.has(b))
+      )
+    )
+  })
 }
 
 fn best_choice(plan: Plan, animal: Animal, cell: Cell) -> Choice? {
@@ -72,6 +141,10 @@ fn best_choice(plan: Plan, animal: Animal, cell: Cell) -> Choice? {
 
 // Dijkstra's search, from one group's heart to the nearest of the others.
 fn search(woods: Woods, choices: [Choice?], start: Cell, hearts: [Cell]) -> Attempt? {
+  claim if result is some(found) {
+    every cell in found.to_plant { not woods.is_wooded[cell] }
+  }
+
   var is_seen = List.filled(grid.cell_count, false)
   var queue = Heap<Attempt>()
   queue.push(Attempt { cell: start, cost: 0, to_plant: [] }, is_cheaper)
