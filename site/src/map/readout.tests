@@ -1,6 +1,7 @@
 import test_tabs { BrowserTab, css }
 import ../driving { open_with, point }
 import ../rules/samples { plan_with, quick_pioneers }
+import ../rules/species { Species }
 
 with test_tabs
 
@@ -19,6 +20,24 @@ test "the readout describes each kind of cell" {
   tab.click("Colobus")
   expect reading(tab, "K7")
     == "K7 · 2,200 m · Open land. Quick pioneers: Too short for the colobus, even in year 30."
+}
+
+test "a height is rounded down" {
+  tab = open_with(plan_with(quick_pioneers, "K6"))
+  tab.type("Year", "2")
+  expect reading(tab, "K6").contains("2.2 m tall")  // It's 226 cm.
+}
+
+test "a mix that's too slow at the top of its range doesn't promise a year" {
+  var plan = plan_with(quick_pioneers, "K6")
+  var slower = plan.catalog
+  slower.profiles[Int(Species.zigba)].growth = 55
+  plan.revise(slower)
+  tab = open_with(plan)
+  tab.click("Hornbill")
+
+  // Church forest now grows 50.5 cm a year at 2,000 m, but is still under 12 m at 2,700 m.
+  expect tab.texts(css(".mix-2 .readiness")) == ["Hornbill: year 24 or later"]
 }
 
 test "each mix says how soon it's of use to the chosen animal" {

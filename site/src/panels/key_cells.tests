@@ -26,6 +26,7 @@ test "a corridor's cells are listed together, from the year that it opens" {
   tab.type("Year", "21")
   expect tab.texts(css("li strong")) == ["K6, K7"]
   expect tab.is_visible("Losing any one cuts off Mikael")
+  expect cells_drawn(tab, ".key-cells") == "K6 K7"
 }
 
 test "choosing an entry shows what it would cut off, for as long as it's a weak link" {

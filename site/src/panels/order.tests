@@ -22,6 +22,10 @@ test "the order lists each species that's planted, and downloads as it's shown" 
   expect tab.attribute(css("progress"), "value") == "3560"
     and tab.attribute(css("progress"), "max") == "60000"
   tab.click("Download CSV")
+  expect tab.downloads()[0]
+    .text()
+    .lines()[0]
+    .ends_with("Species,Latin name,Trees wanted,Expected loss (%),Seedlings to order")
   expect tab.downloads()[0].text().lines()[1..] == [
     "Wanza,Cordia africana,600,25,800",
     "Girar,Vachellia abyssinica,1400,15,1648",

@@ -1,5 +1,7 @@
 import test_tabs { css }
-import ../driving { has_toast, open_empty }
+import ../driving { has_toast, open_empty, open_with }
+import ../rules/advisor
+import ../rules/samples { empty_plan }
 
 with test_tabs
 
@@ -22,4 +24,31 @@ test "a suggestion that can't be afforded plants nothing" {
   tab.click("Suggest a link")
   expect has_toast(tab, "There aren't enough seedlings left for the shortest link.")
   expect tab.is_visible("0 ha planted")
+}
+
+test "a suggestion names all of its cells, and doesn't turn the years back" {
+  tab = open_empty()
+  tab.click("Colobus")
+  tab.type("Year", "25")
+  tab.click("Suggest a link")
+  expect has_toast(tab, "Planted J12, K13. The link opens for the colobus in year 14.")
+  expect tab.is_visible("Year 25")
+}
+
+test "having nothing left to link isn't confused with having no way to" {
+  var plan = empty_plan()
+  loop {
+    plan = advisor.next_link(plan, :bushbuck).plan catch _ { break }
+  }
+
+  var stunted = plan.catalog
+  for edit profile in stunted.profiles { profile.full_height = 9 }
+  plan.revise(stunted)
+  tab = open_with(plan)
+  tab.click("Suggest a link")
+  expect has_toast(tab, "By the last year, this animal can reach every patch.")
+  expect not has_toast(tab, "None of your mixes")
+  tab.click("Colobus")
+  tab.click("Suggest a link")
+  expect has_toast(tab, "None of your mixes can link any more patches for this animal.")
 }

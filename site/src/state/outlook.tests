@@ -1,7 +1,7 @@
 import test_tabs { BrowserTab, css }
 import ../driving { cells_drawn, open_empty, open_with, stroke }
 import ../map/hexes
-import ../rules/samples { at, plan_with, quick_pioneers }
+import ../rules/samples { at, church_forest, plan_with, quick_pioneers }
 
 with test_tabs
 
@@ -42,6 +42,22 @@ test "a route walks through woodland, and leaps the gap" {
   leaps = tab.attribute(css(".group-0 .leap"), "d") else ""
   expect leaps == hexes.through([at("I8"), at("I6")]) + hexes.through([at("I6"), at("H4")])
   expect tab.count(css(".traveler")) == 1
+}
+
+test "each group has its own route, and one through a whole corridor has no leap" {
+  tab = open_with(plan_with(church_forest, "K6 K7 J12 K13"))
+  tab.click("Colobus")
+  tab.type("Year", "30")
+  expect linked_on_map(tab) == "Mariam Mikael Yohannes"
+  walk = tab.attribute(css(".group-0 .walk"), "d") else ""
+  for (from, to) in [("K7", "K6"), ("K6", "K5"), ("K13", "J12")] {
+    expect walk.contains(hexes.through([at(from), at(to)]))
+  }
+
+  expect (tab.attribute(css(".group-0 .leap"), "d") else "") == ""
+  tab.click("Bushbuck")
+  stroke(tab, "Q12")
+  expect tab.count(css(".group-0 .traveler")) == 1 and tab.count(css(".group-1 .traveler")) == 1
 }
 
 test "planted ground turns green only for an animal that can use it" {

@@ -13,6 +13,19 @@ test "a plan outlasts a reload, and so does an undo" {
   expect pioneers(tab) == "K6"
 }
 
+test "a redo and a new supply outlast a reload" {
+  tab = open_empty()
+  stroke(tab, "K6")
+  tab.click("Undo")
+  tab.click("Redo")
+  tab.reload()
+  expect pioneers(tab) == "K6"
+  tab.type("Supply", "2000")
+  tab.press("enter")
+  tab.reload()
+  expect tab.is_visible("849 left")
+}
+
 test "two tabs share a plan, and one can't undo the other's work" {
   first = open_empty()
   second = open_tab("/")
