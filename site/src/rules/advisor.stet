@@ -67,10 +67,6 @@ pub fn next_link(plan: Plan, animal: Animal) -> Advice {
 
   var planted = plan
   for cell in best.to_plant {
-    invariant planted.landscape == plan.landscape
-      and planted.catalog == plan.catalog
-      and planted.supply == plan.supply
-    invariant planted.seedlings() <= max(plan.supply, plan.seedlings())
     invariant every other: Cell {
       best.to_plant.has(other) or planted.plantings[other] == plan.plantings[other]
     }

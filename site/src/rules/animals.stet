@@ -100,7 +100,9 @@ pub proof fn hearts_stand_for_patches(
   }
 
   movement.travel_goes_both_ways(woods, here, from)
-  movement.travel_goes_both_ways(woods, there, to)
+  movement.travel_goes_both_ways(woods, there, to)  // So each cell has a way to its heart and back.
+
+  // A way between the hearts extends to the cells, and a way between the cells to the hearts.
   if a == b {
     movement.travel_joins_up(woods, from, here, to)
   } else if can_travel(woods, here, there) {

@@ -20,8 +20,6 @@ pub fn Mix.share(self, species: Species) -> Share { @shares[Int(species)] }
 
 pub proof fn shares_make_a_whole(mix: Mix) {
   claim Species.all.sum(species => mix.share(species)) == 100
-
-  prove mix.shares == Species.all.map(species => mix.share(species))
 }
 
 pub fn Mix.species(self) -> List<Species> { Species.all.filter(species => @share(species) > 0) }

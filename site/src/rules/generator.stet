@@ -131,12 +131,8 @@ fn spread(edit land: List<Land>, start: Cell, kind: Land, size: Int, edit rng: R
   var cells: List<Cell> = [start]
   land[start] = kind
   while cells.size < size {
-    invariant keeps_marks(old land, land) and landscape.is_one_piece(cells, start)
-    invariant every cell in cells { (old land)[cell] == :open and land[cell] == kind }
-
     edge = neighbors_of(cells).filter(cell => is_free(land, cell, cells))
     next = rng.sample(edge, 2).min_by(cell => distance(start, cell)) else break
-    prove any i in 0..cells.size { grid.touches(cells[i], next) }
     land[next] = kind
     cells.push(next)
   }

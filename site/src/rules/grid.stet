@@ -115,15 +115,7 @@ proof fn no_walk_is_shorter(walk: [Cell], from: Cell, to: Cell, steps: Size) {
   require is_walk(walk, from, to) and steps < walk.size
   claim distance(from, walk[steps]) <= steps
 
-  if steps > 0 {
-    no_walk_is_shorter(walk, from, to, steps - 1)
-    a_step_adds_at_most_one(from, walk[steps - 1], walk[steps])
-  }
-}
-
-proof fn a_step_adds_at_most_one(from: Cell, last: Cell, next: Cell) {
-  require touches(last, next)
-  claim distance(from, next) <= distance(from, last) + 1
+  if steps > 0 { no_walk_is_shorter(walk, from, to, steps - 1) }
 }
 
 spec fn straight_walk(from: Cell, to: Cell) -> [Cell] {

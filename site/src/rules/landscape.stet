@@ -30,7 +30,11 @@ pub type Landscape {
 } where ground.size == cell_count
   claim every patch in @patches { is_forest_in_one_piece(@ground, patch) }
 
-pub fn Landscape.new(seed: Seed, take ground: List<Ground>, take patches: List<Patch>) -> Landscape {
+pub fn Landscape.new(
+  seed: Seed,
+  take ground: List<Ground>,
+  take patches: List<Patch>,
+) -> Landscape {
   require ground.size == cell_count
   proved require every patch in patches { is_forest_in_one_piece(ground, patch) }
 
@@ -38,14 +42,16 @@ pub fn Landscape.new(seed: Seed, take ground: List<Ground>, take patches: List<P
 }
 
 pub spec fn is_forest_in_one_piece(ground: [Ground], patch: Patch) -> Bool {
-  ground.size == cell_count and is_one_piece(patch.cells, patch.heart) and every cell in patch.cells { ground[cell].land == :forest }
+  ground.size == cell_count
+    and is_one_piece(patch.cells, patch.heart)
+    and every cell in patch.cells { ground[cell].land == :forest }
 }
 
 // The cells begin with the heart, and each of the others touches an earlier one.
 pub spec fn is_one_piece(cells: [Cell], heart: Cell) -> Bool {
-  cells.size > 0
-    and cells[0] == heart
-    and every later in 1..cells.size { any earlier in 0..later { grid.touches(cells[earlier], cells[later]) } }
+  cells.size > 0 and cells[0] == heart and every later in 1..cells.size {
+    any earlier in 0..later { grid.touches(cells[earlier], cells[later]) }
+  }
 }
 
 pub fn Landscape.land(self, cell: Cell) -> Land { @ground[cell].land }

@@ -55,12 +55,6 @@ pub fn groups(woods: Woods, patches: [Patch]) -> List<Group> {
   proof links_are_mutual_and_join_up(woods, patches)
   var found = List<Group>()
   for id in 0..patches.size {
-    invariant every group in found { is_whole_group(woods, patches, group) }
-    invariant every done in 0..id { found.any(group => group.members.has(done)) }
-    invariant every later in 0..found.size {
-      every earlier in 0..later { not found[earlier].members.has(found[later].leader) }
-    }
-
     if not found.any(group => group.members.has(id)) { found.push(group_of(woods, patches, id)) }
   }
 

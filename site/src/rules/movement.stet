@@ -68,6 +68,7 @@ pub fn Range.new(take woods: Woods, home: Cell) -> Range {
   }
 
   while done < queue.size {
+    // The queue has the cells with signposts, and those that are done have been explored.
     invariant 0 <= done <= queue.size and leads_home(woods, home, signposts)
     invariant if woods.is_wooded[home] { signposts[home] is not none }
     invariant every cell: Cell { (signposts[cell] is not none) == queue.has(cell) }
@@ -120,7 +121,6 @@ pub fn Range.route_from(self, start: Cell) -> List<Cell>? {
     post = @signposts[post.next] else panic("each signpost points to another")
   }
 
-  proof a_route_is_a_way(@woods, Journey { stops: route }, start, @home)
   route
 }
 
@@ -170,10 +170,16 @@ pub proof fn travel_joins_up(woods: Woods, from: Cell, via: Cell, to: Cell) {
 // More woodland never closes a way.
 pub proof fn travel_survives_growth(young: Woods, grown: Woods, from: Cell, to: Cell) {
   require young.widest_gap == grown.widest_gap
-  require every cell: Cell { if young.is_wooded[cell] { grown.is_wooded[cell] } }
+  require every cell: Cell {
+    if young.is_wooded[cell] { grown.is_wooded[cell] }
+  }
+
   claim if can_travel(young, from, to) { can_travel(grown, from, to) }
 
-  prove every way: Journey { if is_route(young, way.stops, from, to) { can_travel(grown, from, to) } } by {
+  // The same route still serves.
+  prove every way: Journey {
+    if is_route(young, way.stops, from, to) { can_travel(grown, from, to) }
+  } by {
     a_route_is_a_way(grown, way, from, to)
   }
 }

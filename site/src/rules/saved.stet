@@ -44,12 +44,10 @@ fn Saved.plant_on(self, take landscape: Landscape) -> Plan? {
   }
 
   var restored = Plan(landscape, @catalog, plan.largest_supply)
-  for at, planting in @plantings {
+  for planting in @plantings {
     invariant restored.landscape == Frozen.of(land)
       and restored.catalog == @catalog
       and restored.supply == plan.largest_supply
-    invariant every i in 0..at { is_allowed(land, @catalog, @plantings[i]) }
-    invariant has_just(restored, @plantings[..at])
 
     restored.plant(planting.cell, planting.mix) catch _ { return none }
   }

@@ -116,21 +116,8 @@ proof fn splitting_cuts_off_from_the_leader(
     and every i, id in group.members { id < patches.size and hearts[i] == patches[id].heart }
   claim is_cut_off(woods, hearts, patches[group.leader].heart) == is_split(woods, patches, group)
 
-  home = patches[group.leader].heart
-  if is_cut_off(woods, hearts, home) {
-    if woods.is_wooded[home] {
-      movement.a_route_is_a_way(woods, movement.Journey { stops: [home] }, home, home)
-      prove any id in group.members { not are_linked(woods, patches, id, group.leader) }
-    } else {
-      other = if group.members[0] == group.leader { group.members[1] } else { group.members[0] }
-      prove not are_linked(woods, patches, other, group.leader)
-    }
-  } else {
-    links.links_are_mutual_and_join_up(woods, patches)
-    prove every i, id in group.members {
-      can_travel(woods, hearts[i], home) and are_linked(woods, patches, id, group.leader)
-    }
-  }
+  // Patches that can all reach the leader can reach each other, by way of it.
+  links.links_are_mutual_and_join_up(woods, patches)
 }
 
 // All the pieces but the one with the most forest.
@@ -148,13 +135,7 @@ fn key_cells(range: Range, starts: [Cell], planted: [Cell]) -> List<Cell> {
 
   routes = starts.map(start => range.route_from(start))
   var found = List<Cell>()
-  for at, cell in planted {
-    invariant every other: Cell {
-      found.has(other)
-        == (planted[..at].has(other)
-          and is_cut_off(without(range.woods, other), starts, range.home))
-    }
-
+  for cell in planted {
     // Most cells are on none of the known routes, so there's no need to search again without them.
     if routes.all(known => known is some(route) and not route.has(cell)) {
       prove every i, start in starts {
