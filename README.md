@@ -52,43 +52,75 @@ Where the brief is silent, these were decided:
   refuses any planting that would add to it.
 - **Editing a species or a mix** clears the cells that would be out of range. The form says how many
   before it's saved.
-- **A suggestion** looks at year 30, and may replace a mix that never grows tall enough.
+- **A suggestion** looks at year 30, and may replace a mix that never grows tall enough. Each cell
+  gets the mix that's soonest of use. If that's over the supply, it plants nothing, and doesn't try
+  a cheaper mix. The year that it gives is when the new link opens, even if other links in the two
+  groups come later.
 
 ## What's proved, and what's tested
 
-Proved, for all inputs:
+The proofs cover all inputs. They're about plain functions, nearly all in rules/, in calls that
+return. They stop where a view or a handler calls those functions.
+
+**Planting and orders**
 
 - No plan has anything planted on reserved land or old forest, or outside a species' range. That
   includes a plan that's been edited, suggested or loaded.
-- A cell that's open, suitable and affordable is never refused, and a refusal changes nothing.
-  Planting never takes an order over the supply. Editing a species or a mix clears just the cells
-  that it no longer suits.
+- A cell that's open, suitable and affordable is never refused, and a refusal changes nothing. The
+  range that's given for a mix is the one that's enforced.
+- Planting or erasing changes just that cell. Editing a species or a mix clears just the cells that
+  it no longer suits, and leaves the landscape and the supply.
 - A species' order is the smallest whole number of seedlings that leaves enough trees after its
   losses, and it covers that species' share of every planted cell.
-- Every patch is in a group. A group holds exactly the patches from whose heart the animal can reach
-  the heart of its first patch, through wooded cells and gaps within its limit. The routes that are
-  found keep to that limit too.
+- The total is the sum of the order's lines. Planting never takes that sum over the supply, or adds
+  to one that's over it.
+
+**Growth**
+
+- A tree's height and a mix's average follow the rules above, with their slowing and rounding.
+  Neither falls as the years pass, and neither is greater higher up.
 - A cell is wooded for an animal just when it's old forest, or its planting has reached the animal's
-  height. Nothing planted counts in year 0.
-- Given a group, the planted cells that are picked as weak are exactly those whose loss would part
-  some patch from the first.
+  height. That's from the first year that's given for its mix, and never in year 0.
 
-Only tested:
+**Links**
 
-- The distance between cells, and the height of a mix in a given year. The proofs rely on both.
-- That each remnant is one piece, so that its heart can stand for it, and that no patch is in two
-  groups. Groups are compared with a slow model on random plans.
-- Gathering weak cells into a list, ranking it, and counting the pairs that each would part. The
-  cells and the counts are compared with the model too.
-- Adding the species' orders into a total, the chart, suggestions, and saving and loading. A
-  suggestion is tested to need all of its cells, but not against every other way of linking.
+- The distance between two cells is the fewest steps between touching cells, and cells touch just
+  when their centers on the map are side by side.
+- Each remnant is old forest in one piece, so it doesn't matter where in it the animal starts.
+- Each patch is in exactly one group. Two patches share a group just when the animal can get from
+  one to the other, through wooded cells and gaps within its limit.
+- Each patch in a linked group has a route to draw, which the animal can take.
+- A link is never lost as the years pass. The chart has one band for each group, and a band covers
+  no year in which its patches aren't a group.
+- The cells that are listed as weak are exactly the planted cells whose loss would part two linked
+  patches. The list is in order of the number of pairs that it gives for each entry.
+
+**Suggestions and saving**
+
+- A suggestion changes only the cells that it names, none of which the animal could ever have used,
+  and it keeps to the supply as any planting does. The year that it gives is the first in which two
+  patches are linked that never would have been. That it makes such a link at all is checked on every
+  call, and it panics otherwise.
+- A plan on a generated landscape is written as JSON, read and restored just as it was. A file in
+  the right form is refused just when one of its plantings breaks a rule about land or altitude.
+
+**Only tested**
+
+- That a suggestion has the fewest cells, and is found whenever there's a way and enough seedlings.
+  It's compared with a separate, plain search on random plans.
+- For each weak cell, the number of pairs and the patches that it would cut off, how cells are
+  gathered into entries, and how ties are ranked. These are compared with a slow model.
+- The order of the chart's rows, and which rows a band lies over.
+- That a landscape can always be generated, that its remnants don't touch, and that it has no other
+  forest. That a seed gives the same landscape in a later version is pinned for five seeds.
+- Undo, the browser's storage, the forms, the CSV, and which reason is given for a refusal.
 - All that the page draws, and how it answers the pointer, fingers and keys.
 
 ## The code
 
 | In site/src | What it has |
 |-|-|
-| rules/ | Plain types and functions, with all the claims. Start at plan.stet and movement.stet |
+| rules/ | Plain types and functions, with their claims. Start at plan.stet and movement.stet |
 | state/ | The open plan and its history, the brush, and the chosen animal and year |
 | map/ | The map's geometry and its layers |
 | panels/, editors/ | Everything around the map, and the two forms |
