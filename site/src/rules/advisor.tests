@@ -1,6 +1,7 @@
 import ./landscape { Seed }
 import ./model { Scatter }
-import ./samples { church_forest, empty_plan, plan_with }
+import ./samples { church_forest, empty_plan, plan_with, quick_pioneers }
+import ./species { Species }
 
 fn group_count(plan: Plan, animal: Animal) -> Int {
   links.groups(animal.woods(plan, last_year), plan.landscape.patches).size
@@ -112,4 +113,15 @@ test "there's no advice if seedlings are short, or no tree grows tall enough" {
   for edit profile in stunted.profiles { profile.full_height = 9 }
   plan.revise(stunted)
   expect next_link(plan, :colobus) fails :no_way
+}
+
+test "the seedlings of a mix that's replaced count toward the whole link" {
+  // At this loss, a cell of pioneers takes 6,445 seedlings, and two of Valley shade take 6,045.
+  var plan = plan_with(quick_pioneers, "K13")
+  var fragile = plan.catalog
+  fragile.profiles[Int(Species.girar)].loss = 90
+  plan.revise(fragile)
+  plan.supply = 7000
+  advice = next_link(plan, :colobus)
+  expect advice.cells.map(grid.name_of) == ["J12", "K13"] and advice.plan.seedlings() == 6045
 }
