@@ -1,7 +1,8 @@
 import ./landscape { Seed }
 import ./model { Scatter }
 import ./samples { church_forest, empty_plan, plan_with, quick_pioneers }
-import ./species { Species }
+import ./plan { largest_supply }
+import ./species { Loss, Species }
 
 fn group_count(plan: Plan, animal: Animal) -> Int {
   links.groups(animal.woods(plan, last_year), plan.landscape.patches).size
@@ -84,6 +85,39 @@ test "the year that's given is the first in which two patches are linked that ne
   for year in max(0, advice.year - 1)..=advice.year {
     pairs = model.linked_pairs(plan, wooded_cells(advice.plan, animal, year), animal.widest_gap)
     expect pairs.any(pair => not known.has(pair)) == (year == advice.year)
+  }
+}
+
+test "advice is refused for its seedlings just when the finished plan's order is too large" (
+  seed: Seed,
+  rounds: Rounds,
+  losses: [Loss; 7],
+  has_pioneers: [Bool; 3],
+) {
+  set_time_limit(120s)
+  var plan = after_advice(model.scattered_plan(seed, 0), :colobus, rounds)
+  plan.supply = largest_supply
+  var entered = plan.catalog
+  for i, loss in losses { entered.profiles[i].loss = loss }
+  plan.revise(entered)
+
+  // Pioneers are too short for the colobus, so advice replaces any that are in its way.
+  way = next_link(plan, :colobus).cells catch _ { return }
+  for i, cell in way {
+    if has_pioneers[i % 3] {
+      plan.plant(cell, quick_pioneers) catch _ { continue }
+    }
+  }
+
+  wanted = next_link(plan, :colobus)
+  needed = wanted.plan.seedlings()
+  for supply in [0, needed - 1, needed] {
+    plan.supply = supply
+    if needed <= supply or needed <= plan.seedlings() {
+      expect next_link(plan, :colobus).plan.plantings == wanted.plan.plantings
+    } else {
+      expect next_link(plan, :colobus) fails :too_few_seedlings
+    }
   }
 }
 
