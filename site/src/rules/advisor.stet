@@ -1,11 +1,11 @@
-// Proposes the next link to plant. It only proposes, and the plan applies its rules as usual.
+// Proposes the next link to plant. The plan applies its rules about land and altitude as usual.
 import ./animals { Animal }
 import ./catalog { MixId }
 import ./grid { Cell, all_cells }
 import ./landscape { Patch }
 import ./links { Group, PatchId, are_linked, share_a_group }
 import ./movement { Woods }
-import ./plan { Plan }
+import ./plan { Plan, largest_supply }
 import ./species { Year, last_year }
 
 // The plan with `cells` planted. The new link opens in `year`.
@@ -65,15 +65,20 @@ pub fn next_link(plan: Plan, animal: Animal) -> Advice {
       .min_by(attempt => attempt.cost)
     else fail NoAdvice.no_way
 
+  // The supply is applied to the whole link, since a later cell may replace a dearer mix.
   var planted = plan
+  planted.supply = largest_supply
   for cell in best.to_plant {
     invariant every other: Cell {
       best.to_plant.has(other) or planted.plantings[other] == plan.plantings[other]
     }
 
     choice = choices[cell] else panic("the search only plants where there's a choice")
-    planted.plant(cell, choice.mix) catch _ { fail NoAdvice.too_few_seedlings }
+    planted.plant(cell, choice.mix) catch _ { panic("a choice suits its cell") }
   }
+
+  planted.supply = plan.supply
+  if planted.seedlings() > max(plan.supply, plan.seedlings()) { fail NoAdvice.too_few_seedlings }
 
   year = opening_year(planted, animal, woods) else panic("the search ends at another group")
   Advice { plan: planted, cells: best.to_plant, year }
