@@ -24,7 +24,7 @@ const cost_of_a_cell = 100_000
 
 // Joins two groups that would otherwise still be apart in the last year, with the fewest cells.
 pub fn next_link(plan: Plan, animal: Animal) -> Advice {
-  // Only the cells that it names are changed, and the animal could use none of those before.
+  // It changes only the cells that it names, each from no use to the animal to woodland for it.
   claim if succeeds {
     result.plan.landscape == plan.landscape
       and result.plan.catalog == plan.catalog
@@ -34,7 +34,8 @@ pub fn next_link(plan: Plan, animal: Animal) -> Advice {
   claim if succeeds {
     every cell: Cell {
       if result.cells.has(cell) {
-        not animal.woods(plan, last_year).is_wooded[cell]
+        animal.woods(result.plan, last_year).is_wooded[cell]
+          and not animal.woods(plan, last_year).is_wooded[cell]
       } else {
         result.plan.plantings[cell] == plan.plantings[cell]
       }
@@ -54,11 +55,20 @@ pub fn next_link(plan: Plan, animal: Animal) -> Advice {
     }
   }
 
+  // A planner is never told that the work is done while some patch is still out of reach.
+  spec patches = plan.landscape.patches
+  claim if fails :all_linked {
+    every a in 0..patches.size {
+      every b in 0..patches.size { are_linked(before, patches, a, b) }
+    }
+  }
+
   woods = animal.woods(plan, last_year)
   groups = links.groups(woods, plan.landscape.patches)
   if groups.size == 1 { fail NoAdvice.all_linked }
 
   choices = all_cells.map(cell => best_choice(plan, animal, cell))
+  prove every cell: Cell { all_cells[cell] == cell }
   hearts = groups.map(group => plan.landscape.patches[group.leader].heart)
   best = hearts
       .filter_map(heart => search(woods, choices, heart, hearts))
@@ -68,9 +78,13 @@ pub fn next_link(plan: Plan, animal: Animal) -> Advice {
   // The supply is applied to the whole link, since a later cell may replace a dearer mix.
   var planted = plan
   planted.supply = largest_supply
-  for cell in best.to_plant {
+  for done, cell in best.to_plant {
     invariant every other: Cell {
       best.to_plant.has(other) or planted.plantings[other] == plan.plantings[other]
+    }
+
+    invariant every other in best.to_plant[..done] {
+      choices[other] is some(chosen) and planted.plantings[other] == chosen.mix
     }
 
     choice = choices[cell] else panic("the search only plants where there's a choice")
@@ -130,6 +144,12 @@ fn joins_any(groups: [Group], former: [Group]) -> Bool {
 }
 
 fn best_choice(plan: Plan, animal: Animal, cell: Cell) -> Choice? {
+  claim if result is some(choice) {
+    plan.objection(cell, choice.mix) is none
+      and plan.catalog.canopy(choice.mix, plan.landscape.altitude(cell), last_year)
+        >= animal.least_canopy * 100
+  }
+
   altitude = plan.landscape.altitude(cell)
   allowed = catalog.all_mixes.filter(mix => plan.objection(cell, mix) is none)
   choices = allowed.filter_map(mix => Choice {
