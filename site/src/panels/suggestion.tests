@@ -1,7 +1,8 @@
 import test_tabs { css }
-import ../driving { has_toast, open_empty, open_with }
+import ../driving { has_toast, open_empty, open_with, stroke }
 import ../rules/advisor
 import ../rules/samples { empty_plan }
+import ../rules/species { Species }
 
 with test_tabs
 
@@ -24,6 +25,23 @@ test "a suggestion that can't be afforded plants nothing" {
   tab.click("Suggest a link")
   expect has_toast(tab, "There aren't enough seedlings left for the shortest link.")
   expect tab.is_visible("0 ha planted")
+}
+
+test "a link that only a slower mix makes affordable isn't said to be out of reach" {
+  // Two cells of Valley shade now take 12,916 seedlings, and two of Church forest take 3,116.
+  var plan = empty_plan()
+  var fragile = plan.catalog
+  fragile.profiles[Int(Species.wanza)].loss = 90
+  plan.revise(fragile)
+  plan.supply = 4000
+  tab = open_with(plan)
+  tab.click("Colobus")
+  tab.click("Suggest a link")
+  expect has_toast(tab, "Another mix or route may need fewer.")
+  tab.click("Church forest")
+  stroke(tab, "J12 K13")
+  tab.type("Year", "30")
+  expect tab.count(css(".patch.linked")) == 2 and tab.is_visible("884 left")
 }
 
 test "a suggestion names all of its cells, and doesn't turn the years back" {
