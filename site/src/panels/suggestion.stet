@@ -34,5 +34,5 @@ fn suggest() {
 table explain(reason: NoAdvice) -> Str {
   :all_linked        => "By the last year, this animal can reach every patch."
   :no_way            => "None of your mixes can link any more patches for this animal."
-  :too_few_seedlings => "There aren't enough seedlings left for the shortest link."
+  :too_few_seedlings => "There aren't enough seedlings left for the link that was found. Another mix or route may need fewer."
 }

@@ -23,7 +23,7 @@ test "a suggestion that can't be afforded plants nothing" {
   tab.click("Colobus")
   tab.type("Supply", "2000")
   tab.click("Suggest a link")
-  expect has_toast(tab, "There aren't enough seedlings left for the shortest link.")
+  expect has_toast(tab, "There aren't enough seedlings left for the link that was found.")
   expect tab.is_visible("0 ha planted")
 }
 
