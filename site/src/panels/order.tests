@@ -1,5 +1,5 @@
 import test_tabs { css }
-import ../driving { has_toast, open_empty, open_with, pioneers, stroke }
+import ../driving { has_toast, open_empty, open_with, pioneers, place_of, stroke }
 import ../rules/samples { at, plan_with, quick_pioneers, valley_shade }
 
 with test_tabs
@@ -44,6 +44,16 @@ test "painting stops where the seedlings run out" {
   stroke(tab, "I5 I7")
   expect pioneers(tab) == "I5 I6" and tab.is_visible("699 left")
   expect has_toast(tab, "I7 wasn't planted. There aren't enough seedlings left.")
+}
+
+test "a finger's stroke keeps to a supply that has only just been typed" {
+  tab = open_empty()
+  tab.type("Supply", "1000")
+  (from, to) = (place_of("I5"), place_of("I7"))
+  tab.finger_down(css("#surface"), from.0, from.1)
+  tab.finger_move(css("#surface"), to.0, to.1)
+  tab.finger_up()
+  expect pioneers(tab) == "" and tab.is_visible("1,000 left")
 }
 
 test "a supply that's too small is flagged, and one that isn't a number is ignored" {
