@@ -1,5 +1,5 @@
-import test_tabs { css }
-import ../driving { has_toast, open_empty, open_with, pioneers, place_of, stroke }
+import test_tabs { BrowserTab, css }
+import ../driving { has_toast, open_empty, open_with, pioneers, place_of, point, stroke }
 import ../rules/samples { at, plan_with, quick_pioneers, valley_shade }
 
 with test_tabs
@@ -54,6 +54,37 @@ test "a finger's stroke keeps to a supply that has only just been typed" {
   tab.finger_move(css("#surface"), to.0, to.1)
   tab.finger_up()
   expect pioneers(tab) == "" and tab.is_visible("1,000 left")
+}
+
+type Way = mouse | finger | key | clicked_suggestion | tapped_suggestion
+
+// Each way asks for one cell of pioneers, which takes 1,151 seedlings.
+fn plant_one_cell(tab: BrowserTab, way: Way) {
+  match way {
+    :mouse => stroke(tab, "K6")
+    :finger => {
+      (x, y) = place_of("K6")
+      tab.finger_down(css("#surface"), x, y)
+      tab.finger_up()
+    }
+    :key => {
+      point(tab, "K6")
+      tab.press_in(css("#surface"), "enter")
+    }
+    :clicked_suggestion => tab.click("Suggest a link")
+    :tapped_suggestion => tab.tap("Suggest a link")
+  }
+}
+
+test "however a cell is planted, the supply that counts is the one in the field" {
+  set_time_limit(120s)
+  way = each(Way.all)
+  tab = open_empty()
+  for (supply, planted) in [(1150, 0), (1151, 1)] {
+    tab.type("Supply", "{supply}")
+    plant_one_cell(tab, way)
+    expect tab.is_visible("{planted} ha planted")
+  }
 }
 
 test "a supply that's too small is flagged, and one that isn't a number is ignored" {
