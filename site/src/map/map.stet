@@ -1,4 +1,5 @@
 // The map. What moves is in a drawing of its own, so that the land under it needn't be repainted.
+import browser
 import extra/zoomable { Zoomable }
 import ../rules/grid { Cell }
 import ../state/brush
@@ -32,6 +33,7 @@ view Surface() {
     aria-label="Cells of the map"
     tabindex="0"
     on.keydown={press_key(event)}
+    on.pointerenter={if event.touch or event.pen { leave_field() }}
     on.pointerdown={press(event)}
     on.pointermove={brush.move(event.id, cell_under(event))}
     on.pointerup={brush.release(event.id)}
@@ -44,6 +46,12 @@ view Surface() {
     <PatchLabels/>
     <path class="cursor" d={hexes.outline(brush.footprint)}/>
   </svg>
+}
+
+// A typed supply counts once its field is left, which only a mouse's press does by itself. It's left
+// ahead of the press, so that its handler has run before the first cell is planted.
+fn leave_field() {
+  if document.active_element?.as<HTMLInputElement>() is some(field) { field.blur() }
 }
 
 fn press(event: PointerEvent) {
