@@ -98,6 +98,19 @@ test "a pinch plants nothing" {
   expect pioneers(tab) == "" and tab.is_disabled("Undo")
 }
 
+test "a palm that touches the map doesn't wipe out the corridor that's being drawn" {
+  tab = open_empty()
+  (from, to, palm) = (place_of("L2"), place_of("L7"), place_of("U25"))
+  tab.finger_down(css("#surface"), from.0, from.1)
+  tab.finger_move(css("#surface"), to.0, to.1)
+  tab.finger_down(css("#surface"), palm.0, palm.1, finger: 2)
+  tab.finger_up(finger: 2)
+  tab.finger_up()
+  expect pioneers(tab) == "L2 L3 L4 L5 L6 L7"
+  tab.click("Undo")
+  expect pioneers(tab) == ""
+}
+
 test "a stroke that the browser interrupts is kept as far as it got" {
   tab = open_empty()
   (x, y) = place_of("K6")
