@@ -98,6 +98,16 @@ test "a pinch plants nothing" {
   expect pioneers(tab) == "" and tab.is_disabled("Undo")
 }
 
+test "a pinch plants nothing, even if its first finger has slipped into the next cell" {
+  tab = open_empty()
+  (first, slip, second) = (place_of("K6"), place_of("K7"), place_of("M12"))
+  tab.finger_down(css("#surface"), first.0, first.1)
+  tab.finger_move(css("#surface"), slip.0, slip.1)
+  expect pioneers(tab) == "K6 K7"
+  tab.finger_down(css("#surface"), second.0, second.1, finger: 2)
+  expect pioneers(tab) == "" and tab.is_disabled("Undo")
+}
+
 test "a palm that touches the map doesn't wipe out the corridor that's being drawn" {
   tab = open_empty()
   (from, to, palm) = (place_of("L2"), place_of("L7"), place_of("U25"))
@@ -109,6 +119,30 @@ test "a palm that touches the map doesn't wipe out the corridor that's being dra
   expect pioneers(tab) == "L2 L3 L4 L5 L6 L7"
   tab.click("Undo")
   expect pioneers(tab) == ""
+}
+
+type Interruption = other_finger | mouse | key | other_tool | incoming_call
+
+test "whatever interrupts a drag, the cells that it has planted are kept and saved" {
+  set_time_limit(120s)
+  interruption = each(Interruption.all)
+  tab = open_empty()
+
+  // This is the shortest drag, and it comes back to where it began.
+  (from, to, farm) = (place_of("L2"), place_of("L4"), place_of("M4"))
+  tab.finger_down(css("#surface"), from.0, from.1)
+  for (x, y) in [to, from] { tab.finger_move(css("#surface"), x, y) }
+  match interruption {
+    :other_finger => tab.finger_down(css("#surface"), farm.0, farm.1, finger: 2)
+    :mouse => stroke(tab, "M4")
+    :key => tab.press_in(css("#surface"), "enter")
+    :other_tool => tab.press("e")
+    :incoming_call => {}
+  }
+
+  tab.cancel_touch()
+  tab.reload()
+  expect pioneers(tab) == "L2 L3 L4"
 }
 
 test "a stroke that the browser interrupts is kept as far as it got" {
