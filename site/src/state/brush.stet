@@ -12,8 +12,15 @@ pub type Tool = plant(MixId) | clear | look
 // The keyboard counts as a pointer, with an id that no real one has.
 const keyboard = -2
 
-// A stroke belongs to the pointer that began it. `last` is none while that's off the map.
-data Stroke { pointer: Int, last: Cell? = none, refusal: (Cell, Refusal)? = none }
+// A stroke belongs to the pointer that began it. `last` is none while that's off the map. It's a
+// drag once it has been further from its `first` cell than a finger slips.
+data Stroke {
+  pointer: Int,
+  first: Cell? = none,
+  last: Cell? = none,
+  is_drag: Bool = false,
+  refusal: (Cell, Refusal)? = none,
+}
 
 // This is Church forest, which suits most of the map and grows tall enough for every animal.
 pub var tool = Tool.plant(2)
@@ -32,8 +39,11 @@ fn reach(cell: Cell) -> List<Cell> {
 }
 
 pub fn press(pointer: Int, cell: Cell?) {
-  // A second finger means a pinch, so the first wasn't meant to paint.
   if @stroke is some(ongoing) and ongoing.pointer != pointer {
+    // A stray touch ends a drag, and what it has planted is kept.
+    if ongoing.is_drag { return finish() }
+
+    // Two fingers that land together are a pinch, so the first wasn't meant to paint.
     @stroke = none
     planner.abandon()
     return toasts.show("To pinch or move the map, choose Look.")
@@ -59,7 +69,9 @@ pub fn move(pointer: Int, cell: Cell?) {
     }
   }
 
-  @stroke = Stroke { pointer, last: cell, refusal }
+  first = if ongoing.first is none { cell } else { ongoing.first }
+  is_far = first is some(start) and passed.any(center => grid.distance(start, center) > 1)
+  @stroke = Stroke { pointer, first, last: cell, is_drag: ongoing.is_drag or is_far, refusal }
 }
 
 pub fn release(pointer: Int) {
