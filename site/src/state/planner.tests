@@ -1,6 +1,8 @@
+import json
 import test_tabs { open_tab }
 import ../driving { has_toast, open_empty, open_with, pioneers, stroke }
 import ../rules/samples { plan_with, quick_pioneers }
+import ../rules/saved
 
 with test_tabs
 
@@ -34,6 +36,27 @@ test "two tabs share a plan, and one can't undo the other's work" {
   stroke(second, "K7")
   expect pioneers(first) == "K6 K7" and pioneers(second) == "K6 K7"
   expect first.is_disabled("Undo")
+}
+
+test "a tab that slept through another's work doesn't save over it" {
+  tab = open_empty()
+  newer = json.encode(saved.of(plan_with(quick_pioneers, "K6 K7")))
+  tab.store(:local, "plan", newer, is_heard: false)
+  stroke(tab, "I5")
+  expect pioneers(tab) == "K6 K7" and has_toast(tab, "your last change wasn't made")
+  stroke(tab, "I5")
+  tab.reload()
+  expect pioneers(tab) == "I5 K6 K7"
+}
+
+test "the open plan stays if its saved copy is removed, and is saved with the next change" {
+  tab = open_empty()
+  stroke(tab, "K6")
+  tab.store(:local, "plan", none)
+  expect pioneers(tab) == "K6" and tab.is_enabled("Undo")
+  stroke(tab, "K7")
+  tab.reload()
+  expect pioneers(tab) == "K6 K7"
 }
 
 test "a damaged plan is reported" {
