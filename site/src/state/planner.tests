@@ -1,5 +1,5 @@
 import json
-import test_tabs { open_tab }
+import test_tabs { BrowserTab, css, open_tab }
 import ../driving { has_toast, open_empty, open_with, pioneers, stroke }
 import ../rules/samples { plan_with, quick_pioneers }
 import ../rules/saved
@@ -57,6 +57,68 @@ test "the open plan stays if its saved copy is removed, and is saved with the ne
   stroke(tab, "K7")
   tab.reload()
   expect pioneers(tab) == "K6 K7"
+}
+
+type Step = paint | supply | suggest | edit_species | clear_map | undo | redo
+
+fn take_step(tab: BrowserTab, step: Step) {
+  match step {
+    :paint => stroke(tab, "I7")
+    :supply => {
+      tab.type("Supply", "9000")
+      tab.press("enter")
+    }
+    :suggest => tab.click("Suggest a link")
+    :edit_species => {
+      tab.click("Edit Girar")
+      tab.type("Seedlings lost (%)", "50")
+      tab.click("Save")
+    }
+    :clear_map => {
+      tab.click("Start over")
+      tab.click("Clear the map")
+    }
+    :undo => tab.click("Undo")
+    :redo => tab.click("Redo")
+  }
+}
+
+test "no step saves over a plan that its tab hasn't shown, or says that it was made" {
+  set_time_limit(120s)
+  step = each(Step.all)
+  tab = open_empty()
+  stroke(tab, "I5")
+  stroke(tab, "I6")
+  tab.click("Undo")
+  newer = json.encode(saved.of(plan_with(quick_pioneers, "K6 K7")))
+  tab.store(:local, "plan", newer, is_heard: false)
+  take_step(tab, step)
+  expect tab.stored(:local, "plan") == newer and pioneers(tab) == "K6 K7"
+  expect tab.is_disabled("Undo") and tab.is_disabled("Redo")
+  expect has_toast(tab, "your last change wasn't made") and tab.count(css(".toast")) == 1
+}
+
+type Mishap = removed | damaged | full
+
+test "only another plan takes the place of the open one, whatever becomes of the storage" {
+  set_time_limit(120s)
+  mishap = each(Mishap.all)
+  is_heard = each(true, false)
+  tab = open_empty()
+  stroke(tab, "I5")
+  match mishap {
+    :removed => tab.store(:local, "plan", none, is_heard: is_heard)
+    :damaged => tab.store(:local, "plan", "nonsense", is_heard: is_heard)
+    :full => tab.set_storage_full(true)
+  }
+
+  stroke(tab, "I6")
+  stroke(tab, "I7")
+  expect pioneers(tab) == "I5 I6 I7"
+  tab.set_storage_full(false)
+  tab.click("Undo")
+  tab.reload()
+  expect pioneers(tab) == "I5 I6"
 }
 
 test "a damaged plan is reported" {
