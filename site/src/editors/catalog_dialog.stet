@@ -15,8 +15,7 @@ pub view CatalogDialog(title: Str, draft: Draft, children: view(), on.close) {
 
   fn save() {
     :ready(catalog) = draft else return
-    planner.change(revised(catalog))
-    on.close()
+    if planner.change(revised(catalog)) { on.close() }
   }
 
   <dialog.Dialog aria-label={title} on.close={on.close()}>

@@ -53,8 +53,7 @@ fn start_on(landscape: Landscape, notice: Str) {
 
 fn replace_plan(plan: Plan, notice: Str) {
   if plan == planner.current { return toasts.show(notice) }
-  planner.change(plan)
-  toasts.show("{notice} Undo brings back your plan.")
+  if planner.change(plan) { toasts.show("{notice} Undo brings back your plan.") }
 }
 
 fn save_file() {

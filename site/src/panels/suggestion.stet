@@ -23,7 +23,7 @@ fn suggest() {
     return
   }
 
-  planner.change(advice.plan)
+  if not planner.change(advice.plan) { return }
   outlook.show_year(max(outlook.year, advice.year))
   cells = advice.cells.map(grid.name_of).join(", ")
   toasts.show(

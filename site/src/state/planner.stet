@@ -29,9 +29,9 @@ pub fn plant(cell: Cell, mix: MixId) { @current.plant(cell, mix) }
 
 pub fn clear(cell: Cell) { @current.clear(cell) }
 
-// Makes one step of all that has been planted or cleared since the last.
-pub fn settle() {
-  if @current == @settled { return }
+// Makes one step of all that has been planted or cleared since the last, if `keep` lets it.
+pub fn settle() -> ignorable Bool {
+  if @current == @settled { return true }
   @history.record(@settled)
   keep()
 }
@@ -45,9 +45,9 @@ pub fn set_supply(supply: Supply) {
   change(next)
 }
 
-// Takes another plan in place of this one, as a step that can be undone.
-pub fn change(take next: Plan) {
-  settle()
+// Takes another plan in place of this one, as a step that can be undone, if `keep` lets it.
+pub fn change(take next: Plan) -> ignorable Bool {
+  if not settle() { return false }
   @current = next
   settle()
 }
@@ -62,18 +62,33 @@ pub fn step_forward() {
   if @history.redo(edit @current) { keep() }
 }
 
-fn keep() {
+// A frozen tab doesn't hear of the others' saves. If it has missed one, it takes that plan and
+// gives up its own step, and this returns false.
+fn keep() -> ignorable Bool {
+  known = @stored.found
+  @stored.read_again()
+  if @stored.found is some(newest) and newest != known {
+    follow_other_tab()
+    toasts.show(
+      "Another tab had changed the plan, so your last change wasn't made.",
+      kind: :warning,
+    )
+    return false
+  }
+
   @settled = @current
   @stored.set(saved.of(@current))
+  true
 }
 
 fn restored(kept: Saved) -> Plan { kept.restore() else panic("only a valid plan is read") }
 
-// Undo would otherwise erase the other tab's work.
 fn follow_other_tab() {
-  @current = restored(@stored.value)
+  // If the saved plan is gone, the open one is all that's left.
+  newest = @stored.found else return
+  @current = restored(newest)
   @settled = @current
-  @history.clear()
+  @history.clear()  // Undo would otherwise erase the other tab's work.
 }
 
 task report_damage {
