@@ -1,4 +1,4 @@
-import test_tabs { css }
+import test_tabs { css, open_tab }
 import ../driving { has_toast, open_with, pioneers, stroke }
 import ../rules/samples { plan_with, quick_pioneers }
 
@@ -47,4 +47,17 @@ test "a form with a mistake can't be saved, and canceling forgets it" {
   }
 
   expect tab.is_disabled("Undo")
+}
+
+test "a form that was left open doesn't take back a range that another tab has entered" {
+  first = open_with(plan_with(quick_pioneers, "K6"))
+  second = open_tab("/")
+  first.click("Edit Girar")
+  second.click("Edit Girar")
+  second.type("Highest altitude (m)", "2140")
+  second.click("Save")
+  first.type("Seedlings lost (%)", "50")
+  first.click("Save")
+  expect second.texts(css(".species tbody td"))[6..11]
+    == ["Girar", "1,500–2,140 m", "110 cm", "7 m", "50%"]
 }
