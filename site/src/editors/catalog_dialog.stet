@@ -39,6 +39,19 @@ pub view CatalogDialog(title: Str, draft: Draft, children: view(), on.close) {
   </dialog.Dialog>
 }
 
+// Until an entry is edited, it follows what's saved. Otherwise a form that's left open would take
+// back what another tab has entered.
+pub view FollowSaved<T: Copy + Equal + Owned>(saved: T, edit entry: T) {
+  var known = saved
+
+  task follow {
+    restart on saved
+
+    if @entry == @known { @entry = saved }
+    @known = saved
+  }
+}
+
 fn revised(catalog: Catalog) -> Plan {
   var plan = planner.current
   plan.revise(catalog)

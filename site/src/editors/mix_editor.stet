@@ -4,14 +4,18 @@ import ../rules/catalog { Mix, MixId, Share }
 import ../rules/species { Species }
 import ../state/planner
 import ../wording
-import ./catalog_dialog { CatalogDialog, Draft }
+import ./catalog_dialog { CatalogDialog, Draft, FollowSaved }
 
 pub view MixEditor(id: MixId, on.close) {
-  var name = planner.current.catalog.mixes[id].name
-  var shares: List<Int?> = planner.current.catalog.mixes[id].shares.map(share => some(Int(share)))
+  live saved = planner.current.catalog.mixes[id]
+  live saved_shares: List<Int?> = @saved.shares.map(share => some(Int(share)))
+  var name = @saved.name
+  var shares = @saved_shares
   live result = draft(id, @name, @shares)
 
   <CatalogDialog title="Edit mix" draft={@result} on.close={on.close()}>
+    <FollowSaved saved={@saved.name} entry={edit @name}/>
+    <FollowSaved saved={@saved_shares} entry={edit @shares}/>
     <label>"Name" <input maxlength="30" value={edit @name}/></label>
     <div class="field-pairs">
       for i, species in Species.all key i {

@@ -2,12 +2,13 @@
 import ../rules/landscape { Altitude }
 import ../rules/species { FullHeight, Growth, Loss, Profile, Species }
 import ../state/planner
-import ./catalog_dialog { CatalogDialog, Draft }
+import ./catalog_dialog { CatalogDialog, Draft, FollowSaved }
 
 data Entries { lowest: Int?, highest: Int?, loss: Int?, growth: Int?, full_height: Int? }
 
 pub view SpeciesEditor(species: Species, on.close) {
-  var entries = entries_for(planner.current.catalog.profile(species))
+  live saved = entries_for(planner.current.catalog.profile(species))
+  var entries = @saved
 
   <CatalogDialog
     title="{species.label} ({species.latin})"
@@ -15,17 +16,18 @@ pub view SpeciesEditor(species: Species, on.close) {
     on.close={on.close()}
   >
     <div class="field-pairs">
-      <label>"Lowest altitude (m)" <input inputmode="numeric" value={edit @entries.lowest}/></label>
-      <label>
-        "Highest altitude (m)" <input inputmode="numeric" value={edit @entries.highest}/>
-      </label>
-      <label>"Growth (cm a year)" <input inputmode="numeric" value={edit @entries.growth}/></label>
-      <label>
-        "Full height (m)" <input inputmode="numeric" value={edit @entries.full_height}/>
-      </label>
-      <label>"Seedlings lost (%)" <input inputmode="numeric" value={edit @entries.loss}/></label>
+      <Figure label="Lowest altitude (m)" saved={@saved.lowest} entry={edit @entries.lowest}/>
+      <Figure label="Highest altitude (m)" saved={@saved.highest} entry={edit @entries.highest}/>
+      <Figure label="Growth (cm a year)" saved={@saved.growth} entry={edit @entries.growth}/>
+      <Figure label="Full height (m)" saved={@saved.full_height} entry={edit @entries.full_height}/>
+      <Figure label="Seedlings lost (%)" saved={@saved.loss} entry={edit @entries.loss}/>
     </div>
   </CatalogDialog>
+}
+
+view Figure(label: Str, saved: Int?, edit entry: Int?) {
+  <label>"{label}" <input inputmode="numeric" value={edit @entry}/></label>
+  <FollowSaved saved={saved} entry={edit @entry}/>
 }
 
 fn entries_for(profile: Profile) -> Entries {
