@@ -64,3 +64,14 @@ test "a mix's form keeps the name or the shares that were typed, and follows ano
   expect Species.all.map(kind => tab.value("{kind.label} (%)")).join(" ")
     == if is_renamed { "10 50 20 5 5 10 0" } else { "0 70 30 0 0 0 0" }
 }
+
+test "a stray click beside a form doesn't throw away what was typed" {
+  (form, field) = each(("Edit Girar", "Seedlings lost (%)"), ("Edit Highland", "Name"))
+  tab = open_empty()
+  tab.click(form)
+  tab.type(field, "50")
+  tab.point_at(css("dialog"), -100.0, 20.0)
+  tab.pointer_down()
+  tab.pointer_up()
+  expect tab.count(test_tabs.role(:dialog)) == 1 and tab.value(field) == "50"
+}
