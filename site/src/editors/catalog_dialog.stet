@@ -18,7 +18,8 @@ pub view CatalogDialog(title: Str, draft: Draft, children: view(), on.close) {
     if planner.change(revised(catalog)) { on.close() }
   }
 
-  <dialog.Dialog aria-label={title} on.close={on.close()}>
+  // Unlike a plain Dialog, this one stays open after a click outside it.
+  <dialog.AlertDialog role="dialog" aria-label={title} on.close={on.close()}>
     <form on.submit={save()}>
       <h2>{title}</h2>
       children()
@@ -36,7 +37,7 @@ pub view CatalogDialog(title: Str, draft: Draft, children: view(), on.close) {
         <button class="primary" disabled={draft is :problem(_)}>"Save"</button>
       </footer>
     </form>
-  </dialog.Dialog>
+  </dialog.AlertDialog>
 }
 
 // Until an entry is edited, it follows what's saved. Otherwise a form that's left open would take
