@@ -24,6 +24,16 @@ test "the page fits a phone, a tablet and a laptop" {
   }
 }
 
+test "in a narrow window, tabbing back to a button brings it out from under the map" {
+  tab = open_tab("/")
+  tab.resize(560, 700)
+  tab.focus("Download CSV")
+  tab.focus("Supply")
+  tab.press("shift+tab")
+  expect tab.is_focused("Suggest a link")
+  expect not tab.bounding_box("Suggest a link").overlaps(tab.bounding_box(css(".board")))
+}
+
 test "no run of clicks and keys makes the page panic" {
   set_time_limit(120s)
   open_tab("/").run_random_steps(60)
