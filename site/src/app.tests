@@ -34,6 +34,21 @@ test "in a narrow window, tabbing back to a button brings it out from under the 
   expect not tab.bounding_box("Suggest a link").overlaps(tab.bounding_box(css(".board")))
 }
 
+test "the map never covers the control that has the focus" {
+  set_time_limit(120s)
+  (width, height) = each((360, 640), (599, 700), (768, 800))
+  tab = open_tab("/")
+  tab.resize(width, height)
+  tab.focus("Edit Koso")
+  while not tab.is_focused("Help") {
+    if tab.count(css(".board :focus")) == 0 {
+      expect not tab.bounding_box(css(":focus")).overlaps(tab.bounding_box(css(".board")))
+    }
+
+    tab.press("shift+tab")
+  }
+}
+
 test "no run of clicks and keys makes the page panic" {
   set_time_limit(120s)
   open_tab("/").run_random_steps(60)
