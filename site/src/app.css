@@ -42,4 +42,7 @@
 @media (width < 600px) and (height > 600px) {
   .board { position: sticky; top: 0; z-index: 2; box-shadow: 0 1px 0 var(--border) }
   .growth { padding-top: 9px }
+
+  /* This is the map's height and its readout's, so a control that takes the focus stops below them. */
+  :is(.planting, .growth, .findings, .tables) :global(*) { scroll-margin-top: calc(61vw + 60px) }
 }
