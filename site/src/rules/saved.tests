@@ -42,3 +42,29 @@ test "the dearest plan there can be reads back, with its edited species and mixe
   expect original.seedlings() == open.size * 100_000
   expect from_json(json.encode(of(original)))?.restore() == original
 }
+
+// This is written out, so that a change to how plans are saved can't change it too.
+const kept_file = """
+  \{"seed": 1, "supply": 5000, "catalog": \{
+    "profiles": [
+      \{"lowest": 1500, "highest": 2200, "loss": 25, "growth": 80, "full_height": 18},
+      \{"lowest": 1400, "highest": 2700, "loss": 50, "growth": 110, "full_height": 7},
+      \{"lowest": 1500, "highest": 2600, "loss": 10, "growth": 130, "full_height": 11},
+      \{"lowest": 1900, "highest": 2700, "loss": 40, "growth": 60, "full_height": 30},
+      \{"lowest": 1800, "highest": 2900, "loss": 30, "growth": 40, "full_height": 14},
+      \{"lowest": 2000, "highest": 3200, "loss": 35, "growth": 55, "full_height": 28},
+      \{"lowest": 2450, "highest": 3300, "loss": 30, "growth": 85, "full_height": 18}],
+    "mixes": [
+      \{"name": "Valley shade", "shares": [60, 20, 20, 0, 0, 0, 0]},
+      \{"name": "ግራር", "shares": [0, 60, 40, 0, 0, 0, 0]},
+      \{"name": "Church forest", "shares": [0, 0, 0, 40, 30, 30, 0]},
+      \{"name": "Highland", "shares": [0, 0, 0, 0, 0, 40, 60]}]},
+    "plantings": [\{"cell": 186, "mix": 3}, \{"cell": 325, "mix": 1}]}
+  """
+
+test "a file that someone has kept opens with the same cells and the same order" {
+  opened = from_json(kept_file)?.restore() else panic("the file is a plan")
+  expect opened.planted_cells() == [at("F27"), at("K6")] and opened.supply == 5000
+  expect opened.catalog.mixes[quick_pioneers].name == "ግራር"
+  expect opened.order().map(line => line.seedlings) == [0, 1200, 445, 0, 0, 616, 858]
+}
