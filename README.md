@@ -9,6 +9,30 @@ experimental and have been tried mostly in Chromium.
     stet prove          # proves the claims
     stet release        # writes the site to site/dist
 
+## Questions for the owner
+
+The brief leaves these open. Each says what the page does today, and what it could do.
+
+1. **Should a link that depends on one cell of old forest be highlighted?** Only planted cells are.
+   In the example in year 25, the turaco's links also depend on E12 and H10, and the colobus's on
+   nine cells of old forest, and none of those is marked. They could be, in another color.
+2. **Should a suggestion look for a link that fits the supply?** It takes the fewest cells and the
+   quickest mixes, and gives up if that's too dear. If Wanza's loss is 90%, the colobus's first link
+   takes 12,916 seedlings, where Church forest would take 3,116 and open later. It could fall back on
+   the link with the fewest seedlings.
+3. **May a suggestion replace what the planner has painted?** It does if that mix is too short for
+   the chosen animal, and its message only says "Planted". That can delay another animal. Replacing
+   pioneers at J12 and K13 for the colobus moves the bushbuck's use of them from year 2 to year 3. It
+   could say so, or keep to bare land.
+4. **Should starting over, or opening a file, keep the former plan?** Only Undo has it, so it's gone
+   after a reload or a change in another tab. *Back to the example* also resets the species, mixes and
+   supply. The page could ask first, or keep a list of earlier plans.
+5. **Must a plan outlast a crash of the browser?** A browser that's killed can lose the last minute of
+   saves. Stet has a storage area that doesn't, but plans would have to be moved to it, and an older
+   version of the page wouldn't see later changes.
+6. **Will animals cross farms and villages as readily as bare land?** The page takes it that they do,
+   so it can show a bushbuck's link through a village. Such land could count as a barrier.
+
 ## Using it
 
 1. **Choose a mix, and drag it across open land.** Or press *Suggest a link*, which plants the
@@ -22,6 +46,10 @@ experimental and have been tried mostly in Chromium.
 
 The plan is kept in the browser, and can be saved to a file. Changes can be undone until the page is
 reloaded or another tab changes the plan. Help lists the keys.
+
+Tabs share one plan. A tab that has missed another's save shows that plan in place of its own next
+change, and says so. An open form follows other tabs in the fields that haven't been edited. On a
+touch screen, two fingers that land together plant nothing, and a second touch during a drag ends it.
 
 ## Its rules
 
@@ -53,9 +81,9 @@ Where the brief is silent, these were decided:
 - **Editing a species or a mix** clears the cells that would be out of range. The form says how many
   before it's saved.
 - **A suggestion** looks at year 30, and may replace a mix that never grows tall enough. Each cell
-  gets the mix that's soonest of use. If that's over the supply, it plants nothing, and doesn't try
-  a cheaper mix. The year that it gives is when the new link opens, even if other links in the two
-  groups come later.
+  gets the mix that's soonest of use. If the supply can't cover the whole link, it plants nothing,
+  and doesn't try a cheaper mix or route. The year that it gives is when the new link opens, even if
+  other links in the two groups come later.
 
 ## What's proved, and what's tested
 
@@ -97,23 +125,26 @@ return. They stop where a view or a handler calls those functions.
 
 **Suggestions and saving**
 
-- A suggestion changes only the cells that it names, none of which the animal could ever have used,
-  and it keeps to the supply as any planting does. The year that it gives is the first in which two
-  patches are linked that never would have been. That it makes such a link at all is checked on every
-  call, and it panics otherwise.
+- A suggestion changes only the cells that it names. The animal can use each of them by year 30, and
+  couldn't have before. The year that it gives is the first in which two patches are linked that
+  never would have been. That it makes such a link at all is checked on every call, and it panics
+  otherwise. So is its order, and it gives up if that has grown and is over the supply.
+- The answer that the animal can already reach every patch is given only when that's so.
 - A plan on a generated landscape is written as JSON, read and restored just as it was. A file in
   the right form is refused just when one of its plantings breaks a rule about land or altitude.
 
 **Only tested**
 
-- That a suggestion has the fewest cells, and is found whenever there's a way and enough seedlings.
-  It's compared with a separate, plain search on random plans.
+- That a suggestion is ever made. With seedlings to spare, it's compared with a separate, plain search
+  on random plans, to see that it has the fewest cells and is found whenever there's a way. With few
+  seedlings, it's refused just when the finished plan would order too many.
 - For each weak cell, the number of pairs and the patches that it would cut off, how cells are
   gathered into entries, and how ties are ranked. These are compared with a slow model.
 - The order of the chart's rows, and which rows a band lies over.
 - That a landscape can always be generated, that its remnants don't touch, and that it has no other
   forest. That a seed gives the same landscape in a later version is pinned for five seeds.
-- Undo, the browser's storage, the forms, the CSV, and which reason is given for a refusal.
+- Undo, the browser's storage, several tabs, the forms, the CSV, and which reason is given for a
+  refusal.
 - All that the page draws, and how it answers the pointer, fingers and keys.
 
 ## The code
