@@ -48,8 +48,8 @@ view Surface() {
   </svg>
 }
 
-// A typed supply counts once its field is left, which only a mouse's press does by itself. It's left
-// ahead of the press, so that its handler has run before the first cell is planted.
+// A typed supply counts once its field is left, which only a mouse's press does by itself. It's
+// left ahead of the press, so that its handler has run before the first cell is planted.
 fn leave_field() {
   if document.active_element?.as<HTMLInputElement>() is some(field) { field.blur() }
 }
