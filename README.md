@@ -9,30 +9,6 @@ experimental and have been tried mostly in Chromium.
     stet prove          # proves the claims
     stet release        # writes the site to site/dist
 
-## Questions for the owner
-
-The brief leaves these open. Each says what the page does today, and what it could do.
-
-1. **Should a link that depends on one cell of old forest be highlighted?** Only planted cells are.
-   In the example in year 25, the turaco's links also depend on E12 and H10, and the colobus's on
-   nine cells of old forest, and none of those is marked. They could be, in another color.
-2. **Should a suggestion look for a link that fits the supply?** It takes the fewest cells and the
-   quickest mixes, and gives up if that's too dear. If Wanza's loss is 90%, the colobus's first link
-   takes 12,916 seedlings, where Church forest would take 3,116 and open later. It could fall back on
-   the link with the fewest seedlings.
-3. **May a suggestion replace what the planner has painted?** It does if that mix is too short for
-   the chosen animal, and its message only says "Planted". That can delay another animal. Replacing
-   pioneers at J12 and K13 for the colobus moves the bushbuck's use of them from year 2 to year 3. It
-   could say so, or keep to bare land.
-4. **Should starting over, or opening a file, keep the former plan?** Only Undo has it, so it's gone
-   after a reload or a change in another tab. *Back to the example* also resets the species, mixes and
-   supply. The page could ask first, or keep a list of earlier plans.
-5. **Must a plan outlast a crash of the browser?** A browser that's killed can lose the last minute of
-   saves. Stet has a storage area that doesn't, but plans would have to be moved to it, and an older
-   version of the page wouldn't see later changes.
-6. **Will animals cross farms and villages as readily as bare land?** The page takes it that they do,
-   so it can show a bushbuck's link through a village. Such land could count as a barrier.
-
 ## Using it
 
 1. **Choose a mix, and drag it across open land.** Or press *Suggest a link*, which plants the
@@ -60,7 +36,27 @@ From the brief:
 - Patches are linked only through gaps that the chosen animal can cross.
 - Nursery orders are whole seedlings, rounded up after expected losses.
 
-Where the brief is silent, these were decided:
+From the owner:
+
+- **Old forest is weak** where losing one cell alone would part two linked patches, for the chosen
+  animal and year. That loss may split its own remnant, so two patches are parted only when no
+  remaining cell of one can be reached from any remaining cell of the other. These cells have a list
+  of their own, with those that would part the most pairs first, and then by row and column.
+- **A suggestion falls back on the cheapest link** if the shortest doesn't fit the supply, and says so.
+  A mix's price is the order for one cell of it alone. Each cell gets the cheapest mix that's allowed
+  there and serves the animal by year 30, with ties going to the soonest and then the first listed.
+  The link is the one whose prices add up to least, between any two groups, with no credit for what it
+  replaces. Ties go to fewer cells, and then as for the shortest. It's the finished plan's real order
+  that has to fit. If neither link does, the page gives the smallest supply at which one would.
+- **A suggestion may replace painted cells.** Its message names each, with its former and its new mix.
+- **The former plan is kept past a reload.** When *Start over* or *Open* replaces the plan with a
+  different one, the browser keeps the whole of the replaced plan, though only the latest. *Bring back
+  the former plan* swaps the two, as a step that can be undone. *Back to the example* also resets the
+  species, mixes and supply, and says so.
+- **A plan needn't outlast a crash of the browser,** which can lose the last minute of saves.
+- **Farms and villages aren't barriers.** All open ground is alike to an animal.
+
+Where both are silent, these were decided:
 
 - **The figures are made up.** The species and animals are real, but the numbers aren't field data.
 - **A cell** is a hexagon of one hectare, and should end up with 1,000 trees. Old forest can't be
@@ -71,19 +67,20 @@ Where the brief is silent, these were decided:
   average, which is weighted by the shares. So rounding can delay a link, and never brings one
   forward. A planted cell is woodland for an animal once that average reaches the animal's height.
   Old forest always is.
-- **A gap** is the number of cells between two wooded ones, by the shortest way. All open ground is
-  alike, so an animal crosses a farm or a village as readily as bare land.
-- **Only planted cells are flagged as weak,** since old forest is taken to stay standing. They're
-  ranked by the pairs of patches that their loss would part, and then by the forest cut off.
+- **A gap** is the number of cells between two wooded ones, by the shortest way.
+- **Weak planted cells** are ranked by the pairs of patches that their loss would part, and then by
+  the forest cut off.
 - **An order** is trees ÷ (1 − loss), rounded up once for each species over the whole plan.
 - **Planting stops at the supply.** If an edit puts the order over it, the page says by how much, and
   refuses any planting that would add to it.
 - **Editing a species or a mix** clears the cells that would be out of range. The form says how many
   before it's saved.
-- **A suggestion** looks at year 30, and may replace a mix that never grows tall enough. Each cell
-  gets the mix that's soonest of use. If the supply can't cover the whole link, it plants nothing,
-  and doesn't try a cheaper mix or route. The year that it gives is when the new link opens, even if
-  other links in the two groups come later.
+- **A suggestion** looks at year 30, and replaces only a mix that isn't tall enough by then. The
+  shortest link has the fewest cells, and then the fewest years of waiting over all of them. Each gets
+  the mix that's soonest of use. The year that's given is when the new link opens, even if other links
+  in the two groups come later.
+- **Undoing *Bring back the former plan*** swaps the two plans back. Undoing any other step leaves the
+  former plan alone, and redoing a step that replaced the plan keeps the replaced one again.
 
 ## What's proved, and what's tested
 
