@@ -1,5 +1,5 @@
 import json
-import test_tabs { BrowserTab, css, open_blank_tab }
+import test_tabs { BrowserTab, css, open_blank_tab, open_tab }
 import ../driving { has_toast }
 import ../rules/samples { at, plan_with, quick_pioneers }
 import ../rules/saved { Planting }
@@ -34,6 +34,11 @@ fn offered(tab: BrowserTab) -> List<Text> {
   })
 }
 
+fn discard_first(tab: BrowserTab) {
+  tab.click(css(".unreadable:first-child button", text: "Discard it"))
+  tab.click("Discard")
+}
+
 test "a plan with one bad cell is offered as it was stored, until it's discarded" {
   tab = open_on(plan_with_a_bad_cell())
   expect tab.is_visible("20 ha planted")
@@ -42,9 +47,68 @@ test "a plan with one bad cell is offered as it was stored, until it's discarded
   tab.reload()
   expect tab.value("Supply") == "50000"
   expect offered(tab) == [plan_with_a_bad_cell()]
-  tab.click("Discard it")
-  tab.click("Discard")
+  discard_first(tab)
   tab.reload()
   expect offered(tab) == []
   expect tab.value("Supply") == "50000" and tab.is_visible("20 ha planted")
+}
+
+type Arrival = before_the_visit | heard | unheard
+
+test "however unreadable text arrives, it's offered until it's discarded, and the open plan stays" {
+  set_time_limit(120s)
+  arrival = each(Arrival.all)
+  is_changed = each(true, false)
+  damaged = plan_with_a_bad_cell()
+  tab = if arrival == :before_the_visit { open_on(damaged) } else { open_tab("/") }
+  if arrival != :before_the_visit {
+    set_supply(tab, 40_000)
+    tab.store(:local, "plan", damaged, is_heard: arrival == :heard)
+  }
+
+  if is_changed { set_supply(tab, 50_000) } else if arrival == :unheard { tab.reload() }
+  expect offered(tab) == [damaged]
+  supply = tab.value("Supply")
+  discard_first(tab)
+  expect offered(tab) == []
+  tab.reload()
+  expect offered(tab) == [] and tab.count(css(".toast")) == 0 and tab.value("Supply") == supply
+}
+
+test "each unreadable text is kept to the byte, and discarding one leaves the others" {
+  set_time_limit(120s)
+  texts: List<Text> = ["", "\u{feff} ዝግባ\r\n\u{0}\n", plan_with_a_bad_cell()[..200], "null"]
+  tab = open_tab("/")
+  for i, text in texts {
+    tab.store(:local, "plan", text)
+    set_supply(tab, i)
+  }
+
+  tab.reload()
+  expect offered(tab) == texts
+  discard_first(tab)
+  tab.reload()
+  expect offered(tab) == texts[1..]
+}
+
+test "an unreadable plan outlasts a full storage, and a discard that's called off" {
+  tab = open_on(plan_with_a_bad_cell())
+  tab.set_storage_full(true)
+  set_supply(tab, 50_000)
+  tab.click("Discard it")
+  tab.click("Cancel")
+  tab.reload()
+  expect offered(tab) == [plan_with_a_bad_cell()]
+}
+
+test "every tab offers an unreadable plan, until one of them discards it" {
+  first = open_on(plan_with_a_bad_cell())
+  second = open_tab("/")
+  set_supply(first, 50_000)
+  expect offered(second) == [plan_with_a_bad_cell()]
+  discard_first(second)
+  expect offered(first) == []
+  set_supply(first, 40_000)
+  second.reload()
+  expect offered(second) == [] and second.value("Supply") == "40000"
 }
