@@ -53,6 +53,8 @@ From the owner:
   different one, the browser keeps the whole of the replaced plan, though only the latest. *Bring back
   the former plan* swaps the two, as a step that can be undone. *Back to the example* also resets the
   species, mixes and supply, and says so.
+- **A saved plan that can't be read is kept,** through changes and reloads, and offered for download
+  exactly as it was, until it's discarded. If there are several, each is. Discarding one asks first.
 - **A plan needn't outlast a crash of the browser,** which can lose the last minute of saves.
 - **Farms and villages aren't barriers.** All open ground is alike to an animal.
 

@@ -1,4 +1,5 @@
 // A planner for woodland corridors. README.md says how its folders fit together.
+import widgets/dialog
 import widgets/toasts
 import widgets/tooltips
 import ./commands
@@ -11,12 +12,18 @@ import ./panels/palette { Palette }
 import ./panels/species_table { SpeciesTable }
 import ./panels/supply { SupplyMeter }
 import ./panels/top_bar { TopBar }
+import ./panels/unreadable_plans { UnreadablePlans }
 import ./panels/years { Years }
+import ./state/unreadable
+
+// An unreadable plan is discarded only once the planner has said so.
+claim before unreadable.discard(_) { dialog.confirm returned true }
 
 view Page() {
   <div class="page" on.keydown={commands.press(event)}>
     <TopBar/>
     <main>
+      <UnreadablePlans/>
       <div class="workbench">
         <div class="planting"><Palette/><SupplyMeter/></div>
         <div class="board"><ForestMap/><Readout/></div>
@@ -25,6 +32,7 @@ view Page() {
       </div>
       <div class="tables"><NurseryOrder/><SpeciesTable/></div>
     </main>
+    <dialog.ConfirmDialog/>
     <toasts.ToastList/>
     <tooltips.Tooltips/>
   </div>

@@ -24,6 +24,7 @@ var history = undo.History<Plan>.new(max_steps: 200)
 pub live landscape = @current.landscape
 pub live can_undo = @history.can_undo()
 pub live can_redo = @history.can_redo()
+pub live unreadable_slots: List<Text> = if @stored.is_unreadable { ["plan"] } else { [] }
 
 pub fn plant(cell: Cell, mix: MixId) { @current.plant(cell, mix) }
 
@@ -62,13 +63,15 @@ pub fn step_forward() {
   if @history.redo(edit @current) { keep() }
 }
 
-// A frozen tab doesn't hear of the others' saves. If it has missed one, it takes that plan and
-// gives up its own step, and this returns false.
+// Saves the open plan if the browser has no readable one, so that a reload comes back to it.
+pub fn save_if_missing() {
+  catch_up()
+  if @stored.found is none { @stored.set(saved.of(@settled)) }
+}
+
+// A tab that has missed a save gives up its own step, and this returns false.
 fn keep() -> ignorable Bool {
-  known = @stored.found
-  @stored.read_again()
-  if @stored.found is some(newest) and newest != known {
-    follow_other_tab()
+  if catch_up() {
     toasts.show(
       "Another tab had changed the plan, so your last change wasn't made.",
       kind: :warning,
@@ -79,6 +82,16 @@ fn keep() -> ignorable Bool {
   @settled = @current
   @stored.set(saved.of(@current))
   true
+}
+
+// A frozen tab doesn't hear of the others' saves. If it has missed one, it takes that plan, and
+// this returns true.
+fn catch_up() -> ignorable Bool {
+  known = @stored.found
+  @stored.read_again()
+  is_behind = @stored.found is some(newest) and newest != known
+  if is_behind { follow_other_tab() }
+  is_behind
 }
 
 fn restored(kept: Saved) -> Plan { kept.restore() else panic("only a valid plan is read") }

@@ -77,18 +77,18 @@ test "however unreadable text arrives, it's offered until it's discarded, and th
 
 test "each unreadable text is kept to the byte, and discarding one leaves the others" {
   set_time_limit(120s)
-  texts: List<Text> = ["", "\u{feff} ዝግባ\r\n\u{0}\n", plan_with_a_bad_cell()[..200], "null"]
+  stored: List<Text> = ["", "\u{feff} ዝግባ\r\n\u{0}\n", plan_with_a_bad_cell()[..200], "null"]
   tab = open_tab("/")
-  for i, text in texts {
+  for i, text in stored {
     tab.store(:local, "plan", text)
     set_supply(tab, i)
   }
 
   tab.reload()
-  expect offered(tab) == texts
+  expect offered(tab) == stored
   discard_first(tab)
   tab.reload()
-  expect offered(tab) == texts[1..]
+  expect offered(tab) == stored[1..]
 }
 
 test "an unreadable plan outlasts a full storage, and a discard that's called off" {
