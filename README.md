@@ -21,7 +21,8 @@ experimental and have been tried mostly in Chromium.
    range, growth and losses.
 
 The plan is kept in the browser, and can be saved to a file. Changes can be undone until the page is
-reloaded or another tab changes the plan. Help lists the keys.
+reloaded or another tab changes the plan. Help lists the keys. The view follows the keyboard's cursor,
+at the same zoom.
 
 Tabs share one plan. A tab that has missed another's save shows that plan in place of its own next
 change, and says so. An open form follows other tabs in the fields that haven't been edited. On a

@@ -82,3 +82,6 @@
 .zoomable { overflow: visible }
 .zoomable .zoomable-buttons { inset: calc(100% + 6px) 10px auto auto }
 .zoomable .zoomable-buttons button { width: 30px; min-width: 0; height: 30px; min-height: 0 }
+
+/* A map that glided would fall behind the keyboard's cursor. */
+.zoomable:has(#surface:focus) :is(.zoomable-fit, .zoomable-picture) { transition: none }

@@ -19,4 +19,5 @@ svg { display: block; max-width: 100%; height: auto }
   stroke-width: 2.5;
   stroke-linecap: round;
   filter: drop-shadow(0 0 1.2px #000);
+  scroll-margin: 4px;
 }

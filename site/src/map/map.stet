@@ -1,6 +1,6 @@
 // The map. What moves is in a drawing of its own, so that the land under it needn't be repainted.
 import browser
-import extra/zoomable { Zoomable }
+import extra/zoomable { Zoom, Zoomable }
 import ../rules/grid { Cell }
 import ../state/brush
 import ../state/planner
@@ -10,8 +10,14 @@ import ./routes { PatchLabels, Routes }
 import ./terrain { Ground, OldForest }
 import ./warnings { KeyCellMarks, Spotlight }
 
+// This much of the drawing is kept in view on each side of the keyboard's cursor, which is just
+// enough for the wide brush.
+const room_around_cursor = hexes.cell_width * 3 / 2 + 4
+
+var zoom = Zoom()
+
 pub view ForestMap() {
-  <Zoomable label="Map" most={4.0}>
+  <Zoomable label="Map" most={4.0} zoom={edit @zoom}>
     <div class="map">
       <svg width="2000" viewBox="0 0 {hexes.width} {hexes.height}" aria-hidden="true">
         <Ground landscape={planner.landscape}/>
@@ -44,7 +50,7 @@ view Surface() {
     <Routes/>
     <KeyCellMarks/>
     <PatchLabels/>
-    <path class="cursor" d={hexes.outline(brush.footprint)}/>
+    <path id="cursor" class="cursor" d={hexes.outline(brush.footprint)}/>
   </svg>
 }
 
@@ -71,11 +77,40 @@ fn press_key(event: KeyEvent) {
     "ArrowUp" => brush.nudge(-1, 0)
     "ArrowDown" => brush.nudge(1, 0)
     "Enter" | " " => brush.dab()
+    "+" | "=" | "-" | "0" => return show_cursor_after_zoom()
     else => return
   }
 
+  show_cursor()
   event.prevent_default()
   event.stop_propagation()
+}
+
+// The frame around the map has yet to hear the key.
+action show_cursor_after_zoom() {
+  restart if running
+
+  await next_draw()
+  show_cursor()
+}
+
+// Moves the map in its frame, and the page in its window, no further than it has to.
+fn show_cursor() {
+  at = hexes.center(brush.cursor else return)
+  @zoom = Zoom(
+    scale: @zoom.scale,
+    x: middle_showing(at.x, hexes.width, @zoom.x),
+    y: middle_showing(at.y, hexes.height, @zoom.y),
+  )
+  Window.scroll_into_view("cursor")
+}
+
+// `at` and `length` are in the drawing's units, and a middle is a share of that length.
+fn middle_showing(at: Int, length: Int, middle: F64) -> F64 {
+  start = F64(max(at - room_around_cursor, 0)) / F64(length)
+  end = F64(min(at + room_around_cursor, length)) / F64(length)
+  half_a_frame = 0.5 / @zoom.scale
+  min(max(middle, end - half_a_frame), start + half_a_frame)
 }
 
 fn cell_under(event: PointerEvent) -> Cell? {

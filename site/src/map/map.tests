@@ -55,6 +55,8 @@ test "every key on the map leaves the cursor in sight, in any window and at any 
     expect is_cursor_in_view(tab)
     expect is_inside(tab.bounding_box(css(".cursor")), window)
   }
+
+  expect tab.texts(css(".readout b")) == ["O23"]
 }
 
 test "planting by a key shows the cell, even if the map has been moved away from it" {
