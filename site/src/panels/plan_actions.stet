@@ -21,8 +21,9 @@ pub view PlanActions() {
     <menus.MenuItem on.click={start_on(another_landscape(), "This is a new landscape.")}>
       "New landscape"
     </menus.MenuItem>
-    <menus.MenuItem on.click={replace_plan(example_plan(), "This is the example.")}>
-      "Back to the example"
+    <menus.MenuItem on.click={open_example()}>"Back to the example"</menus.MenuItem>
+    <menus.MenuItem disabled={not planner.has_former} on.click={bring_back_former()}>
+      "Bring back the former plan"
     </menus.MenuItem>
   </menus.Menu>
   <uploads.FileButton
@@ -51,9 +52,19 @@ fn start_on(landscape: Landscape, notice: Str) {
   replace_plan(Plan(landscape, planner.current.catalog, planner.current.supply), notice)
 }
 
+fn open_example() {
+  replace_plan(example_plan(), "This is the example. The species, mixes and supply are reset.")
+}
+
+fn bring_back_former() {
+  if planner.bring_back_former() {
+    toasts.show("The former plan is back, and the one that it replaced is kept in its place.")
+  }
+}
+
 fn replace_plan(plan: Plan, notice: Str) {
   if plan == planner.current { return toasts.show(notice) }
-  if planner.change(plan) { toasts.show("{notice} Undo brings back your plan.") }
+  if planner.start_over(plan) { toasts.show("{notice} Undo brings back your plan.") }
 }
 
 fn save_file() {

@@ -1,4 +1,4 @@
-// The plan that's open, its history, and its copy in the browser's storage.
+// The plan that's open, its history, and what the browser's storage keeps of it.
 import storage
 import extra/undo
 import widgets/toasts
@@ -15,27 +15,37 @@ live stored = storage.slot(
   on.outside_change: follow_other_tab(),
 )
 
+// The plan that was last replaced by another. Only `found` is read, so the default goes unused.
+live former = storage.slot("plan.former", saved.of(example_plan()), from_text: saved.from_json)
+
+// A replacement makes the open plan the former one. A swap also opens the one that was.
+type StepKind = alteration | replacement | swap
+
+data Version { plan: Plan, made_by: StepKind }
+
 pub var current = restored(@stored.value)
 
 // The plan after the last whole step. It differs from `current` only during a stroke of the brush.
 pub var settled = @current
-var history = undo.History<Plan>.new(max_steps: 200)
+var settled_by = StepKind.alteration
+var history = undo.History<Version>.new(max_steps: 200)
 
 pub live landscape = @current.landscape
 pub live can_undo = @history.can_undo()
 pub live can_redo = @history.can_redo()
-pub live unreadable_slots: List<Text> = if @stored.is_unreadable { ["plan"] } else { [] }
+pub live has_former = @former.found is not none
+
+pub live unreadable_slots: List<Text> = [
+  ("plan", @stored.is_unreadable),
+  ("plan.former", @former.is_unreadable),
+].filter_map(((key, is_unreadable)) => if is_unreadable { Text(key) } else { none })
 
 pub fn plant(cell: Cell, mix: MixId) { @current.plant(cell, mix) }
 
 pub fn clear(cell: Cell) { @current.clear(cell) }
 
 // Makes one step of all that has been planted or cleared since the last, if `keep` lets it.
-pub fn settle() -> ignorable Bool {
-  if @current == @settled { return true }
-  @history.record(@settled)
-  keep()
-}
+pub fn settle() -> ignorable Bool { @current == @settled or record_step(:alteration) }
 
 // Takes back all that has been planted or cleared since the last step.
 pub fn abandon() { @current = @settled }
@@ -47,20 +57,30 @@ pub fn set_supply(supply: Supply) {
 }
 
 // Takes another plan in place of this one, as a step that can be undone, if `keep` lets it.
-pub fn change(take next: Plan) -> ignorable Bool {
-  if not settle() { return false }
-  @current = next
-  settle()
+pub fn change(take next: Plan) -> ignorable Bool { step_to(next, :alteration) }
+
+// Like `change`, but the open plan is kept as the former one, unless the two are the same.
+pub fn start_over(take next: Plan) -> Bool { step_to(next, :replacement) }
+
+pub fn bring_back_former() -> Bool {
+  if not @former.has_failed { @former.read_again() }
+  step_to(restored(@former.found else return false), :swap)
 }
 
 pub fn step_back() {
   settle()
-  if @history.undo(edit @current) { keep() }
+  var version = settled_version()
+  if not @history.undo(edit version) { return }
+  @current = version.plan
+  keep(version.made_by, keeps_former: @settled_by == :swap)
 }
 
 pub fn step_forward() {
   settle()
-  if @history.redo(edit @current) { keep() }
+  var version = settled_version()
+  if not @history.redo(edit version) { return }
+  @current = version.plan
+  keep(version.made_by, keeps_former: version.made_by != :alteration)
 }
 
 // Saves the open plan if the browser has no readable one, so that a reload comes back to it.
@@ -69,8 +89,21 @@ pub fn save_if_missing() {
   if @stored.found is none { @stored.set(saved.of(@settled)) }
 }
 
+fn step_to(take next: Plan, kind: StepKind) -> Bool {
+  if not settle() { return false }
+  @current = next
+  @current == @settled or record_step(kind)
+}
+
+fn record_step(kind: StepKind) -> Bool {
+  @history.record(settled_version())
+  keep(kind, keeps_former: kind != :alteration)
+}
+
+fn settled_version() -> Version { Version { plan: @settled, made_by: @settled_by } }
+
 // A tab that has missed a save gives up its own step, and this returns false.
-fn keep() -> ignorable Bool {
+fn keep(made_by: StepKind, keeps_former: Bool = false) -> ignorable Bool {
   if catch_up() {
     toasts.show(
       "Another tab had changed the plan, so your last change wasn't made.",
@@ -79,8 +112,16 @@ fn keep() -> ignorable Bool {
     return false
   }
 
+  if keeps_former {
+    @former.set(saved.of(@settled))
+  } else if @former.has_failed and @former.found is some(unsaved) {
+    @former.set(unsaved)
+  }
+
+  // While there's no room for a replaced plan, its old copy mustn't be saved over.
+  if not @former.has_failed { @stored.set(saved.of(@current)) }
   @settled = @current
-  @stored.set(saved.of(@current))
+  @settled_by = made_by
   true
 }
 

@@ -59,7 +59,7 @@ test "the open plan stays if its saved copy is removed, and is saved with the ne
   expect pioneers(tab) == "K6 K7"
 }
 
-type Step = paint | supply | suggest | edit_species | clear_map | undo | redo
+type Step = paint | supply | suggest | edit_species | clear_map | bring_back | undo | redo
 
 fn take_step(tab: BrowserTab, step: Step) {
   match step {
@@ -78,6 +78,10 @@ fn take_step(tab: BrowserTab, step: Step) {
       tab.click("Start over")
       tab.click("Clear the map")
     }
+    :bring_back => {
+      tab.click("Start over")
+      tab.click("Bring back the former plan")
+    }
     :undo => tab.click("Undo")
     :redo => tab.click("Redo")
   }
@@ -87,6 +91,8 @@ test "no step saves over a plan that its tab hasn't shown, or says that it was m
   set_time_limit(120s)
   step = each(Step.all)
   tab = open_empty()
+  earlier = json.encode(saved.of(plan_with(quick_pioneers, "J12")))
+  tab.store(:local, "plan.former", earlier)
   stroke(tab, "I5")
   stroke(tab, "I6")
   tab.click("Undo")
@@ -94,6 +100,7 @@ test "no step saves over a plan that its tab hasn't shown, or says that it was m
   tab.store(:local, "plan", newer, is_heard: false)
   take_step(tab, step)
   expect tab.stored(:local, "plan") == newer and pioneers(tab) == "K6 K7"
+  expect tab.stored(:local, "plan.former") == earlier
   expect tab.is_disabled("Undo") and tab.is_disabled("Redo")
   expect has_toast(tab, "your last change wasn't made") and tab.count(css(".toast")) == 1
 }

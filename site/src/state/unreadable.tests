@@ -112,3 +112,14 @@ test "every tab offers an unreadable plan, until one of them discards it" {
   second.reload()
   expect offered(second) == [] and second.value("Supply") == "40000"
 }
+
+test "a former plan that can't be read is offered too, even once another has taken its place" {
+  tab = open_tab("/")
+  tab.store(:local, "plan.former", plan_with_a_bad_cell())
+  expect offered(tab) == [plan_with_a_bad_cell()]
+  tab.click("Start over")
+  expect tab.is_disabled("Bring back the former plan")
+  tab.click("Clear the map")
+  tab.reload()
+  expect offered(tab) == [plan_with_a_bad_cell()]
+}
