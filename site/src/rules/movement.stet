@@ -124,6 +124,9 @@ pub fn Range.route_from(self, start: Cell) -> List<Cell>? {
   route
 }
 
+// Whether there's a way home from a cell.
+pub fn Range.has(self, cell: Cell) -> Bool { @signposts[cell] is not none }
+
 // The search misses nothing, since every stop on any route home has a signpost.
 proof fn routes_have_signposts(range: Range, way: Journey, start: Cell) {
   require is_route(range.woods, way.stops, start, range.home)

@@ -1,4 +1,4 @@
-// Links that depend on a single planted cell. Old forest is taken to stay standing.
+// Links that depend on a single planted cell. weak_forest.stet has those of old forest.
 import ./grid { Cell }
 import ./landscape { Patch }
 import ./links { Group, PatchId, are_linked }
@@ -165,7 +165,7 @@ spec fn is_cut_off(woods: Woods, starts: [Cell], home: Cell) -> Bool {
   any start in starts { not can_travel(woods, start, home) }
 }
 
-fn without(woods: Woods, lost: Cell) -> Woods {
+pub fn without(woods: Woods, lost: Cell) -> Woods {
   claim result.widest_gap == woods.widest_gap
   claim every cell: Cell {
     result.is_wooded[cell] == (cell != lost and woods.is_wooded[cell])
