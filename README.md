@@ -16,7 +16,8 @@ experimental and have been tried mostly in Chromium.
 2. **Choose an animal and a year,** or press play. Linked patches share a color, and the chart shows
    the year in which each one joins.
 3. **Look for red outlines.** Each is a planted cell that a link depends on. Choose one in the list
-   to see what losing it would cut off, and plant a second way across.
+   to see what losing it would cut off, and plant a second way across. A dashed outline is old forest
+   that a link depends on.
 4. **Read or download the nursery order.** The pencils edit the mixes, and each species' altitude
    range, growth and losses.
 

@@ -12,6 +12,7 @@
   --grazing: #d9dda0;
   --tuft: #939c55;
   --fragile: #d8350f;
+  --fragile-forest: #ffe9b0;
   --old-forest: #23603c;
 }
 

@@ -38,7 +38,8 @@ fn describe(cell: Cell) -> Text {
   }
 
   if plan.landscape.patch_at(cell) is some(patch) {
-    return "{patch.name} forest, {patch.cells.size} ha"
+    weakness = if outlook.old_key_cells.has(cell) { ". A link depends on this cell." } else { "" }
+    return "{patch.name} forest, {patch.cells.size} ha{weakness}"
   }
 
   land = plan.landscape.land(cell).label
@@ -66,6 +67,7 @@ pub view Legend() {
     <li><i class="grazed"></i>"Grazing"</li>
     <li><i class="unsuited"></i>"Wrong altitude"</li>
     <li><i class="fragile"></i>"A link depends on it"</li>
+    <li><i class="old fragile-forest"></i>"Old forest to protect"</li>
     <li><i class="crossing"></i>"Gap crossed"</li>
   </ul>
 }

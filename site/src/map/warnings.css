@@ -1,6 +1,15 @@
-.halo, .key-cells { fill: none; stroke-linejoin: round }
+.halo, .key-cells, .old-casing, .old-key-cells { fill: none; stroke-linejoin: round }
 .halo { stroke: #fff; stroke-width: 3.8 }
 .key-cells { stroke: var(--fragile); stroke-width: 2 }
+
+/* Old forest's outline is pale and dashed. The dashes line up on a side that two cells share. */
+.old-casing { stroke: #0c2415; stroke-width: 4 }
+.old-key-cells {
+  stroke: var(--fragile-forest);
+  stroke-width: 2;
+  stroke-dasharray: 5 3.04;
+  stroke-dashoffset: 2.5;
+}
 
 .rank circle { fill: var(--fragile); stroke: #fff; stroke-width: 1.5 }
 .rank text { fill: #fff; font-size: 10.5px; font-weight: 700; text-anchor: middle }

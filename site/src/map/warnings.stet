@@ -1,8 +1,10 @@
-// Marks the cells that links depend on, with the same numbers as in their list.
+// Marks the cells that links depend on, and numbers the planted ones as their list does.
 import ../state/outlook
 import ./hexes { center }
 
 pub view KeyCellMarks() {
+  <path class="old-casing" d={hexes.shapes(outlook.old_key_cells)}/>
+  <path class="old-key-cells" d={hexes.shapes(outlook.old_key_cells)}/>
   <path class="halo" d={hexes.shapes(outlook.key_cells)}/>
   <path class="key-cells" d={hexes.shapes(outlook.key_cells)}/>
   for i, link in outlook.weak key link.cells[0] {

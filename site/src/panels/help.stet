@@ -27,7 +27,7 @@ pub view HelpButton() {
         </p>
         <p>
           <b>"Make it safe. "</b>
-          "A red outline marks a planted cell that's the only way across. These are ranked by how many pairs of patches would be parted if the cell failed."
+          "A red outline marks a planted cell that's the only way across. These are ranked by how many pairs of patches would be parted if the cell failed. A dashed outline marks a cell of old forest whose loss would part two patches."
         </p>
         <p class="muted">
           "The landscape, and the figures for its trees and animals, are made up."

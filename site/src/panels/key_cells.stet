@@ -1,4 +1,4 @@
-// The planted cells that links depend on, with what losing one would cost.
+// The cells that links depend on, with what losing one would cost.
 import ../rules/grid
 import ../rules/weak_links { WeakLink }
 import ../state/outlook
@@ -24,6 +24,7 @@ pub view KeyCells() {
         for i, link in outlook.weak key link.cells[0] { <li><Entry rank={i + 1} link={link}/></li> }
       </ol>
     }
+    if not outlook.linked_groups.is_empty() { <OldKeyCells/> }
   </section>
 }
 
@@ -49,4 +50,21 @@ view Entry(rank: Int, link: WeakLink) {
       </small>
     </span>
   </button>
+}
+
+view OldKeyCells() {
+  <h3 id="old-cells-title">"Old forest to protect"</h3>
+  if outlook.weak_old_forest.is_empty() {
+    <p class="muted">"No link depends on a single cell of old forest."</p>
+  } else {
+    <p class="muted">"Losing any one of these would part linked patches."</p>
+    <ul class="old-cells" aria-labelledby="old-cells-title">
+      for forest in outlook.weak_old_forest key forest.cell {
+        <li>
+          <b>{grid.name_of(forest.cell)}</b>
+          <small>" −{forest.lost_pairs.with_noun("pair", "pairs")}"</small>
+        </li>
+      }
+    </ul>
+  }
 }

@@ -1,5 +1,5 @@
-import test_tabs { css }
-import ../driving { cells_drawn, open_empty, open_with, place_of, stroke }
+import test_tabs { css, open_tab }
+import ../driving { cells_drawn, open_empty, open_with, place_of, point, stroke }
 import ../rules/samples { church_forest, plan_with, quick_pioneers }
 
 with test_tabs
@@ -46,4 +46,38 @@ test "planting a second way across clears the warning" {
   stroke(tab, "I6")
   expect cells_drawn(tab, ".key-cells") == ""
   expect tab.is_visible("No link depends on a single planted cell.")
+}
+
+test "weak old forest is marked on the map and in its key, and listed below the planted cells" {
+  tab = open_tab("/")
+  expect tab.texts(css(".old-cells li")) == [
+    "N8 −6 pairs", "J11 −4 pairs", "K14 −4 pairs", "P10 −4 pairs", "R13 −4 pairs", "J10 −3 pairs",
+    "F25 −1 pair", "G30 −1 pair", "O22 −1 pair",
+  ]
+  expect cells_drawn(tab, ".old-key-cells") == "F25 G30 J10 J11 K14 N8 O22 P10 R13"
+  expect tab.has_text(css(".legend"), "Old forest to protect")
+  planted = tab.texts(css("li strong"))
+  expect planted.size == 5 and planted[0] == "L7, M8"
+  expect tab.bounding_box(css(".findings ol")).y < tab.bounding_box(css(".old-cells")).y
+  tab.click("Turaco")
+  expect tab.texts(css(".old-cells li")) == ["E12 −5 pairs", "H10 −5 pairs"]
+  expect tab.is_visible("No link depends on a single planted cell.")
+  for animal in ["Bushbuck", "Hornbill"] {
+    tab.click(animal)
+    expect cells_drawn(tab, ".old-key-cells") == ""
+    expect tab.is_visible("No link depends on a single cell of old forest.")
+  }
+}
+
+test "weak old forest follows the brush and the year, and the readout tells of it" {
+  tab = open_empty()
+  tab.click("Colobus")
+  tab.click("Valley shade")
+  tab.type("Year", "14")
+  stroke(tab, "J12 K13")
+  expect cells_drawn(tab, ".old-key-cells") == "J11 K14"
+  point(tab, "K14")
+  expect tab.has_text(css(".readout"), "Yohannes forest, 4 ha. A link depends on this cell.")
+  tab.type("Year", "13")
+  expect cells_drawn(tab, ".old-key-cells") == "" and tab.count(css(".old-cells")) == 0
 }

@@ -3,6 +3,7 @@ import ../rules/animals { Animal }
 import ../rules/grid { Cell }
 import ../rules/links
 import ../rules/species { Year, last_year }
+import ../rules/weak_forest
 import ../rules/weak_links { WeakLink }
 import ./planner
 
@@ -20,6 +21,8 @@ pub live groups = links.groups(@woods, @patches)
 pub live linked_groups = @groups.filter(group => group.is_linked())
 pub live weak = weak_links.weak_links(@woods, @patches, planner.current.planted_cells())
 pub live key_cells = @weak.flat_map(link => link.cells)
+pub live weak_old_forest = weak_forest.weak_forest(@woods, planner.landscape)
+pub live old_key_cells = @weak_old_forest.map(forest => forest.cell)
 
 pub live spotlight: WeakLink? =
   @weak.first_where(link => link.cells.any(cell => cell == @spotlit_cell))
