@@ -1,8 +1,7 @@
 import test_tabs { css }
-import ../driving { has_toast, open_empty, open_with, stroke }
+import ../driving { cells_drawn, has_toast, open_empty, open_with }
 import ../rules/advisor
-import ../rules/samples { empty_plan }
-import ../rules/species { Species }
+import ../rules/samples { empty_plan, with_loss }
 
 with test_tabs
 
@@ -24,24 +23,22 @@ test "a suggestion that can't be afforded plants nothing" {
   tab.type("Supply", "2000")
   tab.click("Suggest a link")
   expect has_toast(tab, "There aren't enough seedlings left for the link that was found.")
+  expect has_toast(tab, "A supply of 2,516 would do.")
   expect tab.is_visible("0 ha planted")
 }
 
-test "a link that only a slower mix makes affordable isn't said to be out of reach" {
+test "a link that only a slower mix makes affordable is planted, and said to be the cheaper one" {
   // Two cells of Valley shade now take 12,916 seedlings, and two of Church forest take 3,116.
-  var plan = empty_plan()
-  var fragile = plan.catalog
-  fragile.profiles[Int(Species.wanza)].loss = 90
-  plan.revise(fragile)
-  plan.supply = 4000
-  tab = open_with(plan)
+  tab = open_with(with_loss(empty_plan(), :wanza, 90))
   tab.click("Colobus")
+  tab.type("Supply", "3115")
   tab.click("Suggest a link")
-  expect has_toast(tab, "Another mix or route may need fewer.")
-  tab.click("Church forest")
-  stroke(tab, "J12 K13")
-  tab.type("Year", "30")
-  expect tab.count(css(".patch.linked")) == 2 and tab.is_visible("884 left")
+  expect has_toast(tab, "A supply of 3,116 would do.") and tab.is_visible("0 ha planted")
+  tab.type("Supply", "3116")
+  tab.click("Suggest a link")
+  expect has_toast(tab, "A cheaper link was chosen to fit the supply.")
+  expect cells_drawn(tab, ".mix-2 .planted").split(' ').list().size == 2
+  expect tab.count(css(".patch.linked")) == 2 and tab.is_visible("0 left")
 }
 
 test "a suggestion names all of its cells, and doesn't turn the years back" {

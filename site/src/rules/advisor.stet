@@ -5,24 +5,33 @@ import ./grid { Cell, all_cells }
 import ./landscape { Patch }
 import ./links { Group, PatchId, are_linked, share_a_group }
 import ./movement { Woods }
+import ./nursery
 import ./plan { Plan, largest_supply }
 import ./species { Year, last_year }
 
+// The shortest link has the fewest cells and the quickest mixes. The cheapest has the lowest price.
+pub type Aim = shortest | cheapest
+
 // The plan with `cells` planted. The new link opens in `year`.
-pub data Advice { plan: Plan, cells: List<Cell>, year: Year }
+pub data Advice { plan: Plan, cells: List<Cell>, year: Year, aim: Aim }
 
-pub type NoAdvice = all_linked | no_way | too_few_seedlings
+pub type NoAdvice = all_linked | no_way | too_few_seedlings(least_supply: Int)
 
-// The mix that's soonest of use to the animal in some cell.
-data Choice { mix: MixId, year: Year }
+// The plan with `cells` planted, whether or not the supply covers them.
+data Link { plan: Plan, cells: List<Cell> }
 
-// A route that the search has got as far as `cell` with, and what has to be planted on it.
-data Attempt { cell: Cell, cost: Int, to_plant: List<Cell> }
+// The mix for some cell, and the year from which it's of use to the animal there.
+data Choice { mix: MixId, price: Int, year: Year }
+
+// A route that the search has got as far as `cell` with, and what has to be planted on it. `cost`
+// counts its cells and years, and decides between routes of the same price.
+data Attempt { cell: Cell, price: Int, cost: Int, to_plant: List<Cell> }
 
 // This is so much more than a year of waiting that the fewest cells always win.
 const cost_of_a_cell = 100_000
 
-// Joins two groups that would otherwise still be apart in the last year, with the fewest cells.
+// Joins two groups that would otherwise still be apart in the last year. It takes the shortest link
+// if that fits the supply, and otherwise the cheapest.
 pub fn next_link(plan: Plan, animal: Animal) -> Advice {
   // It changes only the cells that it names, each from no use to the animal to woodland for it.
   claim if succeeds {
@@ -64,16 +73,40 @@ pub fn next_link(plan: Plan, animal: Animal) -> Advice {
   }
 
   woods = animal.woods(plan, last_year)
-  groups = links.groups(woods, plan.landscape.patches)
-  if groups.size == 1 { fail NoAdvice.all_linked }
+  if links.groups(woods, plan.landscape.patches).size == 1 { fail NoAdvice.all_linked }
 
-  choices = all_cells.map(cell => best_choice(plan, animal, cell))
+  most_seedlings = max(plan.supply, plan.seedlings())
+  shortest = plant_link(plan, animal, :shortest) else fail NoAdvice.no_way
+  shortest_order = shortest.plan.seedlings()
+  (aim, link) = if shortest_order <= most_seedlings {
+    (Aim.shortest, shortest)
+  } else {
+    (Aim.cheapest, plant_link(plan, animal, :cheapest) else panic("the same cells can be planted"))
+  }
+
+  order = link.plan.seedlings()
+  if order > most_seedlings { fail NoAdvice.too_few_seedlings(min(order, shortest_order)) }
+
+  year = opening_year(link.plan, animal, woods) else panic("the search ends at another group")
+  Advice { plan: link.plan, cells: link.cells, year, aim }
+}
+
+fn plant_link(plan: Plan, animal: Animal, aim: Aim) -> Link? {
+  woods = animal.woods(plan, last_year)
+  patches = plan.landscape.patches
+
+  // When every mix is free, only the cells and the years are left to count.
+  prices = catalog.all_mixes.map(mix => match aim {
+    :shortest => 0
+    :cheapest => nursery.total_seedlings(plan.catalog, [mix])
+  })
+
+  choices = all_cells.map(cell => best_choice(plan, animal, cell, prices))
   prove every cell: Cell { all_cells[cell] == cell }
-  hearts = groups.map(group => plan.landscape.patches[group.leader].heart)
-  best = hearts
-      .filter_map(heart => search(woods, choices, heart, hearts))
-      .min_by(attempt => attempt.cost)
-    else fail NoAdvice.no_way
+  hearts = links.groups(woods, patches).map(group => patches[group.leader].heart)
+  best = try hearts
+    .filter_map(heart => search(woods, choices, heart, hearts))
+    .min_by(attempt => (attempt.price, attempt.cost))
 
   // The supply is applied to the whole link, since a later cell may replace a dearer mix.
   var planted = plan
@@ -92,10 +125,7 @@ pub fn next_link(plan: Plan, animal: Animal) -> Advice {
   }
 
   planted.supply = plan.supply
-  if planted.seedlings() > max(plan.supply, plan.seedlings()) { fail NoAdvice.too_few_seedlings }
-
-  year = opening_year(planted, animal, woods) else panic("the search ends at another group")
-  Advice { plan: planted, cells: best.to_plant, year }
+  Link { plan: planted, cells: best.to_plant }
 }
 
 spec fn has_new_link(before: Woods, after: Woods, patches: [Patch]) -> Bool {
@@ -143,7 +173,7 @@ fn joins_any(groups: [Group], former: [Group]) -> Bool {
   })
 }
 
-fn best_choice(plan: Plan, animal: Animal, cell: Cell) -> Choice? {
+fn best_choice(plan: Plan, animal: Animal, cell: Cell, prices: [Int]) -> Choice? {
   claim if result is some(choice) {
     plan.objection(cell, choice.mix) is none
       and plan.catalog.canopy(choice.mix, plan.landscape.altitude(cell), last_year)
@@ -154,10 +184,11 @@ fn best_choice(plan: Plan, animal: Animal, cell: Cell) -> Choice? {
   allowed = catalog.all_mixes.filter(mix => plan.objection(cell, mix) is none)
   choices = allowed.filter_map(mix => Choice {
     mix,
+    price: prices[mix],
     year: try animal.first_use(plan.catalog, mix, altitude),
   })
 
-  choices.min_by(choice => choice.year)
+  choices.min_by(choice => (choice.price, choice.year))
 }
 
 // Dijkstra's search, from one group's heart to the nearest of the others.
@@ -168,7 +199,7 @@ fn search(woods: Woods, choices: [Choice?], start: Cell, hearts: [Cell]) -> Atte
 
   var is_seen = List.filled(grid.cell_count, false)
   var queue = Heap<Attempt>()
-  queue.push(Attempt { cell: start, cost: 0, to_plant: [] }, is_cheaper)
+  queue.push(Attempt { cell: start, price: 0, cost: 0, to_plant: [] }, is_cheaper)
   while queue.pop(is_cheaper) is some(attempt) {
     if attempt.cell != start and hearts.has(attempt.cell) { return attempt }
     for cell in grid.cells_within(attempt.cell, woods.widest_gap + 1) {
@@ -177,8 +208,9 @@ fn search(woods: Woods, choices: [Choice?], start: Cell, hearts: [Cell]) -> Atte
       if woods.is_wooded[cell] {
         queue.push(Attempt { ..attempt, cell }, is_cheaper)
       } else if choices[cell] is some(choice) {
+        price = attempt.price + choice.price
         cost = attempt.cost + cost_of_a_cell + choice.year
-        queue.push(Attempt { cell, cost, to_plant: attempt.to_plant + [cell] }, is_cheaper)
+        queue.push(Attempt { cell, price, cost, to_plant: attempt.to_plant + [cell] }, is_cheaper)
       }
     }
   }
@@ -186,4 +218,4 @@ fn search(woods: Woods, choices: [Choice?], start: Cell, hearts: [Cell]) -> Atte
   none
 }
 
-fn is_cheaper(a: Attempt, b: Attempt) -> Bool { a.cost < b.cost }
+fn is_cheaper(a: Attempt, b: Attempt) -> Bool { (a.price, a.cost) < (b.price, b.cost) }

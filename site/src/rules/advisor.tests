@@ -1,6 +1,8 @@
 import ./landscape { Seed }
-import ./model { Scatter }
-import ./samples { church_forest, empty_plan, plan_with, quick_pioneers }
+import ./model { Outlay, Scatter }
+import ./samples {
+  church_forest, empty_plan, highland, plan_with, quick_pioneers, valley_shade, with_loss,
+}
 import ./plan { largest_supply }
 import ./species { Loss, Species }
 
@@ -88,7 +90,7 @@ test "the year that's given is the first in which two patches are linked that ne
   }
 }
 
-test "advice is refused for its seedlings just when the finished plan's order is too large" (
+test "the shortest link is passed over just when the finished plan's order is too large" (
   seed: Seed,
   rounds: Rounds,
   losses: [Loss; 7],
@@ -116,9 +118,118 @@ test "advice is refused for its seedlings just when the finished plan's order is
     if needed <= supply or needed <= plan.seedlings() {
       expect next_link(plan, :colobus).plan.plantings == wanted.plan.plantings
     } else {
-      expect next_link(plan, :colobus) fails :too_few_seedlings
+      cheapest = plant_link(plan, :colobus, :cheapest) else panic("there's a way")
+      order = cheapest.plan.seedlings()
+      if order <= supply or order <= plan.seedlings() {
+        expect next_link(plan, :colobus).plan == cheapest.plan
+      } else {
+        expect least_supply(plan, :colobus) == min(needed, order)
+      }
     }
   }
+}
+
+// The supply that's asked for, if advice is refused for its seedlings.
+fn least_supply(plan: Plan, animal: Animal) -> Int? {
+  _ = next_link(plan, animal) catch reason {
+    if reason is :too_few_seedlings(least) { return least }
+  }
+
+  none
+}
+
+// Each mix that would serve in a cell, with what it would ask for. The one to choose comes first.
+fn offers(plan: Plan, animal: Animal, cell: Cell) -> List<(Outlay, MixId)> {
+  allowed = catalog.all_mixes.filter(mix => plan.objection(cell, mix) is none)
+  serving = allowed.filter_map(mix => {
+    years = try animal.first_use(plan.catalog, mix, plan.landscape.altitude(cell))
+    price = Species.all.sum(kind => {
+      (plan.catalog.mixes[mix].share(kind) * 1000).ceil_div(100 - plan.catalog.profile(kind).loss)
+    })
+
+    (Outlay { price, cells: 1, years }, mix)
+  })
+
+  serving.sorted()
+}
+
+test "the cheapest link is the one that a plain search finds, and its price is always enough" (
+  seed: Seed,
+  attempts: Scatter,
+  animal: Animal,
+  rounds: Rounds,
+  losses: [Loss; 7]?,
+) {
+  set_time_limit(120s)
+  var plan = after_advice(model.scattered_plan(seed, attempts / 2), animal, rounds)
+
+  // With no losses, every mix has the same price, so the ties decide.
+  for i, loss in losses else [0; 7] { plan = with_loss(plan, Species.all[i], loss) }
+  wooded = wooded_cells(plan, animal, 30)
+  var outlays = Map.of(wooded, cell => (cell, Outlay {}))
+  for cell in all_cells.filter(cell => not wooded.has(cell)) {
+    if offers(plan, animal, cell).first() is some((outlay, _)) { outlays[cell] = outlay }
+  }
+
+  least = model.least_to_link(plan, wooded, outlays, animal.widest_gap)
+  link = plant_link(plan, animal, :cheapest) else {
+    expect least is none
+    return
+  }
+
+  var total = Outlay {}
+  for cell in link.cells {
+    (outlay, mix) = offers(plan, animal, cell)[0]
+    expect link.plan.plantings[cell] == mix
+    total = total.plus(outlay)
+  }
+
+  expect total == least
+  plan.supply = plan.seedlings() + total.price
+  expect next_link(plan, animal).plan.seedlings() <= plan.supply
+}
+
+test "the supply that's asked for is enough, and one seedling fewer isn't" (
+  seed: Seed,
+  attempts: Scatter,
+  animal: Animal,
+  losses: [Loss; 7],
+) {
+  set_time_limit(120s)
+  var plan = model.scattered_plan(seed, attempts / 2)
+  for i, loss in losses { plan = with_loss(plan, Species.all[i], loss) }
+  plan.supply = 0
+  least = least_supply(plan, animal) else return
+  plan.supply = least - 1
+  expect least_supply(plan, animal) == least
+  plan.supply = least
+  expect next_link(plan, animal).plan.seedlings() == least
+}
+
+fn mixes_of(advice: Advice) -> List<MixId> {
+  advice.cells.filter_map(cell => advice.plan.plantings[cell])
+}
+
+test "a slower mix is taken only when the quickest doesn't fit" {
+  var plan = with_loss(empty_plan(), :wanza, 90)
+  plan.supply = 12_916
+  quick = next_link(plan, :colobus)
+  expect quick.cells.map(grid.name_of) == ["J12", "K13"] and quick.year == 14
+  expect mixes_of(quick) == [valley_shade, valley_shade] and quick.aim == :shortest
+  plan.supply = each(12_915, 3116)
+  cheap = next_link(plan, :colobus)
+  expect mixes_of(cheap) == [church_forest, church_forest]
+  expect cheap.plan.seedlings() == 3116 and cheap.aim == :cheapest
+  plan.supply = 3115
+  expect next_link(plan, :colobus) fails :too_few_seedlings(3116)
+}
+
+test "the cheapest link may be a longer one, and it's the real order that has to fit" {
+  // Four cells of Highland are priced at 5,896, and two of Church forest at 9,782.
+  var plan = with_loss(with_loss(empty_plan(), :wanza, 90), :zigba, 90)
+  plan.supply = 5891
+  advice = next_link(plan, :colobus)
+  expect mixes_of(advice) == [highland; 4] and advice.plan.seedlings() == 5891
 }
 
 test "the first landscape can be wholly linked for any animal, within the supply" (animal: Animal) {
@@ -141,7 +252,7 @@ test "a link doesn't wait for a slower one that's elsewhere in its group" {
 test "there's no advice if seedlings are short, or no tree grows tall enough" {
   var plan = empty_plan()
   plan.supply = 2000
-  expect next_link(plan, :colobus) fails :too_few_seedlings
+  expect next_link(plan, :colobus) fails :too_few_seedlings(2516)
 
   var stunted = plan.catalog
   for edit profile in stunted.profiles { profile.full_height = 9 }

@@ -91,3 +91,38 @@ fn take_near(edit cells: List<Cell>, from: [Cell], widest_gap: Int) -> List<Cell
   cells.retain(cell => not near.has(cell))
   near
 }
+
+// What a link asks for. The price matters most, then the cells, and then their years of waiting.
+pub data Outlay { price: Int = 0, cells: Int = 0, years: Int = 0 }
+pub Outlay is Ordered
+
+pub fn Outlay.plus(self, other: Outlay) -> Outlay {
+  Outlay { price: @price + other.price, cells: @cells + other.cells, years: @years + other.years }
+}
+
+// The least outlay that links two patches that are apart, by way of the cells in `outlays`. From
+// each group, this goes on improving the ways to those cells until none can be improved.
+pub fn least_to_link(plan: Plan, wooded: [Cell], outlays: Map<Cell, Outlay>, widest_gap: Int) -> Outlay? {
+  patches = plan.landscape.patches
+  var found = List<Outlay>()
+  for group in groups(plan, wooded, widest_gap) {
+    var improved = group.flat_map(id => patches[id].cells)
+    var least = Map.of(improved, cell => (cell, Outlay {}))
+    while not improved.is_empty() {
+      from = improved.remove(0)
+      so_far = least.get(from) else panic("an improved cell has been reached")
+      for to, outlay in outlays {
+        if open_cells_between(from, to) > widest_gap { continue }
+        if least.get(to) is some(known) and known <= so_far.plus(outlay) { continue }
+        least[to] = so_far.plus(outlay)
+        if not improved.has(to) { improved.push(to) }
+      }
+    }
+
+    for id, patch in patches {
+      if not group.has(id) { found.append(patch.cells.filter_map(cell => least.get(cell))) }
+    }
+  }
+
+  found.min()
+}

@@ -3,6 +3,7 @@ import ./catalog { MixId }
 import ./generator
 import ./grid { Cell }
 import ./plan { Plan }
+import ./species { Loss, Species }
 
 pub const valley_shade: MixId = 0
 pub const quick_pioneers: MixId = 1
@@ -26,5 +27,12 @@ pub fn plan_with(mix: MixId, names: Str) -> Plan {
     plan.plant(at(name), mix) catch _ { panic("{name} can't be planted") }
   }
 
+  plan
+}
+
+pub fn with_loss(take plan: Plan, kind: Species, loss: Loss) -> Plan {
+  var entered = plan.catalog
+  entered.profiles[Int(kind)].loss = loss
+  plan.revise(entered)
   plan
 }
