@@ -10,9 +10,12 @@ pub fn meters(count: Int) -> Text { "{count.with_commas()} m" }
 pub fn altitudes(lowest: Int, highest: Int) -> Text { "{lowest.with_commas()}–{meters(highest)}" }
 
 // As in "Mariam, Mikael and Abo".
-pub fn names(patches: [Patch], group: Group) -> Text {
-  all = group.members.map(id => patches[id].name)
+pub fn listed(all: [Text]) -> Text {
   if all.size == 1 { all[0] } else { "{all[..all.size - 1].join(", ")} and {all[all.size - 1]}" }
+}
+
+pub fn names(patches: [Patch], group: Group) -> Text {
+  listed(group.members.map(id => patches[id].name))
 }
 
 pub fn gap(animal: Animal) -> Text {

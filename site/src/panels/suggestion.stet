@@ -2,9 +2,12 @@
 import icons { Icon }
 import widgets/toasts
 import ../rules/advisor { Advice, NoAdvice }
+import ../rules/catalog { MixId }
 import ../rules/grid
+import ../rules/plan { Plan }
 import ../state/outlook
 import ../state/planner
+import ../wording
 
 pub view SuggestButton() {
   <button
@@ -23,15 +26,34 @@ fn suggest() {
     return
   }
 
+  replaced = replacements(planner.current, advice)
   if not planner.change(advice.plan) { return }
   outlook.show_year(max(outlook.year, advice.year))
-  toasts.show(describe(advice))
+
+  // News of replaced cells takes longer to read, and mustn't be missed.
+  toasts.show(describe(advice, replaced), duration: if replaced.is_empty() { 5s } else { 20s })
 }
 
-fn describe(advice: Advice) -> Text {
+fn describe(advice: Advice, replaced: [Text]) -> Text {
   var text = "Planted {advice.cells.map(grid.name_of).join(", ")}."
   if advice.aim == :cheapest { text.add(" A cheaper link was chosen to fit the supply.") }
+  for sentence in replaced { text.add(" {sentence}") }
   "{text} The link opens for the {outlook.animal.name} in year {advice.year}."
+}
+
+// A sentence for each pair of a former mix and a new one.
+fn replacements(before: Plan, advice: Advice) -> List<Text> {
+  var cells = Map<(MixId, MixId), List<Text>>()
+  for cell in advice.cells {
+    if before.plantings[cell] is some(from) and advice.plan.plantings[cell] is some(to) {
+      cells.get_or_insert((from, to), []).push(grid.name_of(cell))
+    }
+  }
+
+  mixes = before.catalog.mixes
+  cells.map(((from, to), names) => {
+    "Replaced {mixes[from].name} with {mixes[to].name} at {wording.listed(names)}."
+  })
 }
 
 fn explain(reason: NoAdvice) -> Text {

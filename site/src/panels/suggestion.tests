@@ -1,7 +1,9 @@
 import test_tabs { css }
-import ../driving { cells_drawn, has_toast, open_empty, open_with }
+import ../driving { cells_drawn, has_toast, open_empty, open_with, pioneers }
 import ../rules/advisor
-import ../rules/samples { empty_plan, with_loss }
+import ../rules/samples {
+  at, church_forest, empty_plan, plan_with, quick_pioneers, valley_shade, with_loss,
+}
 
 with test_tabs
 
@@ -66,4 +68,29 @@ test "having nothing left to link isn't confused with having no way to" {
   tab.click("Colobus")
   tab.click("Suggest a link")
   expect has_toast(tab, "None of your mixes can link any more patches for this animal.")
+}
+
+test "a suggestion says what it replaced, and one Undo brings that back" {
+  tab = open_with(plan_with(quick_pioneers, "J12 K13"))
+  tab.click("Colobus")
+  expect tab.is_visible("2,301 to order")
+  tab.click("Suggest a link")
+  expect has_toast(tab, "Replaced Quick pioneers with Valley shade at J12 and K13.")
+  expect has_toast(tab, "The link opens for the colobus in year 14.")
+  expect tab.is_visible("2,516 to order") and pioneers(tab) == ""
+  tab.click("Undo")
+  expect pioneers(tab) == "J12 K13"
+}
+
+test "each replaced cell is named with its own two mixes, and a bare one isn't" {
+  var before = plan_with(quick_pioneers, "J5 J7 K7")
+  before.plant(at("J6"), church_forest)
+  var after = plan_with(valley_shade, "J5 J6 J7 K6")
+  after.plant(at("K7"), church_forest)
+  advice = Advice { plan: after, cells: after.planted_cells(), year: 21, aim: :shortest }
+  expect replacements(before, advice) == [
+    "Replaced Quick pioneers with Valley shade at J5 and J7.",
+    "Replaced Church forest with Valley shade at J6.",
+    "Replaced Quick pioneers with Church forest at K7.",
+  ]
 }
