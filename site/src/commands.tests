@@ -36,10 +36,11 @@ test "typing a supply doesn't choose a mix" {
   expect tab.attribute("Quick pioneers", "aria-pressed") == "true"
 }
 
-test "help lists the keys" {
+test "help lists the keys, and says what an animal can cross" {
   tab = open_empty()
   tab.click("Help")
   expect tab.has_text(css("dialog"), "Wide or narrow brush")
+  expect tab.has_text(css("dialog"), "Farms and villages aren't barriers")
   tab.click("Close")
   expect tab.count(css("dialog")) == 0
 }

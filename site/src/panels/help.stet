@@ -23,7 +23,7 @@ pub view HelpButton() {
         </p>
         <p>
           <b>"Let it grow. "</b>
-          "Everything is planted in year 0. An animal uses a cell once the trees' average height is enough for it, and crosses only so much open ground at a time. Farms and villages count as open ground."
+          "Everything is planted in year 0. An animal uses a cell once the trees' average height is enough for it, and crosses only so much open ground at a time. Farms and villages aren't barriers: all open ground is alike."
         </p>
         <p>
           <b>"Make it safe. "</b>
