@@ -85,6 +85,8 @@ Where both are silent, these were decided:
   in the two groups come later.
 - **Undoing *Bring back the former plan*** swaps the two plans back. Undoing any other step leaves the
   former plan alone, and redoing a step that replaced the plan keeps the replaced one again.
+- **If the browser has no room** for a replaced or an unreadable plan, that plan isn't saved over. The
+  page goes on working, and says that its changes couldn't be saved.
 
 ## What's proved, and what's tested
 
@@ -123,29 +125,37 @@ return. They stop where a view or a handler calls those functions.
   no year in which its patches aren't a group.
 - The cells that are listed as weak are exactly the planted cells whose loss would part two linked
   patches. The list is in order of the number of pairs that it gives for each entry.
+- The old forest that's listed as weak is exactly the cells whose loss would leave no way between any
+  remaining cells of two linked patches. It's in order of the pairs given, and then by row and column.
 
 **Suggestions and saving**
 
 - A suggestion changes only the cells that it names. The animal can use each of them by year 30, and
   couldn't have before. The year that it gives is the first in which two patches are linked that
   never would have been. That it makes such a link at all is checked on every call, and it panics
-  otherwise. So is its order, and it gives up if that has grown and is over the supply.
+  otherwise.
+- A suggestion never takes the order over the supply, or adds to one that's over it. That's checked
+  on every call. Of the two links that the search finds, the shortest is taken whenever it fits. It
+  gives up for seedlings only if neither fits, and then names the smaller of their orders.
 - The answer that the animal can already reach every patch is given only when that's so.
 - A plan on a generated landscape is written as JSON, read and restored just as it was. A file in
   the right form is refused just when one of its plantings breaks a rule about land or altitude.
+- The page discards an unreadable plan only after a yes to its question. Keeping one is only tested.
 
 **Only tested**
 
 - That a suggestion is ever made. With seedlings to spare, it's compared with a separate, plain search
-  on random plans, to see that it has the fewest cells and is found whenever there's a way. With few
-  seedlings, it's refused just when the finished plan would order too many.
-- For each weak cell, the number of pairs and the patches that it would cut off, how cells are
-  gathered into entries, and how ties are ranked. These are compared with a slow model.
+  on random plans, to see that it has the fewest cells and is found whenever there's a way. The
+  cheapest link, its mixes and its ties are compared with another, and a suggestion is seen to be made
+  when the seedlings left are just that link's price.
+- For each weak cell, planted or old, the number of pairs. For a planted one, the patches that it would
+  cut off, how cells are gathered into entries, and how ties are ranked. These are compared with a
+  slow model.
 - The order of the chart's rows, and which rows a band lies over.
 - That a landscape can always be generated, that its remnants don't touch, and that it has no other
   forest. That a seed gives the same landscape in a later version is pinned for five seeds.
-- Undo, the browser's storage, several tabs, the forms, the CSV, and which reason is given for a
-  refusal.
+- Undo, the browser's storage, the former plan, unreadable plans, several tabs, the forms, the CSV,
+  what a suggestion's message says, and which reason is given for a refusal.
 - All that the page draws, and how it answers the pointer, fingers and keys.
 
 ## The code
@@ -153,7 +163,7 @@ return. They stop where a view or a handler calls those functions.
 | In site/src | What it has |
 |-|-|
 | rules/ | Plain types and functions, with their claims. Start at plan.stet and movement.stet |
-| state/ | The open plan and its history, the brush, and the chosen animal and year |
+| state/ | The open, former and unreadable plans, the history, the brush, and the chosen animal and year |
 | map/ | The map's geometry and its layers |
 | panels/, editors/ | Everything around the map, and the two forms |
 

@@ -33,26 +33,25 @@ const cost_of_a_cell = 100_000
 // Joins two groups that would otherwise still be apart in the last year. It takes the shortest link
 // if that fits the supply, and otherwise the cheapest.
 pub fn next_link(plan: Plan, animal: Animal) -> Advice {
-  // It changes only the cells that it names, each from no use to the animal to woodland for it.
-  claim if succeeds {
-    result.plan.landscape == plan.landscape
-      and result.plan.catalog == plan.catalog
-      and result.plan.supply == plan.supply
-  }
-
-  claim if succeeds {
-    every cell: Cell {
-      if result.cells.has(cell) {
-        animal.woods(result.plan, last_year).is_wooded[cell]
-          and not animal.woods(plan, last_year).is_wooded[cell]
-      } else {
-        result.plan.plantings[cell] == plan.plantings[cell]
-      }
-    }
-  }
-
+  claim if succeeds { plants_just(plan, animal, result.plan, result.cells) }
   claim if succeeds {
     result.plan.seedlings() <= max(plan.supply, plan.seedlings())
+  }
+
+  // The shortest link is taken whenever it fits, and the cheapest whenever only that does.
+  spec most = max(plan.supply, plan.seedlings())
+  claim if succeeds {
+    plant_link(plan, animal, result.aim) is some(taken)
+      and taken.plan == result.plan
+      and plant_link(plan, animal, :shortest) is some(first)
+      and (result.aim == :shortest) == (first.plan.seedlings() <= most)
+  }
+
+  claim if fails :too_few_seedlings(least) {
+    plant_link(plan, animal, :shortest) is some(first)
+      and plant_link(plan, animal, :cheapest) is some(second)
+      and least == min(first.plan.seedlings(), second.plan.seedlings())
+      and least > most
   }
 
   // In the year that it gives and no sooner, two patches are linked that never would have been.
@@ -92,6 +91,8 @@ pub fn next_link(plan: Plan, animal: Animal) -> Advice {
 }
 
 fn plant_link(plan: Plan, animal: Animal, aim: Aim) -> Link? {
+  claim if result is some(link) { plants_just(plan, animal, link.plan, link.cells) }
+
   woods = animal.woods(plan, last_year)
   patches = plan.landscape.patches
 
@@ -126,6 +127,21 @@ fn plant_link(plan: Plan, animal: Animal, aim: Aim) -> Link? {
 
   planted.supply = plan.supply
   Link { plan: planted, cells: best.to_plant }
+}
+
+// Only these cells are changed, each from no use to the animal to woodland for it.
+spec fn plants_just(before: Plan, animal: Animal, after: Plan, cells: [Cell]) -> Bool {
+  after.landscape == before.landscape
+    and after.catalog == before.catalog
+    and after.supply == before.supply
+    and every cell: Cell {
+      if cells.has(cell) {
+        animal.woods(after, last_year).is_wooded[cell]
+          and not animal.woods(before, last_year).is_wooded[cell]
+      } else {
+        after.plantings[cell] == before.plantings[cell]
+      }
+    }
 }
 
 spec fn has_new_link(before: Woods, after: Woods, patches: [Patch]) -> Bool {

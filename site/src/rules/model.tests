@@ -102,7 +102,12 @@ pub fn Outlay.plus(self, other: Outlay) -> Outlay {
 
 // The least outlay that links two patches that are apart, by way of the cells in `outlays`. From
 // each group, this goes on improving the ways to those cells until none can be improved.
-pub fn least_to_link(plan: Plan, wooded: [Cell], outlays: Map<Cell, Outlay>, widest_gap: Int) -> Outlay? {
+pub fn least_to_link(
+  plan: Plan,
+  wooded: [Cell],
+  outlays: Map<Cell, Outlay>,
+  widest_gap: Int,
+) -> Outlay? {
   patches = plan.landscape.patches
   var found = List<Outlay>()
   for group in groups(plan, wooded, widest_gap) {
@@ -120,7 +125,9 @@ pub fn least_to_link(plan: Plan, wooded: [Cell], outlays: Map<Cell, Outlay>, wid
     }
 
     for id, patch in patches {
-      if not group.has(id) { found.append(patch.cells.filter_map(cell => least.get(cell))) }
+      if not group.has(id) {
+        found.append(patch.cells.filter_map(cell => least.get(cell)))
+      }
     }
   }
 

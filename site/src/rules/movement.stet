@@ -125,7 +125,32 @@ pub fn Range.route_from(self, start: Cell) -> List<Cell>? {
 }
 
 // Whether there's a way home from a cell.
-pub fn Range.has(self, cell: Cell) -> Bool { @signposts[cell] is not none }
+pub fn Range.has(self, cell: Cell) -> Bool {
+  claim result == can_travel(@woods, cell, @home)
+
+  proof signposts_show_a_way(self, cell)
+  prove every way: Journey {
+    if is_route(@woods, way.stops, cell, @home) { @signposts[cell] is not none }
+  } by {
+    routes_have_signposts(self, way, cell)
+  }
+
+  @signposts[cell] is not none
+}
+
+proof fn signposts_show_a_way(range: Range, start: Cell) {
+  decreases range.signposts[start]?.hops else 0
+  claim if range.signposts[start] is not none { can_travel(range.woods, start, range.home) }
+
+  post = range.signposts[start] else return
+  if post.hops == 0 {
+    a_route_is_a_way(range.woods, Journey { stops: [start] }, start, range.home)
+  } else {
+    signposts_show_a_way(range, post.next)
+    a_route_is_a_way(range.woods, Journey { stops: [start, post.next] }, start, post.next)
+    travel_joins_up(range.woods, start, post.next, range.home)
+  }
+}
 
 // The search misses nothing, since every stop on any route home has a signpost.
 proof fn routes_have_signposts(range: Range, way: Journey, start: Cell) {
