@@ -140,7 +140,8 @@ return. They stop where a view or a handler calls those functions.
 - The answer that the animal can already reach every patch is given only when that's so.
 - A plan on a generated landscape is written as JSON, read and restored just as it was. A file in
   the right form is refused just when one of its plantings breaks a rule about land or altitude.
-- The page discards an unreadable plan only after a yes to its question. Keeping one is only tested.
+- The function that discards an unreadable plan is called only after a yes. That nothing else loses
+  one is only tested.
 
 **Only tested**
 

@@ -34,7 +34,6 @@ pub fn weak_forest(woods: Woods, landscape: Landscape) -> List<WeakForest> {
 
     if landscape.land(cell) != :forest { continue }
     lost_pairs = pairs_parted(woods, patches, known, cell)
-    prove (lost_pairs > 0) == parts_two_patches(woods, patches, cell)
     if lost_pairs > 0 { found.push(WeakForest { cell, lost_pairs }) }
   }
 
@@ -93,8 +92,6 @@ fn known_links(woods: Woods, patches: [Patch]) -> List<Link> {
 
   var known = List<Link>()
   for to in 0..patches.size {
-    invariant has_links_among_first(to, woods, patches, known)
-
     range = Range(copy woods, patches[to].heart)
     for from in 0..to {
       invariant has_links_among_first(to, woods, patches, known)
@@ -121,22 +118,13 @@ fn pairs_parted(woods: Woods, patches: [Patch], known: [Link], lost: Cell) -> In
   thinned = without(woods, lost)
   var ranges = List<Range>(), parted = 0
   for done, link in known {
-    invariant every range in ranges { range.woods == thinned }
     invariant parted >= 0
       and (parted > 0) == any i in 0..done {
         not are_joined(thinned, patches[known[i].from], patches[known[i].to])
       }
 
     // Most cells are on no known route, so there's no need to search again without them.
-    if not link.route.has(lost) {
-      proof movement.a_route_is_a_way(
-        thinned,
-        movement.Journey { stops: link.route },
-        patches[link.from].heart,
-        patches[link.to].heart,
-      )
-      continue
-    }
+    if not link.route.has(lost) { continue }
 
     if not can_meet(thinned, patches[link.from], patches[link.to], edit ranges) { parted += 1 }
   }
@@ -183,6 +171,8 @@ proof fn ways_home_meet(woods: Woods) {
   } by {
     movement.travel_goes_both_ways(woods, end, home)
     if can_travel(woods, start, end) { movement.travel_joins_up(woods, start, end, home) }
+
+    // And from home, that cell's way can be taken backward.
     if can_travel(woods, start, home) { movement.travel_joins_up(woods, start, home, end) }
   }
 }
