@@ -40,6 +40,22 @@ From the brief:
 
 From the owner:
 
+- **There are five seasons,** numbered 0 to 4 for their years, and every planted cell has one. Painting
+  gives a cell the chosen mix and season. A cell is open ground until its season, and its trees' age is
+  the year less the season. Every year that's quoted follows this, and plans end at year 30.
+- **Each season has its own supply and order,** and nothing carries over. No painting, moving,
+  suggesting or spreading takes an order over its supply, or adds to one that's over. Totals are the
+  sums of the seasons' lines.
+- **Moving and spreading change only seasons.** Moving works like painting, and passes over unplanted
+  cells.
+- **Spreading** reschedules every planted cell, as one step. Those that need the most years to serve
+  the chosen animal go first, and those that wouldn't within 30 go last, with ties by row and column.
+  Each gets the earliest season whose supply it fits. If any fit nowhere, nothing changes and the page
+  says how many. Otherwise it names any animal that has lost a link in year 30.
+- **A suggestion plants its whole link in the chosen season,** with that season's supply and growth.
+- **Older plans and files** open with all their cells and their supply in season 0, and other supplies
+  of 0. Clearing the map or changing landscape keeps all five supplies.
+- **A blank share** in a mix means 0.
 - **Old forest is weak** where losing one cell alone would part two linked patches, for the chosen
   animal and year. That loss may split its own remnant, so two patches are parted only when no
   remaining cell of one can be reached from any remaining cell of the other. These cells have a list
@@ -50,11 +66,12 @@ From the owner:
   The link is the one whose prices add up to least, between any two groups, with no credit for what it
   replaces. Ties go to fewer cells, and then as for the shortest. It's the finished plan's real order
   that has to fit. If neither link does, the page gives the smallest supply at which one would.
-- **A suggestion may replace painted cells.** Its message names each, with its former and its new mix.
+- **A suggestion may replace painted cells,** even with the same mix if they're too late to serve by
+  year 30. Its message names each, with its former mix and season and its new mix.
 - **The former plan is kept past a reload.** When *Start over* or *Open* replaces the plan with a
   different one, the browser keeps the whole of the replaced plan, though only the latest. *Bring back
   the former plan* swaps the two, as a step that can be undone. *Back to the example* also resets the
-  species, mixes and supply, and says so.
+  species, mixes and supplies, and says so.
 - **A saved plan that can't be read is kept,** through changes and reloads, and offered for download
   exactly as it was, until it's discarded. If there are several, each is. Discarding one asks first.
 - **A plan needn't outlast a crash of the browser,** which can lose the last minute of saves.
@@ -64,7 +81,7 @@ Where both are silent, these were decided:
 
 - **The figures are made up.** The species and animals are real, but the numbers aren't field data.
 - **A cell** is a hexagon of one hectare, and should end up with 1,000 trees. Old forest can't be
-  planted. Everything is planted in year 0, and followed to year 30.
+  planted. In the year of its season, a cell is planted and 0 m tall.
 - **Trees** grow steadily to their full height. Above 2,000 m they lose 1% of their entered growth
   for each whole 30 m, so they keep 100% at 2,029 m, 99% at 2,030 m and 80% at 2,600 m.
 - **Heights are rounded down** to a whole centimeter, first for each species and then for a mix's
@@ -74,15 +91,18 @@ Where both are silent, these were decided:
 - **A gap** is the number of cells between two wooded ones, by the shortest way.
 - **Weak planted cells** are ranked by the pairs of patches that their loss would part, and then by
   the forest cut off.
-- **An order** is trees ÷ (1 − loss), rounded up once for each species over the whole plan.
-- **Planting stops at the supply.** If an edit puts the order over it, the page says by how much, and
+- **An order** is trees ÷ (1 − loss), rounded up once for each species in each season.
+- **Planting stops at the supply.** If an edit puts an order over it, the page says by how much, and
   refuses any planting that would add to it.
 - **Editing a species or a mix** clears the cells that would be out of range. The form says how many
   before it's saved.
-- **A suggestion** looks at year 30, and replaces only a mix that isn't tall enough by then. The
+- **A suggestion** looks at year 30, and replaces only a planting that isn't tall enough by then. The
   shortest link has the fewest cells, and then the fewest years of waiting over all of them. Each gets
   the mix that's soonest of use. The year that's given is when the new link opens, even if other links
   in the two groups come later.
+- **An animal has lost a link** if two patches that were linked in year 30 no longer are, even if it
+  has gained others. In counting the cells that fit nowhere, spreading passes over each and goes on.
+- **The chosen season** isn't part of the plan, so it's 0 again after a reload.
 - **Undoing *Bring back the former plan*** swaps the two plans back. Undoing any other step leaves the
   former plan alone, and redoing a step that replaced the plan keeps the replaced one again.
 - **If the browser has no room** for a replaced or an unreadable plan, that plan isn't saved over. The
