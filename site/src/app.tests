@@ -57,10 +57,10 @@ test "no run of clicks and keys makes the page panic" {
 test "a map that's planted all over can still be worked on" {
   set_time_limit(120s)
   var plan = empty_plan()
-  plan.supply = 1_000_000
+  plan.supplies[0] = 1_000_000
   for cell in grid.all_cells {
     for mix in catalog.all_mixes {
-      plan.plant(cell, mix) catch _ { continue }
+      plan.plant(cell, mix, 0) catch _ { continue }
     }
   }
 

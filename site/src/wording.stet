@@ -32,7 +32,7 @@ pub fn refusal(plan: Plan, cell: Cell, reason: Refusal) -> Text {
     :reserved(:village) => "People live here."
     :reserved(_) => "Villagers keep this land for farming."
     :already_forest => "There's forest here already."
-    :too_few_seedlings => "There aren't enough seedlings left."
+    :too_few_seedlings(season) => "There aren't enough seedlings left in season {season}."
     :out_of_range(species) => {
       profile = plan.catalog.profile(species)
       range = altitudes(profile.lowest, profile.highest)

@@ -13,7 +13,7 @@ pub view Plantings() {
 }
 
 view MixPlantings(mix: MixId) {
-  live cells = all_cells.filter(cell => planner.current.plantings[cell] == mix)
+  live cells = all_cells.filter(cell => planner.current.plantings[cell]?.mix == mix)
   live stands = @cells.filter_map(cell => {
     Stand { cell, height: try animals.canopy(planner.current, cell, outlook.year) }
   })

@@ -1,7 +1,7 @@
 // Under the map, a line about the cell that's pointed at, and a key to what's drawn.
 import ../rules/animals
-import ../rules/catalog { MixId }
 import ../rules/grid { Cell }
+import ../rules/plan { Planting }
 import ../rules/species
 import ../state/brush
 import ../state/outlook
@@ -29,12 +29,12 @@ table hint(tool: brush.Tool) -> Str {
 
 fn describe(cell: Cell) -> Text {
   plan = planner.current
-  if plan.plantings[cell] is some(mix)
+  if plan.plantings[cell] is some(planting)
       and animals.canopy(plan, cell, outlook.year) is some(height) {
     // This rounds down, so that trees never read as tall enough before they are.
     meters = "{height / 100}.{height % 100 / 10} m"
     weakness = if outlook.key_cells.has(cell) { " A link depends on it." } else { "" }
-    return "{plan.catalog.mixes[mix].name}, {meters} tall. {prospect(cell, mix)}{weakness}"
+    return "{plan.catalog.mixes[planting.mix].name}, {meters} tall. {prospect(cell, planting)}{weakness}"
   }
 
   if plan.landscape.patch_at(cell) is some(patch) {
@@ -47,12 +47,16 @@ fn describe(cell: Cell) -> Text {
   match plan.objection(cell, mix) {
     some(:out_of_range(misfit)) => "{land}, outside {misfit.label}'s range"
     some(_) => "{land}, reserved by villagers"
-    none => "{land}. {plan.catalog.mixes[mix].name}: {prospect(cell, mix)}"
+    none => "{land}. {plan.catalog.mixes[mix].name}: {prospect(cell, Planting { mix, season: brush.season })}"
   }
 }
 
-fn prospect(cell: Cell, mix: MixId) -> Text {
-  match outlook.animal.first_use(planner.current.catalog, mix, planner.landscape.altitude(cell)) {
+fn prospect(cell: Cell, planting: Planting) -> Text {
+  match outlook.animal.first_use(
+    planner.current.catalog,
+    planting,
+    planner.landscape.altitude(cell),
+  ) {
     some(year) => "The {outlook.animal.name} can use it from year {year}."
     none => "Too short for the {outlook.animal.name}, even in year {species.last_year}."
   }

@@ -28,7 +28,7 @@ fn row_for(line: OrderLine) -> Row {
 }
 
 pub view NurseryOrder() {
-  live rows = planner.settled.order().filter(line => line.trees > 0).map(row_for)
+  live rows = planner.settled.order(0).filter(line => line.trees > 0).map(row_for)
   live table = data_table.table(@rows, row => row.species, columns)
 
   <section class="panel order" aria-labelledby="order-title">
@@ -54,7 +54,7 @@ pub view NurseryOrder() {
     </data_table.Table>
     if not @rows.is_empty() {
       <p class="total">
-        <b>"{planner.settled.seedlings().with_commas()} seedlings"</b>
+        <b>"{planner.settled.total_seedlings().with_commas()} seedlings"</b>
         " in all, for {@rows.sum(row => row.trees).with_commas()} trees"
       </p>
     }

@@ -6,7 +6,7 @@ with test_tabs
 
 test "the order lists each species that's planted, and downloads as it's shown" {
   var plan = plan_with(quick_pioneers, "K6 K7")
-  plan.plant(at("I5"), valley_shade)
+  plan.plant(at("I5"), valley_shade, 0)
   tab = open_with(plan)
 
   // 600 / 0.75 is 800, 1,400 / 0.85 is 1,647.06, and 1,000 / 0.9 is 1,111.1.
@@ -43,7 +43,7 @@ test "painting stops where the seedlings run out" {
   tab.type("Supply", "3000")
   stroke(tab, "I5 I7")
   expect pioneers(tab) == "I5 I6" and tab.is_visible("699 left")
-  expect has_toast(tab, "I7 wasn't planted. There aren't enough seedlings left.")
+  expect has_toast(tab, "I7 wasn't planted. There aren't enough seedlings left in season 0.")
 }
 
 test "a finger's stroke keeps to a supply that has only just been typed" {

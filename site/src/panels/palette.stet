@@ -2,6 +2,7 @@
 import icons { Icon }
 import ../editors/mix_editor { MixEditor }
 import ../rules/catalog { MixId }
+import ../rules/plan { Planting }
 import ../state/brush { Tool }
 import ../state/outlook
 import ../state/planner
@@ -67,8 +68,12 @@ view MixChoice(id: MixId) {
 view Readiness(mix: MixId) {
   (animal, entered) = (outlook.animal, planner.settled.catalog)
   (lowest, highest) = entered.range(mix) else return
+  planting = Planting { mix, season: brush.season }
 
-  match (animal.first_use(entered, mix, lowest), animal.first_use(entered, mix, highest)) {
+  match (
+    animal.first_use(entered, planting, lowest),
+    animal.first_use(entered, planting, highest),
+  ) {
     (none, _) => <small class="readiness never">"Too short for {animal.name}"</small>
     (some(soonest), none) => <small class="readiness">
       "{animal.label}: year {soonest} or later"

@@ -47,13 +47,13 @@ fn another_landscape() -> Landscape {
   generator.generate((planner.landscape.seed + Random.below(last_seed - 1)) % last_seed + 1)
 }
 
-// What was entered about the species, the mixes and the supply is kept.
+// What was entered about the species, the mixes and the supplies is kept.
 fn start_on(landscape: Landscape, notice: Str) {
-  replace_plan(Plan(landscape, planner.current.catalog, planner.current.supply), notice)
+  replace_plan(Plan(landscape, planner.current.catalog, planner.current.supplies), notice)
 }
 
 fn open_example() {
-  replace_plan(example_plan(), "This is the example. The species, mixes and supply are reset.")
+  replace_plan(example_plan(), "This is the example. The species, mixes and supplies are reset.")
 }
 
 fn bring_back_former() {

@@ -56,7 +56,7 @@ fn own_plan() -> Plan {
   entered.profiles[Int(Species.girar)].loss = 50
   entered.mixes[3].name = "Hilltop"
   own.revise(entered)
-  own.supply = 9000
+  own.supplies[0] = 9000
   own
 }
 
@@ -69,7 +69,7 @@ fn open_plan(tab: BrowserTab) -> Plan? {
 test "the former plan outlasts a second reset and a reload, and swaps with the open one" {
   tab = open_with(own_plan())
   for _ in 0..2 { start_over(tab, "Back to the example") }
-  expect has_toast(tab, "The species, mixes and supply are reset.")
+  expect has_toast(tab, "The species, mixes and supplies are reset.")
   tab.reload()
   start_over(tab, bring_back)
   expect pioneers(tab) == "K6 K7" and tab.value("Supply") == "9000"

@@ -5,6 +5,7 @@ import ../rules/advisor { Advice, NoAdvice }
 import ../rules/catalog { MixId }
 import ../rules/grid
 import ../rules/plan { Plan }
+import ../state/brush
 import ../state/outlook
 import ../state/planner
 import ../wording
@@ -21,7 +22,7 @@ pub view SuggestButton() {
 }
 
 fn suggest() {
-  advice = advisor.next_link(planner.current, outlook.animal) catch reason {
+  advice = advisor.next_link(planner.current, outlook.animal, brush.season) catch reason {
     toasts.show(explain(reason), kind: if reason == :all_linked { :success } else { :warning })
     return
   }
@@ -46,7 +47,7 @@ fn replacements(before: Plan, advice: Advice) -> List<Text> {
   var cells = Map<(MixId, MixId), List<Text>>()
   for cell in advice.cells {
     if before.plantings[cell] is some(from) and advice.plan.plantings[cell] is some(to) {
-      cells.get_or_insert((from, to), []).push(grid.name_of(cell))
+      cells.get_or_insert((from.mix, to.mix), []).push(grid.name_of(cell))
     }
   }
 

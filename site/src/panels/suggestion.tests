@@ -55,7 +55,7 @@ test "a suggestion names all of its cells, and doesn't turn the years back" {
 test "having nothing left to link isn't confused with having no way to" {
   var plan = empty_plan()
   loop {
-    plan = advisor.next_link(plan, :bushbuck).plan catch _ { break }
+    plan = advisor.next_link(plan, :bushbuck, 0).plan catch _ { break }
   }
 
   var stunted = plan.catalog
@@ -84,9 +84,9 @@ test "a suggestion says what it replaced, and one Undo brings that back" {
 
 test "each replaced cell is named with its own two mixes, and a bare one isn't" {
   var before = plan_with(quick_pioneers, "J5 J7 K7")
-  before.plant(at("J6"), church_forest)
+  before.plant(at("J6"), church_forest, 0)
   var after = plan_with(valley_shade, "J5 J6 J7 K6")
-  after.plant(at("K7"), church_forest)
+  after.plant(at("K7"), church_forest, 0)
   advice = Advice { plan: after, cells: after.planted_cells(), year: 21, aim: :shortest }
   expect replacements(before, advice) == [
     "Replaced Quick pioneers with Valley shade at J5 and J7.",

@@ -2,8 +2,8 @@
 import ../state/planner
 
 pub view SupplyMeter() {
-  live needed = planner.current.seedlings()
-  live left = planner.current.supply - @needed
+  live needed = planner.current.seedlings(0)
+  live left = planner.current.supplies[0] - @needed
 
   <section class="panel" aria-labelledby="supply-title">
     <header>
@@ -21,15 +21,15 @@ pub view SupplyMeter() {
     <progress
       aria-label="Supply used"
       class.over={@left < 0}
-      max={max(planner.current.supply, 1)}
+      max={max(planner.current.supplies[0], 1)}
       value={@needed}
     ></progress>
     <label class="supply">
       "Supply"
       <input
         inputmode="numeric"
-        value={planner.current.supply}
-        on.change={planner.set_supply(value)}
+        value={planner.current.supplies[0]}
+        on.change={planner.set_supply(0, value)}
       />
     </label>
   </section>

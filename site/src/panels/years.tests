@@ -7,7 +7,7 @@ with test_tabs
 // The pioneers reach 2 m in year 2. The slower mix, at 2,260 m, needs until year 5.
 fn open_two_links() -> BrowserTab {
   var plan = plan_with(quick_pioneers, "K6")
-  plan.plant(at("M10"), church_forest) catch _ { panic("M10 suits the mix") }
+  plan.plant(at("M10"), church_forest, 0) catch _ { panic("M10 suits the mix") }
   open_with(plan)
 }
 

@@ -1,12 +1,13 @@
 // Proposes the next link to plant. The plan applies its rules about land and altitude as usual.
-import ./animals { Animal }
+import ./animals { Animal, serves }
 import ./catalog { MixId }
 import ./grid { Cell, all_cells }
 import ./landscape { Patch }
 import ./links { Group, PatchId, are_linked, share_a_group }
 import ./movement { Woods }
 import ./nursery
-import ./plan { Plan, largest_supply }
+import ./plan { Plan, Planting, keeps_to_supplies, largest_supply }
+import ./seasons { Season }
 import ./species { Year, last_year }
 
 // The shortest link has the fewest cells and the quickest mixes. The cheapest has the lowest price.
@@ -30,27 +31,25 @@ data Attempt { cell: Cell, price: Int, cost: Int, to_plant: List<Cell> }
 // This is so much more than a year of waiting that the fewest cells always win.
 const cost_of_a_cell = 100_000
 
-// Joins two groups that would otherwise still be apart in the last year. It takes the shortest link
-// if that fits the supply, and otherwise the cheapest.
-pub fn next_link(plan: Plan, animal: Animal) -> Advice {
-  claim if succeeds { plants_just(plan, animal, result.plan, result.cells) }
-  claim if succeeds {
-    result.plan.seedlings() <= max(plan.supply, plan.seedlings())
-  }
+// Joins two groups that would otherwise still be apart in the last year, by planting in one season.
+// It takes the shortest link if that fits the season's supply, and otherwise the cheapest.
+pub fn next_link(plan: Plan, animal: Animal, season: Season) -> Advice {
+  claim if succeeds { plants_just(plan, animal, season, result.plan, result.cells) }
+  claim if succeeds { keeps_to_supplies(plan, result.plan) }
 
   // The shortest link is taken whenever it fits, and the cheapest whenever only that does.
-  spec most = max(plan.supply, plan.seedlings())
+  spec most = max(plan.supplies[season], plan.seedlings(season))
   claim if succeeds {
-    plant_link(plan, animal, result.aim) is some(taken)
+    plant_link(plan, animal, season, result.aim) is some(taken)
       and taken.plan == result.plan
-      and plant_link(plan, animal, :shortest) is some(first)
-      and (result.aim == :shortest) == (first.plan.seedlings() <= most)
+      and plant_link(plan, animal, season, :shortest) is some(first)
+      and (result.aim == :shortest) == (first.plan.seedlings(season) <= most)
   }
 
   claim if fails :too_few_seedlings(least) {
-    plant_link(plan, animal, :shortest) is some(first)
-      and plant_link(plan, animal, :cheapest) is some(second)
-      and least == min(first.plan.seedlings(), second.plan.seedlings())
+    plant_link(plan, animal, season, :shortest) is some(first)
+      and plant_link(plan, animal, season, :cheapest) is some(second)
+      and least == min(first.plan.seedlings(season), second.plan.seedlings(season))
       and least > most
   }
 
@@ -74,24 +73,27 @@ pub fn next_link(plan: Plan, animal: Animal) -> Advice {
   woods = animal.woods(plan, last_year)
   if links.groups(woods, plan.landscape.patches).size == 1 { fail NoAdvice.all_linked }
 
-  most_seedlings = max(plan.supply, plan.seedlings())
-  shortest = plant_link(plan, animal, :shortest) else fail NoAdvice.no_way
-  shortest_order = shortest.plan.seedlings()
+  most_seedlings = max(plan.supplies[season], plan.seedlings(season))
+  shortest = plant_link(plan, animal, season, :shortest) else fail NoAdvice.no_way
+  shortest_order = shortest.plan.seedlings(season)
   (aim, link) = if shortest_order <= most_seedlings {
     (Aim.shortest, shortest)
   } else {
-    (Aim.cheapest, plant_link(plan, animal, :cheapest) else panic("the same cells can be planted"))
+    (
+      Aim.cheapest,
+      plant_link(plan, animal, season, :cheapest) else panic("the same cells can be planted"),
+    )
   }
 
-  order = link.plan.seedlings()
+  order = link.plan.seedlings(season)
   if order > most_seedlings { fail NoAdvice.too_few_seedlings(min(order, shortest_order)) }
 
   year = opening_year(link.plan, animal, woods) else panic("the search ends at another group")
   Advice { plan: link.plan, cells: link.cells, year, aim }
 }
 
-fn plant_link(plan: Plan, animal: Animal, aim: Aim) -> Link? {
-  claim if result is some(link) { plants_just(plan, animal, link.plan, link.cells) }
+fn plant_link(plan: Plan, animal: Animal, season: Season, aim: Aim) -> Link? {
+  claim if result is some(link) { plants_just(plan, animal, season, link.plan, link.cells) }
 
   woods = animal.woods(plan, last_year)
   patches = plan.landscape.patches
@@ -102,7 +104,7 @@ fn plant_link(plan: Plan, animal: Animal, aim: Aim) -> Link? {
     :cheapest => nursery.total_seedlings(plan.catalog, [mix])
   })
 
-  choices = all_cells.map(cell => best_choice(plan, animal, cell, prices))
+  choices = all_cells.map(cell => best_choice(plan, animal, season, cell, prices))
   prove every cell: Cell { all_cells[cell] == cell }
   hearts = links.groups(woods, patches).map(group => patches[group.leader].heart)
   best = try hearts
@@ -111,33 +113,41 @@ fn plant_link(plan: Plan, animal: Animal, aim: Aim) -> Link? {
 
   // The supply is applied to the whole link, since a later cell may replace a dearer mix.
   var planted = plan
-  planted.supply = largest_supply
+  planted.supplies[season] = largest_supply
   for done, cell in best.to_plant {
     invariant every other: Cell {
       best.to_plant.has(other) or planted.plantings[other] == plan.plantings[other]
     }
 
     invariant every other in best.to_plant[..done] {
-      choices[other] is some(chosen) and planted.plantings[other] == chosen.mix
+      choices[other] is some(chosen)
+        and planted.plantings[other] == Planting { mix: chosen.mix, season }
     }
 
     choice = choices[cell] else panic("the search only plants where there's a choice")
-    planted.plant(cell, choice.mix) catch _ { panic("a choice suits its cell") }
+    planted.plant(cell, choice.mix, season) catch _ { panic("a choice suits its cell") }
   }
 
-  planted.supply = plan.supply
+  planted.supplies[season] = plan.supplies[season]
   Link { plan: planted, cells: best.to_plant }
 }
 
-// Only these cells are changed, each from no use to the animal to woodland for it.
-spec fn plants_just(before: Plan, animal: Animal, after: Plan, cells: [Cell]) -> Bool {
+// Only these cells are changed, each from no use to the animal to woodland of this season.
+spec fn plants_just(
+  before: Plan,
+  animal: Animal,
+  season: Season,
+  after: Plan,
+  cells: [Cell],
+) -> Bool {
   after.landscape == before.landscape
     and after.catalog == before.catalog
-    and after.supply == before.supply
+    and after.supplies == before.supplies
     and every cell: Cell {
       if cells.has(cell) {
         animal.woods(after, last_year).is_wooded[cell]
           and not animal.woods(before, last_year).is_wooded[cell]
+          and after.plantings[cell]?.season == season
       } else {
         after.plantings[cell] == before.plantings[cell]
       }
@@ -189,11 +199,16 @@ fn joins_any(groups: [Group], former: [Group]) -> Bool {
   })
 }
 
-fn best_choice(plan: Plan, animal: Animal, cell: Cell, prices: [Int]) -> Choice? {
+fn best_choice(plan: Plan, animal: Animal, season: Season, cell: Cell, prices: [Int]) -> Choice? {
   claim if result is some(choice) {
     plan.objection(cell, choice.mix) is none
-      and plan.catalog.canopy(choice.mix, plan.landscape.altitude(cell), last_year)
-        >= animal.least_canopy * 100
+      and serves(
+        animal,
+        plan.catalog,
+        Planting { mix: choice.mix, season },
+        plan.landscape.altitude(cell),
+        last_year,
+      )
   }
 
   altitude = plan.landscape.altitude(cell)
@@ -201,7 +216,7 @@ fn best_choice(plan: Plan, animal: Animal, cell: Cell, prices: [Int]) -> Choice?
   choices = allowed.filter_map(mix => Choice {
     mix,
     price: prices[mix],
-    year: try animal.first_use(plan.catalog, mix, altitude),
+    year: try animal.first_use(plan.catalog, Planting { mix, season }, altitude),
   })
 
   choices.min_by(choice => (choice.price, choice.year))

@@ -1,9 +1,12 @@
+import ./catalog { Catalog }
 import ./landscape { Seed }
-import ./model { Outlay, Scatter }
+import ./model { Outlay, Scatter, wooded_cells }
 import ./samples {
-  church_forest, empty_plan, highland, plan_with, quick_pioneers, valley_shade, with_loss,
+  church_forest, empty_plan, highland, plan_with, quick_pioneers, valley_shade, with_growth,
+  with_loss,
 }
 import ./plan { largest_supply }
+import ./seasons { season_count }
 import ./species { Loss, Species }
 
 fn group_count(plan: Plan, animal: Animal) -> Int {
@@ -12,11 +15,12 @@ fn group_count(plan: Plan, animal: Animal) -> Int {
 
 test "advice joins groups, and none of its cells can be left out" (
   seed: Seed,
+  season: Season,
   attempts: Scatter,
   animal: Animal,
 ) {
   plan = model.scattered_plan(seed, attempts)
-  advice = next_link(plan, animal) catch reason {
+  advice = next_link(plan, animal, season) catch reason {
     expect reason == if group_count(plan, animal) == 1 { :all_linked } else { :no_way }
     return
   }
@@ -29,14 +33,11 @@ test "advice joins groups, and none of its cells can be left out" (
   }
 }
 
-fn wooded_cells(plan: Plan, animal: Animal, year: Year) -> List<Cell> {
-  all_cells.filter(cell => animal.can_use(plan, cell, year))
-}
-
-fn could_be_wooded(plan: Plan, animal: Animal, cell: Cell) -> Bool {
+fn could_be_wooded(plan: Plan, animal: Animal, season: Season, cell: Cell) -> Bool {
   catalog.all_mixes.any(mix => {
     plan.objection(cell, mix) is none
-      and plan.catalog.canopy(mix, plan.landscape.altitude(cell), 30) >= animal.least_canopy * 100
+      and plan.catalog.canopy(mix, plan.landscape.altitude(cell), 30 - season)
+        >= animal.least_canopy * 100
   })
 }
 
@@ -44,8 +45,8 @@ type Rounds = Int where 0 <= it <= 8
 
 // The first links are a cell or two long, so this takes some advice first, to get to longer ones.
 fn after_advice(take plan: Plan, animal: Animal, rounds: Rounds) -> Plan {
-  for _ in 0..rounds {
-    plan = next_link(plan, animal).plan catch _ { break }
+  for round in 0..rounds {
+    plan = next_link(plan, animal, round % season_count).plan catch _ { break }
   }
 
   plan
@@ -53,6 +54,7 @@ fn after_advice(take plan: Plan, animal: Animal, rounds: Rounds) -> Plan {
 
 test "advice has as few cells as a plain search needs, and is given whenever that finds a way" (
   seed: Seed,
+  season: Season,
   attempts: Scatter,
   animal: Animal,
   rounds: Rounds,
@@ -69,20 +71,22 @@ test "advice has as few cells as a plain search needs, and is given whenever tha
 
   plan = after_advice(plan, animal, rounds)
   wooded = wooded_cells(plan, animal, 30)
-  plantable = all_cells.filter(cell => not wooded.has(cell) and could_be_wooded(plan, animal, cell))
-  advised = some(next_link(plan, animal).cells.size) catch _ { none }
+  plantable =
+    all_cells.filter(cell => not wooded.has(cell) and could_be_wooded(plan, animal, season, cell))
+  advised = some(next_link(plan, animal, season).cells.size) catch _ { none }
   expect advised == model.fewest_to_link(plan, wooded, plantable, animal.widest_gap)
 }
 
 test "the year that's given is the first in which two patches are linked that never were" (
   seed: Seed,
+  season: Season,
   attempts: Scatter,
   animal: Animal,
   rounds: Rounds,
 ) {
   set_time_limit(120s)
   plan = after_advice(model.scattered_plan(seed, attempts), animal, rounds)
-  advice = next_link(plan, animal) catch _ { return }
+  advice = next_link(plan, animal, season) catch _ { return }
   known = model.linked_pairs(plan, wooded_cells(plan, animal, 30), animal.widest_gap)
   for year in max(0, advice.year - 1)..=advice.year {
     pairs = model.linked_pairs(plan, wooded_cells(advice.plan, animal, year), animal.widest_gap)
@@ -92,46 +96,47 @@ test "the year that's given is the first in which two patches are linked that ne
 
 test "the shortest link is passed over just when the finished plan's order is too large" (
   seed: Seed,
+  season: Season,
   rounds: Rounds,
   losses: [Loss; 7],
   has_pioneers: [Bool; 3],
 ) {
   set_time_limit(120s)
   var plan = after_advice(model.scattered_plan(seed, 0), :colobus, rounds)
-  plan.supply = largest_supply
+  plan.supplies[season] = largest_supply
   var entered = plan.catalog
   for i, loss in losses { entered.profiles[i].loss = loss }
   plan.revise(entered)
 
   // Pioneers are too short for the colobus, so advice replaces any that are in its way.
-  way = next_link(plan, :colobus).cells catch _ { return }
+  way = next_link(plan, :colobus, season).cells catch _ { return }
   for i, cell in way {
     if has_pioneers[i % 3] {
-      plan.plant(cell, quick_pioneers) catch _ { continue }
+      plan.plant(cell, quick_pioneers, (season + i % 2) % season_count) catch _ { continue }
     }
   }
 
-  wanted = next_link(plan, :colobus)
-  needed = wanted.plan.seedlings()
+  wanted = next_link(plan, :colobus, season)
+  needed = wanted.plan.seedlings(season)
   for supply in [0, needed - 1, needed] {
-    plan.supply = supply
-    if needed <= supply or needed <= plan.seedlings() {
-      expect next_link(plan, :colobus).plan.plantings == wanted.plan.plantings
+    plan.supplies[season] = supply
+    if needed <= supply or needed <= plan.seedlings(season) {
+      expect next_link(plan, :colobus, season).plan.plantings == wanted.plan.plantings
     } else {
-      cheapest = plant_link(plan, :colobus, :cheapest) else panic("there's a way")
-      order = cheapest.plan.seedlings()
-      if order <= supply or order <= plan.seedlings() {
-        expect next_link(plan, :colobus).plan == cheapest.plan
+      cheapest = plant_link(plan, :colobus, season, :cheapest) else panic("there's a way")
+      order = cheapest.plan.seedlings(season)
+      if order <= supply or order <= plan.seedlings(season) {
+        expect next_link(plan, :colobus, season).plan == cheapest.plan
       } else {
-        expect least_supply(plan, :colobus) == min(needed, order)
+        expect least_supply(plan, :colobus, season) == min(needed, order)
       }
     }
   }
 }
 
 // The supply that's asked for, if advice is refused for its seedlings.
-fn least_supply(plan: Plan, animal: Animal) -> Int? {
-  _ = next_link(plan, animal) catch reason {
+fn least_supply(plan: Plan, animal: Animal, season: Season) -> Int? {
+  _ = next_link(plan, animal, season) catch reason {
     if reason is :too_few_seedlings(least) { return least }
   }
 
@@ -139,10 +144,11 @@ fn least_supply(plan: Plan, animal: Animal) -> Int? {
 }
 
 // Each mix that would serve in a cell, with what it would ask for. The one to choose comes first.
-fn offers(plan: Plan, animal: Animal, cell: Cell) -> List<(Outlay, MixId)> {
+fn offers(plan: Plan, animal: Animal, season: Season, cell: Cell) -> List<(Outlay, MixId)> {
   allowed = catalog.all_mixes.filter(mix => plan.objection(cell, mix) is none)
   serving = allowed.filter_map(mix => {
-    years = try animal.first_use(plan.catalog, mix, plan.landscape.altitude(cell))
+    years = try animal.years_to_serve(plan.catalog, mix, plan.landscape.altitude(cell))
+    if season + years > 30 { return none }
     price = Species.all.sum(kind => {
       (plan.catalog.mixes[mix].share(kind) * 1000).ceil_div(100 - plan.catalog.profile(kind).loss)
     })
@@ -155,6 +161,7 @@ fn offers(plan: Plan, animal: Animal, cell: Cell) -> List<(Outlay, MixId)> {
 
 test "the cheapest link is the one that a plain search finds, and its price is always enough" (
   seed: Seed,
+  season: Season,
   attempts: Scatter,
   animal: Animal,
   rounds: Rounds,
@@ -168,29 +175,30 @@ test "the cheapest link is the one that a plain search finds, and its price is a
   wooded = wooded_cells(plan, animal, 30)
   var outlays = Map.of(wooded, cell => (cell, Outlay {}))
   for cell in all_cells.filter(cell => not wooded.has(cell)) {
-    if offers(plan, animal, cell).first() is some((outlay, _)) { outlays[cell] = outlay }
+    if offers(plan, animal, season, cell).first() is some((outlay, _)) { outlays[cell] = outlay }
   }
 
   least = model.least_to_link(plan, wooded, outlays, animal.widest_gap)
-  link = plant_link(plan, animal, :cheapest) else {
+  link = plant_link(plan, animal, season, :cheapest) else {
     expect least is none
     return
   }
 
   var total = Outlay {}
   for cell in link.cells {
-    (outlay, mix) = offers(plan, animal, cell)[0]
-    expect link.plan.plantings[cell] == mix
+    (outlay, mix) = offers(plan, animal, season, cell)[0]
+    expect link.plan.plantings[cell] == Planting { mix, season }
     total = total.plus(outlay)
   }
 
   expect total == least
-  plan.supply = plan.seedlings() + total.price
-  expect next_link(plan, animal).plan.seedlings() <= plan.supply
+  plan.supplies[season] = plan.seedlings(season) + total.price
+  expect next_link(plan, animal, season).plan.seedlings(season) <= plan.supplies[season]
 }
 
 test "the supply that's asked for is enough, and one seedling fewer isn't" (
   seed: Seed,
+  season: Season,
   attempts: Scatter,
   animal: Animal,
   losses: [Loss; 7],
@@ -198,66 +206,68 @@ test "the supply that's asked for is enough, and one seedling fewer isn't" (
   set_time_limit(120s)
   var plan = model.scattered_plan(seed, attempts / 2)
   for i, loss in losses { plan = with_loss(plan, Species.all[i], loss) }
-  plan.supply = 0
-  least = least_supply(plan, animal) else return
-  plan.supply = least - 1
-  expect least_supply(plan, animal) == least
-  plan.supply = least
-  expect next_link(plan, animal).plan.seedlings() == least
+  plan.supplies[season] = 0
+  least = least_supply(plan, animal, season) else return
+  plan.supplies[season] = least - 1
+  expect least_supply(plan, animal, season) == least
+  plan.supplies[season] = least
+  expect next_link(plan, animal, season).plan.seedlings(season) == least
 }
 
 fn mixes_of(advice: Advice) -> List<MixId> {
-  advice.cells.filter_map(cell => advice.plan.plantings[cell])
+  advice.cells.filter_map(cell => advice.plan.plantings[cell]?.mix)
 }
 
 test "a slower mix is taken only when the quickest doesn't fit" {
   var plan = with_loss(empty_plan(), :wanza, 90)
-  plan.supply = 12_916
-  quick = next_link(plan, :colobus)
+  plan.supplies[0] = 12_916
+  quick = next_link(plan, :colobus, 0)
   expect quick.cells.map(grid.name_of) == ["J12", "K13"] and quick.year == 14
   expect mixes_of(quick) == [valley_shade, valley_shade] and quick.aim == :shortest
-  plan.supply = each(12_915, 3116)
-  cheap = next_link(plan, :colobus)
+  plan.supplies[0] = each(12_915, 3116)
+  cheap = next_link(plan, :colobus, 0)
   expect mixes_of(cheap) == [church_forest, church_forest]
-  expect cheap.plan.seedlings() == 3116 and cheap.aim == :cheapest
-  plan.supply = 3115
-  expect next_link(plan, :colobus) fails :too_few_seedlings(3116)
+  expect cheap.plan.seedlings(0) == 3116 and cheap.aim == :cheapest
+  plan.supplies[0] = 3115
+  expect next_link(plan, :colobus, 0) fails :too_few_seedlings(3116)
 }
 
 test "the cheapest link may be a longer one, and it's the real order that has to fit" {
   // Four cells of Highland are priced at 5,896, and two of Church forest at 9,782.
   var plan = with_loss(with_loss(empty_plan(), :wanza, 90), :zigba, 90)
-  plan.supply = 5891
-  advice = next_link(plan, :colobus)
-  expect mixes_of(advice) == [highland; 4] and advice.plan.seedlings() == 5891
+  plan.supplies[0] = 5891
+  advice = next_link(plan, :colobus, 0)
+  expect mixes_of(advice) == [highland; 4] and advice.plan.seedlings(0) == 5891
 }
 
 test "the first landscape can be wholly linked for any animal, within the supply" (animal: Animal) {
   var plan = empty_plan()
-  while group_count(plan, animal) > 1 { plan = next_link(plan, animal).plan }
-  expect next_link(plan, animal) fails :all_linked
+  while group_count(plan, animal) > 1 { plan = next_link(plan, animal, 0).plan }
+  expect next_link(plan, animal, 0) fails :all_linked
 }
 
 test "a link that finishes a slower planting opens when that one has grown" {
-  advice = next_link(plan_with(church_forest, "K7"), :colobus)
+  advice = next_link(plan_with(church_forest, "K7"), :colobus, 0)
   expect advice.cells.size == 1 and advice.year == 21
 }
 
 test "a link doesn't wait for a slower one that's elsewhere in its group" {
   // Church forest joins Giyorgis to Mikael in year 21. The new link is from Giyorgis to Selassie.
-  advice = next_link(after_advice(empty_plan(), :colobus, 4), :colobus)
+  var plan = empty_plan()
+  for _ in 0..4 { plan = next_link(plan, :colobus, 0).plan }
+  advice = next_link(plan, :colobus, 0)
   expect advice.cells.map(grid.name_of) == ["P11", "Q12", "R12"] and advice.year == 14
 }
 
 test "there's no advice if seedlings are short, or no tree grows tall enough" {
   var plan = empty_plan()
-  plan.supply = 2000
-  expect next_link(plan, :colobus) fails :too_few_seedlings(2516)
+  plan.supplies[0] = 2000
+  expect next_link(plan, :colobus, 0) fails :too_few_seedlings(2516)
 
   var stunted = plan.catalog
   for edit profile in stunted.profiles { profile.full_height = 9 }
   plan.revise(stunted)
-  expect next_link(plan, :colobus) fails :no_way
+  expect next_link(plan, :colobus, 0) fails :no_way
 }
 
 test "the seedlings of a mix that's replaced count toward the whole link" {
@@ -266,7 +276,25 @@ test "the seedlings of a mix that's replaced count toward the whole link" {
   var fragile = plan.catalog
   fragile.profiles[Int(Species.girar)].loss = 90
   plan.revise(fragile)
-  plan.supply = 7000
-  advice = next_link(plan, :colobus)
-  expect advice.cells.map(grid.name_of) == ["J12", "K13"] and advice.plan.seedlings() == 6045
+  plan.supplies[0] = 7000
+  advice = next_link(plan, :colobus, 0)
+  expect advice.cells.map(grid.name_of) == ["J12", "K13"] and advice.plan.seedlings(0) == 6045
+}
+
+test "a link is planted in the season that's asked for, from that season's supply alone" {
+  var plan = empty_plan()
+  advice = next_link(plan, :colobus, 2)
+  expect advice.plan == plan_with(valley_shade, "J12 K13", season: 2) and advice.year == 16
+  plan.supplies[2] = 2515
+  expect next_link(plan, :colobus, 2) fails :too_few_seedlings(2516)
+}
+
+test "a planting that's too late is replaced by the same mix, in a season that's early enough" {
+  // At this growth, Valley shade needs 28 years. Here it's the only mix that there is.
+  var plan = with_growth(plan_with(valley_shade, "F11 G11", season: 3), :wanza, 40)
+  plan.revise(Catalog { ..plan.catalog, mixes: List.filled(4, plan.catalog.mixes[valley_shade]) })
+  expect next_link(plan, :colobus, 4) fails :no_way
+  advice = next_link(plan, :colobus, 2)
+  expect advice.cells.map(grid.name_of) == ["G11", "F11"] and advice.year == 30
+  expect mixes_of(advice) == [valley_shade, valley_shade] and advice.plan.seedlings(3) == 0
 }

@@ -4,7 +4,7 @@ import ./grid { Cell }
 import ./landscape { Altitude }
 import ./links { PatchId }
 import ./movement { Journey, Woods, can_travel }
-import ./plan { Plan }
+import ./plan { Plan, Planting }
 import ./species { Year }
 
 // `widest_gap` is in cells, and `least_canopy` in meters. The figures are made up.
@@ -15,9 +15,11 @@ pub table Animal | label: Str | full_name: Str             | widest_gap: Size | 
   hornbill       | "Hornbill" | "Silvery-cheeked hornbill" | 3                | 12
 }
 
-// The height of what's planted in a cell, in centimeters.
+// The height of what's growing in a cell, in centimeters. Until its season, nothing is.
 pub fn canopy(plan: Plan, cell: Cell, year: Year) -> Int? {
-  plan.catalog.canopy(try plan.plantings[cell], plan.landscape.altitude(cell), year)
+  planting = try plan.plantings[cell]
+  if year < planting.season { return none }
+  plan.catalog.canopy(planting.mix, plan.landscape.altitude(cell), year - planting.season)
 }
 
 fn Animal.accepts(self, centimeters: Int) -> Bool { centimeters >= @least_canopy * 100 }
@@ -27,9 +29,30 @@ pub fn Animal.can_use(self, plan: Plan, cell: Cell, year: Year) -> Bool {
     or (canopy(plan, cell, year) is some(height) and @accepts(height))
 }
 
-// The first year in which a mix would be tall enough for the animal at this altitude, if it ever
-// would.
-pub fn Animal.first_use(self, catalog: Catalog, mix: MixId, altitude: Altitude) -> Year? {
+// The first year in which a planting would be tall enough for the animal at this altitude, if it
+// would by the last.
+pub fn Animal.first_use(self, catalog: Catalog, planting: Planting, altitude: Altitude) -> Year? {
+  claim every year: Year {
+    serves(self, catalog, planting, altitude, year) == (result is some(first) and first <= year)
+  }
+
+  Year.of(planting.season + (try @years_to_serve(catalog, planting.mix, altitude)))
+}
+
+// The planting has gone in by this year, and has grown to the animal's height since.
+pub spec fn serves(
+  animal: Animal,
+  catalog: Catalog,
+  planting: Planting,
+  altitude: Altitude,
+  year: Year,
+) -> Bool {
+  planting.season <= year
+    and catalog.canopy(planting.mix, altitude, year - planting.season) >= animal.least_canopy * 100
+}
+
+// How many years after it's planted a mix is tall enough, if that's no more than a plan lasts.
+pub fn Animal.years_to_serve(self, catalog: Catalog, mix: MixId, altitude: Altitude) -> Year? {
   claim every year: Year {
     (catalog.canopy(mix, altitude, year) >= @least_canopy * 100)
       == (result is some(first) and first <= year)
@@ -54,15 +77,18 @@ pub fn Animal.woods(self, plan: Plan, year: Year) -> Woods {
   claim result.widest_gap == @widest_gap
   claim every cell: Cell {
     result.is_wooded[cell] == match plan.plantings[cell] {
-      some(mix) =>
-        plan.catalog.canopy(mix, plan.landscape.altitude(cell), year) >= @least_canopy * 100
+      some(planting) => serves(self, plan.catalog, planting, plan.landscape.altitude(cell), year)
       none => plan.landscape.land(cell) == :forest
     }
   }
 
-  // No link is ever promised on the strength of seedlings that have only just gone in.
+  // No link is ever promised on the strength of seedlings that have only just gone in, or that
+  // are still in the nursery.
   claim every cell: Cell {
-    if year == 0 and result.is_wooded[cell] { plan.landscape.land(cell) == :forest }
+    if result.is_wooded[cell] {
+      plan.landscape.land(cell) == :forest
+        or (plan.plantings[cell] is some(planting) and planting.season < year)
+    }
   }
 
   Woods {

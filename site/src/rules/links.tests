@@ -2,7 +2,7 @@ import ./animals { Animal }
 import ./landscape { Seed }
 import ./model { Scatter }
 import ./plan { Plan }
-import ./samples { church_forest, empty_plan, plan_with, quick_pioneers }
+import ./samples { church_forest, empty_plan, plan_with, quick_pioneers, two_seasons }
 import ./species { Year }
 
 fn linked_names(plan: Plan, animal: Animal, year: Year) -> List<Text> {
@@ -33,6 +33,13 @@ test "the colobus needs a corridor with no gap, of trees that grow tall" {
   expect linked_names(plan_with(church_forest, "K6 K7"), :colobus, 21) == ["Mariam Mikael"]
 }
 
+test "a link waits for its latest cell" {
+  expect linked_names(two_seasons(), :colobus, 16) == []
+  expect linked_names(two_seasons(), :colobus, 17) == ["Mikael Yohannes"]
+  expect linked_names(two_seasons(), :bushbuck, 2) == []
+  expect linked_names(two_seasons(), :bushbuck, 3) == ["Mikael Yohannes"]
+}
+
 test "the groups agree with a plain model" (
   seed: Seed,
   attempts: Scatter,
@@ -51,7 +58,7 @@ test "the groups agree with a plain model" (
     }
   }
 
-  wooded = grid.all_cells.filter(cell => woods.is_wooded[cell])
+  wooded = model.wooded_cells(plan, animal, year)
   expect pairs.sorted() == model.linked_pairs(plan, wooded, animal.widest_gap)
   expect found.sum(group => group.pairs()) == pairs.size
 }

@@ -2,23 +2,41 @@
 // in its own way, and starts from whole patches and not from their hearts.
 import graph
 import random
+import ./animals { Animal }
 import ./catalog
 import ./generator
 import ./grid { Cell }
 import ./landscape { Seed }
 import ./plan { Plan }
+import ./species { Year }
 
 pub type Scatter = Int where 0 <= it <= 250
 
 // A landscape with about this many attempts to plant it at random.
 pub fn scattered_plan(seed: Seed, attempts: Scatter) -> Plan {
-  var plan = Plan(generator.generate(seed), catalog.starting_catalog(), 10_000_000)
+  var plan = Plan(generator.generate(seed), catalog.starting_catalog(), [10_000_000; 5])
   var rng = random.new(seed + attempts)
   for _ in 0..attempts {
-    plan.plant(rng.below(grid.cell_count), rng.below(catalog.mix_count)) catch _ { continue }
+    plan.plant(rng.below(grid.cell_count), rng.below(catalog.mix_count), rng.below(5)) catch _ {
+      continue
+    }
   }
 
   plan
+}
+
+// This lives through the years, and a cell gets older only in those that come after its season.
+pub fn wooded_cells(plan: Plan, animal: Animal, year: Year) -> List<Cell> {
+  grid.all_cells.filter(cell => {
+    planting = plan.plantings[cell] else return plan.landscape.land(cell) == :forest
+    var age = 0
+    for past in 0..=year {
+      if past > planting.season { age += 1 }
+    }
+
+    height = plan.catalog.canopy(planting.mix, plan.landscape.altitude(cell), age)
+    height >= animal.least_canopy * 100
+  })
 }
 
 // Counts in half cells across, so that a step down also covers half a cell sideways.

@@ -20,7 +20,7 @@ pub fn seedlings_for(trees: Size, loss: Loss) -> Int {
 
 pub data OrderLine { species: Species, trees: Size, loss: Loss, seedlings: Int }
 
-// `planted` has the mix of each planted cell. A species is rounded up once, for the whole plan.
+// `planted` has the mix of each of a season's cells. A species is rounded up once, for them all.
 pub fn order_line(catalog: Catalog, planted: [MixId], species: Species) -> OrderLine {
   claim result.species == species and result.loss == catalog.profile(species).loss
   claim result.trees * 100 == planted.sum(mix => catalog.mixes[mix].share(species)) * trees_per_cell

@@ -1,22 +1,31 @@
-// A plan says which mix is planted in each cell. Every change to one goes through this file.
+// A plan says which mix is planted in each cell, and when. Every change to one goes through here.
 import ./catalog { Catalog, MixId }
 import ./grid { Cell, all_cells, cell_count }
 import ./landscape { Land, Landscape }
 import ./nursery
+import ./seasons { Season, all_seasons, season_count }
 import ./species { Species }
 
 pub const largest_supply = 100_000_000
 
-// How many seedlings the campaign has.
+// How many seedlings the campaign has for one season.
 pub type Supply = Int where 0 <= it <= largest_supply, "Enter a whole number up to 100,000,000."
 
-pub type Refusal = reserved(Land) | already_forest | out_of_range(Species) | too_few_seedlings
+pub type Supplies = [Supply; season_count]
+
+pub data Planting { mix: MixId, season: Season }
+
+pub type Refusal =
+  | reserved(Land)
+  | already_forest
+  | out_of_range(Species)
+  | too_few_seedlings(Season)
 
 pub type Plan {
   pub readonly landscape: Frozen<Landscape>,
   pub readonly catalog: Catalog,
-  pub readonly plantings: List<MixId?>,
-  pub supply: Supply,
+  pub readonly plantings: List<Planting?>,
+  pub supplies: Supplies,
 } where plantings.size == cell_count
   // Nothing is ever planted on the villagers' land, or in place of old forest.
   claim every cell: Cell {
@@ -24,7 +33,9 @@ pub type Plan {
   }
   // No tree is ever planted outside the range that's entered for its species.
   claim every cell: Cell {
-    if @plantings[cell] is some(mix) { suits(@catalog, mix, @landscape.altitude(cell)) }
+    if @plantings[cell] is some(planting) {
+      suits(@catalog, planting.mix, @landscape.altitude(cell))
+    }
   }
 
 pub spec fn suits(catalog: Catalog, mix: MixId, altitude: Int) -> Bool {
@@ -35,16 +46,16 @@ pub spec fn suits(catalog: Catalog, mix: MixId, altitude: Int) -> Bool {
   }
 }
 
-pub fn Plan.new(take landscape: Landscape, take catalog: Catalog, supply: Supply) -> Plan {
+pub fn Plan.new(take landscape: Landscape, take catalog: Catalog, supplies: Supplies) -> Plan {
   claim result.landscape == Frozen.of(old landscape)
-  claim result.catalog == old catalog and result.supply == supply
+  claim result.catalog == old catalog and result.supplies == supplies
   claim every cell: Cell { result.plantings[cell] is none }
 
   Plan {
     landscape: Frozen.of(landscape),
     catalog,
     plantings: List.filled(cell_count, none),
-    supply,
+    supplies,
   }
 }
 
@@ -54,11 +65,34 @@ pub fn Plan.planted_cells(self) -> List<Cell> {
   all_cells.filter(cell => @plantings[cell] is not none)
 }
 
-pub fn Plan.order(self) -> List<nursery.OrderLine> {
-  // After the losses, there's enough of each species for its share of every planted cell, and one
-  // seedling fewer wouldn't do. Shares and survival are both in percent.
+pub fn Plan.hectares(self, season: Season) -> Int { mixes_in(@plantings, season).size }
+
+// The mix of each cell that's planted in a season.
+fn mixes_in(plantings: [Planting?], season: Season) -> List<MixId> {
+  plantings.filter_map(planted => {
+    planting = try planted
+    if planting.season == season { planting.mix } else { none }
+  })
+}
+
+// A species' shares of the cells that are planted in a season, added up, in percent.
+spec fn shares_in(
+  catalog: Catalog,
+  plantings: [Planting?],
+  season: Season,
+  species: Species,
+) -> Int {
+  plantings.sum(planted => match planted {
+    some(planting) if planting.season == season => catalog.mixes[planting.mix].share(species)
+    else => 0
+  })
+}
+
+pub fn Plan.order(self, season: Season) -> List<nursery.OrderLine> {
+  // After the losses, there's enough of each species for its share of every cell of this season,
+  // and one seedling fewer wouldn't do. Shares and survival are both in percent.
   claim every species: Species {
-    shares = @plantings.filter_map(mix => mix).sum(mix => @catalog.mixes[mix].share(species))
+    shares = shares_in(@catalog, @plantings, season, species)
     survival = 100 - @catalog.profile(species).loss
     ordered = result[Int(species)].seedlings
     (ordered - 1) * survival < shares * nursery.trees_per_cell <= ordered * survival
@@ -67,27 +101,36 @@ pub fn Plan.order(self) -> List<nursery.OrderLine> {
   // There's one line for each species and no others, and it shows the figures that it came from.
   claim result.size == Species.all.size
   claim every species: Species {
-    shares = @plantings.filter_map(mix => mix).sum(mix => @catalog.mixes[mix].share(species))
+    shares = shares_in(@catalog, @plantings, season, species)
     line = result[Int(species)]
     line.species == species
       and line.loss == @catalog.profile(species).loss
       and line.trees * 100 == shares * nursery.trees_per_cell
   }
 
-  nursery.order(@catalog, @plantings.filter_map(mix => mix))
+  nursery.order(@catalog, mixes_in(@plantings, season))
 }
 
-pub fn Plan.seedlings(self) -> Int {
-  claim result == @order().sum(line => line.seedlings)
+pub fn Plan.seedlings(self, season: Season) -> Int {
+  claim result == @order(season).sum(line => line.seedlings)
 
-  seedlings_for(@catalog, @plantings)
+  seedlings_for(@catalog, @plantings, season)
 }
 
-fn seedlings_for(catalog: Catalog, plantings: [MixId?]) -> Int {
+pub fn Plan.total_seedlings(self) -> Int { all_seasons.sum(season => @seedlings(season)) }
+
+fn seedlings_for(catalog: Catalog, plantings: [Planting?], season: Season) -> Int {
   // The largest supply is enough for any plan, even one that loses 99 seedlings in 100.
   claim if plantings.size <= cell_count { result <= largest_supply }
 
-  nursery.total_seedlings(catalog, plantings.filter_map(mix => mix))
+  nursery.total_seedlings(catalog, mixes_in(plantings, season))
+}
+
+// No season's order has been taken over its supply, or added to if it was over already.
+pub spec fn keeps_to_supplies(before: Plan, after: Plan) -> Bool {
+  after.supplies == before.supplies and every season: Season {
+    after.seedlings(season) <= max(before.supplies[season], before.seedlings(season))
+  }
 }
 
 // Why this mix can't grow in this cell, whatever the supply.
@@ -101,34 +144,41 @@ pub fn Plan.objection(self, cell: Cell, mix: MixId) -> Refusal? {
   :out_of_range(try @catalog.misfit(mix, @landscape.altitude(cell)))
 }
 
-// Plants a cell, in place of whatever was planted there. A plan can be over its supply, if that was
-// lowered or the losses were raised, and then it may still be made cheaper.
-pub fn Plan.plant(edit self, cell: Cell, mix: MixId) {
-  spec wanted = with_planting(old @plantings, cell, mix)
-  spec is_affordable = seedlings_for(old @catalog, wanted) <= max(old @supply, old @seedlings())
+// Plants a cell, in place of whatever was planted there. A season can be over its supply, if that
+// was lowered or the losses were raised, and then it may still be made cheaper.
+pub fn Plan.plant(edit self, cell: Cell, mix: MixId, season: Season) {
+  spec wanted = with_planting(old @plantings, cell, Planting { mix, season })
+  spec most = max(old @supplies[season], old @seedlings(season))
+  spec is_affordable = seedlings_for(old @catalog, wanted, season) <= most
   claim succeeds == (old @objection(cell, mix) is none and is_affordable)
   claim if succeeds { identical(self, Plan { ..old self, plantings: wanted }) }
   claim if fails { identical(self, old self) }
   claim every other: Cell {
-    @plantings[other] == if succeeds and other == cell { some(mix) } else { old @plantings[other] }
+    @plantings[other]
+      == if succeeds and other == cell {
+        some(Planting { mix, season })
+      } else {
+        old @plantings[other]
+      }
   }
 
-  // Planting never takes an order over the supply, or adds to one that's over it already.
-  claim if old @seedlings() <= old @supply { @seedlings() <= @supply }
-  spec ordered_before = old @order().sum(line => line.seedlings)
-  claim @order().sum(line => line.seedlings) <= max(@supply, ordered_before)
+  claim keeps_to_supplies(old self, self)
 
   if @objection(cell, mix) is some(refusal) { fail refusal }
-  plantings = with_planting(@plantings, cell, mix)
-  if seedlings_for(@catalog, plantings) > max(@supply, @seedlings()) {
-    fail Refusal.too_few_seedlings
+  plantings = with_planting(@plantings, cell, Planting { mix, season })
+  if seedlings_for(@catalog, plantings, season) > max(@supplies[season], @seedlings(season)) {
+    fail Refusal.too_few_seedlings(season)
   }
 
   @plantings = plantings
 }
 
-fn with_planting(take plantings: List<MixId?>, cell: Cell, mix: MixId) -> List<MixId?> {
-  plantings[cell] = mix
+fn with_planting(
+  take plantings: List<Planting?>,
+  cell: Cell,
+  planting: Planting,
+) -> List<Planting?> {
+  plantings[cell] = planting
   plantings
 }
 
@@ -146,14 +196,14 @@ pub fn Plan.revise(edit self, take catalog: Catalog) {
   claim identical(self, Plan { ..old self, catalog: old catalog, plantings: @plantings })
   claim every cell: Cell {
     @plantings[cell] == match old @plantings[cell] {
-      some(mix) if suits(@catalog, mix, @landscape.altitude(cell)) => some(mix)
+      some(planting) if suits(@catalog, planting.mix, @landscape.altitude(cell)) => some(planting)
       else => none
     }
   }
 
   @plantings = List.filled_by(cell_count, cell => {
-    mix = try @plantings[cell]
-    if catalog.misfit(mix, @landscape.altitude(cell)) is none { mix } else { none }
+    planting = try @plantings[cell]
+    if catalog.misfit(planting.mix, @landscape.altitude(cell)) is none { planting } else { none }
   })
 
   @catalog = catalog

@@ -1,44 +1,44 @@
 import ./samples {
-  at, church_forest, empty_plan, highland, plan_with, quick_pioneers, valley_shade,
+  at, church_forest, empty_plan, highland, plan_with, quick_pioneers, two_seasons, valley_shade,
 }
 
 test "planting is refused on reserved land and in old forest" {
   var plan = empty_plan()
-  expect plan.plant(at("M4"), quick_pioneers) fails :reserved(:farm)
-  expect plan.plant(at("O5"), quick_pioneers) fails :reserved(:village)
-  expect plan.plant(at("S7"), quick_pioneers) fails :reserved(:grazing)
-  expect plan.plant(at("K5"), quick_pioneers) fails :already_forest
+  expect plan.plant(at("M4"), quick_pioneers, 0) fails :reserved(:farm)
+  expect plan.plant(at("O5"), quick_pioneers, 0) fails :reserved(:village)
+  expect plan.plant(at("S7"), quick_pioneers, 0) fails :reserved(:grazing)
+  expect plan.plant(at("K5"), quick_pioneers, 0) fails :already_forest
   expect plan.planted_cells().is_empty()
 }
 
 test "planting is allowed up to the very end of a species' range" {
   var plan = empty_plan()
-  plan.plant(at("K7"), valley_shade)                                     // At 2,200 m.
-  expect plan.plant(at("L6"), valley_shade) fails :out_of_range(:wanza)  // At 2,220 m.
-  expect plan.plant(at("K7"), highland) fails :out_of_range(:koso)
-  expect plan.plantings[at("K7")] == valley_shade
+  plan.plant(at("K7"), valley_shade, 0)                                     // At 2,200 m.
+  expect plan.plant(at("L6"), valley_shade, 0) fails :out_of_range(:wanza)  // At 2,220 m.
+  expect plan.plant(at("K7"), highland, 0) fails :out_of_range(:koso)
+  expect plan.plantings[at("K7")]?.mix == valley_shade
 }
 
 test "the last seedling can be used, and no more" {
   // A cell of pioneers takes 706 Girar and 445 Bisana, and two take 1,412 and 889.
   var plan = plan_with(quick_pioneers, "K6")
-  plan.supply = 2300
-  expect plan.plant(at("K7"), quick_pioneers) fails :too_few_seedlings
-  plan.supply = 2301
-  plan.plant(at("K7"), quick_pioneers)
-  expect plan.seedlings() == 2301
+  plan.supplies[0] = 2300
+  expect plan.plant(at("K7"), quick_pioneers, 0) fails :too_few_seedlings(0)
+  plan.supplies[0] = 2301
+  plan.plant(at("K7"), quick_pioneers, 0)
+  expect plan.seedlings(0) == 2301
 }
 
 test "a plan that's over its supply can be made cheaper, but not dearer" {
   var plan = plan_with(church_forest, "K6 K7")
-  plan.supply = 0
-  plan.plant(at("K6"), quick_pioneers)
-  expect plan.plant(at("K6"), church_forest) fails :too_few_seedlings
+  plan.supplies[0] = 0
+  plan.plant(at("K6"), quick_pioneers, 0)
+  expect plan.plant(at("K6"), church_forest, 0) fails :too_few_seedlings(0)
 }
 
 test "narrowing a species' range clears just the cells that it no longer suits" {
   var plan = plan_with(quick_pioneers, "K6 K7")  // At 2,140 and 2,200 m.
-  plan.plant(at("L7"), church_forest)
+  plan.plant(at("L7"), church_forest, 0)
   var catalog = plan.catalog
   catalog.profiles[Int(Species.girar)].highest = 2199
   plan.revise(catalog)
@@ -48,5 +48,21 @@ test "narrowing a species' range clears just the cells that it no longer suits" 
 test "erasing a cell returns its seedlings, and leaves the rest of the plan" {
   var plan = plan_with(quick_pioneers, "K6 K7")
   plan.clear(at("K7"))
-  expect plan == plan_with(quick_pioneers, "K6") and plan.seedlings() == 706 + 445
+  expect plan == plan_with(quick_pioneers, "K6") and plan.seedlings(0) == 706 + 445
+}
+
+test "each season's order is rounded up by itself" {
+  plan = two_seasons()
+  expect all_seasons.map(season => plan.seedlings(season)) == [1259, 0, 0, 1259, 0]
+  expect plan.order(3).map(line => line.seedlings) == [800, 236, 223, 0, 0, 0, 0]
+  expect plan.total_seedlings() == 2518
+  expect plan_with(valley_shade, "J12 K13").total_seedlings() == 2516
+}
+
+test "nothing carries over, and one season that's over doesn't stop another" {
+  var plan = two_seasons()
+  plan.supplies = [60_000, 1150, 1151, 0, 0]
+  expect plan.plant(at("J12"), quick_pioneers, 1) fails :too_few_seedlings(1)
+  plan.plant(at("J12"), quick_pioneers, 2)
+  expect all_seasons.map(season => plan.seedlings(season)) == [0, 0, 1151, 1259, 0]
 }

@@ -3,7 +3,8 @@ import ./catalog { MixId }
 import ./generator
 import ./grid { Cell }
 import ./plan { Plan }
-import ./species { Loss, Species }
+import ./seasons { Season }
+import ./species { Growth, Loss, Species }
 
 pub const valley_shade: MixId = 0
 pub const quick_pioneers: MixId = 1
@@ -17,16 +18,30 @@ pub fn at(name: Str) -> Cell {
 }
 
 pub fn empty_plan() -> Plan {
-  Plan(generator.generate(1), catalog.starting_catalog(), 60_000)
+  Plan(generator.generate(1), catalog.starting_catalog(), [60_000, 15_000, 15_000, 15_000, 15_000])
 }
 
 // `names` has the cells' names, with spaces between them.
-pub fn plan_with(mix: MixId, names: Str) -> Plan {
+pub fn plan_with(mix: MixId, names: Str, season: Season = 0) -> Plan {
   var plan = empty_plan()
   for name in names.split(' ') {
-    plan.plant(at(name), mix) catch _ { panic("{name} can't be planted") }
+    plan.plant(at(name), mix, season) catch _ { panic("{name} can't be planted") }
   }
 
+  plan
+}
+
+// Valley shade joins Mikael to Yohannes, at J12 in season 0 and at K13 in season 3.
+pub fn two_seasons() -> Plan {
+  var plan = plan_with(valley_shade, "J12")
+  plan.plant(at("K13"), valley_shade, 3) catch _ { panic("K13 suits the mix") }
+  plan
+}
+
+pub fn with_growth(take plan: Plan, kind: Species, growth: Growth) -> Plan {
+  var entered = plan.catalog
+  entered.profiles[Int(kind)].growth = growth
+  plan.revise(entered)
   plan
 }
 

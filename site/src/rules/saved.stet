@@ -4,34 +4,58 @@ import ./catalog { Catalog, MixId }
 import ./generator
 import ./grid { Cell }
 import ./landscape { Landscape, Seed }
-import ./plan { Plan, Supply }
+import ./plan { Plan, Planting, Supplies, Supply }
+import ./seasons { Season, season_count }
 
-pub data Planting { cell: Cell, mix: MixId }
-pub Planting is Json
+// The defaults are for plans that were saved before there were seasons.
+pub data PlantedCell { cell: Cell, mix: MixId, season: Season = 0 }
+pub PlantedCell is Json
 
-pub data Saved { seed: Seed, supply: Supply, catalog: Catalog, plantings: List<Planting> }
-  where plantings.size <= grid.cell_count
+// `supply` is that of season 0.
+pub data Saved {
+  seed: Seed,
+  supply: Supply,
+  later_supplies: [Supply; 4] = [0, 0, 0, 0],
+  catalog: Catalog,
+  plantings: List<PlantedCell>,
+} where plantings.size <= grid.cell_count
 
 pub Saved is Json
 
+fn Saved.supplies(self) -> Supplies {
+  [@supply, @later_supplies[0], @later_supplies[1], @later_supplies[2], @later_supplies[3]]
+}
+
+fn entry_for(cell: Cell, planting: Planting) -> PlantedCell {
+  PlantedCell { cell, mix: planting.mix, season: planting.season }
+}
+
 pub fn of(plan: Plan) -> Saved {
   claim result.seed == plan.landscape.seed
-  claim result.supply == plan.supply and result.catalog == plan.catalog
-  claim every planting in result.plantings { plan.plantings[planting.cell] == planting.mix }
+  claim result.supplies() == plan.supplies and result.catalog == plan.catalog
+  claim every entry in result.plantings {
+    plan.plantings[entry.cell] == Planting { mix: entry.mix, season: entry.season }
+  }
+
   claim every cell: Cell {
-    if plan.plantings[cell] is some(mix) { result.plantings.has(Planting { cell, mix }) }
+    if plan.plantings[cell] is some(planting) { result.plantings.has(entry_for(cell, planting)) }
   }
 
   prove every cell: Cell { grid.all_cells[cell] == cell }
-  plantings = grid.all_cells.filter_map(cell => Planting { cell, mix: try plan.plantings[cell] })
-  Saved { seed: plan.landscape.seed, supply: plan.supply, catalog: plan.catalog, plantings }
+  Saved {
+    seed: plan.landscape.seed,
+    supply: plan.supplies[0],
+    later_supplies: [plan.supplies[1], plan.supplies[2], plan.supplies[3], plan.supplies[4]],
+    catalog: plan.catalog,
+    plantings: grid.all_cells.filter_map(cell => entry_for(cell, try plan.plantings[cell])),
+  }
 }
 
 // A file that was edited to break the rules gives none.
 pub fn Saved.restore(self) -> Plan? { @plant_on(generator.generate(@seed)) }
 
-// Each cell is planted afresh. The supply is set last, because a plan may have been saved while it
-// was over it.
+// Each cell is planted afresh. The supplies are set last, because a plan may have been saved while
+// it was over one.
 fn Saved.plant_on(self, take landscape: Landscape) -> Plan? {
   spec land = old landscape
   claim (result is not none)
@@ -39,33 +63,33 @@ fn Saved.plant_on(self, take landscape: Landscape) -> Plan? {
   claim if result is some(opened) {
     opened.landscape == Frozen.of(land)
       and opened.catalog == @catalog
-      and opened.supply == @supply
+      and opened.supplies == @supplies()
       and has_just(opened, @plantings)
   }
 
-  var restored = Plan(landscape, @catalog, plan.largest_supply)
+  var restored = Plan(landscape, @catalog, [plan.largest_supply; season_count])
   for planting in @plantings {
     invariant restored.landscape == Frozen.of(land)
       and restored.catalog == @catalog
-      and restored.supply == plan.largest_supply
+      and every season: Season { restored.supplies[season] == plan.largest_supply }
 
-    restored.plant(planting.cell, planting.mix) catch _ { return none }
+    restored.plant(planting.cell, planting.mix, planting.season) catch _ { return none }
   }
 
-  restored.supply = @supply
+  restored.supplies = @supplies()
   restored
 }
 
-spec fn is_allowed(landscape: Landscape, catalog: Catalog, planting: Planting) -> Bool {
+spec fn is_allowed(landscape: Landscape, catalog: Catalog, planting: PlantedCell) -> Bool {
   landscape.land(planting.cell) == :open
     and plan.suits(catalog, planting.mix, landscape.altitude(planting.cell))
 }
 
-// The listed cells are planted and no others, each with a mix that's listed for it.
-spec fn has_just(opened: Plan, plantings: [Planting]) -> Bool {
+// The listed cells are planted and no others, each with a mix and season that are listed for it.
+spec fn has_just(opened: Plan, plantings: [PlantedCell]) -> Bool {
   (every planting in plantings { opened.plantings[planting.cell] is not none })
     and every cell: Cell {
-      if opened.plantings[cell] is some(mix) { plantings.has(Planting { cell, mix }) }
+      if opened.plantings[cell] is some(planting) { plantings.has(entry_for(cell, planting)) }
     }
 }
 

@@ -3,13 +3,13 @@ import ./model { Scatter }
 import ./samples { at, plan_with, quick_pioneers }
 import ./species { Profile }
 
-test "a plan reads back as it was, whatever its supply" (
+test "a plan reads back as it was, whatever its supplies" (
   seed: Seed,
   attempts: Scatter,
-  supply: Supply,
+  supplies: Supplies,
 ) {
   var original = model.scattered_plan(seed, attempts)
-  original.supply = supply
+  original.supplies = supplies
   expect from_json(json.encode(of(original)))?.restore() == original
 }
 
@@ -20,6 +20,11 @@ test "a file that breaks a rule isn't read" {
     ("\"cell\":{at("K6")}", "\"cell\":{at("M4")}"),
     ("\"cell\":{at("K6")}", "\"cell\":704"),
     (`"mix":1`, `"mix":3`),
+    (`"season":0`, `"season":5`),
+    (`"season":0`, `"season":-1`),
+    ("[15000,", "["),
+    ("[15000,", "[0,15000,"),
+    ("[15000,", "[100000001,"),
     (`"loss":25`, `"loss":100`),
     (`"lowest":1500`, `"lowest":4000`),
     ("[0,60,40,", "[0,60,30,"),
@@ -35,11 +40,11 @@ test "the dearest plan there can be reads back, with its edited species and mixe
   }
 
   edited.mixes[3] = Mix { name: "\"ዝግባ\" & co", shares: [1, 2, 3, 4, 5, 6, 79] }
-  var original = Plan(generator.generate(landscape.last_seed), edited, plan.largest_supply)
+  var original = Plan(generator.generate(landscape.last_seed), edited, [plan.largest_supply; 5])
   open = grid.all_cells.filter(cell => original.landscape.land(cell) == :open)
-  for cell in open { original.plant(cell, 3) }
-  original.supply = 0
-  expect original.seedlings() == open.size * 100_000
+  for cell in open { original.plant(cell, 3, 0) }
+  original.supplies[0] = 0
+  expect original.seedlings(0) == open.size * 100_000
   expect from_json(json.encode(of(original)))?.restore() == original
 }
 
@@ -64,7 +69,16 @@ const kept_file = """
 
 test "a file that someone has kept opens with the same cells and the same order" {
   opened = from_json(kept_file)?.restore() else panic("the file is a plan")
-  expect opened.planted_cells() == [at("F27"), at("K6")] and opened.supply == 5000
+  expect opened.planted_cells() == [at("F27"), at("K6")] and opened.supplies == [5000, 0, 0, 0, 0]
   expect opened.catalog.mixes[quick_pioneers].name == "ግራር"
-  expect opened.order().map(line => line.seedlings) == [0, 1200, 445, 0, 0, 616, 858]
+  expect opened.order(0).map(line => line.seedlings) == [0, 1200, 445, 0, 0, 616, 858]
+}
+
+test "a file with seasons opens with each in its place" {
+  text = kept_file
+    .replace(`"supply": 5000`, `"supply": 5000, "later_supplies": [1, 2, 3, 4]`)
+    .replace(`"mix": 3`, `"mix": 3, "season": 4`)
+  opened = from_json(text)?.restore() else panic("the file is a plan")
+  expect opened.supplies == [5000, 1, 2, 3, 4]
+  expect opened.plantings.filter_map(planting => planting?.season) == [4, 0]
 }

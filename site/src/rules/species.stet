@@ -23,7 +23,7 @@ pub type Growth = Int where 1 <= it <= 300
 // In meters.
 pub type FullHeight = Int where 1 <= it <= 60
 
-// A plan is followed for this many years after it's planted.
+// A plan is followed for this many years after its first season.
 pub const last_year = 30
 pub type Year = Int where 0 <= it <= last_year
 

@@ -2,7 +2,7 @@
 import ./animals { Animal }
 import ./grid { Cell }
 import ./links { Group, PatchId, are_linked }
-import ./plan { Plan }
+import ./plan { Plan, Planting }
 import ./species { Year, last_year }
 import ./movement
 
@@ -103,9 +103,9 @@ pub proof fn links_are_never_lost(plan: Plan, animal: Animal, early: Year, late:
   prove every cell: Cell {
     if young.is_wooded[cell] { grown.is_wooded[cell] }
   } by {
-    if plan.plantings[cell] is some(mix) {
+    if plan.plantings[cell] is some(Planting { mix, season }) and season <= early {
       altitude = plan.landscape.altitude(cell)
-      plan.catalog.canopies_only_grow(mix, altitude, altitude, early, late)
+      plan.catalog.canopies_only_grow(mix, altitude, altitude, early - season, late - season)
     }
   }
 }

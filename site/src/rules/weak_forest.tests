@@ -39,7 +39,7 @@ test "losing each cell of old forest in turn gives the same list" (
   set_time_limit(120s)
   var plan = model.scattered_plan(seed, attempts)
   for _ in 0..corridors {
-    plan = advisor.next_link(plan, animal).plan catch _ { break }
+    plan = advisor.next_link(plan, animal, 0).plan catch _ { break }
   }
 
   wooded = grid.all_cells.filter(cell => animal.can_use(plan, cell, year))

@@ -4,6 +4,7 @@ import ../map/hexes
 import ../rules/catalog { MixId }
 import ../rules/grid { Cell }
 import ../rules/plan { Refusal }
+import ../rules/seasons { Season }
 import ../wording
 import ./planner
 
@@ -24,6 +25,7 @@ data Stroke {
 
 // This is Church forest, which suits most of the map and grows tall enough for every animal.
 pub var tool = Tool.plant(2)
+pub var season: Season = 0
 pub var is_wide = false
 pub var cursor: Cell? = none
 var stroke: Stroke? = none
@@ -95,7 +97,7 @@ pub fn dab() {
 
 fn apply(cell: Cell) {
   match @tool {
-    :plant(mix) => planner.plant(cell, mix)
+    :plant(mix) => planner.plant(cell, mix, @season)
     :clear => planner.clear(cell)
     :look => {}
   }

@@ -7,6 +7,7 @@ import ../rules/example { example_plan }
 import ../rules/grid { Cell }
 import ../rules/plan { Plan, Supply }
 import ../rules/saved { Saved }
+import ../rules/seasons { Season }
 
 live stored = storage.slot(
   "plan",
@@ -40,7 +41,7 @@ pub live unreadable_slots: List<Text> = [
   ("plan.former", @former.is_unreadable),
 ].filter_map(((key, is_unreadable)) => if is_unreadable { Text(key) } else { none })
 
-pub fn plant(cell: Cell, mix: MixId) { @current.plant(cell, mix) }
+pub fn plant(cell: Cell, mix: MixId, season: Season) { @current.plant(cell, mix, season) }
 
 pub fn clear(cell: Cell) { @current.clear(cell) }
 
@@ -50,9 +51,9 @@ pub fn settle() -> ignorable Bool { @current == @settled or record_step(:alterat
 // Takes back all that has been planted or cleared since the last step.
 pub fn abandon() { @current = @settled }
 
-pub fn set_supply(supply: Supply) {
+pub fn set_supply(season: Season, supply: Supply) {
   var next = @current
-  next.supply = supply
+  next.supplies[season] = supply
   change(next)
 }
 

@@ -2,14 +2,14 @@ import json
 import test_tabs { BrowserTab, css, open_blank_tab, open_tab }
 import ../driving { has_toast }
 import ../rules/samples { at, plan_with, quick_pioneers }
-import ../rules/saved { Planting }
+import ../rules/saved { PlantedCell }
 
 with test_tabs
 
 // A1 is a farm.
 fn plan_with_a_bad_cell() -> Text {
   var kept = saved.of(plan_with(quick_pioneers, "J12 K13"))
-  kept.plantings.push(Planting { cell: at("A1"), mix: quick_pioneers })
+  kept.plantings.push(PlantedCell { cell: at("A1"), mix: quick_pioneers })
   json.encode(kept)
 }
 
