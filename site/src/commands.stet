@@ -1,12 +1,20 @@
 // The page's keyboard shortcuts.
 import widgets/shortcuts { Command }
 import ./rules/catalog
+import ./rules/seasons
 import ./rules/species
 import ./state/brush { Tool }
 import ./state/outlook
 import ./state/planner
 
-pub type Action = choose(Tool) | toggle_width | toggle_playing | move_year(Int) | undo | redo
+pub type Action =
+  | choose(Tool)
+  | next_season
+  | toggle_width
+  | toggle_playing
+  | move_year(Int)
+  | undo
+  | redo
 
 pub live all: List<Command<Action>> = catalog.all_mixes.map(mix => {
   Command {
@@ -19,6 +27,7 @@ pub live all: List<Command<Action>> = catalog.all_mixes.map(mix => {
 const others: List<Command<Action>> = [
   Command { id: :choose(:clear), label: "Erase", keys: "e" },
   Command { id: :choose(:look), label: "Look", keys: "l" },
+  Command { id: :next_season, label: "Next season", keys: "s" },
   Command { id: :toggle_width, label: "Wide or narrow brush", keys: "w" },
   Command { id: :toggle_playing, label: "Play or pause", keys: "p" },
   Command { id: :move_year(-1), label: "A year earlier", keys: "[" },
@@ -33,6 +42,7 @@ pub fn press(event: KeyEvent) {
   chosen = @listener.press(event, @all) else return
   match chosen {
     :choose(tool) => brush.choose(tool)
+    :next_season => brush.choose_season((brush.season + 1) % seasons.season_count)
     :toggle_width => brush.set_wide(not brush.is_wide)
     :toggle_playing => outlook.toggle_playing()
     :move_year(years) => outlook.show_year((outlook.year + years).clamp(0, species.last_year))

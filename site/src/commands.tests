@@ -30,6 +30,14 @@ test "the brackets move through the years, and stop at the ends" {
   expect tab.is_visible("Year 0")
 }
 
+test "a key goes round the seasons" {
+  tab = open_empty()
+  for season in [1, 2, 3, 4, 0] {
+    tab.press("s")
+    expect tab.texts(css(`.season-picker [aria-pressed="true"]`)) == ["{season}"]
+  }
+}
+
 test "typing a supply doesn't choose a mix" {
   tab = open_empty()
   tab.press_in("Supply", "1")

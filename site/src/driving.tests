@@ -22,6 +22,10 @@ pub fn open_with(plan: Plan) -> BrowserTab {
 // The first landscape, with nothing planted. rules/generator.tests has a drawing of it.
 pub fn open_empty() -> BrowserTab { open_with(empty_plan()) }
 
+pub fn stored_plan(tab: BrowserTab) -> Plan? {
+  saved.from_json(try tab.stored(:local, "plan"))?.restore()
+}
+
 // Where a cell is, in the drawing's own units.
 pub fn place_of(name: Str) -> (F64, F64) {
   center = hexes.center(at(name))

@@ -29,12 +29,10 @@ table hint(tool: brush.Tool) -> Str {
 
 fn describe(cell: Cell) -> Text {
   plan = planner.current
-  if plan.plantings[cell] is some(planting)
-      and animals.canopy(plan, cell, outlook.year) is some(height) {
-    // This rounds down, so that trees never read as tall enough before they are.
-    meters = "{height / 100}.{height % 100 / 10} m"
+  if plan.plantings[cell] is some(planting) {
+    name = plan.catalog.mixes[planting.mix].name
     weakness = if outlook.key_cells.has(cell) { " A link depends on it." } else { "" }
-    return "{plan.catalog.mixes[planting.mix].name}, {meters} tall. {prospect(cell, planting)}{weakness}"
+    return "{name}, season {planting.season}, {growth(cell)}. {prospect(cell, planting)}{weakness}"
   }
 
   if plan.landscape.patch_at(cell) is some(patch) {
@@ -47,8 +45,15 @@ fn describe(cell: Cell) -> Text {
   match plan.objection(cell, mix) {
     some(:out_of_range(misfit)) => "{land}, outside {misfit.label}'s range"
     some(_) => "{land}, reserved by villagers"
-    none => "{land}. {plan.catalog.mixes[mix].name}: {prospect(cell, Planting { mix, season: brush.season })}"
+    none => "{land}. {plan.catalog.mixes[mix].name} in season {brush.season}: {prospect(cell, Planting { mix, season: brush.season })}"
   }
+}
+
+fn growth(cell: Cell) -> Text {
+  height = animals.canopy(planner.current, cell, outlook.year) else return "still to be planted"
+
+  // This rounds down, so that trees never read as tall enough before they are.
+  "{height / 100}.{height % 100 / 10} m tall"
 }
 
 fn prospect(cell: Cell, planting: Planting) -> Text {

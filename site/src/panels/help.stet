@@ -19,11 +19,11 @@ pub view HelpButton() {
         </header>
         <p>
           <b>"Paint. "</b>
-          "Choose a mix, and drag it across open land. Farms, villages and grazing land are reserved, and every species in a mix has to suit the altitude."
+          "Choose a mix and a rainy season, and drag across open land. Farms, villages and grazing land are reserved, and every species in a mix has to suit the altitude."
         </p>
         <p>
           <b>"Let it grow. "</b>
-          "Everything is planted in year 0. An animal uses a cell once the trees' average height is enough for it, and crosses only so much open ground at a time. Farms and villages aren't barriers: all open ground is alike."
+          "A cell is open ground until its season, which is a year from 0 to 4. An animal uses a cell once the trees' average height is enough for it, and crosses only so much open ground at a time. Farms and villages aren't barriers: all open ground is alike."
         </p>
         <p>
           <b>"Make it safe. "</b>

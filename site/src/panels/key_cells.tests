@@ -1,6 +1,6 @@
 import test_tabs { css, open_tab }
 import ../driving { cells_drawn, open_empty, open_with, place_of, point, stroke }
-import ../rules/samples { church_forest, plan_with, quick_pioneers }
+import ../rules/samples { church_forest, plan_with, quick_pioneers, two_seasons }
 
 with test_tabs
 
@@ -80,4 +80,16 @@ test "weak old forest follows the brush and the year, and the readout tells of i
   expect tab.has_text(css(".readout"), "Yohannes forest, 4 ha. A link depends on this cell.")
   tab.type("Year", "13")
   expect cells_drawn(tab, ".old-key-cells") == "" and tab.count(css(".old-cells")) == 0
+}
+
+test "weak cells and the chart wait for the link's later season" {
+  tab = open_with(two_seasons())
+  expect tab.is_visible(css(`[aria-label="Mikael and Yohannes: linked from year 3"]`))
+  tab.click("Colobus")
+  expect tab.is_visible(css(`[aria-label="Mikael and Yohannes: linked from year 17"]`))
+  for (year, planted, old_forest) in [(16, "", ""), (17, "J12 K13", "J11 K14")] {
+    tab.type("Year", "{year}")
+    expect cells_drawn(tab, ".key-cells") == planted
+    expect cells_drawn(tab, ".old-key-cells") == old_forest
+  }
 }

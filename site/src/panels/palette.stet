@@ -1,8 +1,9 @@
-// The mixes and tools to paint with.
+// The mixes, seasons and tools to paint with.
 import icons { Icon }
 import ../editors/mix_editor { MixEditor }
 import ../rules/catalog { MixId }
 import ../rules/plan { Planting }
+import ../rules/seasons
 import ../state/brush { Tool }
 import ../state/outlook
 import ../state/planner
@@ -15,6 +16,7 @@ pub view Palette() {
     <div class="mixes">
       for mix in catalog.all_mixes { <MixChoice id={mix}/> }
     </div>
+    <SeasonPicker/>
     <div class="tools">
       <ToolButton tool={:clear}><Icon name={icons.eraser}/>"Erase"</ToolButton>
       <ToolButton tool={:look}><Icon name={icons.hand}/>"Look"</ToolButton>
@@ -30,6 +32,23 @@ pub view Palette() {
     </label>
     <SuggestButton/>
   </section>
+}
+
+view SeasonPicker() {
+  <div class="season-picker">
+    <span id="season-label">"Season"</span>
+    <div class="segmented" role="group" aria-labelledby="season-label">
+      for season in seasons.all_seasons {
+        <button
+          aria-label="Season {season}"
+          aria-pressed={brush.season == season}
+          on.click={brush.choose_season(season)}
+        >
+          "{season}"
+        </button>
+      }
+    </div>
+  </div>
 }
 
 view MixChoice(id: MixId) {
@@ -64,7 +83,8 @@ view MixChoice(id: MixId) {
   if @is_editing { <MixEditor id={id} on.close={@is_editing = false}/> }
 }
 
-// When the mix is tall enough for the chosen animal, from the bottom of its range to the top.
+// When the mix is tall enough for the chosen animal, if it's planted in the chosen season, from the
+// bottom of its range to the top.
 view Readiness(mix: MixId) {
   (animal, entered) = (outlook.animal, planner.settled.catalog)
   (lowest, highest) = entered.range(mix) else return
@@ -74,6 +94,7 @@ view Readiness(mix: MixId) {
     animal.first_use(entered, planting, lowest),
     animal.first_use(entered, planting, highest),
   ) {
+    (none, _) if animal.years_to_serve(entered, mix, lowest) is not none => <small class="readiness never">"Too late for {animal.name}"</small>
     (none, _) => <small class="readiness never">"Too short for {animal.name}"</small>
     (some(soonest), none) => <small class="readiness">
       "{animal.label}: year {soonest} or later"

@@ -1,5 +1,5 @@
 import test_tabs { css }
-import ../driving { cells_drawn, has_toast, open_empty, open_with, pioneers }
+import ../driving { cells_drawn, has_toast, open_empty, open_with, pioneers, stored_plan }
 import ../rules/advisor
 import ../rules/samples {
   at, church_forest, empty_plan, plan_with, quick_pioneers, valley_shade, with_loss,
@@ -25,7 +25,7 @@ test "a suggestion that can't be afforded plants nothing" {
   tab.type("Supply", "2000")
   tab.click("Suggest a link")
   expect has_toast(tab, "There aren't enough seedlings left for the link that was found.")
-  expect has_toast(tab, "A supply of 2,516 would do.")
+  expect has_toast(tab, "A supply of 2,516 in season 0 would do.")
   expect tab.is_visible("0 ha planted")
 }
 
@@ -35,7 +35,8 @@ test "a link that only a slower mix makes affordable is planted, and said to be 
   tab.click("Colobus")
   tab.type("Supply", "3115")
   tab.click("Suggest a link")
-  expect has_toast(tab, "A supply of 3,116 would do.") and tab.is_visible("0 ha planted")
+  expect has_toast(tab, "A supply of 3,116 in season 0 would do.")
+    and tab.is_visible("0 ha planted")
   tab.type("Supply", "3116")
   tab.click("Suggest a link")
   expect has_toast(tab, "A cheaper link was chosen to fit the supply.")
@@ -48,7 +49,7 @@ test "a suggestion names all of its cells, and doesn't turn the years back" {
   tab.click("Colobus")
   tab.type("Year", "25")
   tab.click("Suggest a link")
-  expect has_toast(tab, "Planted J12, K13. The link opens for the colobus in year 14.")
+  expect has_toast(tab, "Planted J12, K13 in season 0. The link opens for the colobus in year 14.")
   expect tab.is_visible("Year 25")
 }
 
@@ -67,7 +68,10 @@ test "having nothing left to link isn't confused with having no way to" {
   expect not has_toast(tab, "None of your mixes")
   tab.click("Colobus")
   tab.click("Suggest a link")
-  expect has_toast(tab, "None of your mixes can link any more patches for this animal.")
+  expect has_toast(
+    tab,
+    "None of your mixes, planted in season 0, can link any more patches for this animal.",
+  )
 }
 
 test "a suggestion says what it replaced, and one Undo brings that back" {
@@ -75,22 +79,52 @@ test "a suggestion says what it replaced, and one Undo brings that back" {
   tab.click("Colobus")
   expect tab.is_visible("2,301 to order")
   tab.click("Suggest a link")
-  expect has_toast(tab, "Replaced Quick pioneers with Valley shade at J12 and K13.")
+  expect has_toast(tab, "Replaced Quick pioneers of season 0 with Valley shade at J12 and K13.")
   expect has_toast(tab, "The link opens for the colobus in year 14.")
   expect tab.is_visible("2,516 to order") and pioneers(tab) == ""
   tab.click("Undo")
   expect pioneers(tab) == "J12 K13"
 }
 
-test "each replaced cell is named with its own two mixes, and a bare one isn't" {
+test "each replaced cell is named with its own mixes and former season, and a bare one isn't" {
   var before = plan_with(quick_pioneers, "J5 J7 K7")
   before.plant(at("J6"), church_forest, 0)
-  var after = plan_with(valley_shade, "J5 J6 J7 K6")
+  before.plant(at("I5"), quick_pioneers, 4)
+  var after = plan_with(valley_shade, "I5 J5 J6 J7 K6")
   after.plant(at("K7"), church_forest, 0)
   advice = Advice { plan: after, cells: after.planted_cells(), year: 21, aim: :shortest }
   expect replacements(before, advice) == [
-    "Replaced Quick pioneers with Valley shade at J5 and J7.",
-    "Replaced Church forest with Valley shade at J6.",
-    "Replaced Quick pioneers with Church forest at K7.",
+    "Replaced Quick pioneers of season 4 with Valley shade at I5.",
+    "Replaced Quick pioneers of season 0 with Valley shade at J5 and J7.",
+    "Replaced Church forest of season 0 with Valley shade at J6.",
+    "Replaced Quick pioneers of season 0 with Church forest at K7.",
   ]
+}
+
+test "a suggestion is planted in the chosen season, and opens that much later" {
+  tab = open_empty()
+  for button in ["Colobus", "Season 2", "Suggest a link"] { tab.click(button) }
+  expect has_toast(tab, "Planted J12, K13 in season 2. The link opens for the colobus in year 16.")
+  expect stored_plan(tab) == plan_with(valley_shade, "J12 K13", season: 2)
+}
+
+test "a suggestion can't borrow from another season" {
+  var plan = empty_plan()
+  plan.supplies[2] = 2515
+  tab = open_with(plan)
+  for button in ["Colobus", "Season 2", "Suggest a link"] { tab.click(button) }
+  expect has_toast(tab, "A supply of 2,516 in season 2 would do.") and stored_plan(tab) == plan
+}
+
+test "a suggestion takes what it replaces out of its former season" {
+  before = plan_with(quick_pioneers, "J12 K13")
+  tab = open_with(before)
+  for button in ["Colobus", "Season 1", "Suggest a link"] { tab.click(button) }
+  expect has_toast(
+    tab,
+    "Planted J12, K13 in season 1. Replaced Quick pioneers of season 0 with Valley shade at J12 and K13. The link opens for the colobus in year 15.",
+  )
+  expect stored_plan(tab) == plan_with(valley_shade, "J12 K13", season: 1)
+  tab.click("Undo")
+  expect stored_plan(tab) == before
 }

@@ -34,6 +34,8 @@ pub live footprint = if @cursor is some(cell) { reach(cell) } else { [] }
 
 pub fn choose(chosen: Tool) { @tool = chosen }
 
+pub fn choose_season(chosen: Season) { @season = chosen }
+
 pub fn set_wide(chosen: Bool) { @is_wide = chosen }
 
 fn reach(cell: Cell) -> List<Cell> {

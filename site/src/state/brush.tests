@@ -1,5 +1,8 @@
 import test_tabs { css }
-import ../driving { cells_drawn, has_toast, open_empty, pioneers, place_of, point, stroke }
+import ../driving {
+  cells_drawn, has_toast, open_empty, pioneers, place_of, point, stored_plan, stroke,
+}
+import ../rules/samples { plan_with, quick_pioneers }
 
 with test_tabs
 
@@ -49,6 +52,19 @@ test "another mix replaces the first, and shades the land that's out of its rang
   expect cells_drawn(tab, ".out-of-range").contains("L6")
   stroke(tab, "K7")
   expect pioneers(tab) == "K6" and cells_drawn(tab, ".mix-0 .planted") == "K7"
+}
+
+test "painting gives a cell the chosen mix and season, whatever it had" {
+  tab = open_empty()
+  expect tab.attribute("Season 0", "aria-pressed") == "true"
+  tab.click("Valley shade")
+  stroke(tab, "K6 K7")
+  tab.click("Quick pioneers")
+  for season in [4, 2] {
+    tab.click("Season {season}")
+    stroke(tab, "K6 K7")
+    expect stored_plan(tab) == plan_with(quick_pioneers, "K6 K7", season: season)
+  }
 }
 
 test "looking plants nothing, and painting finds its cells on a zoomed map" {
