@@ -79,6 +79,9 @@
 .field-pairs { display: grid; grid-template-columns: 1fr 1fr; gap: 12px 16px }
 .field-pairs input { width: 100%; min-width: 0 }
 
+/* On the other side, a toast would cover the weak cells. */
+.toasts { --toasts-inset: auto auto 1rem 1rem }
+
 /* The map's zoom buttons go below it, where they hide no cells. */
 .zoomable { overflow: visible }
 .zoomable .zoomable-buttons { inset: calc(100% + 6px) 10px auto auto }

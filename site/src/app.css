@@ -14,7 +14,7 @@
 .findings { grid-area: findings; display: grid; gap: 14px }
 
 /* These two look like one card, but on a phone they scroll apart. */
-.board, .growth { overflow: hidden; border: 1px solid var(--border); background: var(--card) }
+.board, .growth { overflow: clip; border: 1px solid var(--border); background: var(--card) }
 .board { grid-area: board; border-bottom: 0; border-radius: 12px 12px 0 0 }
 .growth { grid-area: growth; margin-top: -14px; border-top: 0; border-radius: 0 0 12px 12px }
 
@@ -43,6 +43,6 @@
   .board { position: sticky; top: 0; z-index: 2; box-shadow: 0 1px 0 var(--border) }
   .growth { padding-top: 9px }
 
-  /* This is the map's height and its readout's, so a control that takes the focus stops below them. */
-  :is(.planting, .growth, .findings, .tables) :global(*) { scroll-margin-top: calc(61vw + 60px) }
+  /* This is the height of the map and its two lines, so a control that takes the focus stops below them. */
+  :is(.planting, .growth, .findings, .tables) :global(*) { scroll-margin-top: calc(61vw + 104px) }
 }

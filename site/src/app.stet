@@ -4,6 +4,7 @@ import widgets/toasts
 import widgets/tooltips
 import ./commands
 import ./map/map { ForestMap }
+import ./map/message_line { MessageLine }
 import ./map/readout { Legend, Readout }
 import ./panels/animal_picker { AnimalPicker }
 import ./panels/key_cells { KeyCells }
@@ -26,7 +27,7 @@ view Page() {
       <UnreadablePlans/>
       <div class="workbench">
         <div class="planting"><Palette/><SupplyMeter/></div>
-        <div class="board"><ForestMap/><Readout/></div>
+        <div class="board"><ForestMap/><Readout/><MessageLine/></div>
         <div class="growth"><Legend/><Years/></div>
         <div class="findings"><AnimalPicker/><KeyCells/></div>
       </div>

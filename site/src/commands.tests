@@ -1,5 +1,5 @@
 import test_tabs { css }
-import ./driving { cells_drawn, has_toast, open_empty, pioneers }
+import ./driving { cells_drawn, has_message, open_empty, pioneers }
 
 with test_tabs
 
@@ -14,7 +14,7 @@ test "a plan can be made with the keyboard alone" {
 
   expect pioneers(tab) == "L13" and cells_drawn(tab, ".mix-0 .planted") == "K13"
   for key in ["right", "enter"] { tab.press(key) }
-  expect has_toast(tab, "K14 wasn't planted.")
+  expect has_message(tab, "K14 wasn't planted.")
   for key in ["left", "down", "e", "enter"] { tab.press(key) }
   expect pioneers(tab) == ""
   tab.press("ctrl+z")

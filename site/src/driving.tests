@@ -55,4 +55,4 @@ pub fn cells_drawn(tab: BrowserTab, selector: Str) -> Text {
 
 pub fn pioneers(tab: BrowserTab) -> Text { cells_drawn(tab, ".mix-1 .planted") }
 
-pub fn has_toast(tab: BrowserTab, text: Str) -> Bool { tab.has_text(css(".toasts"), text) }
+pub fn has_message(tab: BrowserTab, text: Str) -> Bool { tab.texts(css(".message, .toast")).any(message => message.contains(text)) }

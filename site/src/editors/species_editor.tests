@@ -1,5 +1,5 @@
 import test_tabs { css, open_tab }
-import ../driving { has_toast, open_with, pioneers, stroke }
+import ../driving { has_message, open_with, pioneers, stroke }
 import ../rules/samples { plan_with, quick_pioneers }
 
 with test_tabs
@@ -12,7 +12,7 @@ test "a narrower range warns, clears the cells outside it, and then refuses them
   tab.click("Save")
   expect pioneers(tab) == "K6" and tab.texts(css(".mix-1 .range")) == ["1,500–2,140 m"]
   stroke(tab, "K7")
-  expect has_toast(tab, "Girar grows at 1,500–2,140 m, and this is at 2,200 m.")
+  expect has_message(tab, "Girar grows at 1,500–2,140 m, and this is at 2,200 m.")
   tab.click("Undo")
   expect pioneers(tab) == "K6 K7" and tab.texts(css(".mix-1 .range")) == ["1,500–2,600 m"]
 }

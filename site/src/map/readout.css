@@ -15,7 +15,8 @@
   flex-wrap: wrap;
   gap: 2px 12px;
   margin: 0;
-  padding: 0 14px 9px;
+  padding: 7px 14px;
+  border-top: 1px solid var(--border);
   color: var(--muted-foreground);
   font-size: 0.78rem;
   list-style: none;

@@ -16,15 +16,9 @@ pub view Readout() {
         " · {wording.meters(planner.landscape.altitude(cell))} · {describe(cell)}"
       </span>
     } else {
-      <span class="muted">{hint(brush.tool)}</span>
+      <span class="muted">"Point at a cell to read about it."</span>
     }
   </p>
-}
-
-table hint(tool: brush.Tool) -> Str {
-  :plant(_) => "Drag across open land to plant it. Each cell is a hectare, about 100 m across."
-  :clear    => "Drag across planted cells to clear them."
-  :look     => "Point at a cell to read about it. Zoom in, and drag to move the map."
 }
 
 fn describe(cell: Cell) -> Text {

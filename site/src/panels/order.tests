@@ -1,5 +1,5 @@
 import test_tabs { BrowserTab, css }
-import ../driving { has_toast, open_empty, open_with, pioneers, place_of, point, stroke }
+import ../driving { has_message, open_empty, open_with, pioneers, place_of, point, stroke }
 import ../rules/samples { at, plan_with, quick_pioneers, valley_shade }
 
 with test_tabs
@@ -43,7 +43,7 @@ test "painting stops where the seedlings run out" {
   tab.type("Supply", "3000")
   stroke(tab, "I5 I7")
   expect pioneers(tab) == "I5 I6" and tab.is_visible("699 left")
-  expect has_toast(tab, "I7 wasn't planted. There aren't enough seedlings left in season 0.")
+  expect has_message(tab, "I7 wasn't planted. There aren't enough seedlings left in season 0.")
 }
 
 test "a finger's stroke keeps to a supply that has only just been typed" {

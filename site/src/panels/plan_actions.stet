@@ -3,13 +3,13 @@ import icons { Icon }
 import json
 import uploads
 import widgets/menus
-import widgets/toasts
 import ../files
 import ../rules/example { example_plan }
 import ../rules/generator
 import ../rules/landscape { Landscape, last_seed }
 import ../rules/plan { Plan }
 import ../rules/saved
+import ../state/messages
 import ../state/planner
 
 pub view PlanActions() {
@@ -58,13 +58,13 @@ fn open_example() {
 
 fn bring_back_former() {
   if planner.bring_back_former() {
-    toasts.show("The former plan is back, and the one that it replaced is kept in its place.")
+    messages.show("The former plan is back, and the one that it replaced is kept in its place.")
   }
 }
 
 fn replace_plan(plan: Plan, notice: Str) {
-  if plan == planner.current { return toasts.show(notice) }
-  if planner.start_over(plan) { toasts.show("{notice} Undo brings back your plan.") }
+  if plan == planner.current { return messages.show(notice) }
+  if planner.start_over(plan) { messages.show("{notice} Undo brings back your plan.") }
 }
 
 fn save_file() {
@@ -81,6 +81,6 @@ action open_file(file: File) {
   if saved.from_json(text)?.restore() is some(plan) {
     replace_plan(plan, "The file is open.")
   } else {
-    toasts.show("That file isn't a plan, or it breaks the planting rules.", kind: :error)
+    messages.show("That file isn't a plan, or it breaks the planting rules.", kind: :error)
   }
 }

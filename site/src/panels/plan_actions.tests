@@ -1,6 +1,6 @@
 import json
 import test_tabs { BrowserTab, css, open_tab }
-import ../driving { cells_drawn, has_toast, open_with, pioneers }
+import ../driving { cells_drawn, has_message, open_with, pioneers }
 import ../rules/samples { plan_with, quick_pioneers }
 import ../rules/species { Species }
 
@@ -44,7 +44,7 @@ test "a saved copy opens again, and a file that isn't a plan changes nothing" {
   choose_file(tab, tab.downloads()[0].body)
   expect test_tabs.becomes_true(5s, () => pioneers(tab) == "K6 K7")
   choose_file(tab, "a shopping list".bytes)
-  expect test_tabs.becomes_true(5s, () => has_toast(tab, "That file isn't a plan"))
+  expect test_tabs.becomes_true(5s, () => has_message(tab, "That file isn't a plan"))
   expect pioneers(tab) == "K6 K7"
 }
 
@@ -69,7 +69,7 @@ fn open_plan(tab: BrowserTab) -> Plan? {
 test "the former plan outlasts a second reset and a reload, and swaps with the open one" {
   tab = open_with(own_plan())
   for _ in 0..2 { start_over(tab, "Back to the example") }
-  expect has_toast(tab, "The species, mixes and supplies are reset.")
+  expect has_message(tab, "The species, mixes and supplies are reset.")
   tab.reload()
   start_over(tab, bring_back)
   expect pioneers(tab) == "K6 K7" and tab.value("Supply") == "9000"
@@ -92,7 +92,7 @@ test "each way of replacing a plan keeps the whole of it, through later changes"
   tab = open_with(own_plan())
   if choice == "Open" {
     choose_file(tab, json.encode(saved.of(example_plan())).bytes)
-    expect test_tabs.becomes_true(5s, () => has_toast(tab, "The file is open."))
+    expect test_tabs.becomes_true(5s, () => has_message(tab, "The file is open."))
   } else {
     start_over(tab, choice)
   }

@@ -1,11 +1,11 @@
 // A button that plants the next link for the chosen animal.
 import icons { Icon }
-import widgets/toasts
 import ../rules/advisor { Advice, NoAdvice }
 import ../rules/catalog { MixId }
 import ../rules/grid
 import ../rules/plan { Plan, Planting }
 import ../state/brush
+import ../state/messages
 import ../state/outlook
 import ../state/planner
 import ../wording
@@ -23,7 +23,7 @@ pub view SuggestButton() {
 
 fn suggest() {
   advice = advisor.next_link(planner.current, outlook.animal, brush.season) catch reason {
-    toasts.show(explain(reason), kind: if reason == :all_linked { :success } else { :warning })
+    messages.show(explain(reason), kind: if reason == :all_linked { :success } else { :warning })
     return
   }
 
@@ -32,7 +32,7 @@ fn suggest() {
   outlook.show_year(max(outlook.year, advice.year))
 
   // News of replaced cells takes longer to read, and mustn't be missed.
-  toasts.show(describe(advice, replaced), duration: if replaced.is_empty() { 5s } else { 20s })
+  messages.show(describe(advice, replaced), duration: if replaced.is_empty() { 10s } else { 20s })
 }
 
 fn describe(advice: Advice, replaced: [Text]) -> Text {

@@ -1,5 +1,5 @@
 import test_tabs { css }
-import ../driving { cells_drawn, has_toast, open_empty, open_with, pioneers, stored_plan }
+import ../driving { cells_drawn, has_message, open_empty, open_with, pioneers, stored_plan }
 import ../rules/advisor
 import ../rules/samples {
   at, church_forest, empty_plan, plan_with, quick_pioneers, valley_shade, with_loss,
@@ -14,7 +14,8 @@ test "a suggestion is planted as one step, and shown in a year when it works" {
   expect tab.is_visible("2 ha planted") and tab.count(css(".patch.linked")) == 2
 
   // Valley shade is soonest. Its Girar and Bisana stop at 7 and 11 m, and Wanza makes up the rest.
-  expect tab.is_visible("Year 14") and has_toast(tab, "The link opens for the colobus in year 14.")
+  expect tab.is_visible("Year 14")
+    and has_message(tab, "The link opens for the colobus in year 14.")
   tab.click("Undo")
   expect tab.is_visible("0 ha planted")
 }
@@ -24,8 +25,8 @@ test "a suggestion that can't be afforded plants nothing" {
   tab.click("Colobus")
   tab.type("Supply", "2000")
   tab.click("Suggest a link")
-  expect has_toast(tab, "There aren't enough seedlings left for the link that was found.")
-  expect has_toast(tab, "A supply of 2,516 in season 0 would do.")
+  expect has_message(tab, "There aren't enough seedlings left for the link that was found.")
+  expect has_message(tab, "A supply of 2,516 in season 0 would do.")
   expect tab.is_visible("0 ha planted")
 }
 
@@ -35,11 +36,11 @@ test "a link that only a slower mix makes affordable is planted, and said to be 
   tab.click("Colobus")
   tab.type("Supply", "3115")
   tab.click("Suggest a link")
-  expect has_toast(tab, "A supply of 3,116 in season 0 would do.")
+  expect has_message(tab, "A supply of 3,116 in season 0 would do.")
     and tab.is_visible("0 ha planted")
   tab.type("Supply", "3116")
   tab.click("Suggest a link")
-  expect has_toast(tab, "A cheaper link was chosen to fit the supply.")
+  expect has_message(tab, "A cheaper link was chosen to fit the supply.")
   expect cells_drawn(tab, ".mix-2 .planted").split(' ').list().size == 2
   expect tab.count(css(".patch.linked")) == 2 and tab.is_visible("0 left")
 }
@@ -49,7 +50,10 @@ test "a suggestion names all of its cells, and doesn't turn the years back" {
   tab.click("Colobus")
   tab.type("Year", "25")
   tab.click("Suggest a link")
-  expect has_toast(tab, "Planted J12, K13 in season 0. The link opens for the colobus in year 14.")
+  expect has_message(
+    tab,
+    "Planted J12, K13 in season 0. The link opens for the colobus in year 14.",
+  )
   expect tab.is_visible("Year 25")
 }
 
@@ -64,11 +68,11 @@ test "having nothing left to link isn't confused with having no way to" {
   plan.revise(stunted)
   tab = open_with(plan)
   tab.click("Suggest a link")
-  expect has_toast(tab, "By the last year, this animal can reach every patch.")
-  expect not has_toast(tab, "None of your mixes")
+  expect has_message(tab, "By the last year, this animal can reach every patch.")
+  expect not has_message(tab, "None of your mixes")
   tab.click("Colobus")
   tab.click("Suggest a link")
-  expect has_toast(
+  expect has_message(
     tab,
     "None of your mixes, planted in season 0, can link any more patches for this animal.",
   )
@@ -79,8 +83,8 @@ test "a suggestion says what it replaced, and one Undo brings that back" {
   tab.click("Colobus")
   expect tab.is_visible("2,301 to order")
   tab.click("Suggest a link")
-  expect has_toast(tab, "Replaced Quick pioneers of season 0 with Valley shade at J12 and K13.")
-  expect has_toast(tab, "The link opens for the colobus in year 14.")
+  expect has_message(tab, "Replaced Quick pioneers of season 0 with Valley shade at J12 and K13.")
+  expect has_message(tab, "The link opens for the colobus in year 14.")
   expect tab.is_visible("2,516 to order") and pioneers(tab) == ""
   tab.click("Undo")
   expect pioneers(tab) == "J12 K13"
@@ -104,7 +108,10 @@ test "each replaced cell is named with its own mixes and former season, and a ba
 test "a suggestion is planted in the chosen season, and opens that much later" {
   tab = open_empty()
   for button in ["Colobus", "Season 2", "Suggest a link"] { tab.click(button) }
-  expect has_toast(tab, "Planted J12, K13 in season 2. The link opens for the colobus in year 16.")
+  expect has_message(
+    tab,
+    "Planted J12, K13 in season 2. The link opens for the colobus in year 16.",
+  )
   expect stored_plan(tab) == plan_with(valley_shade, "J12 K13", season: 2)
 }
 
@@ -113,14 +120,14 @@ test "a suggestion can't borrow from another season" {
   plan.supplies[2] = 2515
   tab = open_with(plan)
   for button in ["Colobus", "Season 2", "Suggest a link"] { tab.click(button) }
-  expect has_toast(tab, "A supply of 2,516 in season 2 would do.") and stored_plan(tab) == plan
+  expect has_message(tab, "A supply of 2,516 in season 2 would do.") and stored_plan(tab) == plan
 }
 
 test "a suggestion takes what it replaces out of its former season" {
   before = plan_with(quick_pioneers, "J12 K13")
   tab = open_with(before)
   for button in ["Colobus", "Season 1", "Suggest a link"] { tab.click(button) }
-  expect has_toast(
+  expect has_message(
     tab,
     "Planted J12, K13 in season 1. Replaced Quick pioneers of season 0 with Valley shade at J12 and K13. The link opens for the colobus in year 15.",
   )

@@ -1,11 +1,11 @@
 // What pressing on the map does.
-import widgets/toasts
 import ../map/hexes
 import ../rules/catalog { MixId }
 import ../rules/grid { Cell }
 import ../rules/plan { Refusal }
 import ../rules/seasons { Season }
 import ../wording
+import ./messages
 import ./planner
 
 pub type Tool = plant(MixId) | clear | look
@@ -50,7 +50,7 @@ pub fn press(pointer: Int, cell: Cell?) {
     // Two fingers that land together are a pinch, so the first wasn't meant to paint.
     @stroke = none
     planner.abandon()
-    return toasts.show("To pinch or move the map, choose Look.")
+    return messages.show("To pinch or move the map, choose Look.")
   }
 
   finish()
@@ -111,7 +111,7 @@ fn finish() {
   planner.settle()
   (cell, reason) = ended.refusal else return
   if reason != :already_forest or not has_changed {
-    toasts.show(
+    messages.show(
       "{grid.name_of(cell)} wasn't planted. {wording.refusal(planner.current, cell, reason)}",
       kind: :warning,
     )

@@ -1,6 +1,6 @@
 import test_tabs { css }
 import ../driving {
-  cells_drawn, has_toast, open_empty, pioneers, place_of, point, stored_plan, stroke,
+  cells_drawn, has_message, open_empty, pioneers, place_of, point, stored_plan, stroke,
 }
 import ../rules/samples { plan_with, quick_pioneers }
 
@@ -9,7 +9,7 @@ with test_tabs
 test "a quick drag plants every cell on its way, and is undone as one step" {
   tab = open_empty()
   stroke(tab, "I3 I9")
-  expect pioneers(tab) == "I5 I6 I7" and tab.count(css(".toast")) == 0
+  expect pioneers(tab) == "I5 I6 I7" and tab.count(css(".message, .toast")) == 0
   point(tab, "K6")
   expect pioneers(tab) == "I5 I6 I7"
   tab.click("Undo")
@@ -28,7 +28,7 @@ test "each refusal says why, and leaves nothing to undo" {
     ("F27", "Bisana grows at 1,500–2,600 m, and this is at 2,700 m."),
   ] {
     stroke(tab, cell)
-    expect has_toast(tab, "{cell} wasn't planted. {reason}")
+    expect has_message(tab, "{cell} wasn't planted. {reason}")
   }
 
   expect pioneers(tab) == "" and tab.is_disabled("Undo")
@@ -38,7 +38,7 @@ test "a wide brush plants around reserved land, and a wide eraser clears" {
   tab = open_empty()
   tab.click("Wide brush")
   stroke(tab, "L6")
-  expect pioneers(tab) == "K6 K7 L5 L6 L7" and has_toast(tab, "M6 wasn't planted.")
+  expect pioneers(tab) == "K6 K7 L5 L6 L7" and has_message(tab, "M6 wasn't planted.")
   tab.click("Erase")
   stroke(tab, "L8")
   expect pioneers(tab) == "K6 K7 L5 L6"

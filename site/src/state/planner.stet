@@ -8,6 +8,7 @@ import ../rules/grid { Cell }
 import ../rules/plan { Plan, Supply }
 import ../rules/saved { Saved }
 import ../rules/seasons { Season }
+import ./messages
 
 live stored = storage.slot(
   "plan",
@@ -106,6 +107,7 @@ fn settled_version() -> Version { Version { plan: @settled, made_by: @settled_by
 // A tab that has missed a save gives up its own step, and this returns false.
 fn keep(made_by: StepKind, keeps_former: Bool = false) -> ignorable Bool {
   if catch_up() {
+    // This is a toast, since it has to be seen over an open form, and far from the map.
     toasts.show(
       "Another tab had changed the plan, so your last change wasn't made.",
       kind: :warning,
@@ -148,10 +150,10 @@ fn follow_other_tab() {
 
 task report_damage {
   if @stored.is_unreadable {
-    toasts.show(
+    messages.show(
       "Your saved plan couldn't be read, so this is the example.",
       kind: :error,
-      duration: 0s,
+      duration: none,
     )
   }
 }

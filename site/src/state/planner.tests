@@ -1,6 +1,6 @@
 import json
 import test_tabs { BrowserTab, css, open_tab }
-import ../driving { has_toast, open_empty, open_with, pioneers, stroke }
+import ../driving { has_message, open_empty, open_with, pioneers, stroke }
 import ../rules/samples { plan_with, quick_pioneers }
 import ../rules/saved
 
@@ -43,7 +43,7 @@ test "a tab that slept through another's work doesn't save over it" {
   newer = json.encode(saved.of(plan_with(quick_pioneers, "K6 K7")))
   tab.store(:local, "plan", newer, is_heard: false)
   stroke(tab, "I5")
-  expect pioneers(tab) == "K6 K7" and has_toast(tab, "your last change wasn't made")
+  expect pioneers(tab) == "K6 K7" and has_message(tab, "your last change wasn't made")
   stroke(tab, "I5")
   tab.reload()
   expect pioneers(tab) == "I5 K6 K7"
@@ -102,7 +102,8 @@ test "no step saves over a plan that its tab hasn't shown, or says that it was m
   expect tab.stored(:local, "plan") == newer and pioneers(tab) == "K6 K7"
   expect tab.stored(:local, "plan.former") == earlier
   expect tab.is_disabled("Undo") and tab.is_disabled("Redo")
-  expect has_toast(tab, "your last change wasn't made") and tab.count(css(".toast")) == 1
+  expect has_message(tab, "your last change wasn't made")
+    and tab.count(css(".message, .toast")) == 1
 }
 
 type Mishap = removed | damaged | full
@@ -130,8 +131,8 @@ test "only another plan takes the place of the open one, whatever becomes of the
 
 test "a damaged plan is reported" {
   tab = open_with(plan_with(quick_pioneers, "K6"))
-  expect pioneers(tab) == "K6" and not has_toast(tab, "couldn't be read")
+  expect pioneers(tab) == "K6" and not has_message(tab, "couldn't be read")
   tab.store(:local, "plan", "nonsense", is_heard: false)
   tab.reload()
-  expect has_toast(tab, "Your saved plan couldn't be read")
+  expect has_message(tab, "Your saved plan couldn't be read")
 }

@@ -1,6 +1,6 @@
 import json
 import test_tabs { BrowserTab, css, open_blank_tab, open_tab }
-import ../driving { has_toast }
+import ../driving { has_message }
 import ../rules/samples { at, plan_with, quick_pioneers }
 import ../rules/saved { PlantedCell }
 
@@ -42,7 +42,7 @@ fn discard_first(tab: BrowserTab) {
 test "a plan with one bad cell is offered as it was stored, until it's discarded" {
   tab = open_on(plan_with_a_bad_cell())
   expect tab.is_visible("20 ha planted")
-  expect has_toast(tab, "Your saved plan couldn't be read, so this is the example.")
+  expect has_message(tab, "Your saved plan couldn't be read, so this is the example.")
   set_supply(tab, 50_000)
   tab.reload()
   expect tab.value("Supply") == "50000"
@@ -72,7 +72,9 @@ test "however unreadable text arrives, it's offered until it's discarded, and th
   discard_first(tab)
   expect offered(tab) == []
   tab.reload()
-  expect offered(tab) == [] and tab.count(css(".toast")) == 0 and tab.value("Supply") == supply
+  expect offered(tab) == []
+    and tab.count(css(".message, .toast")) == 0
+    and tab.value("Supply") == supply
 }
 
 test "each unreadable text is kept to the byte, and discarding one leaves the others" {

@@ -1,0 +1,36 @@
+import test_tabs { css, open_tab, wait }
+import ../driving { has_message, open_empty, stroke }
+
+with test_tabs
+
+test "five suggestions leave one message, which is in sight and covers no weak cell" {
+  set_time_limit(120s)
+  (width, height) = each((1440, 900), (1024, 768), (768, 1024), (390, 800))
+  tab = open_tab("/")
+  tab.resize(width, height)
+  for _ in 0..5 {
+    tab.click("Suggest a link")
+    expect tab.count(css(".message, .toast")) == 1
+    message = tab.bounding_box(css(".message"))
+    expect 0.0 <= message.y and message.y + message.height <= F64(height)
+    for covered in ["#surface", ".findings ol", ".old-cells"] {
+      expect not message.overlaps(tab.bounding_box(css(covered)))
+    }
+  }
+
+  expect has_message(tab, "By the last year, this animal can reach every patch.")
+}
+
+test "a message has its full time whatever came before, and can be dismissed" {
+  tab = open_empty()
+  stroke(tab, "M4")
+  wait(8s)
+  stroke(tab, "O5")
+  wait(8s)
+  expect tab.texts(css(".message p")) == ["O5 wasn't planted. People live here."]
+  wait(3s)
+  expect tab.count(css(".message")) == 0
+  stroke(tab, "O5")
+  tab.click("Dismiss")
+  expect tab.count(css(".message")) == 0 and tab.has_text(css(".hint"), "Drag across open land")
+}
