@@ -5,7 +5,7 @@
   grid-template:
     "planting board findings"
     "planting growth findings" 1fr
-    / 232px minmax(0, 1fr) 300px;
+    / 308px minmax(0, 1fr) 300px;
   gap: 14px;
   align-items: start;
 }
@@ -27,7 +27,7 @@
 
 @media (width < 1240px) {
   .workbench {
-    grid-template: "planting board" "planting growth" "planting findings" 1fr / 232px minmax(0, 1fr);
+    grid-template: "planting board" "planting growth" "planting findings" 1fr / 308px minmax(0, 1fr);
   }
   .findings { grid-template-columns: repeat(auto-fit, minmax(19rem, 1fr)) }
 }

@@ -11,7 +11,7 @@ import ./panels/key_cells { KeyCells }
 import ./panels/order { NurseryOrder }
 import ./panels/palette { Palette }
 import ./panels/species_table { SpeciesTable }
-import ./panels/supply { SupplyMeter }
+import ./panels/supply { Supplies }
 import ./panels/top_bar { TopBar }
 import ./panels/unreadable_plans { UnreadablePlans }
 import ./panels/years { Years }
@@ -26,7 +26,7 @@ view Page() {
     <main>
       <UnreadablePlans/>
       <div class="workbench">
-        <div class="planting"><Palette/><SupplyMeter/></div>
+        <div class="planting"><Palette/><Supplies/></div>
         <div class="board"><ForestMap/><Readout/><MessageLine/></div>
         <div class="growth"><Legend/><Years/></div>
         <div class="findings"><AnimalPicker/><KeyCells/></div>

@@ -28,8 +28,8 @@ test "in a narrow window, tabbing back to a button brings it out from under the 
   tab = open_tab("/")
   tab.resize(560, 700)
   tab.focus("Download CSV")
-  tab.focus("Supply")
-  tab.press("shift+tab")
+  tab.focus("Supply for season 0")
+  for _ in 0..2 { tab.press("shift+tab") }  // The first stop is the table that the field is in.
   expect tab.is_focused("Suggest a link")
   expect not tab.bounding_box("Suggest a link").overlaps(tab.bounding_box(css(".board")))
 }

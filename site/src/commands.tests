@@ -40,7 +40,7 @@ test "a key goes round the seasons" {
 
 test "typing a supply doesn't choose a mix" {
   tab = open_empty()
-  tab.press_in("Supply", "1")
+  tab.press_in("Supply for season 0", "1")
   expect tab.attribute("Quick pioneers", "aria-pressed") == "true"
 }
 

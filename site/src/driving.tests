@@ -55,4 +55,18 @@ pub fn cells_drawn(tab: BrowserTab, selector: Str) -> Text {
 
 pub fn pioneers(tab: BrowserTab) -> Text { cells_drawn(tab, ".mix-1 .planted") }
 
+// What each season orders, and what it has left or is over by.
+pub fn orders(tab: BrowserTab) -> List<Text> { tab.texts(css(".supplies tbody td:nth-child(3)")) }
+
+pub fn left(tab: BrowserTab) -> List<Text> { tab.texts(css(".supplies tbody td:nth-child(4)")) }
+
+pub fn supplies(tab: BrowserTab) -> List<Text> {
+  List.filled_by(5, season => tab.value("Supply for season {season}"))
+}
+
+pub fn set_supply(tab: BrowserTab, season: Int, supply: Int) {
+  tab.type("Supply for season {season}", "{supply}")
+  tab.press("enter")
+}
+
 pub fn has_message(tab: BrowserTab, text: Str) -> Bool { tab.texts(css(".message, .toast")).any(message => message.contains(text)) }

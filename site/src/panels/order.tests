@@ -1,5 +1,5 @@
 import test_tabs { BrowserTab, css }
-import ../driving { has_message, open_empty, open_with, pioneers, place_of, point, stroke }
+import ../driving { has_message, left, open_empty, open_with, pioneers, place_of, point, stroke }
 import ../rules/samples { at, plan_with, quick_pioneers, valley_shade }
 
 with test_tabs
@@ -17,10 +17,10 @@ test "the order lists each species that's planted, and downloads as it's shown" 
   ]
   expect tab.is_visible("3,560 seedlings in all, for 3,000 trees")
   expect tab.is_visible("3,560 to order")
-    and tab.is_visible("56,440 left")
+    and left(tab)[0] == "56,440"
     and tab.is_visible("3 ha planted")
-  expect tab.attribute(css("progress"), "value") == "3560"
-    and tab.attribute(css("progress"), "max") == "60000"
+  expect tab.attribute(css("tr:first-child progress"), "value") == "3560"
+    and tab.attribute(css("tr:first-child progress"), "max") == "60000"
   tab.click("Download CSV")
   expect tab.downloads()[0]
     .text()
@@ -40,20 +40,20 @@ test "an empty plan has nothing to order" {
 
 test "painting stops where the seedlings run out" {
   tab = open_empty()
-  tab.type("Supply", "3000")
+  tab.type("Supply for season 0", "3000")
   stroke(tab, "I5 I7")
-  expect pioneers(tab) == "I5 I6" and tab.is_visible("699 left")
+  expect pioneers(tab) == "I5 I6" and left(tab)[0] == "699"
   expect has_message(tab, "I7 wasn't planted. There aren't enough seedlings left in season 0.")
 }
 
 test "a finger's stroke keeps to a supply that has only just been typed" {
   tab = open_empty()
-  tab.type("Supply", "1000")
+  tab.type("Supply for season 0", "1000")
   (from, to) = (place_of("I5"), place_of("I7"))
   tab.finger_down(css("#surface"), from.0, from.1)
   tab.finger_move(css("#surface"), to.0, to.1)
   tab.finger_up()
-  expect pioneers(tab) == "" and tab.is_visible("1,000 left")
+  expect pioneers(tab) == "" and left(tab)[0] == "1,000"
 }
 
 type Way = mouse | finger | key | clicked_suggestion | tapped_suggestion
@@ -81,7 +81,7 @@ test "however a cell is planted, the supply that counts is the one in the field"
   way = each(Way.all)
   tab = open_empty()
   for (supply, planted) in [(1150, 0), (1151, 1)] {
-    tab.type("Supply", "{supply}")
+    tab.type("Supply for season 0", "{supply}")
     plant_one_cell(tab, way)
     expect tab.is_visible("{planted} ha planted")
   }
@@ -90,11 +90,11 @@ test "however a cell is planted, the supply that counts is the one in the field"
 test "a supply that's too small is flagged, and one that isn't a number is ignored" {
   tab = open_with(plan_with(quick_pioneers, "K6"))
   for typed in ["1000", "-5", "lots", ""] {
-    tab.type("Supply", typed)
+    tab.type("Supply for season 0", typed)
     tab.press("enter")
-    expect tab.is_visible("151 too many")
+    expect left(tab)[0] == "151 over"
   }
 
   tab.click("Undo")
-  expect tab.value("Supply") == "60000"
+  expect tab.value("Supply for season 0") == "60000"
 }

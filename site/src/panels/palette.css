@@ -9,6 +9,9 @@
   min-height: 0;
   color: var(--muted-foreground);
 }
+.choice { gap: 8px; padding: 6px 7px }
+.choice :is(.range, .readiness) { display: inline-block; font-size: 0.8rem }
+.range { margin-inline-end: 6px }
 .choice .readiness { color: var(--primary-text) }
 .choice .never { color: light-dark(#a8431a, #f0a080) }
 
@@ -16,8 +19,8 @@
   display: grid;
   flex: none;
   place-items: center;
-  width: 34px;
-  height: 34px;
+  width: 28px;
+  height: 28px;
   border-radius: 50%;
   background: var(--leaf);
   color: #0c2415;

@@ -1,7 +1,7 @@
 import json
 import test_tabs { BrowserTab, css, open_tab }
-import ../driving { cells_drawn, has_message, open_with, pioneers }
-import ../rules/samples { plan_with, quick_pioneers }
+import ../driving { cells_drawn, has_message, left, open_with, orders, pioneers, stroke, supplies }
+import ../rules/samples { empty_plan, plan_with, quick_pioneers, two_seasons, with_loss }
 import ../rules/species { Species }
 
 with test_tabs
@@ -29,10 +29,10 @@ test "a first visit opens the example, which can be cleared and brought back" {
 test "a new landscape keeps what was entered, and can be undone" {
   tab = open_with(plan_with(quick_pioneers, "K6"))
   forest = cells_drawn(tab, "path.forest")
-  tab.type("Supply", "1234")
+  tab.type("Supply for season 0", "1234")
   start_over(tab, "New landscape")
   expect cells_drawn(tab, "path.forest") != forest and pioneers(tab) == ""
-  expect tab.is_visible("1,234 left")
+  expect left(tab) == ["1,234", "15,000", "15,000", "15,000", "15,000"]
   tab.click("Undo")
   expect cells_drawn(tab, "path.forest") == forest and pioneers(tab) == "K6"
 }
@@ -51,12 +51,12 @@ test "a saved copy opens again, and a file that isn't a plan changes nothing" {
 const bring_back = "Bring back the former plan"
 
 fn own_plan() -> Plan {
-  var own = plan_with(quick_pioneers, "K6 K7")
+  var own = plan_with(quick_pioneers, "K6 K7", season: 2)
   var entered = own.catalog
   entered.profiles[Int(Species.girar)].loss = 50
   entered.mixes[3].name = "Hilltop"
   own.revise(entered)
-  own.supplies[0] = 9000
+  own.supplies = [9000, 1, 2, 3, 4]
   own
 }
 
@@ -72,7 +72,7 @@ test "the former plan outlasts a second reset and a reload, and swaps with the o
   expect has_message(tab, "The species, mixes and supplies are reset.")
   tab.reload()
   start_over(tab, bring_back)
-  expect pioneers(tab) == "K6 K7" and tab.value("Supply") == "9000"
+  expect pioneers(tab) == "K6 K7" and tab.value("Supply for season 0") == "9000"
   expect tab.is_visible("3,289 to order") and open_plan(tab) == own_plan()
   start_over(tab, bring_back)
   expect open_plan(tab) == example_plan()
@@ -97,7 +97,7 @@ test "each way of replacing a plan keeps the whole of it, through later changes"
     start_over(tab, choice)
   }
 
-  tab.type("Supply", "1234")
+  tab.type("Supply for season 0", "1234")
   tab.press("enter")
   tab.reload()
   start_over(tab, bring_back)
@@ -157,4 +157,51 @@ test "tabs share the former plan, even one that slept while it was kept" {
   first.store(:local, "plan.former", json.encode(saved.of(example_plan())), is_heard: false)
   start_over(first, bring_back)
   expect open_plan(first) == example_plan()
+}
+
+test "clearing the map keeps all five supplies" {
+  tab = open_with(own_plan())
+  start_over(tab, "Clear the map")
+  expect pioneers(tab) == "" and supplies(tab) == ["9000", "1", "2", "3", "4"]
+}
+
+test "seasons are the same after a reload, and in a copy that's saved and opened" {
+  tab = open_with(two_seasons())
+  tab.reload()
+  expect open_plan(tab) == two_seasons()
+  start_over(tab, "Clear the map")
+  choose_file(tab, tab.downloads()[0].body)
+  expect test_tabs.becomes_true(5s, () => open_plan(tab) == two_seasons())
+}
+
+// Pioneers at K6 and K7, as they were saved before there were seasons.
+fn older_text() -> Text {
+  entered = json.encode(with_loss(empty_plan(), :girar, 50).catalog)
+  `{"seed":1,"supply":9000,"catalog":`
+    + entered
+    + `,"plantings":[{"cell":325,"mix":1},{"cell":326,"mix":1}]}`
+}
+
+test "a plan from before there were seasons opens in season 0, wherever it was kept" {
+  set_time_limit(120s)
+  place = each("plan", "plan.former", "file")
+  tab = test_tabs.open_blank_tab()
+  if place != "file" { tab.store(:local, place, older_text()) }
+  tab.visit("/")
+  if place == "plan.former" { start_over(tab, bring_back) }
+  if place == "file" { choose_file(tab, older_text().bytes) }
+  expect test_tabs.becomes_true(5s, () => pioneers(tab) == "K6 K7")
+  expect orders(tab) == ["3,289", "0", "0", "0", "0"]
+  expect supplies(tab) == ["9000", "0", "0", "0", "0"]
+  tab.click("Valley shade")
+  tab.click("Season 1")
+  stroke(tab, "J12")
+  expect has_message(tab, "J12 wasn't planted. There aren't enough seedlings left in season 1.")
+}
+
+test "a file with a cell in season 5 is refused, and the open plan stays" {
+  tab = open_with(own_plan())
+  choose_file(tab, json.encode(saved.of(two_seasons())).replace(`"season":3`, `"season":5`).bytes)
+  expect test_tabs.becomes_true(5s, () => has_message(tab, "That file isn't a plan"))
+  expect open_plan(tab) == own_plan()
 }

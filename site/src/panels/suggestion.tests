@@ -1,5 +1,5 @@
 import test_tabs { css }
-import ../driving { cells_drawn, has_message, open_empty, open_with, pioneers, stored_plan }
+import ../driving { cells_drawn, has_message, left, open_empty, open_with, pioneers, stored_plan }
 import ../rules/advisor
 import ../rules/samples {
   at, church_forest, empty_plan, plan_with, quick_pioneers, valley_shade, with_loss,
@@ -23,7 +23,7 @@ test "a suggestion is planted as one step, and shown in a year when it works" {
 test "a suggestion that can't be afforded plants nothing" {
   tab = open_empty()
   tab.click("Colobus")
-  tab.type("Supply", "2000")
+  tab.type("Supply for season 0", "2000")
   tab.click("Suggest a link")
   expect has_message(tab, "There aren't enough seedlings left for the link that was found.")
   expect has_message(tab, "A supply of 2,516 in season 0 would do.")
@@ -34,15 +34,15 @@ test "a link that only a slower mix makes affordable is planted, and said to be 
   // Two cells of Valley shade now take 12,916 seedlings, and two of Church forest take 3,116.
   tab = open_with(with_loss(empty_plan(), :wanza, 90))
   tab.click("Colobus")
-  tab.type("Supply", "3115")
+  tab.type("Supply for season 0", "3115")
   tab.click("Suggest a link")
   expect has_message(tab, "A supply of 3,116 in season 0 would do.")
     and tab.is_visible("0 ha planted")
-  tab.type("Supply", "3116")
+  tab.type("Supply for season 0", "3116")
   tab.click("Suggest a link")
   expect has_message(tab, "A cheaper link was chosen to fit the supply.")
   expect cells_drawn(tab, ".mix-2 .planted").split(' ').list().size == 2
-  expect tab.count(css(".patch.linked")) == 2 and tab.is_visible("0 left")
+  expect tab.count(css(".patch.linked")) == 2 and left(tab)[0] == "0"
 }
 
 test "a suggestion names all of its cells, and doesn't turn the years back" {

@@ -1,6 +1,6 @@
 import json
 import test_tabs { BrowserTab, css, open_tab }
-import ../driving { has_message, open_empty, open_with, pioneers, stroke }
+import ../driving { has_message, left, open_empty, open_with, pioneers, stroke }
 import ../rules/samples { plan_with, quick_pioneers }
 import ../rules/saved
 
@@ -22,10 +22,10 @@ test "a redo and a new supply outlast a reload" {
   tab.click("Redo")
   tab.reload()
   expect pioneers(tab) == "K6"
-  tab.type("Supply", "2000")
+  tab.type("Supply for season 0", "2000")
   tab.press("enter")
   tab.reload()
-  expect tab.is_visible("849 left")
+  expect left(tab)[0] == "849"
 }
 
 test "two tabs share a plan, and one can't undo the other's work" {
@@ -65,7 +65,7 @@ fn take_step(tab: BrowserTab, step: Step) {
   match step {
     :paint => stroke(tab, "I7")
     :supply => {
-      tab.type("Supply", "9000")
+      tab.type("Supply for season 0", "9000")
       tab.press("enter")
     }
     :suggest => tab.click("Suggest a link")

@@ -1,6 +1,6 @@
 import json
 import test_tabs { BrowserTab, css, open_blank_tab, open_tab }
-import ../driving { has_message }
+import ../driving { has_message, set_supply }
 import ../rules/samples { at, plan_with, quick_pioneers }
 import ../rules/saved { PlantedCell }
 
@@ -18,11 +18,6 @@ fn open_on(stored: Str) -> BrowserTab {
   tab.store(:local, "plan", stored)
   tab.visit("/")
   tab
-}
-
-fn set_supply(tab: BrowserTab, supply: Int) {
-  tab.type("Supply", "{supply}")
-  tab.press("enter")
 }
 
 // Downloads each unreadable plan that the page offers.
@@ -43,14 +38,14 @@ test "a plan with one bad cell is offered as it was stored, until it's discarded
   tab = open_on(plan_with_a_bad_cell())
   expect tab.is_visible("20 ha planted")
   expect has_message(tab, "Your saved plan couldn't be read, so this is the example.")
-  set_supply(tab, 50_000)
+  set_supply(tab, 0, 50_000)
   tab.reload()
-  expect tab.value("Supply") == "50000"
+  expect tab.value("Supply for season 0") == "50000"
   expect offered(tab) == [plan_with_a_bad_cell()]
   discard_first(tab)
   tab.reload()
   expect offered(tab) == []
-  expect tab.value("Supply") == "50000" and tab.is_visible("20 ha planted")
+  expect tab.value("Supply for season 0") == "50000" and tab.is_visible("20 ha planted")
 }
 
 type Arrival = before_the_visit | heard | unheard
@@ -62,19 +57,19 @@ test "however unreadable text arrives, it's offered until it's discarded, and th
   damaged = plan_with_a_bad_cell()
   tab = if arrival == :before_the_visit { open_on(damaged) } else { open_tab("/") }
   if arrival != :before_the_visit {
-    set_supply(tab, 40_000)
+    set_supply(tab, 0, 40_000)
     tab.store(:local, "plan", damaged, is_heard: arrival == :heard)
   }
 
-  if is_changed { set_supply(tab, 50_000) } else if arrival == :unheard { tab.reload() }
+  if is_changed { set_supply(tab, 0, 50_000) } else if arrival == :unheard { tab.reload() }
   expect offered(tab) == [damaged]
-  supply = tab.value("Supply")
+  supply = tab.value("Supply for season 0")
   discard_first(tab)
   expect offered(tab) == []
   tab.reload()
   expect offered(tab) == []
     and tab.count(css(".message, .toast")) == 0
-    and tab.value("Supply") == supply
+    and tab.value("Supply for season 0") == supply
 }
 
 test "each unreadable text is kept to the byte, and discarding one leaves the others" {
@@ -83,7 +78,7 @@ test "each unreadable text is kept to the byte, and discarding one leaves the ot
   tab = open_tab("/")
   for i, text in stored {
     tab.store(:local, "plan", text)
-    set_supply(tab, i)
+    set_supply(tab, 0, i)
   }
 
   tab.reload()
@@ -96,7 +91,7 @@ test "each unreadable text is kept to the byte, and discarding one leaves the ot
 test "an unreadable plan outlasts a full storage, and a discard that's called off" {
   tab = open_on(plan_with_a_bad_cell())
   tab.set_storage_full(true)
-  set_supply(tab, 50_000)
+  set_supply(tab, 0, 50_000)
   tab.click("Discard it")
   tab.click("Cancel")
   tab.reload()
@@ -106,13 +101,13 @@ test "an unreadable plan outlasts a full storage, and a discard that's called of
 test "every tab offers an unreadable plan, until one of them discards it" {
   first = open_on(plan_with_a_bad_cell())
   second = open_tab("/")
-  set_supply(first, 50_000)
+  set_supply(first, 0, 50_000)
   expect offered(second) == [plan_with_a_bad_cell()]
   discard_first(second)
   expect offered(first) == []
-  set_supply(first, 40_000)
+  set_supply(first, 0, 40_000)
   second.reload()
-  expect offered(second) == [] and second.value("Supply") == "40000"
+  expect offered(second) == [] and second.value("Supply for season 0") == "40000"
 }
 
 test "a former plan that can't be read is offered too, even once another has taken its place" {

@@ -1,0 +1,50 @@
+import test_tabs { css, open_tab }
+import ../driving { has_message, left, open_empty, open_with, orders, set_supply, stroke, supplies }
+import ../rules/samples { two_seasons }
+
+with test_tabs
+
+test "the example is all in season 0, and has a supply for each later one" {
+  tab = open_tab("/")
+  expect supplies(tab) == ["60000", "15000", "15000", "15000", "15000"]
+  expect orders(tab) == ["27,473", "0", "0", "0", "0"]
+}
+
+test "all five seasons are shown together, and follow the brush" {
+  tab = open_with(two_seasons())
+  set_supply(tab, 3, 1000)
+  tab.click("Season 4")
+  stroke(tab, "K6 K7")
+  tab.reload()
+  expect tab.texts(css(".supplies tbody td:nth-child(2)")) == ["1", "0", "0", "1", "2"]
+  expect orders(tab) == ["1,259", "0", "0", "1,259", "2,301"]
+  expect left(tab) == ["58,741", "15,000", "15,000", "259 over", "12,699"]
+  expect tab.is_visible("4 ha planted") and tab.is_visible("4,819 to order")
+}
+
+test "a bad supply says what's allowed, and changes nothing" {
+  tab = open_empty()
+  for typed in ["-5", "lots", "", "1.5", "1,5", "100000001", "9".repeat(30)] {
+    tab.type("Supply for season 2", typed)
+    tab.press("enter")
+    expect has_message(
+      tab,
+      "Season 2's supply wasn't changed. It has to be a whole number from 0 to 100,000,000.",
+    )
+    expect supplies(tab)[2] == "15000" and tab.is_disabled("Undo")
+    tab.click("Dismiss")
+  }
+}
+
+test "a supply may have commas, or the digits of another script" {
+  tab = open_empty()
+  for (typed, read) in [
+    (" 0 ", "0"),
+    ("100,000,000", "100000000"),
+    ("١٢٣", "123"),
+  ] {
+    tab.type("Supply for season 4", typed)
+    tab.press("enter")
+    expect supplies(tab)[4] == read
+  }
+}
