@@ -22,6 +22,7 @@
   display: grid;
   grid-template-columns: repeat(auto-fit, minmax(min(100%, 36rem), 1fr));
   gap: 14px;
+  align-items: start;
   margin-top: 14px;
 }
 

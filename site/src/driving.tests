@@ -69,4 +69,6 @@ pub fn set_supply(tab: BrowserTab, season: Int, supply: Int) {
   tab.press("enter")
 }
 
-pub fn has_message(tab: BrowserTab, text: Str) -> Bool { tab.texts(css(".message, .toast")).any(message => message.contains(text)) }
+pub fn has_message(tab: BrowserTab, text: Str) -> Bool {
+  tab.texts(css(".message, .toast")).any(message => message.contains(text))
+}

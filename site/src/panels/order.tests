@@ -1,6 +1,8 @@
 import test_tabs { BrowserTab, css }
 import ../driving { has_message, left, open_empty, open_with, pioneers, place_of, point, stroke }
-import ../rules/samples { at, plan_with, quick_pioneers, valley_shade }
+import ../rules/samples {
+  at, church_forest, empty_plan, highland, plan_with, quick_pioneers, two_seasons, valley_shade,
+}
 
 with test_tabs
 
@@ -11,6 +13,7 @@ test "the order lists each species that's planted, and downloads as it's shown" 
 
   // 600 / 0.75 is 800, 1,400 / 0.85 is 1,647.06, and 1,000 / 0.9 is 1,111.1.
   expect tab.texts(css(".order tbody td")) == [
+    "Season 0", "3,000", "", "3,560",
     "Wanza Cordia africana", "600", "25%", "800",
     "Girar Vachellia abyssinica", "1,400", "15%", "1,648",
     "Bisana Croton macrostachyus", "1,000", "10%", "1,112",
@@ -25,17 +28,94 @@ test "the order lists each species that's planted, and downloads as it's shown" 
   expect tab.downloads()[0]
     .text()
     .lines()[0]
-    .ends_with("Species,Latin name,Trees wanted,Expected loss (%),Seedlings to order")
+    .ends_with("Season,Species,Latin name,Trees wanted,Expected loss (%),Seedlings to order")
   expect tab.downloads()[0].text().lines()[1..] == [
-    "Wanza,Cordia africana,600,25,800",
-    "Girar,Vachellia abyssinica,1400,15,1648",
-    "Bisana,Croton macrostachyus,1000,10,1112",
+    "0,Wanza,Cordia africana,600,25,800",
+    "0,Girar,Vachellia abyssinica,1400,15,1648",
+    "0,Bisana,Croton macrostachyus,1000,10,1112",
+    "0,Total,,3000,,3560",
+    "Total,Wanza,Cordia africana,600,25,800",
+    "Total,Girar,Vachellia abyssinica,1400,15,1648",
+    "Total,Bisana,Croton macrostachyus,1000,10,1112",
+    "Total,Total,,3000,,3560",
+  ]
+}
+
+test "each season has its own lines, and the totals are their sums" {
+  tab = open_with(two_seasons())
+
+  // Rounded once for both cells, there would be 471 Girar and 445 Bisana.
+  expect tab.texts(css(".order tbody td:first-child, .order tbody td:last-child")) == [
+    "Season 0", "1,259",
+    "Wanza Cordia africana", "800", "Girar Vachellia abyssinica", "236",
+    "Bisana Croton macrostachyus", "223",
+    "Season 3", "1,259",
+    "Wanza Cordia africana", "800", "Girar Vachellia abyssinica", "236",
+    "Bisana Croton macrostachyus", "223",
+    "Total", "2,518",
+    "Wanza Cordia africana", "1,600", "Girar Vachellia abyssinica", "472",
+    "Bisana Croton macrostachyus", "446",
+  ]
+  expect tab.is_visible("2,518 seedlings in all, for 2,000 trees")
+  tab.click("Download CSV")
+  expect tab.downloads()[0].text().lines()[4..] == [
+    "0,Total,,1000,,1259",
+    "3,Wanza,Cordia africana,600,25,800",
+    "3,Girar,Vachellia abyssinica,200,15,236",
+    "3,Bisana,Croton macrostachyus,200,10,223",
+    "3,Total,,1000,,1259",
+    "Total,Wanza,Cordia africana,1200,25,1600",
+    "Total,Girar,Vachellia abyssinica,400,15,472",
+    "Total,Bisana,Croton macrostachyus,400,10,446",
+    "Total,Total,,2000,,2518",
+  ]
+}
+
+test "the longest order is shown in full, on a laptop and on a phone" {
+  var plan = empty_plan()
+  for season in 0..5 {
+    plan.plant(at(["J5", "J6", "J7", "K6", "K7"][season]), valley_shade, season)
+    plan.plant(at("M{season + 10}"), church_forest, season)
+    plan.plant(at("F{season + 26}"), highland, season)
+  }
+
+  tab = open_with(plan)
+  for width in [1440, 360] {
+    tab.resize(width, 700)
+    expect tab.count(css(".order tbody i")) == 6 * 7
+  }
+}
+
+fn planting_list(plan: Plan) -> List<Text> {
+  tab = open_with(plan)
+  tab.click("Planting list")
+  text = tab.downloads()[0].text()
+  expect text.lines()[0].ends_with("Season,Cell,Altitude (m),Mix")
+  text.lines()[1..].map(line => Text(line))
+}
+
+test "the planting list has each cell's season, altitude and mix" {
+  expect planting_list(two_seasons()) == ["0,J12,2070,Valley shade", "3,K13,2120,Valley shade"]
+}
+
+test "the planting list goes by season, row and column, and quotes a mix's name" {
+  var plan = plan_with(quick_pioneers, "K13 K6 J12", season: 1)
+  plan.plant(at("K7"), valley_shade, 0)
+  var entered = plan.catalog
+  entered.mixes[valley_shade].name = "Shade, low"
+  plan.revise(entered)
+  expect planting_list(plan) == [
+    `0,K7,2200,"Shade, low"`,
+    "1,J12,2070,Quick pioneers",
+    "1,K6,2140,Quick pioneers",
+    "1,K13,2120,Quick pioneers",
   ]
 }
 
 test "an empty plan has nothing to order" {
   tab = open_empty()
   expect tab.is_visible("Nothing is planted yet.") and tab.is_disabled("Download CSV")
+  expect tab.is_disabled("Planting list")
 }
 
 test "painting stops where the seedlings run out" {

@@ -94,7 +94,10 @@ view Readiness(mix: MixId) {
     animal.first_use(entered, planting, lowest),
     animal.first_use(entered, planting, highest),
   ) {
-    (none, _) if animal.years_to_serve(entered, mix, lowest) is not none => <small class="readiness never">"Too late for {animal.name}"</small>
+    (none, _)
+      if animal.years_to_serve(entered, mix, lowest) is not none => <small class="readiness never">
+        "Too late for {animal.name}"
+      </small>
     (none, _) => <small class="readiness never">"Too short for {animal.name}"</small>
     (some(soonest), none) => <small class="readiness">
       "{animal.label}: year {soonest} or later"

@@ -65,6 +65,29 @@ pub fn Plan.planted_cells(self) -> List<Cell> {
   all_cells.filter(cell => @plantings[cell] is not none)
 }
 
+// Each planted cell once, by season, row and column.
+pub fn Plan.planting_list(self) -> List<(Cell, Planting)> {
+  claim every (cell, planting) in result { @plantings[cell] == planting }
+  claim every cell: Cell {
+    if @plantings[cell] is some(planting) { result.has((cell, planting)) }
+  }
+
+  claim every i in 1..result.size {
+    (result[i - 1].1.season, result[i - 1].0) < (result[i].1.season, result[i].0)
+  }
+
+  var listed = List<(Cell, Planting)>()
+  for season in 0..season_count {
+    for cell in 0..cell_count {
+      if @plantings[cell] is some(planting) and planting.season == season {
+        listed.push((cell, planting))
+      }
+    }
+  }
+
+  listed
+}
+
 pub fn Plan.hectares(self, season: Season) -> Int { mixes_in(@plantings, season).size }
 
 // The mix of each cell that's planted in a season.
@@ -117,7 +140,30 @@ pub fn Plan.seedlings(self, season: Season) -> Int {
   seedlings_for(@catalog, @plantings, season)
 }
 
-pub fn Plan.total_seedlings(self) -> Int { all_seasons.sum(season => @seedlings(season)) }
+// Each line is the sum of the seasons' lines, and isn't rounded afresh.
+pub fn Plan.total_order(self) -> List<nursery.OrderLine> {
+  claim result.size == Species.all.size
+  claim every species: Species {
+    line = result[Int(species)]
+    line.species == species
+      and line.trees == all_seasons.sum(season => @order(season)[Int(species)].trees)
+      and line.seedlings == all_seasons.sum(season => @order(season)[Int(species)].seedlings)
+  }
+
+  orders = all_seasons.map(season => @order(season))
+  Species.all.map(species => nursery.OrderLine {
+    species,
+    trees: orders.sum(order => order[Int(species)].trees),
+    loss: @catalog.profile(species).loss,
+    seedlings: orders.sum(order => order[Int(species)].seedlings),
+  })
+}
+
+pub fn Plan.total_seedlings(self) -> Int {
+  claim result == @total_order().sum(line => line.seedlings)
+
+  all_seasons.sum(season => @seedlings(season))
+}
 
 fn seedlings_for(catalog: Catalog, plantings: [Planting?], season: Season) -> Int {
   // The largest supply is enough for any plan, even one that loses 99 seedlings in 100.
