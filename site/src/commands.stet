@@ -25,6 +25,7 @@ pub live all: List<Command<Action>> = catalog.all_mixes.map(mix => {
 }) + others
 
 const others: List<Command<Action>> = [
+  Command { id: :choose(:move), label: "Move to the chosen season", keys: "m" },
   Command { id: :choose(:clear), label: "Erase", keys: "e" },
   Command { id: :choose(:look), label: "Look", keys: "l" },
   Command { id: :next_season, label: "Next season", keys: "s" },

@@ -21,6 +21,7 @@ pub view MessageLine() {
 
 table hint(tool: brush.Tool) -> Str {
   :plant(_) => "Drag across open land to plant it. Each cell is a hectare, about 100 m across."
+  :move     => "Drag across planted cells to move them to the chosen season. They keep their mixes."
   :clear    => "Drag across planted cells to clear them."
   :look     => "Zoom in, and drag to move the map."
 }

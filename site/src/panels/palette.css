@@ -31,7 +31,8 @@
 .segmented button { flex: 1; min-width: 0; padding-inline: 0 }
 .segmented [aria-pressed="true"] { background: var(--primary); color: var(--primary-foreground) }
 
-.tools { display: grid; grid-template-columns: 1fr 1fr; gap: 6px }
+.tools { display: grid; grid-template-columns: repeat(3, 1fr); gap: 6px }
+.tools button { padding-inline: 6px }
 .tools [aria-pressed="true"] { border-color: var(--primary); box-shadow: 0 0 0 1px var(--primary) }
 
 @media (width < 480px) {

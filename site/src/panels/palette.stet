@@ -18,6 +18,7 @@ pub view Palette() {
     </div>
     <SeasonPicker/>
     <div class="tools">
+      <ToolButton tool={:move} data-tip="Moves planted cells to the chosen season"><Icon name={icons.calendar_arrow_down}/>"Move"</ToolButton>
       <ToolButton tool={:clear}><Icon name={icons.eraser}/>"Erase"</ToolButton>
       <ToolButton tool={:look}><Icon name={icons.hand}/>"Look"</ToolButton>
     </div>

@@ -228,6 +228,26 @@ fn with_planting(
   plantings
 }
 
+// The same cells are planted with the same mixes, on the same land and with the same figures.
+pub spec fn differs_only_in_seasons(before: Plan, after: Plan) -> Bool {
+  identical(after, Plan { ..before, plantings: after.plantings })
+    and every cell: Cell { after.plantings[cell]?.mix == before.plantings[cell]?.mix }
+}
+
+// Gives a planted cell another season, and passes over one that isn't planted.
+pub fn Plan.move(edit self, cell: Cell, season: Season) {
+  claim differs_only_in_seasons(old self, self) and keeps_to_supplies(old self, self)
+  claim if fails { identical(self, old self) }
+  claim if succeeds and @plantings[cell] is some(planting) { planting.season == season }
+  claim every other: Cell { other == cell or @plantings[other] == old @plantings[other] }
+
+  // Only a want of that season's seedlings stops it.
+  spec most = max(old @supplies[season], old @seedlings(season))
+  claim fails == (old @plantings[cell] is some(planting) and seedlings_for(old @catalog, with_planting(old @plantings, cell, Planting { ..planting, season }), season) > most)
+
+  if @plantings[cell] is some(planting) { @plant(cell, planting.mix, season) }
+}
+
 pub fn Plan.clear(edit self, cell: Cell) {
   claim identical(self, Plan { ..old self, plantings: @plantings })
   claim every other: Cell {

@@ -8,7 +8,7 @@ import ../wording
 import ./messages
 import ./planner
 
-pub type Tool = plant(MixId) | clear | look
+pub type Tool = plant(MixId) | move | clear | look
 
 // The keyboard counts as a pointer, with an id that no real one has.
 const keyboard = -2
@@ -20,8 +20,11 @@ data Stroke {
   first: Cell? = none,
   last: Cell? = none,
   is_drag: Bool = false,
-  refusal: (Cell, Refusal)? = none,
+  refusal: Refused? = none,
 }
+
+// The tool is noted, since a key can change it before the stroke ends.
+data Refused { cell: Cell, tool: Tool, reason: Refusal }
 
 // This is Church forest, which suits most of the map and grows tall enough for every animal.
 pub var tool = Tool.plant(2)
@@ -69,7 +72,9 @@ pub fn move(pointer: Int, cell: Cell?) {
   for target in passed.flat_map(center => reach(center)) {
     apply(target) catch reason {
       // Dragging from one patch to another is no mistake, so any other reason matters more.
-      if refusal is none | some((_, :already_forest)) { refusal = (target, reason) }
+      if refusal is none | some(Refused { reason: :already_forest, .. }) {
+        refusal = Refused { cell: target, tool: @tool, reason }
+      }
     }
   }
 
@@ -100,6 +105,7 @@ pub fn dab() {
 fn apply(cell: Cell) {
   match @tool {
     :plant(mix) => planner.plant(cell, mix, @season)
+    :move => planner.move(cell, @season)
     :clear => planner.clear(cell)
     :look => {}
   }
@@ -109,10 +115,11 @@ fn finish() {
   ended = @stroke.take() else return
   has_changed = planner.current != planner.settled
   planner.settle()
-  (cell, reason) = ended.refusal else return
+  Refused { cell, tool: used, reason } = ended.refusal else return
+  outcome = if used == :move { "moved" } else { "planted" }
   if reason != :already_forest or not has_changed {
     messages.show(
-      "{grid.name_of(cell)} wasn't planted. {wording.refusal(planner.current, cell, reason)}",
+      "{grid.name_of(cell)} wasn't {outcome}. {wording.refusal(planner.current, cell, reason)}",
       kind: :warning,
     )
   }

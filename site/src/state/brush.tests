@@ -1,8 +1,9 @@
 import test_tabs { css }
 import ../driving {
-  cells_drawn, has_message, open_empty, pioneers, place_of, point, stored_plan, stroke,
+  cells_drawn, has_message, left, open_empty, open_with, orders, pioneers, place_of, point,
+  set_supply, stored_plan, stroke,
 }
-import ../rules/samples { plan_with, quick_pioneers }
+import ../rules/samples { at, plan_with, quick_pioneers, two_seasons, valley_shade }
 
 with test_tabs
 
@@ -65,6 +66,39 @@ test "painting gives a cell the chosen mix and season, whatever it had" {
     stroke(tab, "K6 K7")
     expect stored_plan(tab) == plan_with(quick_pioneers, "K6 K7", season: season)
   }
+}
+
+test "moving keeps each cell's mix, passes over the rest, and is undone as one step" {
+  var before = plan_with(quick_pioneers, "I5")
+  before.plant(at("I7"), valley_shade, 3)
+  tab = open_with(before)
+  for button in ["Move", "Season 2"] { tab.click(button) }
+  stroke(tab, "I3 I9")
+  var after = plan_with(quick_pioneers, "I5", season: 2)
+  after.plant(at("I7"), valley_shade, 2)
+  expect stored_plan(tab) == after and tab.count(css(".message")) == 0
+  tab.click("Undo")
+  expect stored_plan(tab) == before
+}
+
+test "a move has to fit the season that it's to, whatever it frees or leaves over" {
+  set_time_limit(120s)
+  tab = open_with(two_seasons())
+  tab.click("Colobus")
+  tab.press("m")
+  set_supply(tab, 0, 2515)
+  stroke(tab, "K13")
+  expect has_message(tab, "K13 wasn't moved. There aren't enough seedlings left in season 0.")
+  expect orders(tab) == ["1,259", "0", "0", "1,259", "0"]
+  set_supply(tab, 0, 2516)
+  stroke(tab, "K13")
+  expect orders(tab) == ["2,516", "0", "0", "0", "0"]
+  expect tab.is_visible(css(`[aria-label="Mikael and Yohannes: linked from year 14"]`))
+  set_supply(tab, 0, 1000)
+  expect left(tab)[0] == "1,516 over"
+  tab.click("Season 1")
+  stroke(tab, "K13")
+  expect left(tab)[..2] == ["259 over", "13,741"]
 }
 
 test "looking plants nothing, and painting finds its cells on a zoomed map" {

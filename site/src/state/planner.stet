@@ -44,12 +44,14 @@ pub live unreadable_slots: List<Text> = [
 
 pub fn plant(cell: Cell, mix: MixId, season: Season) { @current.plant(cell, mix, season) }
 
+pub fn move(cell: Cell, season: Season) { @current.move(cell, season) }
+
 pub fn clear(cell: Cell) { @current.clear(cell) }
 
-// Makes one step of all that has been planted or cleared since the last, if `keep` lets it.
+// Makes one step of all that has been planted, moved or cleared since the last, if `keep` lets it.
 pub fn settle() -> ignorable Bool { @current == @settled or record_step(:alteration) }
 
-// Takes back all that has been planted or cleared since the last step.
+// Takes back all that has been planted, moved or cleared since the last step.
 pub fn abandon() { @current = @settled }
 
 pub fn set_supply(season: Season, supply: Supply) {
