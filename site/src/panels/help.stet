@@ -26,6 +26,10 @@ pub view HelpButton() {
           "A cell is open ground until its season, which is a year from 0 to 4. An animal uses a cell once the trees' average height is enough for it, and crosses only so much open ground at a time. Farms and villages aren't barriers: all open ground is alike."
         </p>
         <p>
+          <b>"Share it out. "</b>
+          "Each season has its own supply, and nothing carries over. Move gives planted cells the chosen season. Spreading gives every cell the earliest season that has seedlings for it, starting with those that are slowest to serve the chosen animal."
+        </p>
+        <p>
           <b>"Make it safe. "</b>
           "A red outline marks a planted cell that's the only way across. These are ranked by how many pairs of patches would be parted if the cell failed. A dashed outline marks a cell of old forest whose loss would part two patches."
         </p>

@@ -7,6 +7,7 @@ import ../rules/seasons { Season }
 import ../state/brush
 import ../state/messages
 import ../state/planner
+import ./spread { SpreadButton }
 
 data Row { season: Season, hectares: Int, order: Int, left: Int, supply: Int }
 Row is fields.Fields
@@ -55,6 +56,7 @@ pub view Supplies() {
         }
       }
     </data_table.Table>
+    <SpreadButton/>
   </section>
 }
 

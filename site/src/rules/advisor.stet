@@ -2,8 +2,7 @@
 import ./animals { Animal, serves }
 import ./catalog { MixId }
 import ./grid { Cell, all_cells }
-import ./landscape { Patch }
-import ./links { Group, PatchId, are_linked, share_a_group }
+import ./links { are_linked, has_new_link, joins_any }
 import ./movement { Woods }
 import ./nursery
 import ./plan { Plan, Planting, keeps_to_supplies, largest_supply }
@@ -154,14 +153,6 @@ spec fn plants_just(
     }
 }
 
-spec fn has_new_link(before: Woods, after: Woods, patches: [Patch]) -> Bool {
-  any a: PatchId {
-    any b: PatchId {
-      are_linked(after, patches, a, b) and not are_linked(before, patches, a, b)
-    }
-  }
-}
-
 // The first year with a link that there wasn't `before`. That can wait on earlier plantings, but
 // not on those that only lead to the rest of either group.
 fn opening_year(plan: Plan, animal: Animal, before: Woods) -> Year? {
@@ -180,23 +171,6 @@ fn opening_year(plan: Plan, animal: Animal, before: Woods) -> Year? {
   }
 
   none
-}
-
-// Whether some two patches share one of these groups, and didn't share a former one.
-fn joins_any(groups: [Group], former: [Group]) -> Bool {
-  claim result == any a: PatchId {
-    any b: PatchId {
-      share_a_group(groups, a, b) and not share_a_group(former, a, b)
-    }
-  }
-
-  groups.any(group => {
-    group.members.any(
-      a => group.members.any(
-        b => not former.any(other => other.members.has(a) and other.members.has(b))
-      )
-    )
-  })
 }
 
 fn best_choice(plan: Plan, animal: Animal, season: Season, cell: Cell, prices: [Int]) -> Choice? {

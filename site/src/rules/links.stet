@@ -27,6 +27,14 @@ pub spec fn share_a_group(groups: [Group], a: PatchId, b: PatchId) -> Bool {
   any group in groups { group.members.has(a) and group.members.has(b) }
 }
 
+pub spec fn has_new_link(before: Woods, after: Woods, patches: [Patch]) -> Bool {
+  any a: PatchId {
+    any b: PatchId {
+      are_linked(after, patches, a, b) and not are_linked(before, patches, a, b)
+    }
+  }
+}
+
 // It lists each patch that's linked to its leader once, in order, and no others.
 pub spec fn is_whole_group(woods: Woods, patches: [Patch], group: Group) -> Bool {
   group.leader < patches.size
@@ -123,6 +131,23 @@ pub fn routes(woods: Woods, patches: [Patch], group: Group) -> List<List<Cell>> 
   }
 
   group.members.filter_map(id => range.route_from(patches[id].heart))
+}
+
+// Whether some two patches share one of these groups, and didn't share a former one.
+pub fn joins_any(groups: [Group], former: [Group]) -> Bool {
+  claim result == any a: PatchId {
+    any b: PatchId {
+      share_a_group(groups, a, b) and not share_a_group(former, a, b)
+    }
+  }
+
+  groups.any(group => {
+    group.members.any(
+      a => group.members.any(
+        b => not former.any(other => other.members.has(a) and other.members.has(b))
+      )
+    )
+  })
 }
 
 // The number of patches in the largest group, or 0 if no two are linked.

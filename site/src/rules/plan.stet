@@ -257,6 +257,14 @@ pub fn Plan.clear(edit self, cell: Cell) {
   @plantings[cell] = none
 }
 
+pub fn Plan.cleared(self) -> Plan {
+  claim identical(result, Plan { ..self, plantings: result.plantings })
+  claim every cell: Cell { result.plantings[cell] is none }
+  claim every season: Season { result.seedlings(season) == 0 }
+
+  Plan { ..self, plantings: List.filled(cell_count, none) }
+}
+
 // Changes the species and mixes, and clears the cells that their mixes no longer suit.
 pub fn Plan.revise(edit self, take catalog: Catalog) {
   claim identical(self, Plan { ..old self, catalog: old catalog, plantings: @plantings })

@@ -59,11 +59,26 @@ test "the open plan stays if its saved copy is removed, and is saved with the ne
   expect pioneers(tab) == "K6 K7"
 }
 
-type Step = paint | supply | suggest | edit_species | clear_map | bring_back | undo | redo
+type Step =
+  | paint
+  | move
+  | supply
+  | suggest
+  | spread
+  | edit_species
+  | clear_map
+  | bring_back
+  | undo
+  | redo
 
 fn take_step(tab: BrowserTab, step: Step) {
   match step {
     :paint => stroke(tab, "I7")
+    :move => {
+      for button in ["Move", "Season 2"] { tab.click(button) }
+      stroke(tab, "I5")
+    }
+    :spread => tab.click("Spread over the seasons")
     :supply => {
       tab.type("Supply for season 0", "9000")
       tab.press("enter")
@@ -93,6 +108,7 @@ test "no step saves over a plan that its tab hasn't shown, or says that it was m
   tab = open_empty()
   earlier = json.encode(saved.of(plan_with(quick_pioneers, "J12")))
   tab.store(:local, "plan.former", earlier)
+  tab.click("Season 1")
   stroke(tab, "I5")
   stroke(tab, "I6")
   tab.click("Undo")
