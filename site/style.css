@@ -9,6 +9,7 @@
   --paper: #f6efdf;
   --farm: #efc75e;
   --furrow: #d9a73c;
+  --village: #d49a6a;
   --grazing: #d9dda0;
   --tuft: #939c55;
   --fragile: #d8350f;

@@ -3,9 +3,10 @@ import browser
 import extra/zoomable { Zoom, Zoomable }
 import ../rules/grid { Cell }
 import ../state/brush
+import ../state/outlook
 import ../state/planner
 import ./hexes
-import ./plantings { OutOfRange, Plantings }
+import ./plantings { OutOfRange, Plantings, SeasonNumbers }
 import ./routes { PatchLabels, Routes }
 import ./terrain { Ground, OldForest }
 import ./warnings { KeyCellMarks, Spotlight }
@@ -50,6 +51,7 @@ view Surface() {
     <Routes/>
     <KeyCellMarks/>
     <PatchLabels/>
+    if outlook.shows_seasons { <SeasonNumbers/> }
     <path id="cursor" class="cursor" d={hexes.outline(brush.footprint)}/>
   </svg>
 }

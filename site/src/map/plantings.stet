@@ -1,4 +1,4 @@
-// What has been planted, and where the chosen mix can't be.
+// What has been planted and when, and where the chosen mix can't be.
 import ../rules/animals
 import ../rules/catalog { MixId }
 import ../rules/grid { all_cells }
@@ -18,10 +18,21 @@ view MixPlantings(mix: MixId) {
     Stand { cell, height: try animals.canopy(planner.current, cell, outlook.year) }
   })
 
+  live waiting = @cells.filter(cell => animals.canopy(planner.current, cell, outlook.year) is none)
+
   <g class="mix-{mix}">
-    <path class="planted" d={hexes.shapes(@cells)}/>
+    <path class="waiting" d={hexes.shapes(@waiting)}/>
+    <path class="planted" d={hexes.shapes(@stands.map(stand => stand.cell))}/>
     <path class="usable" d={hexes.shapes(@cells.filter(cell => outlook.woods.is_wooded[cell]))}/>
     <Trees stands={@stands}/>
+  </g>
+}
+
+pub view SeasonNumbers() {
+  <g class="season-numbers">
+    for (cell, planting) in planner.current.planting_list() key cell {
+      <text x={hexes.center(cell).x} y={hexes.center(cell).y + 6}>"{planting.season}"</text>
+    }
   </g>
 }
 

@@ -28,6 +28,12 @@ i { width: 13px; height: 13px; border-radius: 4px }
 .tall { background: #5cb86b }
 .short { background: radial-gradient(#8fd06a 28%, #8b6642 34%) }
 .farmed { background: repeating-linear-gradient(60deg, var(--farm) 0 3px, var(--furrow) 0 4px) }
+.staked { border: 1.5px dotted #4a3520; background: #d9efd9 }
+.settled {
+  background:
+    conic-gradient(from 135deg at 50% 0, #6b4423 90deg, #0000 0) 50% 2px / 11px 5px no-repeat,
+    linear-gradient(#fbf1dc 0 0) 50% 7px / 7px 4px no-repeat var(--village);
+}
 .grazed { background: var(--grazing) }
 .unsuited { background: repeating-linear-gradient(-45deg, #cbc6ba 0 3px, #9a958c 0 4px) }
 .fragile { border: 2px solid var(--fragile) }

@@ -66,11 +66,14 @@ pub view Legend() {
     <li><i class="old"></i>"Old forest"</li>
     <li><i class="tall"></i>"Tall enough"</li>
     <li><i class="short"></i>"Too short"</li>
+    <li><i class="staked"></i>"Still to be planted"</li>
     <li><i class="farmed"></i>"Farm"</li>
+    <li><i class="settled"></i>"Village"</li>
     <li><i class="grazed"></i>"Grazing"</li>
     <li><i class="unsuited"></i>"Wrong altitude"</li>
     <li><i class="fragile"></i>"A link depends on it"</li>
     <li><i class="old fragile-forest"></i>"Old forest to protect"</li>
     <li><i class="crossing"></i>"Gap crossed"</li>
+    if outlook.shows_seasons { <li><b>"0–4"</b>" Season"</li> }
   </ul>
 }

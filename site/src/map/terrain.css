@@ -4,7 +4,7 @@
 .grass { fill: var(--grazing) }
 .tuft { fill: none; stroke: var(--tuft); stroke-width: 0.9 }
 .fence { fill: none; stroke: #8a6a35; stroke-width: 1.1; stroke-linecap: round; opacity: 0.75 }
-.village { fill: #d49a6a }
+.village { fill: var(--village) }
 .wall { fill: #fbf1dc }
 .thatch { fill: #6b4423 }
 .forest { fill: #143a27 }

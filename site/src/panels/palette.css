@@ -34,6 +34,7 @@
 .tools { display: grid; grid-template-columns: repeat(3, 1fr); gap: 6px }
 .tools button { padding-inline: 6px }
 .tools [aria-pressed="true"] { border-color: var(--primary); box-shadow: 0 0 0 1px var(--primary) }
+.switches { display: flex; flex-wrap: wrap; gap: 6px 16px }
 
 @media (width < 480px) {
   .swatch { width: 8px; height: 100%; border-radius: 4px }

@@ -22,15 +22,16 @@ pub view Palette() {
       <ToolButton tool={:clear}><Icon name={icons.eraser}/>"Erase"</ToolButton>
       <ToolButton tool={:look}><Icon name={icons.hand}/>"Look"</ToolButton>
     </div>
-    <label>
-      <input
-        type="checkbox"
-        role="switch"
-        checked={brush.is_wide}
-        on.change={brush.set_wide(checked)}
-      />
-      "Wide brush"
-    </label>
+    <div class="switches">
+      <label>
+        <input type="checkbox" role="switch" checked={brush.is_wide} on.change={brush.set_wide(checked)}/>
+        "Wide brush"
+      </label>
+      <label>
+        <input type="checkbox" role="switch" checked={outlook.shows_seasons} on.change={outlook.show_seasons(checked)}/>
+        "Show seasons"
+      </label>
+    </div>
     <SuggestButton/>
   </section>
 }

@@ -32,6 +32,7 @@ fn spread() {
 
   set_back = spreading.animals_set_back(planner.current, scheduled)
   if not planner.change(scheduled) { return }
+  outlook.show_seasons(true)
   if set_back.is_empty() {
     return messages.show(
       "The cells are spread over the seasons. No link is lost in year {last_year}."

@@ -6,6 +6,7 @@ import ../rules/plan { Refusal }
 import ../rules/seasons { Season }
 import ../wording
 import ./messages
+import ./outlook
 import ./planner
 
 pub type Tool = plant(MixId) | move | clear | look
@@ -35,7 +36,10 @@ var stroke: Stroke? = none
 
 pub live footprint = if @cursor is some(cell) { reach(cell) } else { [] }
 
-pub fn choose(chosen: Tool) { @tool = chosen }
+pub fn choose(chosen: Tool) {
+  @tool = chosen
+  if chosen == :move { outlook.show_seasons(true) }  // Otherwise a move might not show at all.
+}
 
 pub fn choose_season(chosen: Season) { @season = chosen }
 

@@ -11,6 +11,7 @@ type Playback = stopped | playing | paused
 
 pub var animal = Animal.colobus
 pub var year: Year = 25
+pub var shows_seasons = false
 var playback = Playback.stopped
 var spotlit_cell: Cell? = none
 
@@ -33,12 +34,14 @@ pub fn toggle_spotlight(link: WeakLink) {
 
 pub fn choose_animal(chosen: Animal) { @animal = chosen }
 
+pub fn show_seasons(are_shown: Bool) { @shows_seasons = are_shown }
+
 pub fn show_year(chosen: Year) {
   @year = chosen
   @playback = :stopped
 }
 
-// Playing starts from the year of planting, unless it was paused on the way.
+// Playing starts from the first season, unless it was paused on the way.
 pub fn toggle_playing() {
   if @playback == :stopped { @year = 0 }
   @playback = if @is_playing { :paused } else { :playing }
