@@ -22,9 +22,7 @@ view GroupRoutes(group: Group) {
   </g>
 }
 
-fn is_leap(from: Cell, to: Cell) -> Bool {
-  hexes.line(from, to).any(cell => not outlook.woods.is_wooded[cell])
-}
+fn is_leap(from: Cell, to: Cell) -> Bool { grid.distance(from, to) > 1 }
 
 // Routes merge on their way to the leader, and a dashed line that's drawn twice would look solid.
 fn distinct_hops(routes: [List<Cell>]) -> List<(Cell, Cell)> {

@@ -108,7 +108,7 @@ fn group_of(woods: Woods, patches: [Patch], leader: PatchId) -> Group {
   Group { leader, members }
 }
 
-// A route from each of a linked group's patches to its leader.
+// A route from each of a linked group's patches to its leader, through woodland wherever it can.
 pub fn routes(woods: Woods, patches: [Patch], group: Group) -> List<List<Cell>> {
   claim if is_whole_group(woods, patches, group) and group.is_linked() {
     result.size == group.members.size and every i, id in group.members {
@@ -116,7 +116,7 @@ pub fn routes(woods: Woods, patches: [Patch], group: Group) -> List<List<Cell>> 
     }
   }
 
-  range = Range(woods, patches[group.leader].heart)
+  range = Range.by_narrowest_gaps(woods, patches[group.leader].heart)
   prove if is_whole_group(woods, patches, group) and group.is_linked() {
     every id in group.members { can_travel(woods, patches[id].heart, range.home) }
   } by {

@@ -62,3 +62,30 @@ test "the groups agree with a plain model" (
   expect pairs.sorted() == model.linked_pairs(plan, wooded, animal.widest_gap)
   expect found.sum(group => group.pairs()) == pairs.size
 }
+
+test "routes cross a gap only where no narrower one would do, and never make a loop" (
+  seed: Seed,
+  attempts: Scatter,
+  animal: Animal,
+  year: Year,
+) {
+  set_time_limit(120s)
+  plan = model.scattered_plan(seed, attempts)
+  (woods, patches) = (animal.woods(plan, year), plan.landscape.patches)
+  var hops = Set<(Cell, Cell)>()
+  for group in groups(woods, patches) {
+    for route in routes(woods, patches, group) {
+      for i in 1..route.size { hops.add((route[i - 1], route[i])) }
+    }
+  }
+
+  // Each hop has to join two pieces that no narrower gap joins, and no other hop either.
+  for gap in 1..=animal.widest_gap {
+    var pieces = model.joined(model.wooded_cells(plan, animal, year), gap - 1)
+    for (from, to) in hops {
+      if grid.distance(from, to) - 1 != gap { continue }
+      expect pieces.find(from) != pieces.find(to)
+      _ = pieces.union(from, to)
+    }
+  }
+}

@@ -54,8 +54,8 @@ pub fn groups(plan: Plan, wooded: [Cell], widest_gap: Int) -> List<List<Int>> {
   firsts.map(first => ids.filter(id => id == first or pairs.has((first, id))))
 }
 
-// Every pair of patches that's linked, with the lower id first.
-pub fn linked_pairs(plan: Plan, wooded: [Cell], widest_gap: Int) -> List<(Int, Int)> {
+// Puts cells in one set if there's a way between them.
+pub fn joined(wooded: [Cell], widest_gap: Int) -> graph.UnionFind {
   var sets = graph.UnionFind.new()
   for i, a in wooded {
     for b in wooded[..i] {
@@ -63,6 +63,12 @@ pub fn linked_pairs(plan: Plan, wooded: [Cell], widest_gap: Int) -> List<(Int, I
     }
   }
 
+  sets
+}
+
+// Every pair of patches that's linked, with the lower id first.
+pub fn linked_pairs(plan: Plan, wooded: [Cell], widest_gap: Int) -> List<(Int, Int)> {
+  var sets = joined(wooded, widest_gap)
   var pairs = List<(Int, Int)>()
   for i, first in plan.landscape.patches {
     for j, second in plan.landscape.patches {

@@ -97,6 +97,36 @@ pub fn Range.new(take woods: Woods, home: Cell) -> Range {
   Range { woods, home, signposts }
 }
 
+// Finds the same cells as `new`, by routes that are better to draw. It walks through all the woodland
+// that it has reached before it crosses a gap, and then it takes the narrowest. So each piece of
+// woodland is entered just once.
+pub fn Range.by_narrowest_gaps(take woods: Woods, home: Cell) -> Range {
+  claim result.woods == old woods and result.home == home
+
+  var signposts = List.filled<Signpost?>(cell_count, none)
+  var queue = List<Cell>()
+  if woods.is_wooded[home] {
+    signposts[home] = Signpost { next: home, hops: 0 }
+    queue.push(home)
+  }
+
+  // For each width of gap, how many cells of the queue have nothing new that near.
+  var done = List.filled<Size>(woods.widest_gap + 1, 0)
+  while done.find_where(count => count < queue.size) is some(gap) {
+    cell = queue[done[gap]]
+    nearby = grid.cells_within(cell, gap + 1)
+    if nearby.first_where(near => woods.is_wooded[near] and signposts[near] is none) is some(near) {
+      post = signposts[cell] else panic("a cell gets its signpost as it joins the queue")
+      signposts[near] = Signpost { next: cell, hops: post.hops + 1 }
+      queue.push(near)
+    } else {
+      done[gap] += 1
+    }
+  }
+
+  Range { woods, home, signposts }
+}
+
 // The way home from a cell, if there is one.
 pub fn Range.route_from(self, start: Cell) -> List<Cell>? {
   claim match result {

@@ -40,7 +40,7 @@ test "a patch's name lies on its heart, in its group's color" {
 test "a route walks through woodland, and leaps the gap" {
   tab = open_with(plan_with(quick_pioneers, "I6"))
   leaps = tab.attribute(css(".group-0 .leap"), "d") else ""
-  expect leaps == hexes.through([at("I8"), at("I6")]) + hexes.through([at("I6"), at("H4")])
+  expect leaps == hexes.through([at("I8"), at("I6")]) + hexes.through([at("I6"), at("I4")])
   expect tab.count(css(".traveler")) == 1
 }
 
@@ -58,6 +58,16 @@ test "each group has its own route, and one through a whole corridor has no leap
   tab.click("Bushbuck")
   stroke(tab, "Q12")
   expect tab.count(css(".group-0 .traveler")) == 1 and tab.count(css(".group-1 .traveler")) == 1
+}
+
+test "a bird's route stays in unbroken woodland, and leaps only where it must" {
+  tab = test_tabs.open_tab("/")
+  tab.click("Turaco")
+  tab.type("Year", "8")
+
+  // There's woodland all the way from Mariam to Mikael and Yohannes, and from Giyorgis to Selassie.
+  expect tab.attribute(css(".group-0 .leap"), "d")
+    == hexes.through([at("N8"), at("K7")]) + hexes.through([at("E12"), at("H10")])
 }
 
 test "planted ground turns green only for an animal that can use it" {
