@@ -31,11 +31,13 @@ input { align-self: center; width: calc(100% - 100% / 31 + 16px); margin: 0 calc
   padding-inline: 4px;
   border-radius: 5px;
   border-inline-start: 3px solid var(--tint);
-  background: color-mix(in oklab, var(--tint) var(--strength), var(--card));
+  background: color-mix(in srgb, var(--tint) var(--strength), transparent);
   font-size: 12px;
   line-height: 28px;
   white-space: nowrap;
 }
+/* The year's marker shows through a band, but not through its words. */
+.words { padding-block: 3px; background: color-mix(in srgb, var(--tint) var(--strength), var(--card)) }
 .band.current { --strength: 42% }
 @container (width < 260px) {
   .area { display: none }
@@ -54,7 +56,6 @@ input { align-self: center; width: calc(100% - 100% / 31 + 16px); margin: 0 calc
   position: absolute;
   inset-block: -3px;
   background: linear-gradient(var(--primary-text) 0 0) center / 2px 100% no-repeat;
-  opacity: 0.8;
   pointer-events: none;
 }
 

@@ -74,8 +74,8 @@ view Chart(bands: [Band]) {
     on.pointerup={@is_dragging = false}
     on.pointercancel={@is_dragging = false}
   >
-    for i, band in bands key i { <BandBar band={band}/> }
     <div class="marker" style.left="{percent(outlook.year)}%" style.width="{percent(1)}%"></div>
+    for i, band in bands key i { <BandBar band={band}/> }
   </div>
 }
 
@@ -94,9 +94,11 @@ view BandBar(band: Band) {
   >
     if @size > 1 {
       <div role="img" aria-label={@story} data-tip={@story}>
-        <b>"{@size}"</b>
-        <span class="since">" linked from year {band.from}"</span>
-        <span class="area">" · {band.group.hectares(outlook.patches)} ha of old forest"</span>
+        <span class="words">
+          <b>"{@size}"</b>
+          <span class="since">" linked from year {band.from}"</span>
+          <span class="area">" · {band.group.hectares(outlook.patches)} ha of old forest"</span>
+        </span>
       </div>
     }
   </div>

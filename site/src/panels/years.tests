@@ -40,6 +40,12 @@ test "a band lies over its own years and rows, and a press on it goes to that ye
   expect tab.is_visible("Year 5")
 }
 
+test "the year's marker is drawn behind the words that it meets" {
+  tab = open_two_links()
+  words = tab.bounding_box(css(".marker ~ .band.current .words"))
+  expect words.overlaps(tab.bounding_box(css(".marker:first-child")))
+}
+
 test "playing runs from planting to the last year, and can be paused or overruled" {
   tab = open_empty()
   tab.click("Watch it grow")
