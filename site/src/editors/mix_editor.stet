@@ -1,5 +1,6 @@
 // A form for a mix's name, and the share of each species in it.
 import unicode
+import ../entries
 import ../rules/catalog { Mix, MixId, Share }
 import ../rules/species { Species }
 import ../state/planner
@@ -8,7 +9,7 @@ import ./catalog_dialog { CatalogDialog, Draft, FollowSaved }
 
 pub view MixEditor(id: MixId, on.close) {
   live saved = planner.current.catalog.mixes[id]
-  live saved_shares: List<Int?> = @saved.shares.map(share => some(Int(share)))
+  live saved_shares: List<Text> = @saved.shares.map(share => "{share}")
   var name = @saved.name
   var shares = @saved_shares
   live result = draft(id, @name, @shares)
@@ -25,7 +26,12 @@ pub view MixEditor(id: MixId, on.close) {
             "{species.label} (%) "
             <small class="muted">{wording.altitudes(profile.lowest, profile.highest)}</small>
           </span>
-          <input inputmode="numeric" aria-label="{species.label} (%)" value={edit @shares[i]}/>
+          <input
+            inputmode="numeric"
+            placeholder="0"
+            aria-label="{species.label} (%)"
+            value={edit @shares[i]}
+          />
         </label>
       }
     </div>
@@ -35,10 +41,10 @@ pub view MixEditor(id: MixId, on.close) {
   </CatalogDialog>
 }
 
-fn draft(id: MixId, typed_name: Str, typed_shares: [Int?]) -> Draft {
+fn draft(id: MixId, typed_name: Str, typed_shares: [Text]) -> Draft {
   name = unicode.trim(typed_name)
   if name.is_empty() { return :problem("Give the mix a name.") }
-  shares = typed_shares.filter_map(share => Share.of(try share))
+  shares = typed_shares.filter_map(typed => read_share(typed))
   if shares.size != species.species_count {
     return :problem("Each share needs a whole number from 0 to 100.")
   }
@@ -51,4 +57,8 @@ fn draft(id: MixId, typed_name: Str, typed_shares: [Int?]) -> Draft {
   catalog.mixes[id] = Mix { name, shares }
   if catalog.range(id) is none { return :problem("No altitude suits all of these species.") }
   :ready(catalog)
+}
+
+fn read_share(typed: Str) -> Share? {
+  if unicode.trim(typed).is_empty() { 0 } else { Share.of(try entries.whole_number(typed)) }
 }

@@ -22,6 +22,8 @@ test "a mix needs a name, shares that make a whole, and somewhere to grow" {
   tab.click("Edit Valley shade")
   for (field, typed, problem) in [
     ("Girar (%)", "-20", "Each share needs a whole number from 0 to 100."),
+    ("Girar (%)", "none", "Each share needs a whole number from 0 to 100."),
+    ("Girar (%)", "", "The shares add up to 80%, and have to make 100%."),
     ("Girar (%)", "0", "The shares add up to 80%, and have to make 100%."),
     ("Koso (%)", "20", "No altitude suits all of these species."),
     ("Name", " ", "Give the mix a name."),
@@ -32,4 +34,17 @@ test "a mix needs a name, shares that make a whole, and somewhere to grow" {
 
   tab.press("escape")
   expect tab.is_disabled("Undo") and tab.count(css("dialog")) == 0
+}
+
+test "a blank share means 0" {
+  tab = open_with(plan_with(quick_pioneers, "K6"))
+  tab.click("Edit Quick pioneers")
+  for (field, typed) in [("Girar (%)", ""), ("Koso (%)", " "), ("Bisana (%)", "100")] {
+    tab.type(field, typed)
+  }
+
+  tab.click("Save")
+  expect tab.is_visible("1,112 to order")
+  tab.click("Edit Quick pioneers")
+  expect tab.value("Girar (%)") == "0"
 }
