@@ -10,10 +10,10 @@
   align-items: start;
 }
 
-.planting { grid-area: planting; display: grid; gap: 14px }
+.planting { grid-area: planting; display: grid; grid-template-columns: minmax(0, 1fr); gap: 14px }
 .findings { grid-area: findings; display: grid; gap: 14px }
 
-/* These two look like one card, but on a phone they scroll apart. */
+/* These two look like one card, but on a phone they come apart. */
 .board, .growth { overflow: clip; border: 1px solid var(--border); background: var(--card) }
 .board { grid-area: board; border-bottom: 0; border-radius: 12px 12px 0 0 }
 .growth { grid-area: growth; margin-top: -14px; border-top: 0; border-radius: 0 0 12px 12px }
@@ -33,16 +33,34 @@
   .findings { grid-template-columns: repeat(auto-fit, minmax(19rem, 1fr)) }
 }
 
-@media (width < 860px) {
+/* The mixes, seasons and tools come straight after the map. */
+@media (width < 860px), (height <= 500px) {
   .page { padding-inline: 8px }
-  .workbench { display: flex; flex-direction: column; align-items: stretch }
-  .board, .growth { order: -1 }
+  .workbench { display: flex; flex-direction: column; align-items: stretch; gap: 8px }
+  .planting { display: contents }
+  .board, .growth { margin: 0; border: 1px solid var(--border); border-radius: 12px }
+  .board { order: -3 }
+  .brushes { order: -2 }
+  .growth { order: -1 }
+}
+
+/* On a phone that's held sideways, they're beside the map, and scroll by themselves. The map
+   is no wider than lets it and its two lines fit the window's height. */
+@media (height <= 500px) and (orientation: landscape) {
+  .workbench {
+    display: grid;
+    grid-template:
+      "brushes board" "growth growth" "seedlings seedlings" "findings findings"
+      / minmax(256px, 1fr) minmax(0, calc((100dvh - 82px) * 1.66));
+    align-items: start;
+  }
+  .brushes { grid-area: brushes; align-self: stretch; contain: size; overflow-y: auto }
+  .seedlings { grid-area: seedlings }
 }
 
 /* The map stays in view while the controls scroll under it. */
-@media (width < 600px) and (height > 600px) {
-  .board { position: sticky; top: 0; z-index: 2; box-shadow: 0 1px 0 var(--border) }
-  .growth { padding-top: 9px }
+@media (width < 600px) and ((height > 600px) or (aspect-ratio < 3 / 4)) {
+  .board { position: sticky; top: 0; z-index: 2 }
 
   /* This is the height of the map and its two lines, so a control that takes the focus stops below them. */
   :is(.planting, .growth, .findings, .tables) :global(*) { scroll-margin-top: calc(61vw + 104px) }

@@ -26,7 +26,10 @@ view Page() {
     <main>
       <UnreadablePlans/>
       <div class="workbench">
-        <div class="planting"><Palette/><Supplies/></div>
+        <div class="planting">
+          <div class="brushes"><Palette/></div>
+          <div class="seedlings"><Supplies/></div>
+        </div>
         <div class="board"><ForestMap/><Readout/><MessageLine/></div>
         <div class="growth"><Legend/><Years/></div>
         <div class="findings"><AnimalPicker/><KeyCells/></div>

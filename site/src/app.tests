@@ -1,4 +1,4 @@
-import test_tabs { css, open_tab }
+import test_tabs { BrowserTab, css, open_tab }
 import ./driving { open_with, stroke }
 import ./map/hexes
 import ./rules/catalog
@@ -22,6 +22,41 @@ test "the page fits a phone, a tablet and a laptop" {
     expect not tab.overflows_horizontally(css("html"))
     expect tab.bounding_box(css("#surface")).width > F64(width) / 2.0
   }
+}
+
+fn open_phone(width: Int, height: Int) -> BrowserTab {
+  tab = test_tabs.open_blank_tab()
+  tab.add_touch_screen()
+  tab.resize(width, height)
+  tab.visit("/")
+  tab
+}
+
+fn is_in_window(tab: BrowserTab, target: Str, height: Int) -> Bool {
+  box = tab.bounding_box(target)
+  -1.0 <= box.y and box.y + box.height <= F64(height) + 1.0
+}
+
+const choices = ["Valley shade", "Highland", "Season 0", "Season 4", "Move", "Erase", "Look"]
+
+test "a phone's first screen has the map, and every mix, season and tool" {
+  (width, height) = each((360, 660), (390, 800))
+  tab = open_phone(width, height)
+  expect is_in_window(tab, css("#surface"), height)
+  for choice in choices { expect is_in_window(tab, choice, height) }
+}
+
+test "on a short phone, or one that's held sideways, choosing leaves the map in sight" {
+  set_time_limit(120s)
+  (width, height) = each((375, 553), (667, 375), (932, 430))
+  tab = open_phone(width, height)
+  for choice in choices {
+    tab.click(choice)
+    expect is_in_window(tab, css("#surface"), height)
+    expect not tab.bounding_box(choice).overlaps(tab.bounding_box(css(".board")))
+  }
+
+  expect not tab.overflows_horizontally(css("html"))
 }
 
 test "in a narrow window, tabbing back to a button brings it out from under the map" {

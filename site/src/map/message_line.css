@@ -23,7 +23,7 @@ button { flex: none; width: 30px; min-width: 0; height: 30px; min-height: 0 }
 }
 @keyframes arrive { from { background: color-mix(in oklab, var(--tone) 50%, var(--card)) } }
 
-@media (width < 600px) {
+@media (width < 600px), (height <= 500px) {
   .message-line { font-size: 0.76rem; line-height: 1.15 }
   .message, .hint { min-height: 42px; padding-inline: 10px 4px }
 }

@@ -16,7 +16,6 @@
   gap: 2px 12px;
   margin: 0;
   padding: 7px 14px;
-  border-top: 1px solid var(--border);
   color: var(--muted-foreground);
   font-size: 0.78rem;
   list-style: none;
@@ -40,6 +39,9 @@ i { width: 13px; height: 13px; border-radius: 4px }
 .fragile-forest { outline: 1.5px dashed var(--fragile-forest); outline-offset: -3px }
 .crossing { width: 16px; height: 0; border-top: 3px dotted #3c74e0; border-radius: 0 }
 
+@media (width < 600px), (height <= 500px) {
+  .readout { padding-inline-start: 10px; font-size: 0.76rem; line-height: 1.15 }
+}
 @media (width < 600px) {
-  .readout { height: 56px; padding-inline-start: 10px; font-size: 0.76rem; line-height: 1.15 }
+  .readout { height: 56px }
 }

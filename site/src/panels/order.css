@@ -1,5 +1,5 @@
 .total { text-align: end }
 
-/* After "Season 2", a count of its lines would read as part of its name. */
+/* A count of its lines would read as part of a heading. */
 .order :global(.table-count) { display: none }
 .order :global(.table-group .table-icon) { opacity: 1; visibility: visible }

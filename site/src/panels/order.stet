@@ -35,12 +35,12 @@ fn rows_for(season: Str, order: [OrderLine]) -> List<Row> {
 pub view NurseryOrder() {
   live plan = planner.settled
   live by_season =
-    seasons.all_seasons.flat_map(season => rows_for("Season {season}", @plan.order(season)))
+    seasons.all_seasons.flat_map(season => rows_for("Season {season} order", @plan.order(season)))
 
   // With only one season, its own lines are the totals.
   live is_spread = @by_season.any(row => row.season != @by_season[0].season)
   live rows = if @is_spread {
-    @by_season + rows_for("Total", @plan.total_order())
+    @by_season + rows_for("Total order", @plan.total_order())
   } else {
     @by_season
   }

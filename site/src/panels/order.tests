@@ -13,7 +13,7 @@ test "the order lists each species that's planted, and downloads as it's shown" 
 
   // 600 / 0.75 is 800, 1,400 / 0.85 is 1,647.06, and 1,000 / 0.9 is 1,111.1.
   expect tab.texts(css(".order tbody td")) == [
-    "Season 0", "3,000", "", "3,560",
+    "Season 0 order", "3,000", "", "3,560",
     "Wanza Cordia africana", "600", "25%", "800",
     "Girar Vachellia abyssinica", "1,400", "15%", "1,648",
     "Bisana Croton macrostachyus", "1,000", "10%", "1,112",
@@ -46,13 +46,13 @@ test "each season has its own lines, and the totals are their sums" {
 
   // Rounded once for both cells, there would be 471 Girar and 445 Bisana.
   expect tab.texts(css(".order tbody td:first-child, .order tbody td:last-child")) == [
-    "Season 0", "1,259",
+    "Season 0 order", "1,259",
     "Wanza Cordia africana", "800", "Girar Vachellia abyssinica", "236",
     "Bisana Croton macrostachyus", "223",
-    "Season 3", "1,259",
+    "Season 3 order", "1,259",
     "Wanza Cordia africana", "800", "Girar Vachellia abyssinica", "236",
     "Bisana Croton macrostachyus", "223",
-    "Total", "2,518",
+    "Total order", "2,518",
     "Wanza Cordia africana", "1,600", "Girar Vachellia abyssinica", "472",
     "Bisana Croton macrostachyus", "446",
   ]

@@ -1,4 +1,4 @@
-.mixes { display: grid; grid-template-columns: repeat(auto-fit, minmax(10rem, 1fr)); gap: 6px }
+.mixes { display: grid; grid-template-columns: repeat(auto-fit, minmax(12rem, 1fr)); gap: 6px }
 .mix { position: relative; display: grid }
 .edit {
   position: absolute;
@@ -11,6 +11,7 @@
 }
 .choice { gap: 8px; padding: 6px 7px }
 .choice :is(.range, .readiness) { display: inline-block; font-size: 0.8rem }
+.choice strong { padding-inline-end: 18px }
 .range { margin-inline-end: 6px }
 .choice .readiness { color: var(--primary-text) }
 .choice .never { color: light-dark(#a8431a, #f0a080) }
@@ -36,8 +37,14 @@
 .tools [aria-pressed="true"] { border-color: var(--primary); box-shadow: 0 0 0 1px var(--primary) }
 .switches { display: flex; flex-wrap: wrap; gap: 6px 16px }
 
-@media (width < 480px) {
+/* On a phone, all the choices have to fit on one screen with the map. */
+@media (width < 600px), (height <= 500px) {
+  .panel.palette { gap: 6px; padding: 6px }
+  h2 { position: absolute; width: 1px; height: 1px; overflow: hidden; clip-path: inset(50%) }
+  .mixes { grid-template-columns: repeat(auto-fit, minmax(9.5rem, 1fr)); gap: 4px }
+  .choice { gap: 6px; padding: 3px 5px; line-height: 1.2 }
+  .choice :is(small, .range, .readiness) { display: block; font-size: 0.78rem }
   .swatch { width: 8px; height: 100%; border-radius: 4px }
   .swatch > :global(svg) { display: none }
-  .edit { inset: auto 2px 20px auto }
+  .season-picker { padding-inline-start: 6px }
 }

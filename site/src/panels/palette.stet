@@ -11,7 +11,7 @@ import ../wording
 import ./suggestion { SuggestButton }
 
 pub view Palette() {
-  <section class="panel" aria-labelledby="plant-title">
+  <section class="panel palette" aria-labelledby="plant-title">
     <h2 id="plant-title">"Paint a mix"</h2>
     <div class="mixes">
       for mix in catalog.all_mixes { <MixChoice id={mix}/> }

@@ -1,7 +1,7 @@
 .supplies { gap: 6px; padding-block: 10px }
 header small { font-size: 0.8rem }
 .supplies :global(table) { font-size: 0.84rem }
-.supplies :global(:is(th, td)) { height: auto; padding: 2px 3px; white-space: normal }
+.supplies :global(:is(th, td)) { height: auto; padding: 2px 3px; font-size: inherit; white-space: normal }
 .supplies :global(:is(th, td):first-child) { padding-inline: 0; text-align: start }
 .supplies :global(:is(th, td):last-child) { padding-inline-end: 0 }
 

@@ -6,3 +6,9 @@ p { margin: 0; color: var(--muted-foreground) }
 @media (width < 700px) {
   hgroup { flex-basis: 100% }
 }
+
+@media (width < 600px), (height <= 500px) {
+  header { justify-content: space-between; gap: 0; padding-block: 4px }
+  h1 { font-size: 1.3rem }
+  p { display: none }
+}
