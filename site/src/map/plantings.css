@@ -12,14 +12,6 @@
 .veil { fill: #8d8a86; opacity: 0.25 }
 .hatch { fill: #5d5852; opacity: 0.3 }
 
-.season-numbers {
-  fill: #fff;
-  stroke: #1c160c;
-  stroke-width: 4.5;
-  stroke-linejoin: round;
-  paint-order: stroke;
-  font-size: 17px;
-  font-weight: 700;
-  pointer-events: none;
-  text-anchor: middle;
-}
+.number-casing, .season-numbers { fill: none; stroke-linecap: round; stroke-linejoin: round }
+.number-casing { stroke: #1c160c; stroke-width: 6.5 }
+.season-numbers { stroke: #fff; stroke-width: 2.3 }

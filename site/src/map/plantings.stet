@@ -1,7 +1,8 @@
 // What has been planted and when, and where the chosen mix can't be.
 import ../rules/animals
 import ../rules/catalog { MixId }
-import ../rules/grid { all_cells }
+import ../rules/grid { Cell, all_cells }
+import ../rules/seasons { Season }
 import ../state/brush
 import ../state/outlook
 import ../state/planner
@@ -28,12 +29,26 @@ view MixPlantings(mix: MixId) {
   </g>
 }
 
+// The numbers are drawn as one path, since a text for each cell would make painting slow.
 pub view SeasonNumbers() {
-  <g class="season-numbers">
-    for (cell, planting) in planner.current.planting_list() key cell {
-      <text x={hexes.center(cell).x} y={hexes.center(cell).y + 6}>"{planting.season}"</text>
-    }
-  </g>
+  live path = planner.current.planting_list()
+    .map(((cell, planting)) => numeral(cell, planting.season))
+    .join("")
+
+  <path class="number-casing" d={@path}/>
+  <path class="season-numbers" d={@path}/>
+}
+
+fn numeral(cell: Cell, season: Season) -> Text {
+  "M{hexes.center(cell).x} {hexes.center(cell).y}{pen_strokes(season)}"
+}
+
+table pen_strokes(season: Season) -> Str {
+  0 => "m0-6c-5 0-5 12 0 12c5 0 5-12 0-12"
+  1 => "m-2.5-3.5l3.5-2.5v12"
+  2 => "m-3.5-3c0-4 7-4 7 0c0 3-4 5-7 9h7"
+  3 => "m-3.5-4.5c2-2.5 6.5-2 6.5 1.2c0 2-2 3-4 3c2.5 0 4.5 1 4.5 3.2c0 3.5-5 4-7.2 1.5"
+  4 => "m2 6v-12l-6 8.5h8"
 }
 
 pub view OutOfRange() {

@@ -18,17 +18,29 @@ pub view Palette() {
     </div>
     <SeasonPicker/>
     <div class="tools">
-      <ToolButton tool={:move} data-tip="Moves planted cells to the chosen season"><Icon name={icons.calendar_arrow_down}/>"Move"</ToolButton>
+      <ToolButton tool={:move} data-tip="Moves planted cells to the chosen season">
+        <Icon name={icons.calendar_arrow_down}/>"Move"
+      </ToolButton>
       <ToolButton tool={:clear}><Icon name={icons.eraser}/>"Erase"</ToolButton>
       <ToolButton tool={:look}><Icon name={icons.hand}/>"Look"</ToolButton>
     </div>
     <div class="switches">
       <label>
-        <input type="checkbox" role="switch" checked={brush.is_wide} on.change={brush.set_wide(checked)}/>
+        <input
+          type="checkbox"
+          role="switch"
+          checked={brush.is_wide}
+          on.change={brush.set_wide(checked)}
+        />
         "Wide brush"
       </label>
       <label>
-        <input type="checkbox" role="switch" checked={outlook.shows_seasons} on.change={outlook.show_seasons(checked)}/>
+        <input
+          type="checkbox"
+          role="switch"
+          checked={outlook.shows_seasons}
+          on.change={outlook.show_seasons(checked)}
+        />
         "Show seasons"
       </label>
     </div>

@@ -97,9 +97,9 @@ pub fn Range.new(take woods: Woods, home: Cell) -> Range {
   Range { woods, home, signposts }
 }
 
-// Finds the same cells as `new`, by routes that are better to draw. It walks through all the woodland
-// that it has reached before it crosses a gap, and then it takes the narrowest. So each piece of
-// woodland is entered just once.
+// Finds the same cells as `new`, by routes that are better to draw. It walks through all the
+// woodland that it has reached before it crosses a gap, and then it takes the narrowest. So each
+// piece of woodland is entered just once.
 pub fn Range.by_narrowest_gaps(take woods: Woods, home: Cell) -> Range {
   claim result.woods == old woods and result.home == home
 

@@ -243,7 +243,13 @@ pub fn Plan.move(edit self, cell: Cell, season: Season) {
 
   // Only a want of that season's seedlings stops it.
   spec most = max(old @supplies[season], old @seedlings(season))
-  claim fails == (old @plantings[cell] is some(planting) and seedlings_for(old @catalog, with_planting(old @plantings, cell, Planting { ..planting, season }), season) > most)
+  claim fails
+    == (old @plantings[cell] is some(planting)
+      and seedlings_for(
+        old @catalog,
+        with_planting(old @plantings, cell, Planting { ..planting, season }),
+        season,
+      ) > most)
 
   if @plantings[cell] is some(planting) { @plant(cell, planting.mix, season) }
 }
