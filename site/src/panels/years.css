@@ -16,14 +16,17 @@ input { align-self: center; width: calc(100% - 100% / 31 + 16px); margin: 0 calc
 .names { margin: 0; padding: 0; list-style: none; text-align: end }
 .names li { margin: 0; color: var(--muted-foreground); font-size: 11.5px; line-height: 16px }
 
-.chart { position: relative; cursor: ew-resize; touch-action: pan-y; user-select: none }
+.chart { position: relative; isolation: isolate; cursor: ew-resize; touch-action: pan-y; user-select: none }
 .band {
   --tint: light-dark(var(--group), color-mix(in oklab, var(--group), white 25%));
   --strength: 22%;
   position: absolute;
   container-type: inline-size;
 }
-.band:not(.linked) { background: linear-gradient(var(--border) 0 0) center / 100% 3px no-repeat }
+.band:not(.linked) {
+  z-index: -1;
+  background: linear-gradient(var(--border) 0 0) center / 100% 3px no-repeat;
+}
 .band > div {
   position: absolute;
   inset: 1px;
