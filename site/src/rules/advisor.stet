@@ -5,7 +5,9 @@ import ./grid { Cell, all_cells }
 import ./links { are_linked, has_new_link, joins_any }
 import ./movement { Woods }
 import ./nursery
-import ./plan { Plan, Planting, keeps_to_supplies, largest_supply }
+import ./plan {
+  Plan, Planting, fewer_cells_need_no_more, keeps_to_supplies, largest_supply, needed_in,
+}
 import ./seasons { Season }
 import ./species { Year, last_year }
 
@@ -86,6 +88,16 @@ pub fn next_link(plan: Plan, animal: Animal, season: Season) -> Advice {
 
   order = link.plan.seedlings(season)
   if order > most_seedlings { fail NoAdvice.too_few_seedlings(min(order, shortest_order)) }
+
+  prove every other: Season {
+    other == season
+      or needed_in(plan.catalog, link.plan.plantings, other)
+        <= needed_in(plan.catalog, plan.plantings, other)
+  } by {
+    if other != season {
+      fewer_cells_need_no_more(plan.catalog, plan.plantings, link.plan.plantings, other)
+    }
+  }
 
   year = opening_year(link.plan, animal, woods) else panic("the search ends at another group")
   Advice { plan: link.plan, cells: link.cells, year, aim }

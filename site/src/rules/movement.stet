@@ -113,13 +113,21 @@ pub fn Range.by_narrowest_gaps(take woods: Woods, home: Cell) -> Range {
   // For each width of gap, how many cells of the queue have nothing new that near.
   var done = List.filled<Size>(woods.widest_gap + 1, 0)
   while done.find_where(count => count < queue.size) is some(gap) {
+    invariant done.size == woods.widest_gap + 1 and done[woods.widest_gap] <= queue.size
+    invariant leads_home(woods, home, signposts)
+    invariant if woods.is_wooded[home] { signposts[home] is not none }
+    invariant every cell: Cell { (signposts[cell] is not none) == queue.has(cell) }
+    invariant every i in 0..done[woods.widest_gap] { is_explored(woods, signposts, queue[i]) }
+
     cell = queue[done[gap]]
     nearby = grid.cells_within(cell, gap + 1)
     if nearby.first_where(near => woods.is_wooded[near] and signposts[near] is none) is some(near) {
+      proof grid.distance_is_the_same_both_ways(cell, near)
       post = signposts[cell] else panic("a cell gets its signpost as it joins the queue")
       signposts[near] = Signpost { next: cell, hops: post.hops + 1 }
       queue.push(near)
     } else {
+      prove if gap == woods.widest_gap { is_explored(woods, signposts, cell) }
       done[gap] += 1
     }
   }

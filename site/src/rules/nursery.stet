@@ -18,6 +18,11 @@ pub fn seedlings_for(trees: Size, loss: Loss) -> Int {
   (trees * 100).ceil_div(100 - loss)
 }
 
+// The order for a species whose shares add up to this many percent of a cell.
+pub spec fn needed_for(shares: Int, loss: Loss) -> Int {
+  (shares * trees_per_cell).ceil_div(100 - loss)
+}
+
 pub data OrderLine { species: Species, trees: Size, loss: Loss, seedlings: Int }
 
 // `planted` has the mix of each of a season's cells. A species is rounded up once, for them all.
@@ -25,6 +30,8 @@ pub fn order_line(catalog: Catalog, planted: [MixId], species: Species) -> Order
   claim result.species == species and result.loss == catalog.profile(species).loss
   claim result.trees * 100 == planted.sum(mix => catalog.mixes[mix].share(species)) * trees_per_cell
   claim result.seedlings == seedlings_for(result.trees, result.loss)
+  claim result.seedlings
+    == needed_for(planted.sum(mix => catalog.mixes[mix].share(species)), result.loss)
 
   trees = planted.sum(mix => catalog.mixes[mix].share(species)) * (trees_per_cell / 100)
   loss = catalog.profile(species).loss
@@ -39,6 +46,9 @@ pub fn order(catalog: Catalog, planted: [MixId]) -> List<OrderLine> {
 pub fn total_seedlings(catalog: Catalog, planted: [MixId]) -> Int {
   // Every cell gets at least a seedling for each of its trees, and at worst a hundred.
   claim planted.size * trees_per_cell <= result <= planted.size * trees_per_cell * 100
+  claim result == Species.all.sum(species => {
+    needed_for(planted.sum(mix => catalog.mixes[mix].share(species)), catalog.profile(species).loss)
+  })
 
   proof cells_are_shared_out(catalog, planted)
   order(catalog, planted).sum(line => line.seedlings)

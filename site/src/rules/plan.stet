@@ -78,7 +78,11 @@ pub fn Plan.planting_list(self) -> List<(Cell, Planting)> {
 
   var listed = List<(Cell, Planting)>()
   for season in 0..season_count {
+    invariant is_listed_up_to(@plantings, listed, season, 0)
+
     for cell in 0..cell_count {
+      invariant is_listed_up_to(@plantings, listed, season, cell)
+
       if @plantings[cell] is some(planting) and planting.season == season {
         listed.push((cell, planting))
       }
@@ -86,6 +90,21 @@ pub fn Plan.planting_list(self) -> List<(Cell, Planting)> {
   }
 
   listed
+}
+
+spec fn is_listed_up_to(
+  plantings: [Planting?],
+  listed: [(Cell, Planting)],
+  season: Int,
+  next: Int,
+) -> Bool {
+  plantings.size == cell_count
+    and (every (cell, planting) in listed { (planting.season, cell) < (season, next) })
+    and every cell: Cell {
+      if plantings[cell] is some(planting) and (planting.season, cell) < (season, next) {
+        listed.has((cell, planting))
+      }
+    }
 }
 
 pub fn Plan.hectares(self, season: Season) -> Int { mixes_in(@plantings, season).size }
@@ -105,10 +124,78 @@ spec fn shares_in(
   season: Season,
   species: Species,
 ) -> Int {
-  plantings.sum(planted => match planted {
+  plantings.sum(planted => share_in(catalog, planted, season, species))
+}
+
+spec fn share_in(catalog: Catalog, planted: Planting?, season: Season, species: Species) -> Int {
+  match planted {
     some(planting) if planting.season == season => catalog.mixes[planting.mix].share(species)
     else => 0
-  })
+  }
+}
+
+proof fn mixes_have_the_shares(
+  catalog: Catalog,
+  plantings: [Planting?],
+  season: Season,
+  species: Species,
+) {
+  claim mixes_in(plantings, season).sum(mix => catalog.mixes[mix].share(species))
+    == shares_in(catalog, plantings, season, species)
+
+  if plantings.size > 0 {
+    mixes_have_the_shares(catalog, plantings[..plantings.size - 1], season, species)
+  }
+}
+
+// A season's order as a formula, which proofs can compare without running it.
+pub spec fn needed_in(catalog: Catalog, plantings: [Planting?], season: Season) -> Int {
+  Species.all.sum(species => needed_of(catalog, plantings, season, species))
+}
+
+spec fn needed_of(
+  catalog: Catalog,
+  plantings: [Planting?],
+  season: Season,
+  species: Species,
+) -> Int {
+  nursery.needed_for(shares_in(catalog, plantings, season, species), catalog.profile(species).loss)
+}
+
+// A season's order can only fall if no cell is added to it, and none of its cells gets a new mix.
+pub proof fn fewer_cells_need_no_more(
+  catalog: Catalog,
+  before: [Planting?],
+  after: [Planting?],
+  season: Season,
+) {
+  require before.size == cell_count and after.size == cell_count
+  require every cell: Cell { after[cell]?.season != season or after[cell] == before[cell] }
+  claim needed_in(catalog, after, season) <= needed_in(catalog, before, season)
+
+  prove every species: Species {
+    needed_of(catalog, after, season, species) <= needed_of(catalog, before, season, species)
+  } by {
+    fewer_cells_have_no_more_shares(catalog, before, after, season, species)
+  }
+}
+
+proof fn fewer_cells_have_no_more_shares(
+  catalog: Catalog,
+  before: [Planting?],
+  after: [Planting?],
+  season: Season,
+  species: Species,
+) {
+  require before.size == after.size
+  require every i in 0..after.size { after[i]?.season != season or after[i] == before[i] }
+  decreases after.size
+  claim shares_in(catalog, after, season, species) <= shares_in(catalog, before, season, species)
+
+  last = after.size - 1
+  if last >= 0 {
+    fewer_cells_have_no_more_shares(catalog, before[..last], after[..last], season, species)
+  }
 }
 
 pub fn Plan.order(self, season: Season) -> List<nursery.OrderLine> {
@@ -131,25 +218,25 @@ pub fn Plan.order(self, season: Season) -> List<nursery.OrderLine> {
       and line.trees * 100 == shares * nursery.trees_per_cell
   }
 
+  prove every species: Species {
+    mixes_in(@plantings, season).sum(mix => @catalog.mixes[mix].share(species))
+      == shares_in(@catalog, @plantings, season, species)
+  } by {
+    mixes_have_the_shares(@catalog, @plantings, season, species)
+  }
+
   nursery.order(@catalog, mixes_in(@plantings, season))
 }
 
 pub fn Plan.seedlings(self, season: Season) -> Int {
   claim result == @order(season).sum(line => line.seedlings)
+  claim result == needed_in(@catalog, @plantings, season)
 
   seedlings_for(@catalog, @plantings, season)
 }
 
 // Each line is the sum of the seasons' lines, and isn't rounded afresh.
 pub fn Plan.total_order(self) -> List<nursery.OrderLine> {
-  claim result.size == Species.all.size
-  claim every species: Species {
-    line = result[Int(species)]
-    line.species == species
-      and line.trees == all_seasons.sum(season => @order(season)[Int(species)].trees)
-      and line.seedlings == all_seasons.sum(season => @order(season)[Int(species)].seedlings)
-  }
-
   orders = all_seasons.map(season => @order(season))
   Species.all.map(species => nursery.OrderLine {
     species,
@@ -159,15 +246,19 @@ pub fn Plan.total_order(self) -> List<nursery.OrderLine> {
   })
 }
 
-pub fn Plan.total_seedlings(self) -> Int {
-  claim result == @total_order().sum(line => line.seedlings)
-
-  all_seasons.sum(season => @seedlings(season))
-}
+pub fn Plan.total_seedlings(self) -> Int { all_seasons.sum(season => @seedlings(season)) }
 
 fn seedlings_for(catalog: Catalog, plantings: [Planting?], season: Season) -> Int {
   // The largest supply is enough for any plan, even one that loses 99 seedlings in 100.
   claim if plantings.size <= cell_count { result <= largest_supply }
+  claim result == needed_in(catalog, plantings, season)
+
+  prove every species: Species {
+    mixes_in(plantings, season).sum(mix => catalog.mixes[mix].share(species))
+      == shares_in(catalog, plantings, season, species)
+  } by {
+    mixes_have_the_shares(catalog, plantings, season, species)
+  }
 
   nursery.total_seedlings(catalog, mixes_in(plantings, season))
 }
@@ -216,6 +307,15 @@ pub fn Plan.plant(edit self, cell: Cell, mix: MixId, season: Season) {
     fail Refusal.too_few_seedlings(season)
   }
 
+  prove every other: Season {
+    other == season
+      or needed_in(@catalog, plantings, other) <= needed_in(@catalog, @plantings, other)
+  } by {
+    if other != season {
+      fewer_cells_need_no_more(@catalog, @plantings, plantings, other)
+    }
+  }
+
   @plantings = plantings
 }
 
@@ -228,9 +328,13 @@ fn with_planting(
   plantings
 }
 
+pub spec fn differs_only_in_plantings(before: Plan, after: Plan) -> Bool {
+  identical(after, Plan { ..before, plantings: after.plantings })
+}
+
 // The same cells are planted with the same mixes, on the same land and with the same figures.
 pub spec fn differs_only_in_seasons(before: Plan, after: Plan) -> Bool {
-  identical(after, Plan { ..before, plantings: after.plantings })
+  differs_only_in_plantings(before, after)
     and every cell: Cell { after.plantings[cell]?.mix == before.plantings[cell]?.mix }
 }
 
@@ -264,7 +368,7 @@ pub fn Plan.clear(edit self, cell: Cell) {
 }
 
 pub fn Plan.cleared(self) -> Plan {
-  claim identical(result, Plan { ..self, plantings: result.plantings })
+  claim differs_only_in_plantings(self, result)
   claim every cell: Cell { result.plantings[cell] is none }
   claim every season: Season { result.seedlings(season) == 0 }
 

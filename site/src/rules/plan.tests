@@ -1,3 +1,5 @@
+import ./landscape { Seed }
+import ./model { Scatter }
 import ./samples {
   at, church_forest, empty_plan, highland, plan_with, quick_pioneers, two_seasons, valley_shade,
 }
@@ -65,4 +67,17 @@ test "nothing carries over, and one season that's over doesn't stop another" {
   expect plan.plant(at("J12"), quick_pioneers, 1) fails :too_few_seedlings(1)
   plan.plant(at("J12"), quick_pioneers, 2)
   expect all_seasons.map(season => plan.seedlings(season)) == [0, 0, 1151, 1259, 0]
+}
+
+test "the totals are the sums of the seasons' lines" (seed: Seed, attempts: Scatter) {
+  plan = model.scattered_plan(seed, attempts)
+  lines = all_seasons.flat_map(season => plan.order(season))
+  expect plan.total_order().map(total => total.species) == Species.all
+  for total in plan.total_order() {
+    own = lines.filter(line => line.species == total.species)
+    expect total.trees == own.sum(line => line.trees)
+    expect total.seedlings == own.sum(line => line.seedlings)
+  }
+
+  expect plan.total_seedlings() == lines.sum(line => line.seedlings)
 }

@@ -109,7 +109,11 @@ pub proof fn is_restored_as_it_was(original: Plan) {
   require original.landscape == Frozen.of(generator.generate(original.landscape.seed))
   claim of(original).restore() == original
 
-  replants(original, of(original), generator.generate(original.landscape.seed))
+  kept = of(original)
+  prove kept.seed == original.landscape.seed
+  replants(original, kept, generator.generate(kept.seed))
+  prove kept.plant_on(generator.generate(kept.seed)) == original
+  prove kept.restore() == original
 }
 
 proof fn replants(original: Plan, kept: Saved, landscape: Landscape) {

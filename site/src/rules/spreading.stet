@@ -3,7 +3,7 @@ import ./animals { Animal }
 import ./catalog { MixId }
 import ./grid { Cell }
 import ./links { has_new_link }
-import ./plan { Plan, differs_only_in_seasons }
+import ./plan { Plan, differs_only_in_plantings, differs_only_in_seasons, keeps_to_supplies }
 import ./seasons { Season, season_count }
 import ./species { last_year }
 
@@ -19,7 +19,18 @@ pub fn spread(plan: Plan, animal: Animal) -> Plan {
   claim if fails NoRoom { cells } { cells > 0 }
 
   var scheduled = plan.cleared(), left_over = 0
-  for cell in slowest_first(plan, animal) {
+  queue = slowest_first(plan, animal)
+  for done, cell in queue {
+    invariant left_over >= 0 and differs_only_in_plantings(plan, scheduled)
+    invariant every season: Season { scheduled.seedlings(season) <= plan.supplies[season] }
+    invariant every other: Cell {
+      scheduled.plantings[other] is none
+        or scheduled.plantings[other]?.mix == plan.plantings[other]?.mix
+    }
+
+    invariant left_over > 0
+      or every other in queue[..done] { scheduled.plantings[other] is not none }
+
     planting = plan.plantings[cell] else panic("only planted cells are listed")
     if not plant_earliest(edit scheduled, cell, planting.mix) { left_over += 1 }
   }
@@ -44,7 +55,16 @@ fn years_needed(plan: Plan, animal: Animal, cell: Cell) -> Int? {
 
 // Returns false if no season has the seedlings.
 fn plant_earliest(edit plan: Plan, cell: Cell, mix: MixId) -> Bool {
+  claim differs_only_in_plantings(old plan, plan)
+  claim keeps_to_supplies(old plan, plan)
+  claim if result { plan.plantings[cell]?.mix == mix } else { identical(plan, old plan) }
+  claim every other: Cell {
+    other == cell or plan.plantings[other] == old plan.plantings[other]
+  }
+
   for season in 0..season_count {
+    invariant identical(plan, old plan)
+
     plan.plant(cell, mix, season) catch _ { continue }
     return true
   }
@@ -52,21 +72,21 @@ fn plant_earliest(edit plan: Plan, cell: Cell, mix: MixId) -> Bool {
   false
 }
 
-// The animals for which some two patches were linked in the last year, and no longer are.
 pub fn animals_set_back(before: Plan, after: Plan) -> List<Animal> {
-  claim every animal: Animal {
-    result.has(animal) == has_new_link(
-      animal.woods(after, last_year),
-      animal.woods(before, last_year),
-      before.landscape.patches,
-    )
-  }
+  Animal.all.filter(animal => has_lost_a_link(before, after, animal))
+}
+
+// Whether some two patches were linked in the last year, and no longer are.
+fn has_lost_a_link(before: Plan, after: Plan, animal: Animal) -> Bool {
+  claim result == has_new_link(
+    animal.woods(after, last_year),
+    animal.woods(before, last_year),
+    before.landscape.patches,
+  )
 
   patches = before.landscape.patches
-  Animal.all.filter(animal => {
-    links.joins_any(
-      links.groups(animal.woods(before, last_year), patches),
-      links.groups(animal.woods(after, last_year), patches),
-    )
-  })
+  links.joins_any(
+    links.groups(animal.woods(before, last_year), patches),
+    links.groups(animal.woods(after, last_year), patches),
+  )
 }
