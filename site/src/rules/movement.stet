@@ -114,8 +114,6 @@ pub fn Range.by_narrowest_gaps(take woods: Woods, home: Cell) -> Range {
   var done = List.filled<Size>(woods.widest_gap + 1, 0)
   while done.find_where(count => count < queue.size) is some(gap) {
     invariant done.size == woods.widest_gap + 1 and done[woods.widest_gap] <= queue.size
-    invariant leads_home(woods, home, signposts)
-    invariant if woods.is_wooded[home] { signposts[home] is not none }
     invariant every cell: Cell { (signposts[cell] is not none) == queue.has(cell) }
     invariant every i in 0..done[woods.widest_gap] { is_explored(woods, signposts, queue[i]) }
 

@@ -81,6 +81,7 @@ pub fn Plan.planting_list(self) -> List<(Cell, Planting)> {
     invariant is_listed_up_to(@plantings, listed, season, 0)
 
     for cell in 0..cell_count {
+      // The list has just the cells that come before this one.
       invariant is_listed_up_to(@plantings, listed, season, cell)
 
       if @plantings[cell] is some(planting) and planting.season == season {

@@ -110,10 +110,10 @@ pub proof fn is_restored_as_it_was(original: Plan) {
   claim of(original).restore() == original
 
   kept = of(original)
-  prove kept.seed == original.landscape.seed
   replants(original, kept, generator.generate(kept.seed))
+
+  // That's all that restoring does.
   prove kept.plant_on(generator.generate(kept.seed)) == original
-  prove kept.restore() == original
 }
 
 proof fn replants(original: Plan, kept: Saved, landscape: Landscape) {

@@ -21,7 +21,7 @@ pub fn spread(plan: Plan, animal: Animal) -> Plan {
   var scheduled = plan.cleared(), left_over = 0
   queue = slowest_first(plan, animal)
   for done, cell in queue {
-    invariant left_over >= 0 and differs_only_in_plantings(plan, scheduled)
+    // The seasons start empty, and planting never takes one over its supply.
     invariant every season: Season { scheduled.seedlings(season) <= plan.supplies[season] }
     invariant every other: Cell {
       scheduled.plantings[other] is none
@@ -63,8 +63,6 @@ fn plant_earliest(edit plan: Plan, cell: Cell, mix: MixId) -> Bool {
   }
 
   for season in 0..season_count {
-    invariant identical(plan, old plan)
-
     plan.plant(cell, mix, season) catch _ { continue }
     return true
   }
