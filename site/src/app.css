@@ -50,17 +50,21 @@
   .workbench {
     display: grid;
     grid-template:
-      "brushes board" "growth growth" "seedlings seedlings" "findings findings"
-      / minmax(256px, 1fr) minmax(0, calc((100dvh - 82px) * 1.66));
+      "planting board" "growth growth" "findings findings"
+      / minmax(272px, 1fr) minmax(0, calc((100dvh - 82px) * 1.66));
     align-items: start;
   }
-  .brushes { grid-area: brushes; align-self: stretch; contain: size; overflow-y: auto }
-  .seedlings { grid-area: seedlings }
+  .planting { display: grid; gap: 8px; align-self: stretch; contain: size; overflow-y: auto }
+}
+
+/* The map scrolls away, but leaves its message at the top of the window. */
+@media (width < 860px) and (height > 500px) {
+  .board:where(:has(:global(.message))) { position: sticky; top: calc(-60vw - 28px); z-index: 2 }
 }
 
 /* The map stays in view while the controls scroll under it. */
 @media (width < 600px) and ((height > 600px) or (aspect-ratio < 3 / 4)) {
-  .board { position: sticky; top: 0; z-index: 2 }
+  .workbench .board { position: sticky; top: 0; z-index: 2 }
 
   /* This is the height of the map and its two lines, so a control that takes the focus stops below them. */
   :is(.planting, .growth, .findings, .tables) :global(*) { scroll-margin-top: calc(61vw + 104px) }

@@ -21,6 +21,16 @@ test "five suggestions leave one message, which is in sight and covers no weak c
   expect has_message(tab, "By the last year, this animal can reach every patch.")
 }
 
+test "a message is in sight from the foot of the supplies, in any window" {
+  set_time_limit(120s)
+  (width, height) = each((1366, 650), (700, 650), (375, 553), (667, 375))
+  tab = open_tab("/")
+  tab.resize(width, height)
+  tab.click("Spread over the seasons")
+  message = tab.bounding_box(css(".message p"))
+  expect 0.0 <= message.y and message.y + message.height <= F64(height)
+}
+
 test "a message has its full time whatever came before, and can be dismissed" {
   tab = open_empty()
   stroke(tab, "M4")
