@@ -11,19 +11,22 @@ experimental and have been tried mostly in Chromium.
 
 ## Using it
 
-1. **Choose a mix, and drag it across open land.** Or press *Suggest a link*, which plants the
-   fewest cells that join two groups of patches.
+1. **Choose a mix and a rainy season, and drag across open land.** Or press *Suggest a link*, which
+   plants the fewest cells that join two groups of patches.
 2. **Choose an animal and a year,** or press play. Linked patches share a color, and the chart shows
    the year in which each one joins.
 3. **Look for red outlines.** Each is a planted cell that a link depends on. Choose one in the list
    to see what losing it would cut off, and plant a second way across. A dashed outline is old forest
    that a link depends on.
-4. **Read or download the nursery order.** The pencils edit the mixes, and each species' altitude
-   range, growth and losses.
+4. **Share the work among the five seasons.** Enter each one's supply, and then *Move* cells by hand,
+   or press *Spread over the seasons*. *Show seasons* numbers the cells. A pale, dotted one is still to
+   be planted in the year that's shown.
+5. **Read or download the nursery order,** and download the crews' planting list. The pencils edit the
+   mixes, and each species' altitude range, growth and losses.
 
 The plan is kept in the browser, and can be saved to a file. Changes can be undone until the page is
 reloaded or another tab changes the plan. Help lists the keys. The view follows the keyboard's cursor,
-at the same zoom.
+at the same zoom. On a phone, the mixes, seasons and tools are straight under the map, or beside it.
 
 Tabs share one plan. A tab that has missed another's save shows that plan in place of its own next
 change, and says so. An open form follows other tabs in the fields that haven't been edited. On a
@@ -102,7 +105,16 @@ Where both are silent, these were decided:
   in the two groups come later.
 - **An animal has lost a link** if two patches that were linked in year 30 no longer are, even if it
   has gained others. In counting the cells that fit nowhere, spreading passes over each and goes on.
-- **The chosen season** isn't part of the plan, so it's 0 again after a reload.
+- **The chosen season** isn't part of the plan, so it's 0 again after a reload. Choosing *Move*, or
+  spreading, turns on *Show seasons*.
+- **The nursery order** leaves out a season that orders nothing. Its file has a *Total* row for each
+  season, and then each species' total and the whole. The page shows species' totals once two seasons
+  are planted.
+- **There's one message at a time,** on a line under the map, for 10 seconds, or 20 if it tells of
+  replaced cells or a lost link. The next one takes its place. A change that was lost to another tab is
+  told in a toast, so that it shows over an open form.
+- **A route** stays in woodland wherever it can, and otherwise crosses the narrowest gaps that will do,
+  even if that's the longer way.
 - **Undoing *Bring back the former plan*** swaps the two plans back. Undoing any other step leaves the
   former plan alone, and redoing a step that replaced the plan keeps the replaced one again.
 - **If the browser has no room** for a replaced or an unreadable plan, that plan isn't saved over. The
@@ -117,21 +129,25 @@ return. They stop where a view or a handler calls those functions.
 
 - No plan has anything planted on reserved land or old forest, or outside a species' range. That
   includes a plan that's been edited, suggested or loaded.
-- A cell that's open, suitable and affordable is never refused, and a refusal changes nothing. The
-  range that's given for a mix is the one that's enforced.
-- Planting or erasing changes just that cell. Editing a species or a mix clears just the cells that
-  it no longer suits, and leaves the landscape and the supply.
-- A species' order is the smallest whole number of seedlings that leaves enough trees after its
-  losses, and it covers that species' share of every planted cell.
-- The total is the sum of the order's lines. Planting never takes that sum over the supply, or adds
-  to one that's over it.
+- A cell that's open, suitable and affordable in its season is never refused, and a refusal changes
+  nothing. The range that's given for a mix is the one that's enforced.
+- Planting, moving or erasing changes just that cell. Editing a species or a mix clears just the cells
+  that it no longer suits, and leaves the landscape, the supplies and the other cells' seasons.
+- A species' order for a season is the smallest whole number of seedlings that, after its losses,
+  covers its share of every cell of that season. The season's order is the sum of those lines.
+- Planting, moving and suggesting never take any season's order over its supply, or add to one that's
+  over it. After spreading, every season's order is within its supply.
+- Moving and spreading change only seasons. A move is refused just when the season that it's to can't
+  afford it.
+- The planting list has each planted cell once, with its mix and season, by season, row and column.
 
 **Growth**
 
 - A tree's height and a mix's average follow the rules above, with their slowing and rounding.
   Neither falls as the years pass, and neither is greater higher up.
 - A cell is wooded for an animal just when it's old forest, or its planting has reached the animal's
-  height. That's from the first year that's given for its mix, and never in year 0.
+  height in the years since its season. That's from the first year that's given for it, and never in or
+  before the year of its season.
 
 **Links**
 
@@ -150,16 +166,17 @@ return. They stop where a view or a handler calls those functions.
 
 **Suggestions and saving**
 
-- A suggestion changes only the cells that it names. The animal can use each of them by year 30, and
-  couldn't have before. The year that it gives is the first in which two patches are linked that
-  never would have been. That it makes such a link at all is checked on every call, and it panics
-  otherwise.
-- A suggestion never takes the order over the supply, or adds to one that's over it. That's checked
-  on every call. Of the two links that the search finds, the shortest is taken whenever it fits. It
-  gives up for seedlings only if neither fits, and then names the smaller of their orders.
+- A suggestion changes only the cells that it names, and gives them all the season that was asked for.
+  The animal can use each of them by year 30, and couldn't have before. The year that it gives is the
+  first in which two patches are linked that never would have been. That it makes such a link at all
+  is checked on every call, and it panics otherwise.
+- That a suggestion fits its own season's supply is checked on every call. Of the two links that the
+  search finds, the shortest is taken whenever it fits. It gives up for seedlings only if neither fits,
+  and then names the smaller of their orders.
 - The answer that the animal can already reach every patch is given only when that's so.
-- A plan on a generated landscape is written as JSON, read and restored just as it was. A file in
-  the right form is refused just when one of its plantings breaks a rule about land or altitude.
+- A plan on a generated landscape is written as JSON, read and restored just as it was, with its
+  seasons and supplies. A file in the right form is refused just when one of its plantings breaks a
+  rule about land or altitude.
 - The function that discards an unreadable plan is called only after a yes. That nothing else loses
   one is only tested.
 
@@ -169,14 +186,19 @@ return. They stop where a view or a handler calls those functions.
   on random plans, to see that it has the fewest cells and is found whenever there's a way. The
   cheapest link, its mixes and its ties are compared with another, and a suggestion is seen to be made
   when the seedlings left are just that link's price.
+- That spreading ever succeeds, which season it gives each cell, and how many it says don't fit. These
+  are compared with a slow model. Whether one animal has lost a link is proved, but listing them isn't.
+- That the totals are the sums of the seasons' lines, each season's hectares, and that older plans
+  open in season 0.
+- That a route crosses a gap only where no narrower one would do, which is compared with a slow model.
 - For each weak cell, planted or old, the number of pairs. For a planted one, the patches that it would
   cut off, how cells are gathered into entries, and how ties are ranked. These are compared with a
   slow model.
 - The order of the chart's rows, and which rows a band lies over.
 - That a landscape can always be generated, that its remnants don't touch, and that it has no other
   forest. That a seed gives the same landscape in a later version is pinned for five seeds.
-- Undo, the browser's storage, the former plan, unreadable plans, several tabs, the forms, the CSV,
-  what a suggestion's message says, and which reason is given for a refusal.
+- Undo, the browser's storage, the former plan, unreadable plans, several tabs, the forms, the CSV
+  files, what the messages say, and which reason is given for a refusal.
 - All that the page draws, and how it answers the pointer, fingers and keys.
 
 ## The code
@@ -184,11 +206,12 @@ return. They stop where a view or a handler calls those functions.
 | In site/src | What it has |
 |-|-|
 | rules/ | Plain types and functions, with their claims. Start at plan.stet and movement.stet |
-| state/ | The open, former and unreadable plans, the history, the brush, and the chosen animal and year |
+| state/ | The open, former and unreadable plans, the history, the brush and its season, the chosen animal and year, and the latest message |
 | map/ | The map's geometry and its layers |
 | panels/, editors/ | Everything around the map, and the two forms |
 
 The page uses Stet's look, data_table, zoomable, undo, uploads, icons, dialog, menus, toasts, tooltips
 and shortcuts. It leaves out range_slider, because an altitude range is typed from a reference and
 has to be exact, and panes and tabs, because the map, the chart and the findings are meant to be seen
-together. The chart is drawn by hand, as this toolchain has no part for charts.
+together. It leaves toasts for all but one message, because they float over the page and one can't
+replace another. The chart is drawn by hand, as this toolchain has no part for charts.

@@ -106,5 +106,8 @@ test "a map that's planted all over can still be worked on" {
   tab.click("Erase")
   stroke(tab, "Q14 Q15 Q16 Q17 Q18 Q19")
   tab.click("Undo")
+  for season in 0..5 { driving.set_supply(tab, season, 125_000) }
+  tab.click("Spread over the seasons")
+  expect driving.orders(tab).all(order => order != "0")
   expect tab.is_visible("{plan.planted_cells().size} ha planted")
 }
