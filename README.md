@@ -213,5 +213,5 @@ return. They stop where a view or a handler calls those functions.
 The page uses Stet's look, data_table, zoomable, undo, uploads, icons, dialog, menus, toasts, tooltips
 and shortcuts. It leaves out range_slider, because an altitude range is typed from a reference and
 has to be exact, and panes and tabs, because the map, the chart and the findings are meant to be seen
-together. It leaves toasts for all but one message, because they float over the page and one can't
-replace another. The chart is drawn by hand, as this toolchain has no part for charts.
+together. Only one message is a toast, because toasts float over the page and one can't replace
+another. The chart is drawn by hand, as this toolchain has no part for charts.
