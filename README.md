@@ -9,6 +9,12 @@ experimental and have been tried mostly in Chromium.
     stet prove          # proves the claims
     stet release        # writes the site to site/dist
 
+## A question for the owner
+
+**Should marking a planted cell clear it, or be refused?** The ticket for marks doesn't say, and a
+cell can't be both, since nothing is ever planted on the villagers' land. For now the village's
+decision wins: the mark is made, the planting is cleared, the page says so, and one Undo brings it back.
+
 ## Using it
 
 1. **Choose a mix and a rainy season, and drag across open land.** Or press *Suggest a link*, which
@@ -79,6 +85,16 @@ From the owner:
   exactly as it was, until it's discarded. If there are several, each is. Discarding one asks first.
 - **A plan needn't outlast a crash of the browser,** which can lose the last minute of saves.
 - **Farms and villages aren't barriers.** All open ground is alike to an animal.
+- **Farm and Grazing mark open land** as that kind, in place of any earlier mark, for all seasons and
+  years. A marked cell is farm or grazing land like any other. *Unmark* returns it to open land, and
+  *Erase* leaves it alone. The three work like painting, and each stroke is one step to undo.
+- **Marking and unmarking never change** old forest, an altitude, or the landscape's own farms, grazing
+  land and villages. They pass over those cells.
+- **A plan comes back with just the marks that it had,** after a reload, from a file, or as the former
+  plan. Older plans and files have none. *Clear the map* keeps them, and a new landscape or the example
+  has none. A file that marks anything but the landscape's open land is refused.
+- **Undo and Redo take away a message** that tells of a step.
+- **A weak cell's outline shows whole.**
 
 Where both are silent, these were decided:
 
@@ -95,6 +111,8 @@ Where both are silent, these were decided:
 - **Weak planted cells** are ranked by the pairs of patches that their loss would part, and then by
   the forest cut off.
 - **An order** is trees ÷ (1 − loss), rounded up once for each species in each season.
+- **Marking a planted cell clears it,** and its seedlings leave the order. Unmarking doesn't plant it
+  again. A file that both marks and plants a cell is refused.
 - **Planting stops at the supply.** If an edit puts an order over it, the page says by how much, and
   refuses any planting that would add to it.
 - **Editing a species or a mix** clears the cells that would be out of range. The form says how many
