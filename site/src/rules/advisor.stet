@@ -154,6 +154,7 @@ spec fn plants_just(
   after.landscape == before.landscape
     and after.catalog == before.catalog
     and after.supplies == before.supplies
+    and after.marks == before.marks
     and every cell: Cell {
       if cells.has(cell) {
         animal.woods(after, last_year).is_wooded[cell]

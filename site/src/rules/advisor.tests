@@ -3,9 +3,9 @@ import ./landscape { Seed }
 import ./model { Outlay, Scatter, wooded_cells }
 import ./samples {
   church_forest, empty_plan, highland, plan_with, quick_pioneers, valley_shade, with_growth,
-  with_loss,
+  with_loss, with_marks,
 }
-import ./plan { largest_supply }
+import ./plan { Mark, largest_supply }
 import ./seasons { season_count }
 import ./species { Loss, Species }
 
@@ -34,7 +34,7 @@ test "advice joins groups, and none of its cells can be left out" (
 }
 
 fn could_be_wooded(plan: Plan, animal: Animal, season: Season, cell: Cell) -> Bool {
-  catalog.all_mixes.any(mix => {
+  plan.marks[cell] is none and catalog.all_mixes.any(mix => {
     plan.objection(cell, mix) is none
       and plan.catalog.canopy(mix, plan.landscape.altitude(cell), 30 - season)
         >= animal.least_canopy * 100
@@ -145,6 +145,7 @@ fn least_supply(plan: Plan, animal: Animal, season: Season) -> Int? {
 
 // Each mix that would serve in a cell, with what it would ask for. The one to choose comes first.
 fn offers(plan: Plan, animal: Animal, season: Season, cell: Cell) -> List<(Outlay, MixId)> {
+  if plan.marks[cell] is not none { return [] }
   allowed = catalog.all_mixes.filter(mix => plan.objection(cell, mix) is none)
   serving = allowed.filter_map(mix => {
     years = try animal.years_to_serve(plan.catalog, mix, plan.landscape.altitude(cell))
@@ -297,4 +298,25 @@ test "a planting that's too late is replaced by the same mix, in a season that's
   advice = next_link(plan, :colobus, 2)
   expect advice.cells.map(grid.name_of) == ["G11", "F11"] and advice.year == 30
   expect mixes_of(advice) == [valley_shade, valley_shade] and advice.plan.seedlings(3) == 0
+}
+
+test "a link goes round marked land" {
+  (marked, cells, patches, year) =
+    each(("J12", "F11 G11", "Mikael Gabriel", 14), ("J12 G11 K6", "K12 K13", "Mikael Yohannes", 15))
+  mark = each(Mark.all)
+  advice = next_link(with_marks(empty_plan(), mark, marked), :colobus, 0)
+  expect advice.plan == with_marks(plan_with(valley_shade, cells), mark, marked)
+  expect advice.year == year and advice.plan.seedlings(0) == 2516
+  expect linked_names(advice.plan, :colobus, year) == [patches]
+}
+
+test "marked land is no barrier" {
+  marked = with_marks(empty_plan(), :farm, "F10 F11 G11 G12")
+  expect linked_names(marked, :turaco, 0).has("Mariam Giyorgis Mikael Gabriel Yohannes")
+}
+
+fn linked_names(plan: Plan, animal: Animal, year: Year) -> List<Text> {
+  patches = plan.landscape.patches
+  linked = links.groups(animal.woods(plan, year), patches).filter(group => group.is_linked())
+  linked.map(group => group.members.map(id => patches[id].name).join(" "))
 }

@@ -1,4 +1,5 @@
-// A plan says which mix is planted in each cell, and when. Every change to one goes through here.
+// A plan says which mix is planted in each cell and when, and which land has been marked for the
+// villagers. Every change to one goes through here.
 import ./catalog { Catalog, MixId }
 import ./grid { Cell, all_cells, cell_count }
 import ./landscape { Land, Landscape }
@@ -15,6 +16,12 @@ pub type Supplies = [Supply; season_count]
 
 pub data Planting { mix: MixId, season: Season }
 
+// What a village meeting has set a cell of open land aside for.
+pub table Mark | land: Land {
+  farm         | :farm
+  grazing      | :grazing
+}
+
 pub type Refusal =
   | reserved(Land)
   | already_forest
@@ -25,11 +32,19 @@ pub type Plan {
   pub readonly landscape: Frozen<Landscape>,
   pub readonly catalog: Catalog,
   pub readonly plantings: List<Planting?>,
+  pub readonly marks: List<Mark?>,
   pub supplies: Supplies,
-} where plantings.size == cell_count
+} where plantings.size == cell_count and marks.size == cell_count
   // Nothing is ever planted on the villagers' land, or in place of old forest.
   claim every cell: Cell {
     if @landscape.land(cell) is :farm | :grazing | :village | :forest { @plantings[cell] is none }
+  }
+  claim every cell: Cell {
+    if @marks[cell] is not none { @plantings[cell] is none }
+  }
+  // No mark ever lies on old forest, or on the landscape's own farms, grazing land and villages.
+  claim every cell: Cell {
+    if @landscape.land(cell) is :farm | :grazing | :village | :forest { @marks[cell] is none }
   }
   // No tree is ever planted outside the range that's entered for its species.
   claim every cell: Cell {
@@ -49,14 +64,26 @@ pub spec fn suits(catalog: Catalog, mix: MixId, altitude: Int) -> Bool {
 pub fn Plan.new(take landscape: Landscape, take catalog: Catalog, supplies: Supplies) -> Plan {
   claim result.landscape == Frozen.of(old landscape)
   claim result.catalog == old catalog and result.supplies == supplies
-  claim every cell: Cell { result.plantings[cell] is none }
+  claim every cell: Cell {
+    result.plantings[cell] is none and result.marks[cell] is none
+  }
 
   Plan {
     landscape: Frozen.of(landscape),
     catalog,
     plantings: List.filled(cell_count, none),
+    marks: List.filled(cell_count, none),
     supplies,
   }
+}
+
+// What a cell is, once the marks are counted.
+pub fn Plan.land(self, cell: Cell) -> Land {
+  claim if @marks[cell] is none { result == @landscape.land(cell) }
+  claim if @marks[cell] is some(:farm) { result == :farm }
+  claim if @marks[cell] is some(:grazing) { result == :grazing }
+
+  @marks[cell]?.land else @landscape.land(cell)
 }
 
 pub fn Plan.planted_cells(self) -> List<Cell> {
@@ -274,9 +301,14 @@ pub spec fn keeps_to_supplies(before: Plan, after: Plan) -> Bool {
 // Why this mix can't grow in this cell, whatever the supply.
 pub fn Plan.objection(self, cell: Cell, mix: MixId) -> Refusal? {
   claim (result is none)
-    == (@landscape.land(cell) == :open and suits(@catalog, mix, @landscape.altitude(cell)))
+    == (@landscape.land(cell) == :open
+      and @marks[cell] is none
+      and suits(@catalog, mix, @landscape.altitude(cell)))
 
-  land = @landscape.land(cell)
+  // Marked land gets the same answer as the landscape's own.
+  claim if @land(cell) is :farm | :grazing | :village { result == Refusal.reserved(@land(cell)) }
+
+  land = @land(cell)
   if land.is_reserved { return :reserved(land) }
   if land == :forest { return :already_forest }
   :out_of_range(try @catalog.misfit(mix, @landscape.altitude(cell)))
@@ -374,6 +406,42 @@ pub fn Plan.cleared(self) -> Plan {
   claim every season: Season { result.seedlings(season) == 0 }
 
   Plan { ..self, plantings: List.filled(cell_count, none) }
+}
+
+// Sets a cell of open land aside, and passes over any other. Nothing may be planted on the
+// villagers' land, so this clears whatever was.
+pub fn Plan.mark(edit self, cell: Cell, mark: Mark) {
+  claim identical(self, Plan { ..old self, plantings: @plantings, marks: @marks })
+  claim every other: Cell {
+    if other == cell and @landscape.land(cell) == :open {
+      @marks[other] == mark and @plantings[other] is none
+    } else {
+      @marks[other] == old @marks[other] and @plantings[other] == old @plantings[other]
+    }
+  }
+
+  // No forest or village is lost, and no land that the villagers had already changes its use.
+  claim every other: Cell {
+    if old @landscape.land(other) != :open { @land(other) == old @land(other) }
+  }
+
+  if @landscape.land(cell) != :open { return }
+  @plantings[cell] = none
+  @marks[cell] = mark
+}
+
+pub fn Plan.unmark(edit self, cell: Cell) {
+  claim identical(self, Plan { ..old self, marks: @marks })
+  claim every other: Cell {
+    @marks[other] == if other == cell { none } else { old @marks[other] }
+  }
+
+  // Land that the villagers had from the start is never opened to planting.
+  claim every other: Cell {
+    if old @landscape.land(other) != :open { @land(other) == old @land(other) }
+  }
+
+  @marks[cell] = none
 }
 
 // Changes the species and mixes, and clears the cells that their mixes no longer suit.

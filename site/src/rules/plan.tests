@@ -2,6 +2,7 @@ import ./landscape { Seed }
 import ./model { Scatter }
 import ./samples {
   at, church_forest, empty_plan, highland, plan_with, quick_pioneers, two_seasons, valley_shade,
+  with_marks,
 }
 
 test "planting is refused on reserved land and in old forest" {
@@ -80,4 +81,33 @@ test "the totals are the sums of the seasons' lines" (seed: Seed, attempts: Scat
   }
 
   expect plan.total_seedlings() == lines.sum(line => line.seedlings)
+}
+
+test "a marked cell refuses planting in every season, until it's unmarked" {
+  var plan = empty_plan()
+  for (mark, land) in [(Mark.farm, Land.farm), (Mark.grazing, Land.grazing)] {
+    plan.mark(at("J12"), mark)
+    plan.clear(at("J12"))
+    for season in all_seasons {
+      expect plan.plant(at("J12"), valley_shade, season) fails :reserved(land)
+    }
+  }
+
+  plan.unmark(at("J12"))
+  plan.plant(at("J12"), valley_shade, 0)
+  expect plan == plan_with(valley_shade, "J12") and plan.seedlings(0) == 1259
+}
+
+test "marking and unmarking pass over old forest, and the landscape's own reserved land" {
+  var plan = with_marks(empty_plan(), each(Mark.all), "K14 A1 K17 B4")
+  expect plan == empty_plan()
+  for name in ["K14", "A1", "K17", "B4"] { plan.unmark(at(name)) }
+  expect plan == empty_plan()
+}
+
+test "marking a planted cell clears it, and unmarking neither plants nor clears one" {
+  var plan = with_marks(two_seasons(), :grazing, "K13")
+  expect all_seasons.map(season => plan.seedlings(season)) == [1259, 0, 0, 0, 0]
+  for name in ["J12", "K13"] { plan.unmark(at(name)) }
+  expect plan == plan_with(valley_shade, "J12")
 }

@@ -2,7 +2,7 @@
 import ./catalog { MixId }
 import ./generator
 import ./grid { Cell }
-import ./plan { Plan }
+import ./plan { Mark, Plan }
 import ./seasons { Season }
 import ./species { Growth, Loss, Species }
 
@@ -28,6 +28,11 @@ pub fn plan_with(mix: MixId, names: Str, season: Season = 0) -> Plan {
     plan.plant(at(name), mix, season) catch _ { panic("{name} can't be planted") }
   }
 
+  plan
+}
+
+pub fn with_marks(take plan: Plan, mark: Mark, names: Str) -> Plan {
+  for name in names.split(' ') { plan.mark(at(name), mark) }
   plan
 }
 
