@@ -15,12 +15,8 @@ import ../state/planner
 pub view PlanActions() {
   <menus.Menu class="ghost" aria-label="Start over">
     view label() { <Icon name={icons.map}/>"Start over" }
-    <menus.MenuItem on.click={start_on(planner.landscape, "The map is cleared.")}>
-      "Clear the map"
-    </menus.MenuItem>
-    <menus.MenuItem on.click={start_on(another_landscape(), "This is a new landscape.")}>
-      "New landscape"
-    </menus.MenuItem>
+    <menus.MenuItem on.click={clear_map()}>"Clear the map"</menus.MenuItem>
+    <menus.MenuItem on.click={open_new_landscape()}>"New landscape"</menus.MenuItem>
     <menus.MenuItem on.click={open_example()}>"Back to the example"</menus.MenuItem>
     <menus.MenuItem disabled={not planner.has_former} on.click={bring_back_former()}>
       "Bring back the former plan"
@@ -47,9 +43,21 @@ fn another_landscape() -> Landscape {
   generator.generate((planner.landscape.seed + Random.below(last_seed - 1)) % last_seed + 1)
 }
 
+fn clear_map() {
+  has_marks = planner.current.marks.any(mark => mark is not none)
+  notice = if has_marks {
+    "The map is cleared, but its marks are kept."
+  } else {
+    "The map is cleared."
+  }
+
+  replace_plan(planner.current.cleared(), notice)
+}
+
 // What was entered about the species, the mixes and the supplies is kept.
-fn start_on(landscape: Landscape, notice: Str) {
-  replace_plan(Plan(landscape, planner.current.catalog, planner.current.supplies), notice)
+fn open_new_landscape() {
+  fresh = Plan(another_landscape(), planner.current.catalog, planner.current.supplies)
+  replace_plan(fresh, "This is a new landscape.")
 }
 
 fn open_example() {
@@ -81,6 +89,9 @@ action open_file(file: File) {
   if saved.from_json(text)?.restore() is some(plan) {
     replace_plan(plan, "The file is open.")
   } else {
-    messages.show("That file isn't a plan, or it breaks the planting rules.", kind: :error)
+    messages.show(
+      "That file isn't a plan, or it breaks the rules for planting or marking.",
+      kind: :error,
+    )
   }
 }

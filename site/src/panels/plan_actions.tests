@@ -1,7 +1,9 @@
 import json
 import test_tabs { BrowserTab, css, open_tab }
 import ../driving { cells_drawn, has_message, left, open_with, orders, pioneers, stroke, supplies }
-import ../rules/samples { empty_plan, plan_with, quick_pioneers, two_seasons, with_loss }
+import ../rules/samples {
+  at, empty_plan, plan_with, quick_pioneers, two_seasons, with_loss, with_marks,
+}
 import ../rules/species { Species }
 
 with test_tabs
@@ -57,7 +59,7 @@ fn own_plan() -> Plan {
   entered.mixes[3].name = "Hilltop"
   own.revise(entered)
   own.supplies = [9000, 1, 2, 3, 4]
-  own
+  with_marks(with_marks(own, :farm, "F11"), :grazing, "G11")
 }
 
 // The whole of the open plan, as "Save a copy" gives it.
@@ -193,6 +195,7 @@ test "a plan from before there were seasons opens in season 0, wherever it was k
   expect test_tabs.becomes_true(5s, () => pioneers(tab) == "K6 K7")
   expect orders(tab) == ["3,289", "0", "0", "0", "0"]
   expect supplies(tab) == ["9000", "0", "0", "0", "0"]
+  expect open_plan(tab)?.marks == empty_plan().marks
   tab.click("Valley shade")
   tab.click("Season 1")
   stroke(tab, "J12")
@@ -202,6 +205,27 @@ test "a plan from before there were seasons opens in season 0, wherever it was k
 test "a file with a cell in season 5 is refused, and the open plan stays" {
   tab = open_with(own_plan())
   choose_file(tab, json.encode(saved.of(two_seasons())).replace(`"season":3`, `"season":5`).bytes)
+  expect test_tabs.becomes_true(5s, () => has_message(tab, "That file isn't a plan"))
+  expect open_plan(tab) == own_plan()
+}
+
+test "clearing the map keeps the marks, and a new landscape or the example has none" {
+  set_time_limit(120s)
+  tab = open_with(own_plan())
+  start_over(tab, "Clear the map")
+  expect has_message(tab, "The map is cleared, but its marks are kept.")
+  expect pioneers(tab) == "" and open_plan(tab)?.marks == own_plan().marks
+  start_over(tab, each("New landscape", "Back to the example"))
+  expect open_plan(tab)?.marks == empty_plan().marks
+  start_over(tab, bring_back)
+  expect open_plan(tab)?.marks == own_plan().marks
+}
+
+test "a file that marks old forest or a village is refused, and the open plan stays" {
+  tab = open_with(own_plan())
+  var edited = saved.of(empty_plan())
+  edited.marks.push(saved.MarkedCell { cell: at(each("K14", "B4")), mark: :farm })
+  choose_file(tab, json.encode(edited).bytes)
   expect test_tabs.becomes_true(5s, () => has_message(tab, "That file isn't a plan"))
   expect open_plan(tab) == own_plan()
 }

@@ -7,12 +7,13 @@ import ./catalog
 import ./generator
 import ./grid { Cell }
 import ./landscape { Seed }
-import ./plan { Plan }
+import ./plan { Mark, Plan }
 import ./species { Year }
 
 pub type Scatter = Int where 0 <= it <= 250
 
-// A landscape with about this many attempts to plant it at random.
+// A landscape with about this many attempts to plant it at random, and a quarter as many to mark
+// it.
 pub fn scattered_plan(seed: Seed, attempts: Scatter) -> Plan {
   var plan = Plan(generator.generate(seed), catalog.starting_catalog(), [10_000_000; 5])
   var rng = random.new(seed + attempts)
@@ -20,6 +21,10 @@ pub fn scattered_plan(seed: Seed, attempts: Scatter) -> Plan {
     plan.plant(rng.below(grid.cell_count), rng.below(catalog.mix_count), rng.below(5)) catch _ {
       continue
     }
+  }
+
+  for _ in 0..attempts / 4 {
+    plan.mark(rng.below(grid.cell_count), Mark.all[rng.below(2)])
   }
 
   plan

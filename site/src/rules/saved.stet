@@ -4,12 +4,15 @@ import ./catalog { Catalog, MixId }
 import ./generator
 import ./grid { Cell }
 import ./landscape { Landscape, Seed }
-import ./plan { Plan, Planting, Supplies, Supply }
+import ./plan { Mark, Plan, Planting, Supplies, Supply }
 import ./seasons { Season, season_count }
 
 // The defaults are for plans that were saved before there were seasons.
 pub data PlantedCell { cell: Cell, mix: MixId, season: Season = 0 }
 pub PlantedCell is Json
+
+pub data MarkedCell { cell: Cell, mark: Mark }
+pub MarkedCell is Json
 
 // `supply` is that of season 0.
 pub data Saved {
@@ -18,6 +21,7 @@ pub data Saved {
   later_supplies: [Supply; 4] = [0, 0, 0, 0],
   catalog: Catalog,
   plantings: List<PlantedCell>,
+  marks: List<MarkedCell> = [],
 } where plantings.size <= grid.cell_count
 
 pub Saved is Json
@@ -41,6 +45,9 @@ pub fn of(plan: Plan) -> Saved {
     if plan.plantings[cell] is some(planting) { result.plantings.has(entry_for(cell, planting)) }
   }
 
+  claim has_just_marks(plan, result.marks)
+  claim every entry in result.marks { plan.marks[entry.cell] == entry.mark }
+
   prove every cell: Cell { grid.all_cells[cell] == cell }
   Saved {
     seed: plan.landscape.seed,
@@ -48,26 +55,34 @@ pub fn of(plan: Plan) -> Saved {
     later_supplies: [plan.supplies[1], plan.supplies[2], plan.supplies[3], plan.supplies[4]],
     catalog: plan.catalog,
     plantings: grid.all_cells.filter_map(cell => entry_for(cell, try plan.plantings[cell])),
+    marks: grid.all_cells.filter_map(cell => MarkedCell { cell, mark: try plan.marks[cell] }),
   }
 }
 
 // A file that was edited to break the rules gives none.
 pub fn Saved.restore(self) -> Plan? { @plant_on(generator.generate(@seed)) }
 
-// Each cell is planted afresh. The supplies are set last, because a plan may have been saved while
-// it was over one.
+// Each cell is marked or planted afresh. The marks come first, so that a planting on one is
+// refused. The supplies are set last, because a plan may have been saved while it was over one.
 fn Saved.plant_on(self, take landscape: Landscape) -> Plan? {
   spec land = old landscape
   claim (result is not none)
-    == every planting in @plantings { is_allowed(land, @catalog, planting) }
+    == ((every marked in @marks { land.land(marked.cell) == :open })
+      and every planting in @plantings { is_allowed(land, self, planting) })
   claim if result is some(opened) {
     opened.landscape == Frozen.of(land)
       and opened.catalog == @catalog
       and opened.supplies == @supplies()
       and has_just(opened, @plantings)
+      and has_just_marks(opened, @marks)
   }
 
   var restored = Plan(landscape, @catalog, [plan.largest_supply; season_count])
+  for marked in @marks {
+    if restored.landscape.land(marked.cell) != :open { return none }
+    restored.mark(marked.cell, marked.mark)
+  }
+
   for planting in @plantings {
     invariant restored.landscape == Frozen.of(land)
       and restored.catalog == @catalog
@@ -80,9 +95,10 @@ fn Saved.plant_on(self, take landscape: Landscape) -> Plan? {
   restored
 }
 
-spec fn is_allowed(landscape: Landscape, catalog: Catalog, planting: PlantedCell) -> Bool {
+spec fn is_allowed(landscape: Landscape, kept: Saved, planting: PlantedCell) -> Bool {
   landscape.land(planting.cell) == :open
-    and plan.suits(catalog, planting.mix, landscape.altitude(planting.cell))
+    and plan.suits(kept.catalog, planting.mix, landscape.altitude(planting.cell))
+    and every marked in kept.marks { marked.cell != planting.cell }
 }
 
 // The listed cells are planted and no others, each with a mix and season that are listed for it.
@@ -91,6 +107,13 @@ spec fn has_just(opened: Plan, plantings: [PlantedCell]) -> Bool {
     and every cell: Cell {
       if opened.plantings[cell] is some(planting) { plantings.has(entry_for(cell, planting)) }
     }
+}
+
+// The listed cells are marked and no others, each with a mark that's listed for it.
+spec fn has_just_marks(opened: Plan, marks: [MarkedCell]) -> Bool {
+  (every marked in marks { opened.marks[marked.cell] is not none }) and every cell: Cell {
+    if opened.marks[cell] is some(mark) { marks.has(MarkedCell { cell, mark }) }
+  }
 }
 
 // Reads only what can be restored.
@@ -120,7 +143,7 @@ proof fn replants(original: Plan, kept: Saved, landscape: Landscape) {
   require kept == of(original) and original.landscape == Frozen.of(landscape)
   claim kept.plant_on(landscape) == original
 
-  prove every planting in kept.plantings { is_allowed(landscape, kept.catalog, planting) }
+  prove every planting in kept.plantings { is_allowed(landscape, kept, planting) }
   prove kept.plant_on(landscape) is not none
 
   if kept.plant_on(landscape) is some(opened) {

@@ -1,6 +1,6 @@
 import ./catalog { Mix }
 import ./model { Scatter }
-import ./samples { at, plan_with, quick_pioneers }
+import ./samples { at, plan_with, quick_pioneers, with_marks }
 import ./species { Profile }
 
 test "a plan reads back as it was, whatever its supplies" (
@@ -81,4 +81,30 @@ test "a file with seasons opens with each in its place" {
   opened = from_json(text)?.restore() else panic("the file is a plan")
   expect opened.supplies == [5000, 1, 2, 3, 4]
   expect opened.plantings.filter_map(planting => planting?.season) == [4, 0]
+}
+
+fn with_saved_marks(marks: Str) -> Text {
+  kept_file.replace(`"plantings"`, `"marks": [` + marks + `], "plantings"`)
+}
+
+test "a file opens with just its marks, and an older one with none" {
+  older = from_json(kept_file)?.restore() else panic("the file is a plan")
+  expect older.marks.all(mark => mark is none)
+  text = with_saved_marks(`{"cell": 170, "mark": "farm"}, {"cell": 202, "mark": "grazing"}`)
+  expect from_json(text)?.restore() == with_marks(with_marks(older, :farm, "F11"), :grazing, "G11")
+}
+
+test "a file that marks anything but open, unplanted land isn't read" {
+  (name, mark, is_read) = each(
+    ("J12", "farm", true),
+    ("J12", "village", false),
+    ("J12", "forest", false),
+    ("K14", "farm", false),
+    ("B4", "farm", false),
+    ("A1", "farm", false),
+    ("K17", "grazing", false),
+    ("K6", "grazing", false),
+  )
+  text = with_saved_marks("\{\"cell\": {at(name)}, \"mark\": \"{mark}\"}")
+  expect (from_json(text) is not none) == is_read
 }
