@@ -28,6 +28,9 @@ const others: List<Command<Action>> = [
   Command { id: :choose(:move), label: "Move to the chosen season", keys: "m" },
   Command { id: :choose(:clear), label: "Erase", keys: "e" },
   Command { id: :choose(:look), label: "Look", keys: "l" },
+  Command { id: :choose(:mark(:farm)), label: "Mark a farm", keys: "f" },
+  Command { id: :choose(:mark(:grazing)), label: "Mark grazing land", keys: "g" },
+  Command { id: :choose(:unmark), label: "Unmark", keys: "u" },
   Command { id: :next_season, label: "Next season", keys: "s" },
   Command { id: :toggle_width, label: "Wide or narrow brush", keys: "w" },
   Command { id: :toggle_playing, label: "Play or pause", keys: "p" },

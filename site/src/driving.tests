@@ -37,6 +37,11 @@ pub fn point(tab: BrowserTab, name: Str) {
   tab.point_at(css("#surface"), x, y)
 }
 
+pub fn reading(tab: BrowserTab, name: Str) -> Text {
+  point(tab, name)
+  tab.texts(css(".readout")).join("")
+}
+
 // Presses on the first of these cells, drags through the rest, and lets go.
 pub fn stroke(tab: BrowserTab, names: Str) {
   for i, name in names.split(' ').list() {

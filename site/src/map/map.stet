@@ -8,7 +8,7 @@ import ../state/planner
 import ./hexes
 import ./plantings { OutOfRange, Plantings, SeasonNumbers }
 import ./routes { PatchLabels, Routes }
-import ./terrain { Ground, OldForest }
+import ./terrain { Ground, OldForest, Signs }
 import ./warnings { KeyCellMarks, Spotlight }
 
 // This much of the drawing is kept in view on each side of the keyboard's cursor, which is just
@@ -22,6 +22,7 @@ pub view ForestMap() {
     <div class="map">
       <svg width="2000" viewBox="0 0 {hexes.width} {hexes.height}" aria-hidden="true">
         <Ground landscape={planner.landscape}/>
+        <Signs at={planner.marked_cells.map(hexes.center)}/>
         <OutOfRange/>
         <Plantings/>
         <OldForest landscape={planner.landscape}/>

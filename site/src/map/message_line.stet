@@ -20,8 +20,11 @@ pub view MessageLine() {
 }
 
 table hint(tool: brush.Tool) -> Str {
-  :plant(_) => "Drag across open land to plant it. Each cell is a hectare, about 100 m across."
-  :move     => "Drag across planted cells to move them to the chosen season. They keep their mixes."
-  :clear    => "Drag across planted cells to clear them."
-  :look     => "Zoom in, and drag to move the map."
+  :plant(_)       => "Drag across open land to plant it. Each cell is a hectare, about 100 m across."
+  :move           => "Drag across planted cells to move them to the chosen season. They keep their mixes."
+  :clear          => "Drag across planted cells to clear them."
+  :mark(:farm)    => "Drag across open land to mark it as a farm. That clears anything planted there."
+  :mark(:grazing) => "Drag across open land to mark it for grazing. That clears anything planted there."
+  :unmark         => "Drag across marked cells to return them to open land."
+  :look           => "Zoom in, and drag to move the map."
 }

@@ -34,6 +34,7 @@ i { width: 13px; height: 13px; border-radius: 4px }
     linear-gradient(#fbf1dc 0 0) 50% 7px / 7px 4px no-repeat var(--village);
 }
 .grazed { background: var(--grazing) }
+.sign { width: 13px; height: 13px; border-radius: 4px; background: var(--farm) }
 .unsuited { background: repeating-linear-gradient(-45deg, #cbc6ba 0 3px, #9a958c 0 4px) }
 .fragile { border: 2px solid var(--fragile) }
 .fragile-forest { outline: 1.5px dashed var(--fragile-forest); outline-offset: -3px }

@@ -7,6 +7,8 @@ import ../state/brush
 import ../state/outlook
 import ../state/planner
 import ../wording
+import ./hexes
+import ./terrain { Signs }
 
 pub view Readout() {
   <p class="readout" role="status">
@@ -34,7 +36,8 @@ fn describe(cell: Cell) -> Text {
     return "{patch.name} forest, {patch.cells.size} ha{weakness}"
   }
 
-  land = plan.landscape.land(cell).label
+  kind = plan.land(cell).label
+  land: Text = if plan.marks[cell] is none { kind } else { "Marked {kind.lower_ascii()}" }
   :plant(mix) = brush.tool else return land
   match plan.objection(cell, mix) {
     some(:out_of_range(misfit)) => "{land}, outside {misfit.label}'s range"
@@ -70,6 +73,12 @@ pub view Legend() {
     <li><i class="farmed"></i>"Farm"</li>
     <li><i class="settled"></i>"Village"</li>
     <li><i class="grazed"></i>"Grazing"</li>
+    <li>
+      <svg class="sign" viewBox="-8 -8 16 16" aria-hidden="true">
+        <Signs at={[hexes.Point { x: 0, y: 0 }]}/>
+      </svg>
+      "Marked"
+    </li>
     <li><i class="unsuited"></i>"Wrong altitude"</li>
     <li><i class="fragile"></i>"A link depends on it"</li>
     <li><i class="old fragile-forest"></i>"Old forest to protect"</li>

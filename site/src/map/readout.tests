@@ -1,14 +1,9 @@
-import test_tabs { BrowserTab, css }
-import ../driving { open_with, point }
+import test_tabs { css }
+import ../driving { open_with, reading }
 import ../rules/samples { plan_with, quick_pioneers, two_seasons, with_growth }
 import ../rules/species { Species }
 
 with test_tabs
-
-fn reading(tab: BrowserTab, cell: Str) -> Text {
-  point(tab, cell)
-  tab.texts(css(".readout")).join("")
-}
 
 test "the readout describes each kind of cell" {
   tab = open_with(plan_with(quick_pioneers, "K6"))

@@ -5,6 +5,7 @@
 .tuft { fill: none; stroke: var(--tuft); stroke-width: 0.9 }
 .fence { fill: none; stroke: #8a6a35; stroke-width: 1.1; stroke-linecap: round; opacity: 0.75 }
 .village { fill: var(--village) }
+.signs { fill: #fff; stroke: #4a3520; stroke-width: 1.4; stroke-linejoin: round }
 .wall { fill: #fbf1dc }
 .thatch { fill: #6b4423 }
 .forest { fill: #143a27 }

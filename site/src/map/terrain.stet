@@ -1,14 +1,15 @@
-// The parts of the map that a plan doesn't change.
+// The land itself: its soil, its old forest, and what the villagers keep.
 import ../rules/grid { Cell, all_cells }
 import ../rules/landscape { Land, Landscape }
-import ./hexes { center }
+import ../state/planner
+import ./hexes { Point, center }
 import ./relief
 import ./trees { Stand, Trees }
 
 const old_forest_height = 2000
 
-fn cells_of(landscape: Landscape, kinds: [Land]) -> List<Cell> {
-  all_cells.filter(cell => kinds.has(landscape.land(cell)))
+fn cells_of(landscape: Landscape, kind: Land) -> List<Cell> {
+  all_cells.filter(cell => landscape.land(cell) == kind)
 }
 
 pub view Ground(landscape: Landscape) {
@@ -20,22 +21,38 @@ pub view Ground(landscape: Landscape) {
       <path d={hexes.shape(cell)} fill="hsl({tint.hue} {tint.saturation}% {tint.lightness}%)"/>
     }
   </g>
-  <path class="farm" d={hexes.shapes(cells_of(landscape, [:farm]))} fill="url(#furrows)"/>
-  <path class="grazing" d={hexes.shapes(cells_of(landscape, [:grazing]))} fill="url(#tufts)"/>
-  <path class="village" d={hexes.shapes(cells_of(landscape, [:village]))}/>
-  <path class="fence" d={hexes.outline(cells_of(landscape, [:farm, :village]))}/>
-  <path class="fence" d={hexes.outline(cells_of(landscape, [:grazing]))}/>
+  <ReservedLand/>
   for contour in relief.contours(landscape) {
     <path class="contour" d={contour.path}/>
     if contour.label_at is some(at) {
       <text class="altitude" x={at.x} y={at.y + 3}>"{contour.altitude.with_commas()} m"</text>
     }
   }
-  for cell in cells_of(landscape, [:village]) { <Huts at={center(cell)}/> }
+  for cell in cells_of(landscape, :village) { <Huts at={center(cell)}/> }
 }
 
+// Marked cells are drawn as one with the landscape's own.
+view ReservedLand() {
+  live farms = all_cells.filter(cell => planner.current.land(cell) == :farm)
+  live pastures = all_cells.filter(cell => planner.current.land(cell) == :grazing)
+  live villages = cells_of(planner.landscape, :village)
+
+  <path class="farm" d={hexes.shapes(@farms)} fill="url(#furrows)"/>
+  <path class="grazing" d={hexes.shapes(@pastures)} fill="url(#tufts)"/>
+  <path class="village" d={hexes.shapes(@villages)}/>
+  <path class="fence" d={hexes.outline(@farms + @villages)}/>
+  <path class="fence" d={hexes.outline(@pastures)}/>
+}
+
+// The small flags that tell marked cells from the landscape's own.
+pub view Signs(at: [Point]) {
+  <path class="signs" d={at.map(flag).join("")}/>
+}
+
+fn flag(at: Point) -> Text { "M{at.x - 3} {at.y + 6}v-12l8 3.5l-8 3.5z" }
+
 pub view OldForest(landscape: Landscape) {
-  live cells = cells_of(landscape, [:forest])
+  live cells = cells_of(landscape, :forest)
 
   <path class="forest" d={hexes.shapes(@cells)}/>
   <Trees class="old-trees" stands={@cells.map(cell => Stand { cell, height: old_forest_height })}/>
@@ -50,7 +67,7 @@ view GridLabels() {
   </g>
 }
 
-view Huts(at: hexes.Point) {
+view Huts(at: Point) {
   for i, (x, y) in [(-5, -3), (5, 6)] key i {
     <g transform="translate({at.x + x} {at.y + y})">
       <path class="wall" d="M-4 -1h8v5h-8z"/>

@@ -23,6 +23,15 @@ pub view Palette() {
       </ToolButton>
       <ToolButton tool={:clear}><Icon name={icons.eraser}/>"Erase"</ToolButton>
       <ToolButton tool={:look}><Icon name={icons.hand}/>"Look"</ToolButton>
+      <ToolButton tool={:mark(:farm)} data-tip="Marks open land as a farm">
+        <Icon name={icons.wheat}/>"Farm"
+      </ToolButton>
+      <ToolButton tool={:mark(:grazing)} data-tip="Marks open land as grazing land">
+        <Icon name={icons.fence}/>"Grazing"
+      </ToolButton>
+      <ToolButton tool={:unmark} data-tip="Returns marked cells to open land">
+        <Icon name={icons.flag_off}/>"Unmark"
+      </ToolButton>
     </div>
     <div class="switches">
       <label>

@@ -2,14 +2,14 @@
 import ../map/hexes
 import ../rules/catalog { MixId }
 import ../rules/grid { Cell }
-import ../rules/plan { Refusal }
+import ../rules/plan { Mark, Refusal }
 import ../rules/seasons { Season }
 import ../wording
 import ./messages
 import ./outlook
 import ./planner
 
-pub type Tool = plant(MixId) | move | clear | look
+pub type Tool = plant(MixId) | move | clear | mark(Mark) | unmark | look
 
 // The keyboard counts as a pointer, with an id that no real one has.
 const keyboard = -2
@@ -111,6 +111,8 @@ fn apply(cell: Cell) {
     :plant(mix) => planner.plant(cell, mix, @season)
     :move => planner.move(cell, @season)
     :clear => planner.clear(cell)
+    :mark(kind) => planner.mark(cell, kind)
+    :unmark => planner.unmark(cell)
     :look => {}
   }
 }

@@ -5,7 +5,7 @@ import widgets/toasts
 import ../rules/catalog { MixId }
 import ../rules/example { example_plan }
 import ../rules/grid { Cell }
-import ../rules/plan { Plan, Supply }
+import ../rules/plan { Mark, Plan, Supply }
 import ../rules/saved { Saved }
 import ../rules/seasons { Season }
 import ./messages
@@ -33,6 +33,7 @@ var settled_by = StepKind.alteration
 var history = undo.History<Version>.new(max_steps: 200)
 
 pub live landscape = @current.landscape
+pub live marked_cells = grid.all_cells.filter(cell => @current.marks[cell] is not none)
 pub live can_undo = @history.can_undo()
 pub live can_redo = @history.can_redo()
 pub live has_former = @former.found is not none
@@ -48,10 +49,14 @@ pub fn move(cell: Cell, season: Season) { @current.move(cell, season) }
 
 pub fn clear(cell: Cell) { @current.clear(cell) }
 
-// Makes one step of all that has been planted, moved or cleared since the last, if `keep` lets it.
+pub fn mark(cell: Cell, kind: Mark) { @current.mark(cell, kind) }
+
+pub fn unmark(cell: Cell) { @current.unmark(cell) }
+
+// Makes one step of all that the brush has done since the last, if `keep` lets it.
 pub fn settle() -> ignorable Bool { @current == @settled or record_step(:alteration) }
 
-// Takes back all that has been planted, moved or cleared since the last step.
+// Takes back all that the brush has done since the last step.
 pub fn abandon() { @current = @settled }
 
 pub fn set_supply(season: Season, supply: Supply) {

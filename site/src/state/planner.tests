@@ -62,6 +62,7 @@ test "the open plan stays if its saved copy is removed, and is saved with the ne
 type Step =
   | paint
   | move
+  | mark
   | supply
   | suggest
   | spread
@@ -76,6 +77,10 @@ fn take_step(tab: BrowserTab, step: Step) {
     :paint => stroke(tab, "I7")
     :move => {
       for button in ["Move", "Season 2"] { tab.click(button) }
+      stroke(tab, "I5")
+    }
+    :mark => {
+      tab.click("Farm")
       stroke(tab, "I5")
     }
     :spread => tab.click("Spread over the seasons")
