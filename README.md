@@ -112,7 +112,7 @@ Where both are silent, these were decided:
   the forest cut off.
 - **An order** is trees ÷ (1 − loss), rounded up once for each species in each season.
 - **Marking a planted cell clears it,** and its seedlings leave the order. Unmarking doesn't plant it
-  again. A file that both marks and plants a cell is refused.
+  again. The message names up to eight cleared cells, and counts any more. A file that both marks and plants a cell is refused.
 - **Planting stops at the supply.** If an edit puts an order over it, the page says by how much, and
   refuses any planting that would add to it.
 - **Editing a species or a mix** clears the cells that would be out of range. The form says how many
@@ -129,7 +129,7 @@ Where both are silent, these were decided:
   season, and then each species' total and the whole. The page shows species' totals once two seasons
   are planted.
 - **There's one message at a time,** on a line under the map, for 10 seconds, or 20 if it tells of
-  replaced cells or a lost link. The next one takes its place. A change that was lost to another tab is
+  replaced or cleared cells or a lost link. The next one takes its place. A change that was lost to another tab is
   told in a toast, so that it shows over an open form.
 - **A route** stays in woodland wherever it can, and otherwise crosses the narrowest gaps that will do,
   even if that's the longer way.

@@ -26,6 +26,14 @@ pub fn gap(animal: Animal) -> Text {
   }
 }
 
+// Any more names than this would push the controls off a phone's screen.
+const most_cells_named = 8
+
+pub fn cleared_by_marking(cells: [Cell]) -> Text {
+  place = if cells.size <= most_cells_named { listed(cells.map(grid.name_of)) } else { "{cells.size} cells" }
+  "Marking cleared the planting at {place}. Undo brings it back."
+}
+
 pub fn refusal(plan: Plan, cell: Cell, reason: Refusal) -> Text {
   match reason {
     :reserved(:grazing) => "Villagers keep this land for grazing."

@@ -120,7 +120,11 @@ fn apply(cell: Cell) {
 fn finish() {
   ended = @stroke.take() else return
   has_changed = planner.current != planner.settled
-  planner.settle()
+  cleared = planner.settled.planted_cells().filter(cell => planner.current.marks[cell] is not none)
+  if planner.settle() and not cleared.is_empty() {
+    return messages.show(wording.cleared_by_marking(cleared), kind: :warning, duration: 20s)
+  }
+
   Refused { cell, tool: used, reason } = ended.refusal else return
   outcome = if used == :move { "moved" } else { "planted" }
   if reason != :already_forest or not has_changed {

@@ -3,7 +3,7 @@ import ../driving {
   cells_drawn, has_message, left, open_empty, open_with, orders, pioneers, place_of, point,
   set_supply, stored_plan, stroke,
 }
-import ../rules/samples { at, plan_with, quick_pioneers, two_seasons, valley_shade }
+import ../rules/samples { at, plan_with, quick_pioneers, two_seasons, valley_shade, with_marks }
 
 with test_tabs
 
@@ -99,6 +99,26 @@ test "a move has to fit the season that it's to, whatever it frees or leaves ove
   tab.click("Season 1")
   stroke(tab, "K13")
   expect left(tab)[..2] == ["259 over", "13,741"]
+}
+
+test "marking says which planted cells it cleared, and one Undo brings them back" {
+  before = with_marks(two_seasons(), :grazing, "K12")
+  tab = open_with(before)
+  tab.click("Farm")
+  stroke(tab, "J12 K12 K13 L13")
+  expect tab.texts(css(".message p"))
+    == ["Marking cleared the planting at J12 and K13. Undo brings it back."]
+  expect stored_plan(tab) == with_marks(samples.empty_plan(), :farm, "J12 K12 K13 L13")
+  expect orders(tab) == ["0", "0", "0", "0", "0"]
+  tab.click("Undo")
+  expect stored_plan(tab) == before
+}
+
+test "marking counts the cells that it cleared, if they're too many to name" {
+  tab = open_with(plan_with(quick_pioneers, "L2 L3 L4 L5 L6 L7 L8 L9 L10 L11"))
+  tab.click("Grazing")
+  stroke(tab, "L1 L10")
+  expect has_message(tab, "Marking cleared the planting at 9 cells.") and pioneers(tab) == "L11"
 }
 
 test "looking plants nothing, and painting finds its cells on a zoomed map" {
