@@ -131,6 +131,8 @@ Where both are silent, these were decided:
 - **There's one message at a time,** on a line under the map, for 10 seconds, or 20 if it tells of
   replaced or cleared cells or a lost link. The next one takes its place. A change that was lost to another tab is
   told in a toast, so that it shows over an open form.
+- **Undo and Redo take away any message,** if they have a step to take, except the one that says that
+  the saved plan couldn't be read.
 - **A route** stays in woodland wherever it can, and otherwise crosses the narrowest gaps that will do,
   even if that's the longer way.
 - **Undoing *Bring back the former plan*** swaps the two plans back. Undoing any other step leaves the

@@ -30,7 +30,12 @@ pub fn gap(animal: Animal) -> Text {
 const most_cells_named = 8
 
 pub fn cleared_by_marking(cells: [Cell]) -> Text {
-  place = if cells.size <= most_cells_named { listed(cells.map(grid.name_of)) } else { "{cells.size} cells" }
+  place = if cells.size <= most_cells_named {
+    listed(cells.map(grid.name_of))
+  } else {
+    "{cells.size} cells"
+  }
+
   "Marking cleared the planting at {place}. Undo brings it back."
 }
 

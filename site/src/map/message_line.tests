@@ -1,5 +1,5 @@
 import test_tabs { css, open_tab, wait }
-import ../driving { has_message, open_empty, stroke }
+import ../driving { has_message, open_empty, orders, set_supply, stroke }
 
 with test_tabs
 
@@ -43,4 +43,41 @@ test "a message has its full time whatever came before, and can be dismissed" {
   stroke(tab, "O5")
   tab.click("Dismiss")
   expect tab.count(css(".message")) == 0 and tab.has_text(css(".hint"), "Drag across open land")
+}
+
+test "undoing a spread takes its message away" {
+  set_time_limit(120s)
+  tab = open_tab("/")
+  for season in 0..5 { set_supply(tab, season, 10_000) }
+  tab.click("Spread over the seasons")
+  expect has_message(tab, "The cells are spread")
+  tab.click("Undo")
+  expect orders(tab) == ["27,473", "0", "0", "0", "0"] and tab.count(css(".message")) == 0
+}
+
+test "the keys for Undo and Redo take a message away, unless they have nothing to do" {
+  set_time_limit(120s)
+  tab = open_empty()
+  tab.click("Suggest a link")
+  tab.press("ctrl+shift+z")
+  expect has_message(tab, "Planted")
+  tab.press("ctrl+z")
+  expect tab.count(css(".message")) == 0
+  stroke(tab, "O5")
+  tab.press("ctrl+z")
+  expect has_message(tab, "O5 wasn't planted.")
+  tab.press("ctrl+shift+z")
+  expect tab.count(css(".message")) == 0
+}
+
+test "Undo and Redo leave the news that the saved plan couldn't be read" {
+  set_time_limit(120s)
+  tab = test_tabs.open_blank_tab()
+  tab.store(:local, "plan", "nonsense")
+  tab.visit("/")
+  set_supply(tab, 0, 50_000)
+  for button in ["Undo", "Redo"] {
+    tab.click(button)
+    expect has_message(tab, "Your saved plan couldn't be read")
+  }
 }

@@ -80,6 +80,7 @@ pub fn step_back() {
   settle()
   var version = settled_version()
   if not @history.undo(edit version) { return }
+  messages.forget_step()
   @current = version.plan
   keep(version.made_by, keeps_former: @settled_by == :swap)
 }
@@ -88,6 +89,7 @@ pub fn step_forward() {
   settle()
   var version = settled_version()
   if not @history.redo(edit version) { return }
+  messages.forget_step()
   @current = version.plan
   keep(version.made_by, keeps_former: version.made_by != :alteration)
 }
