@@ -27,7 +27,9 @@ decision wins: the mark is made, the planting is cleared, the page says so, and 
 4. **Share the work among the five seasons.** Enter each one's supply, and then *Move* cells by hand,
    or press *Spread over the seasons*. *Show seasons* numbers the cells. A pale, dotted one is still to
    be planted in the year that's shown.
-5. **Read or download the nursery order,** and download the crews' planting list. The pencils edit the
+5. **Mark the land that a village sets aside.** Choose *Farm* or *Grazing*, and drag across it. Each
+   marked cell gets a small flag, and can't be planted. *Unmark* returns it to open land.
+6. **Read or download the nursery order,** and download the crews' planting list. The pencils edit the
    mixes, and each species' altitude range, growth and losses.
 
 The plan is kept in the browser, and can be saved to a file. Changes can be undone until the page is

@@ -37,7 +37,10 @@ fn is_in_window(tab: BrowserTab, target: Str, height: Int) -> Bool {
   -1.0 <= box.y and box.y + box.height <= F64(height) + 1.0
 }
 
-const choices = ["Valley shade", "Highland", "Season 0", "Season 4", "Move", "Erase", "Look"]
+const choices = [
+  "Valley shade", "Highland", "Season 0", "Season 4", "Move", "Erase", "Look", "Farm", "Grazing",
+  "Unmark",
+]
 
 test "a phone's first screen has the map, and every mix, season and tool" {
   (width, height) = each((360, 660), (390, 800))
@@ -57,6 +60,14 @@ test "on a short phone, or one that's held sideways, choosing leaves the map in 
   }
 
   expect not tab.overflows_horizontally(css("html"))
+}
+
+test "the tools fit their panel on any touch screen" {
+  set_time_limit(120s)
+  (width, height) = each((320, 568), (667, 375), (1024, 768))
+  tab = open_phone(width, height)
+  expect not tab.overflows_horizontally(css(".palette"))
+    and not tab.overflows_horizontally(css(".tools"))
 }
 
 test "in a narrow window, tabbing back to a button brings it out from under the map" {

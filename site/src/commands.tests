@@ -49,6 +49,10 @@ test "help lists the keys, and says what an animal can cross" {
   tab.click("Help")
   expect tab.has_text(css("dialog"), "Wide or narrow brush")
   expect tab.has_text(css("dialog"), "Farms and villages aren't barriers")
+  for words in ["Farm and Grazing set open land aside", "Unmark returns it", "Mark grazing land"] {
+    expect tab.has_text(css("dialog"), words)
+  }
+
   tab.click("Close")
   expect tab.count(css("dialog")) == 0
 }

@@ -22,6 +22,10 @@ pub view HelpButton() {
           "Choose a mix and a rainy season, and drag across open land. Farms, villages and grazing land are reserved, and every species in a mix has to suit the altitude."
         </p>
         <p>
+          <b>"Mark the villagers' land. "</b>
+          "Farm and Grazing set open land aside for all seasons, and clear anything that's planted there. A marked cell has a small flag, and can't be planted. Unmark returns it to open land, while Erase and Clear the map leave it marked. All three tools pass over old forest, and the landscape's own farms, grazing land and villages."
+        </p>
+        <p>
           <b>"Let it grow. "</b>
           "A cell is open ground until its season, which is a year from 0 to 4. An animal uses a cell once the trees' average height is enough for it, and crosses only so much open ground at a time. Farms and villages aren't barriers: all open ground is alike."
         </p>
@@ -37,7 +41,7 @@ pub view HelpButton() {
           "The landscape, and the figures for its trees and animals, are made up."
         </p>
         <h3>"Keys"</h3>
-        <p>"On the map, the arrows move from cell to cell, and Enter or Space paints."</p>
+        <p>"On the map, the arrows move from cell to cell, and Enter or Space uses the chosen mix or tool."</p>
         <shortcuts.Sheet commands={commands.all}/>
       </div>
     </dialog.Dialog>

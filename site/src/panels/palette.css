@@ -33,7 +33,7 @@
 .segmented [aria-pressed="true"] { background: var(--primary); color: var(--primary-foreground) }
 
 .tools { display: grid; grid-template-columns: repeat(3, 1fr); gap: 6px }
-.tools button { padding-inline: 6px }
+.tools button { gap: 4px; padding-inline: 4px }
 .tools [aria-pressed="true"] { border-color: var(--primary); box-shadow: 0 0 0 1px var(--primary) }
 .switches { display: flex; flex-wrap: wrap; gap: 6px 16px }
 
@@ -47,4 +47,18 @@
   .swatch { width: 8px; height: 100%; border-radius: 4px }
   .swatch > :global(svg) { display: none }
   .season-picker { padding-inline-start: 6px }
+  .tools button {
+    flex-direction: column;
+    gap: 0;
+    min-width: 0;
+    height: auto;
+    padding: 2px 0;
+    font-size: 0.78rem;
+    line-height: 1.15;
+  }
+}
+
+/* Under the map, there's room for only one row of tools. */
+@media (width < 600px) and (orientation: portrait) {
+  .tools { grid-template-columns: repeat(6, 1fr); gap: 3px }
 }
