@@ -135,6 +135,9 @@ Where both are silent, these were decided:
   told in a toast, so that it shows over an open form.
 - **Undo and Redo take away any message,** if they have a step to take, except the one that says that
   the saved plan couldn't be read.
+- **Names and numbers make way for outlines.** A patch's name moves the least that clears every weak
+  cell, and a weak link's number sits just outside it. Both also keep off flags and season numbers, if
+  there's room close by. Old forest's dashes run just inside the cell, clear of a neighbor's red.
 - **A route** stays in woodland wherever it can, and otherwise crosses the narrowest gaps that will do,
   even if that's the longer way.
 - **Undoing *Bring back the former plan*** swaps the two plans back. Undoing any other step leaves the

@@ -55,7 +55,10 @@ pub fn stroke(tab: BrowserTab, names: Str) {
 // The names of the cells that the paths with this selector fill.
 pub fn cells_drawn(tab: BrowserTab, selector: Str) -> Text {
   path = tab.attribute(css(selector), "d") else ""
-  grid.all_cells.filter(cell => path.contains(hexes.shape(cell))).map(grid.name_of).join(" ")
+  drawn = grid.all_cells.filter(
+    cell => path.contains(hexes.shape(cell)) or path.contains(hexes.inner_shape(cell))
+  )
+  drawn.map(grid.name_of).join(" ")
 }
 
 pub fn pioneers(tab: BrowserTab) -> Text { cells_drawn(tab, ".mix-1 .planted") }

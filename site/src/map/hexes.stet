@@ -48,6 +48,11 @@ pub fn shape(cell: Cell) -> Text {
   "M{center(cell).x} {center(cell).y - 16}l14 8v16l-14 8l-14-8v-16z"
 }
 
+// This lies clear of an outline that's drawn around a neighbor.
+pub fn inner_shape(cell: Cell) -> Text {
+  "M{center(cell).x} {center(cell).y}m0-12.5l11 6.25v12.5l-11 6.25l-11-6.25v-12.5z"
+}
+
 pub fn shapes(cells: [Cell]) -> Text { cells.map(shape).join("") }
 
 // The sides that part these cells from all others.

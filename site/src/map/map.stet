@@ -9,7 +9,7 @@ import ./hexes
 import ./plantings { OutOfRange, Plantings, SeasonNumbers }
 import ./routes { PatchLabels, Routes }
 import ./terrain { Ground, OldForest, Signs }
-import ./warnings { KeyCellMarks, Spotlight }
+import ./warnings { KeyCellMarks, Ranks, Spotlight }
 
 // This much of the drawing is kept in view on each side of the keyboard's cursor, which is just
 // enough for the wide brush.
@@ -50,8 +50,10 @@ view Surface() {
   >
     <Spotlight/>
     <Routes/>
-    <KeyCellMarks/>
     <PatchLabels/>
+    <Ranks/>
+    // An outline goes over any label that has found no room elsewhere.
+    <KeyCellMarks/>
     if outlook.shows_seasons { <SeasonNumbers/> }
     <path id="cursor" class="cursor" d={hexes.outline(brush.footprint)}/>
   </svg>

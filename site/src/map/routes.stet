@@ -3,6 +3,7 @@ import ../rules/grid { Cell }
 import ../rules/links { Group }
 import ../state/outlook
 import ./hexes { center }
+import ./labels
 
 pub view Routes() {
   for group in outlook.linked_groups key group.leader { <GroupRoutes group={group}/> }
@@ -62,11 +63,11 @@ view Traveler(route: [Cell]) {
 pub view PatchLabels() {
   for id, patch in outlook.patches key id {
     group = links.group_with(outlook.groups, id)
-    width = 16 + patch.name.size * 6
+    (at, width) = (labels.names[id].at, labels.name_width(patch))
     <g
       class="patch group-{group.leader}"
       class.linked={group.is_linked()}
-      transform="translate({center(patch.heart).x} {center(patch.heart).y})"
+      transform="translate({at.x} {at.y})"
     >
       <rect x={-width / 2} y="-9" width={width} height="18" rx="9"/>
       <text y="4">{patch.name}</text>

@@ -2,13 +2,13 @@
 .halo { stroke: #fff; stroke-width: 3.8 }
 .key-cells { stroke: var(--fragile); stroke-width: 2 }
 
-/* Old forest's outline is pale and dashed. The dashes line up on a side that two cells share. */
+/* Old forest's outline is pale and dashed. A dash turns each corner. */
 .old-casing { stroke: #0c2415; stroke-width: 4 }
 .old-key-cells {
   stroke: var(--fragile-forest);
   stroke-width: 2;
-  stroke-dasharray: 5 3.04;
-  stroke-dashoffset: 2.5;
+  stroke-dasharray: 4 2.3;
+  stroke-dashoffset: 2;
 }
 
 .rank circle { fill: var(--fragile); stroke: #fff; stroke-width: 1.5 }

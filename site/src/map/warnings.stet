@@ -1,15 +1,20 @@
 // Marks the cells that links depend on, and numbers the planted ones as their list does.
 import ../state/outlook
-import ./hexes { center }
+import ./hexes
+import ./labels
 
 pub view KeyCellMarks() {
-  <path class="old-casing" d={hexes.shapes(outlook.old_key_cells)}/>
-  <path class="old-key-cells" d={hexes.shapes(outlook.old_key_cells)}/>
+  live old_outlines = outlook.old_key_cells.map(hexes.inner_shape).join("")
+
+  <path class="old-casing" d={@old_outlines}/>
+  <path class="old-key-cells" d={@old_outlines}/>
   <path class="halo" d={hexes.shapes(outlook.key_cells)}/>
   <path class="key-cells" d={hexes.shapes(outlook.key_cells)}/>
-  for i, link in outlook.weak key link.cells[0] {
-    at = center(link.cells[link.cells.size / 2])
-    <g class="rank" transform="translate({at.x + 11} {at.y - 13})">
+}
+
+pub view Ranks() {
+  for i, rank in labels.ranks key i {
+    <g class="rank" transform="translate({rank.at.x} {rank.at.y})">
       <circle r="8"/>
       <text y="3.8">"{i + 1}"</text>
     </g>

@@ -41,7 +41,9 @@ pub view HelpButton() {
           "The landscape, and the figures for its trees and animals, are made up."
         </p>
         <h3>"Keys"</h3>
-        <p>"On the map, the arrows move from cell to cell, and Enter or Space uses the chosen mix or tool."</p>
+        <p>
+          "On the map, the arrows move from cell to cell, and Enter or Space uses the chosen mix or tool."
+        </p>
         <shortcuts.Sheet commands={commands.all}/>
       </div>
     </dialog.Dialog>

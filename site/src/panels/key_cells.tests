@@ -12,10 +12,10 @@ test "key cells are ranked in the list and marked on the map" {
   expect tab.is_visible("Losing it cuts off Mariam")
   expect cells_drawn(tab, ".key-cells") == "K6 M10 Q12"
   expect tab.texts(css("#surface .rank")) == ["1", "2", "3"]
-  for i, name in ["M10", "K6", "Q12"] {
+  for i, (name, right, up) in [("M10", 25.0, 14.0), ("K6", 25.0, 14.0), ("Q12", 25.0, 14.0)] {
     (x, y) = place_of(name)
     badge = tab.attribute(css("#surface .rank", text: "{i + 1}"), "transform")
-    expect badge == "translate({(x + 11.0).to_fixed(0)} {(y - 13.0).to_fixed(0)})"
+    expect badge == "translate({(x + right).to_fixed(0)} {(y - up).to_fixed(0)})"
   }
 }
 
