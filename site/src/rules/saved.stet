@@ -78,12 +78,17 @@ fn Saved.plant_on(self, take landscape: Landscape) -> Plan? {
   }
 
   var restored = Plan(landscape, @catalog, [plan.largest_supply; season_count])
-  for marked in @marks {
+  for done, marked in @marks {
+    invariant has_just_marks(restored, @marks[..done])
+    invariant every cell: Cell { restored.plantings[cell] is none }
+
     if restored.landscape.land(marked.cell) != :open { return none }
     restored.mark(marked.cell, marked.mark)
   }
 
+  spec marks = restored.marks
   for planting in @plantings {
+    invariant restored.marks == marks
     invariant restored.landscape == Frozen.of(land)
       and restored.catalog == @catalog
       and every season: Season { restored.supplies[season] == plan.largest_supply }
