@@ -122,3 +122,19 @@ test "a map that's planted all over can still be worked on" {
   expect driving.orders(tab).all(order => order != "0")
   expect tab.is_visible("{plan.planted_cells().size} ha planted")
 }
+
+test "a map that's marked all over can still be worked on" {
+  set_time_limit(120s)
+  var plan = empty_plan()
+  for cell in grid.all_cells {
+    plan.mark(cell, if cell % 2 == 0 { :farm } else { :grazing })
+  }
+
+  tab = open_with(plan)
+  for button in ["Colobus", "Suggest a link"] { tab.click(button) }
+  expect driving.has_message(tab, "None of your mixes") and driving.stored_plan(tab) == plan
+  tab.click("Unmark")
+  stroke(tab, "J12 K13")
+  tab.click("Suggest a link")
+  expect driving.has_message(tab, "Planted J12, K13 in season 0.")
+}
