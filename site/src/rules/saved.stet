@@ -148,12 +148,15 @@ proof fn replants(original: Plan, kept: Saved, landscape: Landscape) {
   require kept == of(original) and original.landscape == Frozen.of(landscape)
   claim kept.plant_on(landscape) == original
 
+  prove every marked in kept.marks { landscape.land(marked.cell) == :open }
   prove every planting in kept.plantings { is_allowed(landscape, kept, planting) }
   prove kept.plant_on(landscape) is not none
 
   if kept.plant_on(landscape) is some(opened) {
     prove every cell: Cell { opened.plantings[cell] == original.plantings[cell] }
     prove opened.plantings == original.plantings
+    prove every cell: Cell { opened.marks[cell] == original.marks[cell] }
+    prove opened.marks == original.marks
   }
 }
 
