@@ -116,6 +116,8 @@ spec fn has_just(opened: Plan, plantings: [PlantedCell]) -> Bool {
 
 // The listed cells are marked and no others, each with a mark that's listed for it.
 spec fn has_just_marks(opened: Plan, marks: [MarkedCell]) -> Bool {
+  opaque  // Otherwise the proof of the round trip gets lost in it.
+
   (every marked in marks { opened.marks[marked.cell] is not none }) and every cell: Cell {
     if opened.marks[cell] is some(mark) { marks.has(MarkedCell { cell, mark }) }
   }
