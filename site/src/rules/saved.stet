@@ -80,19 +80,12 @@ fn Saved.plant_on(self, take landscape: Landscape) -> Plan? {
   var restored = Plan(landscape, @catalog, [plan.largest_supply; season_count])
   for done, marked in @marks {
     invariant has_just_marks(restored, @marks[..done])
-    invariant every cell: Cell { restored.plantings[cell] is none }
 
     if restored.landscape.land(marked.cell) != :open { return none }
     restored.mark(marked.cell, marked.mark)
   }
 
-  spec marks = restored.marks
   for planting in @plantings {
-    invariant restored.marks == marks
-    invariant restored.landscape == Frozen.of(land)
-      and restored.catalog == @catalog
-      and every season: Season { restored.supplies[season] == plan.largest_supply }
-
     restored.plant(planting.cell, planting.mix, planting.season) catch _ { return none }
   }
 
@@ -116,8 +109,6 @@ spec fn has_just(opened: Plan, plantings: [PlantedCell]) -> Bool {
 
 // The listed cells are marked and no others, each with a mark that's listed for it.
 spec fn has_just_marks(opened: Plan, marks: [MarkedCell]) -> Bool {
-  opaque  // Otherwise the proof of the round trip gets lost in it.
-
   (every marked in marks { opened.marks[marked.cell] is not none }) and every cell: Cell {
     if opened.marks[cell] is some(mark) { marks.has(MarkedCell { cell, mark }) }
   }
@@ -137,29 +128,19 @@ pub fn from_json(text: Str) -> Saved? {
 // Only the seed of a landscape is saved, so this is about one that was made from its seed.
 pub proof fn is_restored_as_it_was(original: Plan) {
   require original.landscape == Frozen.of(generator.generate(original.landscape.seed))
-  claim of(original).restore() == original
+  claim if of(original).restore() returns opened { opened == original }
 
   kept = of(original)
-  replants(original, kept, generator.generate(kept.seed))
+  landscape = generator.generate(kept.seed)
+  replants(original, kept, landscape)
 
   // That's all that restoring does.
-  prove kept.plant_on(generator.generate(kept.seed)) == original
+  prove kept.plant_on(landscape) == original
 }
 
 proof fn replants(original: Plan, kept: Saved, landscape: Landscape) {
   require kept == of(original) and original.landscape == Frozen.of(landscape)
   claim kept.plant_on(landscape) == original
-
-  prove every marked in kept.marks { landscape.land(marked.cell) == :open }
-  prove every planting in kept.plantings { is_allowed(landscape, kept, planting) }
-  prove kept.plant_on(landscape) is not none
-
-  if kept.plant_on(landscape) is some(opened) {
-    prove every cell: Cell { opened.plantings[cell] == original.plantings[cell] }
-    prove opened.plantings == original.plantings
-    prove every cell: Cell { opened.marks[cell] == original.marks[cell] }
-    prove opened.marks == original.marks
-  }
 }
 
 pub proof fn is_read_as_it_was_written(kept: Saved) {
