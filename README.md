@@ -96,7 +96,7 @@ From the owner:
   plan. Older plans and files have none. *Clear the map* keeps them, and a new landscape or the example
   has none. A file that marks anything but the landscape's open land is refused.
 - **Undo and Redo take away a message** that tells of a step.
-- **A weak cell's outline shows whole.**
+- **A weak cell's outline shows whole,** with no name or number over it.
 
 Where both are silent, these were decided:
 
@@ -152,9 +152,9 @@ return. They stop where a view or a handler calls those functions.
 
 **Planting and orders**
 
-- No plan has anything planted on reserved land or old forest, or outside a species' range. That
-  includes a plan that's been edited, suggested or loaded.
-- A cell that's open, suitable and affordable in its season is never refused, and a refusal changes
+- No plan has anything planted on reserved or marked land or old forest, or outside a species' range.
+  That includes a plan that's been edited, suggested or loaded.
+- A cell that's open, unmarked, suitable and affordable in its season is never refused, and a refusal changes
   nothing. The range that's given for a mix is the one that's enforced.
 - Planting, moving or erasing changes just that cell. Editing a species or a mix clears just the cells
   that it no longer suits, and leaves the landscape, the supplies and the other cells' seasons.
@@ -165,6 +165,17 @@ return. They stop where a view or a handler calls those functions.
 - Moving and spreading change only seasons. A move is refused just when the season that it's to can't
   afford it.
 - The planting list has each planted cell once, with its mix and season, by season, row and column.
+
+**Marks**
+
+- Marking and unmarking never change old forest, an altitude, or the landscape's own farms, grazing
+  land and villages. No plan has a mark on any of those.
+- Marking open land gives that cell the mark and clears its planting. Unmarking takes away that cell's
+  mark. Neither changes anything else.
+- A marked cell gives the same reason for refusing a mix as the landscape's own land of its kind. To an
+  animal, it's open ground.
+- Planting, moving, erasing, clearing the map, suggesting, spreading and editing leave the marks as
+  they were.
 
 **Growth**
 
@@ -200,8 +211,8 @@ return. They stop where a view or a handler calls those functions.
   and then names the smaller of their orders.
 - The answer that the animal can already reach every patch is given only when that's so.
 - A plan on a generated landscape is written as JSON, read and restored just as it was, with its
-  seasons and supplies. A file in the right form is refused just when one of its plantings breaks a
-  rule about land or altitude.
+  seasons, supplies and marks. A file in the right form is refused just when it marks land that isn't
+  open, or one of its plantings is on a mark or breaks a rule about land or altitude.
 - The function that discards an unreadable plan is called only after a yes. That nothing else loses
   one is only tested.
 
@@ -214,7 +225,9 @@ return. They stop where a view or a handler calls those functions.
 - That spreading ever succeeds, which season it gives each cell, and how many it says don't fit. These
   are compared with a slow model. Whether one animal has lost a link is proved, but listing them isn't.
 - That the totals are the sums of the seasons' lines, each season's hectares, and that older plans
-  open in season 0.
+  open in season 0 with no marks.
+- That names and numbers keep clear of weak cells' outlines, in the example and on random plans. One
+  that found no room would be drawn under the outlines.
 - That a route crosses a gap only where no narrower one would do, which is compared with a slow model.
 - For each weak cell, planted or old, the number of pairs. For a planted one, the patches that it would
   cut off, how cells are gathered into entries, and how ties are ranked. These are compared with a
@@ -232,7 +245,7 @@ return. They stop where a view or a handler calls those functions.
 |-|-|
 | rules/ | Plain types and functions, with their claims. Start at plan.stet and movement.stet |
 | state/ | The open, former and unreadable plans, the history, the brush and its season, the chosen animal and year, and the latest message |
-| map/ | The map's geometry and its layers |
+| map/ | The map's geometry, its layers, and where its labels go |
 | panels/, editors/ | Everything around the map, and the two forms |
 
 The page uses Stet's look, data_table, zoomable, undo, uploads, icons, dialog, menus, toasts, tooltips
