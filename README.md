@@ -114,7 +114,8 @@ Where both are silent, these were decided:
   the forest cut off.
 - **An order** is trees ÷ (1 − loss), rounded up once for each species in each season.
 - **Marking a planted cell clears it,** and its seedlings leave the order. Unmarking doesn't plant it
-  again. The message names up to eight cleared cells, and counts any more. A file that both marks and plants a cell is refused.
+  again. The message names up to eight cleared cells, and counts any more. A file that both marks
+  and plants a cell is refused.
 - **Planting stops at the supply.** If an edit puts an order over it, the page says by how much, and
   refuses any planting that would add to it.
 - **Editing a species or a mix** clears the cells that would be out of range. The form says how many
@@ -131,8 +132,8 @@ Where both are silent, these were decided:
   season, and then each species' total and the whole. The page shows species' totals once two seasons
   are planted.
 - **There's one message at a time,** on a line under the map, for 10 seconds, or 20 if it tells of
-  replaced or cleared cells or a lost link. The next one takes its place. A change that was lost to another tab is
-  told in a toast, so that it shows over an open form.
+  replaced or cleared cells or a lost link. The next one takes its place. A change that was lost to
+  another tab is told in a toast, so that it shows over an open form.
 - **Undo and Redo take away any message,** if they have a step to take, except the one that says that
   the saved plan couldn't be read.
 - **Names and numbers make way for outlines.** A patch's name moves the least that clears every weak
@@ -154,8 +155,8 @@ return. They stop where a view or a handler calls those functions.
 
 - No plan has anything planted on reserved or marked land or old forest, or outside a species' range.
   That includes a plan that's been edited, suggested or loaded.
-- A cell that's open, unmarked, suitable and affordable in its season is never refused, and a refusal changes
-  nothing. The range that's given for a mix is the one that's enforced.
+- A cell that's open, unmarked, suitable and affordable in its season is never refused, and a
+  refusal changes nothing. The range that's given for a mix is the one that's enforced.
 - Planting, moving or erasing changes just that cell. Editing a species or a mix clears just the cells
   that it no longer suits, and leaves the landscape, the supplies and the other cells' seasons.
 - A species' order for a season is the smallest whole number of seedlings that, after its losses,
