@@ -148,8 +148,9 @@ Where both are silent, these were decided:
 
 ## What's proved, and what's tested
 
-The proofs cover all inputs. They're about plain functions, nearly all in rules/, in calls that
-return. They stop where a view or a handler calls those functions.
+The rules below are proved for every input, though the proofs don't rule out a panic or a hang. They
+cover the calculations, nearly all in rules/, and not the page around them. Which cells a stroke
+reaches, what's drawn and said, and what the browser keeps are only tested.
 
 **Planting and orders**
 
@@ -157,14 +158,13 @@ return. They stop where a view or a handler calls those functions.
   That includes a plan that's been edited, suggested or loaded.
 - A cell that's open, unmarked, suitable and affordable in its season is never refused, and a
   refusal changes nothing. The range that's given for a mix is the one that's enforced.
-- Planting, moving or erasing changes just that cell. Editing a species or a mix clears just the cells
-  that it no longer suits, and leaves the landscape, the supplies and the other cells' seasons.
+- Planting, moving or erasing one cell changes no other. Editing a species or a mix clears just the
+  cells that it no longer suits, and leaves the landscape, the supplies and the other cells' seasons.
 - A species' order for a season is the smallest whole number of seedlings that, after its losses,
   covers its share of every cell of that season. The season's order is the sum of those lines.
 - Planting, moving and suggesting never take any season's order over its supply, or add to one that's
   over it. After spreading, every season's order is within its supply.
-- Moving and spreading change only seasons. A move is refused just when the season that it's to can't
-  afford it.
+- Moving and spreading change only seasons. A move is refused just when the new season can't afford it.
 - The planting list has each planted cell once, with its mix and season, by season, row and column.
 
 **Marks**
@@ -181,10 +181,10 @@ return. They stop where a view or a handler calls those functions.
 **Growth**
 
 - A tree's height and a mix's average follow the rules above, with their slowing and rounding.
-  Neither falls as the years pass, and neither is greater higher up.
+  Neither falls as the years pass, or is greater at a higher altitude.
 - A cell is wooded for an animal just when it's old forest, or its planting has reached the animal's
-  height in the years since its season. That's from the first year that's given for it, and never in or
-  before the year of its season.
+  height in the years since its season. The year that's quoted for a planting is the first in which
+  that's so, and is always later than its season.
 
 **Links**
 
@@ -197,32 +197,33 @@ return. They stop where a view or a handler calls those functions.
 - A link is never lost as the years pass. The chart has one band for each group, and a band covers
   no year in which its patches aren't a group.
 - The cells that are listed as weak are exactly the planted cells whose loss would part two linked
-  patches. The list is in order of the number of pairs that it gives for each entry.
+  patches.
 - The old forest that's listed as weak is exactly the cells whose loss would leave no way between any
-  remaining cells of two linked patches. It's in order of the pairs given, and then by row and column.
+  remaining cells of two linked patches.
+- Both lists put the most pairs first, and old forest's ties go by row and column. Counting the pairs
+  is only tested.
 
 **Suggestions and saving**
 
-- A suggestion changes only the cells that it names, and gives them all the season that was asked for.
-  The animal can use each of them by year 30, and couldn't have before. The year that it gives is the
-  first in which two patches are linked that never would have been. That it makes such a link at all
-  is checked on every call, and it panics otherwise.
-- That a suggestion fits its own season's supply is checked on every call. Of the two links that the
-  search finds, the shortest is taken whenever it fits. It gives up for seedlings only if neither fits,
-  and then names the smaller of their orders.
-- The answer that the animal can already reach every patch is given only when that's so.
-- A plan on a generated landscape is written as JSON, read and restored just as it was, with its
-  seasons, supplies and marks. A file in the right form is refused just when it marks land that isn't
-  open, or one of its plantings is on a mark or breaks a rule about land or altitude.
-- The function that discards an unreadable plan is called only after a yes. That nothing else loses
-  one is only tested.
+- A suggestion changes only the cells that it names, and gives them all the chosen season. Each will
+  serve the animal by year 30, and wouldn't have without the suggestion.
+- The year that it gives is the first with a link that the plan wouldn't otherwise have had by year 30.
+- That it makes such a link, and fits its season's supply, is checked on every call.
+- It takes the shortest link whenever that fits, and otherwise the cheapest. It says that seedlings are
+  short only if neither fits, and then gives the smaller of their orders. Finding those two links is
+  only tested.
+- It says that the animal can reach every patch by year 30 only when that's so.
+- A plan's saved text reads back as just that plan, with its seasons, supplies and marks.
+- A file in the right form is refused just when it marks land that isn't open, or one of its plantings
+  is on a mark or breaks a rule about land or altitude.
+- Discarding an unreadable plan needs a yes first. That the right one goes, and that nothing else loses
+  one, is only tested.
 
 **Only tested**
 
-- That a suggestion is ever made. With seedlings to spare, it's compared with a separate, plain search
-  on random plans, to see that it has the fewest cells and is found whenever there's a way. The
-  cheapest link, its mixes and its ties are compared with another, and a suggestion is seen to be made
-  when the seedlings left are just that link's price.
+- That a suggestion is made whenever there's a way and the seedlings left cover its price, and that its
+  links really are the shortest and the cheapest. These are compared with plain searches on random
+  plans, as are the cheapest link's mixes and ties.
 - That spreading ever succeeds, which season it gives each cell, and how many it says don't fit. These
   are compared with a slow model. Whether one animal has lost a link is proved, but listing them isn't.
 - That the totals are the sums of the seasons' lines, each season's hectares, and that older plans
