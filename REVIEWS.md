@@ -67,3 +67,63 @@ Each of these was seen, and may be meant.
    gives only the name, so F26 (Tid and Koso) and J5 (Wanza, Girar and Bisana) then read the same.
 5. **Should a file that lists a cell twice be refused?** The claims allow either entry. A file that marks
    F11 as both farm and grazing opens as grazing, with no warning. Only editing by hand makes one.
+
+## 2027-01-09, a second look, of e49aa91
+
+The code is as the review above found it, so its bugs and questions are still open. I drove the built
+page in Chromium, with touch emulated, and looked where that review didn't.
+
+- **The page moving under a pointer:** a tap at every 60 px of scrolling, at four phone and tablet
+  sizes; the arrow keys under a resting mouse; and double clicks and taps.
+- **The chart and the routes:** 528 views, of four animals on twelve landscapes, agreed with a separate
+  model. On 60 landscapes with nine suggestions each, no name had moved nearer to another remnant.
+- **Tables and files:** both tables sorted, and then edited; mixes named with formulas, quotes and
+  Amharic; and plans with a byte-order mark, other encodings or unknown fields.
+- **Storage and history:** blocked storage, the Back button, an unreadable former plan, the former plan
+  across two tabs, and 201 steps.
+- **Two things at once:** Undo or a right click during a drag, keys under a dialog or a menu, painting
+  while the years play, and a supply that's typed but not yet entered.
+
+I found no wrong link or order.
+
+### Bugs, worst first
+
+**1. On a phone, the map can jump under a finger, so that one tap changes a line of cells.**
+
+- Input: open the example on a touch screen of 390 by 800, and choose *Farm*. Scroll until *Nursery
+  order* is straight under the map, with the whole map still in view (2,075 px down). Tap J12, letting
+  the finger slip one pixel before it lifts.
+- Right answer: only J12 is marked. A cell is about 11 px wide, so the finger never left it.
+- What it did: the map jumped up 59 px as the finger landed. It marked and saved seven cells, from J12
+  down to P12, and said only "Marking cleared the planting at J12." With *Quick pioneers*, the same tap
+  plants all seven with no message, and the order goes from 27,473 to 34,268. With *Erase*, a tap on L7
+  silently erases M8 too. I saw extra cells change from 2,025 to 2,220 px down, on cells that a link
+  depends on. A tap that doesn't slip at all changes just its own cell.
+
+**2. Undo stops after 200 steps, though README.md gives it no limit.**
+
+- Input: in the example, erase J12. Mark and unmark F11 a hundred times each, and Undo as far as it goes.
+  Any 200 steps would do, and each tap or press of Enter on the map that changes a cell is one.
+- Right answer: J12 is back, since "Changes can be undone until the page is reloaded or another tab
+  changes the plan." If the limit is wanted, README.md should give it.
+- What it did: Undo was disabled after 200 steps, with J12 still erased.
+
+**3. The untouched example isn't kept as the former plan, if the earlier one is unreadable.** This is
+slight, since *Back to the example* gives the same plan.
+
+- Input: set `plan.former` in the browser's storage to `{oops`, and open the example. Choose *New
+  landscape*, and reload.
+- Right answer: *Bring back the former plan* brings back the example, since "The former plan is kept
+  past a reload". It does if a cell is planted first, or if nothing is unreadable.
+- What it did: that item was enabled until the reload, and disabled after it. Nothing said that the
+  replaced plan hadn't been saved.
+
+### For the owner to decide
+
+1. **Will the crews open the planting list in Excel?** Rename Church forest "የደብር ደን", and download the
+   list. It's correct UTF-8, but has no byte-order mark, without which Excel shows such letters wrongly
+   (`stet doc csv.Writer.for_people`). Read as Windows-1252, L7's mix begins "á‹¨á‹°á‰¥", and the name
+   is all that tells a crew what to plant. I checked the file's bytes, but had no Excel to try.
+2. **Should a file with an unknown field open without a warning?** README.md doesn't say. If a plan is
+   mended by hand and `marks` is mistyped as `mark`, the page says "The file is open", and passes over
+   the villagers' marks.
