@@ -1,5 +1,5 @@
 import test_tabs { BrowserTab, css, open_tab }
-import ./driving { open_with, stroke }
+import ./driving { open_phone, open_with, stroke }
 import ./map/hexes
 import ./rules/catalog
 import ./rules/grid
@@ -22,14 +22,6 @@ test "the page fits a phone, a tablet and a laptop" {
     expect not tab.overflows_horizontally(css("html"))
     expect tab.bounding_box(css("#surface")).width > F64(width) / 2.0
   }
-}
-
-fn open_phone(width: Int, height: Int) -> BrowserTab {
-  tab = test_tabs.open_blank_tab()
-  tab.add_touch_screen()
-  tab.resize(width, height)
-  tab.visit("/")
-  tab
 }
 
 fn is_in_window(tab: BrowserTab, target: Str, height: Int) -> Bool {

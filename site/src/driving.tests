@@ -2,6 +2,7 @@
 import json
 import test_tabs { BrowserTab, css, open_blank_tab }
 import ./map/hexes
+import ./rules/example { example_plan }
 import ./rules/grid
 import ./rules/plan { Plan }
 import ./rules/samples { at, empty_plan }
@@ -21,6 +22,15 @@ pub fn open_with(plan: Plan) -> BrowserTab {
 
 // The first landscape, with nothing planted. rules/generator.tests has a drawing of it.
 pub fn open_empty() -> BrowserTab { open_with(empty_plan()) }
+
+// The example, on a touch screen.
+pub fn open_phone(width: Int, height: Int) -> BrowserTab {
+  tab = open_blank_tab()
+  tab.add_touch_screen()
+  tab.resize(width, height)
+  tab.visit("/")
+  tab
+}
 
 pub fn stored_plan(tab: BrowserTab) -> Plan? {
   saved.from_json(try tab.stored(:local, "plan"))?.restore()
@@ -50,6 +60,22 @@ pub fn stroke(tab: BrowserTab, names: Str) {
   }
 
   tab.pointer_up()
+}
+
+pub fn touch(tab: BrowserTab, name: Str, finger: Int = 1) {
+  (x, y) = place_of(name)
+  tab.finger_down(css("#surface"), x, y, finger: finger)
+}
+
+// The names of the cells that the saved plan plants or marks otherwise than the example does.
+pub fn changed_cells(tab: BrowserTab) -> Text {
+  before = example_plan()
+  after = stored_plan(tab) else before
+  changed = grid.all_cells.filter(cell => {
+    before.plantings[cell] != after.plantings[cell] or before.marks[cell] != after.marks[cell]
+  })
+
+  changed.map(grid.name_of).join(" ")
 }
 
 // The names of the cells that the paths with this selector fill.

@@ -1,5 +1,5 @@
 import test_tabs { BoundingBox, BrowserTab, css }
-import ../driving { open_empty, point }
+import ../driving { changed_cells, open_empty, open_phone, orders, place_of, point, touch }
 
 with test_tabs
 
@@ -84,4 +84,31 @@ test "a pointer that rests on the map doesn't take the cursor back as the map mo
   point(tab, "K17")
   for _ in 0..12 { tab.press_in(css("#surface"), "right") }
   expect tab.texts(css(".readout b")) == ["K29"] and is_cursor_in_view(tab)
+}
+
+fn map_box(tab: BrowserTab) -> BoundingBox { tab.bounding_box(css("#surface")) }
+
+fn scroll_to(tab: BrowserTab, top: F64) {
+  tab.scroll_by(css("#surface"), 0.0, top + tab.bounding_box(css("html")).y)
+  test_tabs.wait(1s)
+}
+
+test "a tap that slips a pixel changes one cell, with the nursery order just under the map" {
+  set_time_limit(120s)
+  (tool, cell, order) =
+    each(("Farm", "J12", "26,215"), ("Quick pioneers", "J12", "27,366"), ("Erase", "L7", "25,915"))
+  tab = open_phone(390, 800)
+  tab.click(tool)
+  scroll_to(tab, 2075.0)
+  before = map_box(tab)
+  touch(tab, cell)
+
+  // The slip is measured in the window, wherever the map has got to.
+  (x, y) = place_of(cell)
+  scale = before.width / F64(hexes.width)
+  tab.finger_move(css("#surface"), x + 1.0 / scale, y + (before.y - map_box(tab).y) / scale)
+  during = map_box(tab)
+  tab.finger_up()
+  expect changed_cells(tab) == cell and orders(tab)[0] == order
+  expect during == before
 }
