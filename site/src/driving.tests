@@ -62,9 +62,18 @@ pub fn stroke(tab: BrowserTab, names: Str) {
   tab.pointer_up()
 }
 
-pub fn touch(tab: BrowserTab, name: Str, finger: Int = 1) {
+// Where a cell is, in pixels from the page's corner. A step that's aimed at the map itself would
+// first scroll all of it into view.
+pub fn place_on_page(tab: BrowserTab, name: Str) -> (F64, F64) {
+  (map, page) = (tab.bounding_box(css("#surface")), tab.bounding_box(css("html")))
   (x, y) = place_of(name)
-  tab.finger_down(css("#surface"), x, y, finger: finger)
+  scale = map.width / F64(hexes.width)
+  (map.x - page.x + x * scale, map.y - page.y + y * scale)
+}
+
+pub fn touch(tab: BrowserTab, name: Str, finger: Int = 1) {
+  (x, y) = place_on_page(tab, name)
+  tab.finger_down(css("html"), x, y, finger: finger)
 }
 
 // The names of the cells that the saved plan plants or marks otherwise than the example does.
