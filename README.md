@@ -39,6 +39,7 @@ at the same zoom. On a phone, the mixes, seasons and tools are straight under th
 Tabs share one plan. A tab that has missed another's save shows that plan in place of its own next
 change, and says so. An open form follows other tabs in the fields that haven't been edited. On a
 touch screen, two fingers that land together plant nothing, and a second touch during a drag ends it.
+The map stays still while a finger or the mouse is using a tool, wherever the page is scrolled.
 
 ## Its rules
 

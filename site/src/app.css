@@ -26,6 +26,13 @@
   margin-top: 14px;
 }
 
+/* During a stroke, nothing may scroll the page, shorten it, or push the map down it. The heights
+   come from map/stillness.stet. */
+.notices { display: flow-root }
+.stroking { overflow-anchor: none }
+.stroking :is(.workbench, .tables) { min-height: var(--held-height) }
+.stroking .notices { height: var(--held-height); overflow: clip }
+
 @media (width < 1240px) {
   .workbench {
     grid-template: "planting board" "planting growth" "planting findings" 1fr / 308px minmax(0, 1fr);
@@ -65,6 +72,9 @@
 /* The map stays in view while the controls scroll under it. */
 @media (width < 600px) and ((height > 600px) or (aspect-ratio < 3 / 4)) {
   .workbench .board { position: sticky; top: 0; z-index: 2 }
+
+  /* The foot of the workbench pushes the board away, so neither may grow during a stroke. */
+  .stroking :is(.workbench, .board) { height: var(--held-height); overflow: clip }
 
   /* This is the height of the map and its two lines, so a control that takes the focus stops below them. */
   :is(.planting, .growth, .findings, .tables) :global(*) { scroll-margin-top: calc(61vw + 104px) }

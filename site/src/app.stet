@@ -15,16 +15,17 @@ import ./panels/supply { Supplies }
 import ./panels/top_bar { TopBar }
 import ./panels/unreadable_plans { UnreadablePlans }
 import ./panels/years { Years }
+import ./state/brush
 import ./state/unreadable
 
 // An unreadable plan is discarded only once the planner has said so.
 claim before unreadable.discard(_) { dialog.confirm returned true }
 
 view Page() {
-  <div class="page" on.keydown={commands.press(event)}>
+  <div class="page" class.stroking={brush.is_stroking} on.keydown={commands.press(event)}>
     <TopBar/>
     <main>
-      <UnreadablePlans/>
+      <div class="notices"><UnreadablePlans/></div>
       <div class="workbench">
         <div class="planting">
           <div class="brushes"><Palette/></div>

@@ -8,6 +8,7 @@ import ../state/planner
 import ./hexes
 import ./plantings { OutOfRange, Plantings, SeasonNumbers }
 import ./routes { PatchLabels, Routes }
+import ./stillness
 import ./terrain { Ground, OldForest, Signs }
 import ./warnings { KeyCellMarks, Ranks, Spotlight }
 
@@ -44,8 +45,8 @@ view Surface() {
     on.pointerenter={if event.touch or event.pen { leave_field() }}
     on.pointerdown={press(event)}
     on.pointermove={brush.move(event.id, cell_under(event))}
-    on.pointerup={brush.release(event.id)}
-    on.pointercancel={brush.release(event.id)}
+    on.pointerup={release(event)}
+    on.pointercancel={release(event)}
     on.pointerleave={if not event.touch { brush.move(event.id, none) }}
   >
     <Spotlight/>
@@ -71,7 +72,13 @@ fn press(event: PointerEvent) {
 
   // Otherwise the frame around the map would take the drag, and pan.
   event.stop_propagation()
+  stillness.note_heights()
   brush.press(event.id, cell_under(event))
+}
+
+fn release(event: PointerEvent) {
+  if brush.is_stroking { stillness.keep_place() }
+  brush.release(event.id)
 }
 
 fn press_key(event: KeyEvent) {

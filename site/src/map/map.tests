@@ -112,7 +112,7 @@ test "a tap that slips a pixel changes one cell, with the nursery order just und
   during = map_box(tab)
   tab.finger_up()
   expect changed_cells(tab) == cell and orders(tab)[0] == order
-  expect during == before
+  expect during == before and (map_box(tab).y - before.y).abs() < 1.0
 }
 
 // Erasing R12 shortens the list of weak cells and the chart, and planting it lengthens them again.

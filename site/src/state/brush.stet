@@ -34,6 +34,7 @@ pub var is_wide = false
 pub var cursor: Cell? = none
 var stroke: Stroke? = none
 
+pub live is_stroking = @stroke is not none
 pub live footprint = if @cursor is some(cell) { reach(cell) } else { [] }
 
 pub fn choose(chosen: Tool) {
