@@ -145,8 +145,7 @@ test "the map stays still under a finger or a mouse, in any window and however i
 }
 
 fn hold_mouse(tab: BrowserTab, name: Str) {
-  (x, y) = place_on_page(tab, name)
-  tab.point_at(css("html"), x, y)
+  point_on_page(tab, place_on_page(tab, name))
   tab.pointer_down()
 }
 
@@ -172,4 +171,43 @@ test "the map stays still under a finger, whatever else changes on the page" {
 
   test_tabs.wait(1s)
   expect map_box(tab) == before
+}
+
+fn open_zoomed() -> BrowserTab {
+  tab = test_tabs.open_tab("/")
+  tab.resize(1440, 900)
+  tab.click("Zoom in")
+  test_tabs.wait(1s)
+  tab
+}
+
+fn point_on_page(tab: BrowserTab, place: (F64, F64)) { tab.point_at(css("html"), place.0, place.1) }
+
+test "a drag past the frame of a zoomed map erases nothing there, and goes on if it comes back" {
+  set_time_limit(120s)
+  (comes_back, erased, order) = each((false, "J12", "26,215"), (true, "J12 K13", "24,958"))
+  tab = open_zoomed()
+  tab.click("Erase")
+  beyond = tab.bounding_box(css(".zoomable-frame")).x - 120.0
+  hold_mouse(tab, "J12")
+  for name in ["J10", "J8", "J7"] { point_on_page(tab, place_on_page(tab, name)) }
+  point_on_page(tab, (beyond, place_on_page(tab, "J12").1))
+  if comes_back {
+    point_on_page(tab, (beyond, place_on_page(tab, "K13").1))
+    for name in ["K7", "K9", "K13"] { point_on_page(tab, place_on_page(tab, name)) }
+  }
+
+  tab.pointer_up()
+  expect changed_cells(tab) == erased and orders(tab)[0] == order
+  tab.click("Undo")
+  expect changed_cells(tab) == "" and tab.is_disabled("Undo")
+}
+
+test "the wide brush keeps its reach at the edge of the frame, and no more" {
+  tab = open_zoomed()
+  for button in ["Erase", "Wide brush"] { tab.click(button) }
+  hold_mouse(tab, "J9")
+  for name in ["J8", "J7", "J6"] { point_on_page(tab, place_on_page(tab, name)) }
+  tab.pointer_up()
+  expect changed_cells(tab) == "J7"
 }
