@@ -1,6 +1,11 @@
 import json
+import random
 import test_tabs { BoundingBox, BrowserTab, css }
-import ../driving { changed_cells, open_empty, open_phone, orders, place_on_page, point, touch }
+import ../driving {
+  changed_cells, open_empty, open_phone, open_with, stored_plan, orders, place_on_page, point,
+  touch,
+}
+import ../rules/plan { Plan }
 import ../rules/samples { empty_plan }
 import ../rules/saved
 
@@ -210,4 +215,99 @@ test "the wide brush keeps its reach at the edge of the frame, and no more" {
   for name in ["J8", "J7", "J6"] { point_on_page(tab, place_on_page(tab, name)) }
   tab.pointer_up()
   expect changed_cells(tab) == "J7"
+}
+
+fn is_at(box: BoundingBox, x: F64, y: F64) -> Bool {
+  is_inside(BoundingBox { x, y, width: 0.0, height: 0.0 }, box)
+}
+
+// Unmarking this changes every cell of open land that it reaches.
+fn all_marked() -> Plan {
+  var plan = empty_plan()
+  for cell in grid.all_cells { plan.mark(cell, :farm) }
+  plan
+}
+
+fn unmarked_cells(tab: BrowserTab, before: Plan) -> List<Cell> {
+  after = stored_plan(tab) else panic("the plan is saved")
+  grid.all_cells.filter(cell => after.marks[cell] != before.marks[cell])
+}
+
+// Each stroke either wanders in and out of view, or runs along an edge of the frame.
+test "a stroke changes the cells that its pointer is seen on, and none that it isn't seen to pass" {
+  set_time_limit(120s)
+  (zooms, scroll, reach) = each((0, 0.0, 0), (1, 0.0, 0), (2, 0.0, 1), (1, 250.0, 0))
+  before = all_marked()
+  tab = open_with(before)
+  tab.click("Unmark")
+  if reach == 1 { tab.click("Wide brush") }
+  for _ in 0..zooms { tab.click("Zoom in") }
+  test_tabs.wait(1s)
+  scroll_to(tab, scroll)
+  (map, frame) = (map_box(tab), tab.bounding_box(css(".zoomable-frame")))
+  top = max(frame.y, 0.0)
+  seen = BoundingBox { ..frame, y: top, height: frame.y + frame.height - top }
+  scale = F64(hexes.width) / map.width
+
+  var rng = random.new(zooms)
+  for number in 0..12 {
+    path = List.filled_by(5, i => {
+      spill = if i == 0 or number % 3 != 0 { -2.0 } else { 120.0 }
+      x = seen.x - spill + rng.float() * (seen.width + 2.0 * spill)
+      y = seen.y - spill + rng.float() * (seen.height + 2.0 * spill)
+      match number % 6 {
+        1 => (seen.x + 2.0, y.round())
+        2 => (x.round(), seen.y + 2.0)
+        4 => (seen.x + seen.width - 2.0, y.round())
+        else => (x.round(), y.round())
+      }
+    })
+
+    var passed = Set<Cell>(), visited = Set<Cell>()
+    for i, (x, y) in path {
+      point_on_page(tab, (x, y + scroll))
+      if i == 0 { tab.pointer_down() }
+      if is_at(seen, x, y)
+          and hexes.cell_under((x - map.x) * scale, (y - map.y) * scale) is some(cell) {
+        visited.add(cell)
+      }
+
+      (from_x, from_y) = path[max(i - 1, 0)]
+      for step in 0..=1000 {
+        part = F64(step) / 1000.0
+        (at_x, at_y) = (from_x + (x - from_x) * part, from_y + (y - from_y) * part)
+        if not is_at(seen, at_x, at_y) { continue }
+
+        // The browser may round a position by up to a pixel.
+        for (off_x, off_y) in [(-1.0, 0.0), (1.0, 0.0), (0.0, -1.0), (0.0, 1.0)] {
+          cell = hexes.cell_under((at_x + off_x - map.x) * scale, (at_y + off_y - map.y) * scale)
+          passed.add(cell else continue)
+        }
+      }
+    }
+
+    tab.pointer_up()
+    changed = unmarked_cells(tab, before)
+    strays = changed.filter(cell => not grid.cells_within(cell, reach).any(it => passed.has(it)))
+    expect strays.map(grid.name_of) == []
+    for cell in visited { expect before.marks[cell] is none or changed.has(cell) }
+    tab.press("ctrl+z")
+  }
+}
+
+test "a stroke isn't joined to a place that has since been scrolled out of view" {
+  before = all_marked()
+  tab = open_with(before)
+  tab.click("Unmark")
+  hold_mouse(tab, "A8")
+  scroll_to(tab, 200.0)
+  point_on_page(tab, place_on_page(tab, "L12"))
+  tab.pointer_up()
+  window = BoundingBox { x: 0.0, y: 180.0, width: 1440.0, height: 900.0 }
+  strays = unmarked_cells(tab, before).map(grid.name_of).filter(name => {
+    (x, y) = place_on_page(tab, name)
+    not is_at(window, x, y)
+  })
+
+  expect strays == ["A8"]
 }
