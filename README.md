@@ -98,6 +98,9 @@ From the owner:
   has none. A file that marks anything but the landscape's open land is refused.
 - **Undo and Redo take away a message** that tells of a step.
 - **A weak cell's outline shows whole,** with no name or number over it.
+- **A stroke changes only cells within the brush's reach of where its pointer passed,** on the part of
+  the map that's in view. No tool does anything while the pointer is outside the map's frame. If it
+  comes back, the stroke goes on from there. The wide brush keeps its reach at the edge.
 
 Where both are silent, these were decided:
 
@@ -117,6 +120,8 @@ Where both are silent, these were decided:
 - **Marking a planted cell clears it,** and its seedlings leave the order. Unmarking doesn't plant it
   again. The message names up to eight cleared cells, and counts any more. A file that both marks
   and plants a cell is refused.
+- **A quick drag is filled in** along the straight line between two places where the pointer was seen
+  on the map. What's scrolled out of the window, or is under a message, counts as outside the frame.
 - **Planting stops at the supply.** If an edit puts an order over it, the page says by how much, and
   refuses any planting that would add to it.
 - **Editing a species or a mix** clears the cells that would be out of range. The form says how many

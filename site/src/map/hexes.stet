@@ -12,6 +12,12 @@ pub const height = margin + grid.rows * row_height + 16
 
 pub data Point { x: Int, y: Int }
 
+// Where a pointer is, and the cell that it's on.
+pub data Spot { x: F64, y: F64, cell: Cell }
+
+// No part of a cell is further than this from its center.
+const cell_radius = 17.0
+
 // Clockwise from the top. The side from each corner to the next faces one neighbor.
 const corners = [(0, -16), (14, -8), (14, 8), (0, 16), (-14, 8), (-14, -8)]
 
@@ -36,7 +42,13 @@ pub fn cell_under(x: F64, y: F64) -> Cell? {
   column = ((x - F64(margin)) / F64(cell_width)).to_int_clamped(0, grid.columns - 1)
   nearby = grid.cells_within(try grid.cell_at(row, column), 1)
   nearest = try nearby.min_by(cell => squared_distance(center(cell), x, y))
-  if squared_distance(center(nearest), x, y) <= 17.0 * 17.0 { nearest } else { none }
+  if squared_distance(center(nearest), x, y) <= cell_radius * cell_radius { nearest } else { none }
+}
+
+pub fn spot_at(x: F64, y: F64) -> Spot? { Spot { x, y, cell: try cell_under(x, y) } }
+
+pub fn middle_of(cell: Cell) -> Spot {
+  Spot { x: F64(center(cell).x), y: F64(center(cell).y), cell }
 }
 
 fn squared_distance(point: Point, x: F64, y: F64) -> F64 {
@@ -71,23 +83,29 @@ pub fn outline(cells: [Cell]) -> Text {
   path
 }
 
-// The cells on the straight line between two, including both. Each touches the next.
-pub fn line(from: Cell, to: Cell) -> List<Cell> {
-  steps = grid.distance(from, to)
-  (start, end) = (center(from), center(to))
-  var cells: List<Cell> = [from]
+// The fewest cells that lead from one spot to another, out of those that the straight line between
+// them crosses. Each touches the next, unless the line leaves the map by its jagged edge.
+pub fn line(from: Spot, to: Spot) -> List<Cell> {
+  steps = grid.distance(from.cell, to.cell)
+  if steps == 0 { return [to.cell] }
+
+  var cells: List<Cell> = [from.cell]
   for step in 1..=steps {
-    part = F64(step) / F64(steps)
-    x = F64(start.x) + F64(end.x - start.x) * part
-    y = F64(start.y) + F64(end.y - start.y) * part
-    onward = grid.neighbors(cells[step - 1]).filter(cell => grid.distance(cell, to) == steps - step)
+    onward =
+      grid.neighbors(cells[step - 1]).filter(cell => grid.distance(cell, to.cell) == steps - step)
     cells.push(
-      onward.min_by(cell => squared_distance(center(cell), x, y))
-        else panic("some neighbor is nearer")
+      onward.min_by(cell => distance_aside(cell, from, to)) else panic("some neighbor is nearer")
     )
   }
 
-  cells
+  cells.filter(cell => distance_aside(cell, from, to) <= cell_radius)
+}
+
+// How far a cell's center is from the line through two different spots.
+fn distance_aside(cell: Cell, from: Spot, to: Spot) -> F64 {
+  (across, down) = (to.x - from.x, to.y - from.y)
+  area = across * (F64(center(cell).y) - from.y) - down * (F64(center(cell).x) - from.x)
+  area.abs() / (across * across + down * down).sqrt()
 }
 
 // A line through the centers of these cells.

@@ -1,11 +1,11 @@
 // The map. What moves is in a drawing of its own, so that the land under it needn't be repainted.
 import browser
+import page
 import extra/zoomable { Zoom, Zoomable }
-import ../rules/grid { Cell }
 import ../state/brush
 import ../state/outlook
 import ../state/planner
-import ./hexes
+import ./hexes { Spot }
 import ./plantings { OutOfRange, Plantings, SeasonNumbers }
 import ./routes { PatchLabels, Routes }
 import ./stillness
@@ -44,7 +44,7 @@ view Surface() {
     on.keydown={press_key(event)}
     on.pointerenter={if event.touch or event.pen { leave_field() }}
     on.pointerdown={press(event)}
-    on.pointermove={brush.move(event.id, cell_under(event))}
+    on.pointermove={move(event)}
     on.pointerup={release(event)}
     on.pointercancel={release(event)}
     on.pointerleave={if not event.touch { brush.move(event.id, none) }}
@@ -68,12 +68,18 @@ fn leave_field() {
 
 fn press(event: PointerEvent) {
   if event.button != 0 { return }
-  if brush.tool == :look { return brush.move(event.id, cell_under(event)) }
+  if brush.tool == :look { return move(event) }
 
   // Otherwise the frame around the map would take the drag, and pan.
   event.stop_propagation()
   stillness.note_heights()
-  brush.press(event.id, cell_under(event))
+  brush.press(event.id, spot_under(event))
+}
+
+fn move(event: PointerEvent) {
+  // The map may have been scrolled or zoomed since the pointer last moved.
+  if brush.last_spot is some(last) and not is_in_view(last) { brush.move(event.id, none) }
+  brush.move(event.id, spot_under(event))
 }
 
 fn release(event: PointerEvent) {
@@ -125,7 +131,17 @@ fn middle_showing(at: Int, length: Int, middle: F64) -> F64 {
   min(max(middle, end - half_a_frame), start + half_a_frame)
 }
 
-fn cell_under(event: PointerEvent) -> Cell? {
+// A pointer that's down is followed beyond the frame, where it's over cells that can't be seen.
+fn spot_under(event: PointerEvent) -> Spot? {
   scale = F64(hexes.width) / event.width
-  hexes.cell_under(event.x * scale, event.y * scale)
+  spot = try hexes.spot_at(event.x * scale, event.y * scale)
+  if is_in_view(spot) { spot } else { none }
+}
+
+// Whether it's inside both the frame and the window, with nothing over it.
+fn is_in_view(spot: Spot) -> Bool {
+  box = page.rect("#surface") else panic("the map is always drawn")
+  scale = box.width / F64(hexes.width)
+  shown = document.element_from_point(box.x + spot.x * scale, box.y + spot.y * scale)
+  shown?.closest("#surface") is not none
 }

@@ -8,6 +8,7 @@ import ../driving {
 import ../rules/plan { Plan }
 import ../rules/samples { empty_plan }
 import ../rules/saved
+import ../rules/grid
 
 with test_tabs
 
@@ -228,7 +229,7 @@ fn all_marked() -> Plan {
   plan
 }
 
-fn unmarked_cells(tab: BrowserTab, before: Plan) -> List<Cell> {
+fn unmarked_cells(tab: BrowserTab, before: Plan) -> List<grid.Cell> {
   after = stored_plan(tab) else panic("the plan is saved")
   grid.all_cells.filter(cell => after.marks[cell] != before.marks[cell])
 }
@@ -254,7 +255,9 @@ test "a stroke changes the cells that its pointer is seen on, and none that it i
     path = List.filled_by(5, i => {
       spill = if i == 0 or number % 3 != 0 { -2.0 } else { 120.0 }
       x = seen.x - spill + rng.float() * (seen.width + 2.0 * spill)
-      y = seen.y - spill + rng.float() * (seen.height + 2.0 * spill)
+
+      // A test's pointer can't leave the window.
+      y = max(seen.y - spill + rng.float() * (seen.height + 2.0 * spill), 1.0)
       match number % 6 {
         1 => (seen.x + 2.0, y.round())
         2 => (x.round(), seen.y + 2.0)
@@ -263,7 +266,7 @@ test "a stroke changes the cells that its pointer is seen on, and none that it i
       }
     })
 
-    var passed = Set<Cell>(), visited = Set<Cell>()
+    var passed = Set<grid.Cell>(), visited = Set<grid.Cell>()
     for i, (x, y) in path {
       point_on_page(tab, (x, y + scroll))
       if i == 0 { tab.pointer_down() }

@@ -1,5 +1,5 @@
 // What pressing on the map does.
-import ../map/hexes
+import ../map/hexes { Spot }
 import ../rules/catalog { MixId }
 import ../rules/grid { Cell }
 import ../rules/plan { Mark, Refusal }
@@ -14,12 +14,13 @@ pub type Tool = plant(MixId) | move | clear | mark(Mark) | unmark | look
 // The keyboard counts as a pointer, with an id that no real one has.
 const keyboard = -2
 
-// A stroke belongs to the pointer that began it. `last` is none while that's off the map. It's a
-// drag once it has been further from its `first` cell than a finger slips.
+// A stroke belongs to the pointer that began it. `last` is none while that's off the part of the
+// map that's in view. It's a drag once it has been further from its `first` cell than a finger
+// slips.
 data Stroke {
   pointer: Int,
   first: Cell? = none,
-  last: Cell? = none,
+  last: Spot? = none,
   is_drag: Bool = false,
   refusal: Refused? = none,
 }
@@ -35,6 +36,7 @@ pub var cursor: Cell? = none
 var stroke: Stroke? = none
 
 pub live is_stroking = @stroke is not none
+pub live last_spot = @stroke?.last
 pub live footprint = if @cursor is some(cell) { reach(cell) } else { [] }
 
 pub fn choose(chosen: Tool) {
@@ -50,7 +52,7 @@ fn reach(cell: Cell) -> List<Cell> {
   grid.cells_within(cell, if @is_wide and @tool != :look { 1 } else { 0 })
 }
 
-pub fn press(pointer: Int, cell: Cell?) {
+pub fn press(pointer: Int, spot: Spot?) {
   if @stroke is some(ongoing) and ongoing.pointer != pointer {
     // A stray touch ends a drag, and what it has planted is kept.
     if ongoing.is_drag { return finish() }
@@ -63,16 +65,20 @@ pub fn press(pointer: Int, cell: Cell?) {
 
   finish()
   @stroke = Stroke { pointer }
-  move(pointer, cell)
+  move(pointer, spot)
 }
 
-pub fn move(pointer: Int, cell: Cell?) {
-  @cursor = cell
+pub fn move(pointer: Int, spot: Spot?) {
+  @cursor = spot?.cell
   if @stroke is not some(ongoing) { return }
-  if ongoing.pointer != pointer or ongoing.last == cell { return }
+  if ongoing.pointer != pointer { return }
 
   // A quick drag skips cells, and a corridor with holes in it would be of no use.
-  passed = if cell is some(to) { hexes.line(ongoing.last else to, to) } else { [] }
+  passed = match spot {
+    some(to) if ongoing.last?.cell != to.cell => hexes.line(ongoing.last else to, to)
+    else => []
+  }
+
   var refusal = ongoing.refusal
   for target in passed.flat_map(center => reach(center)) {
     apply(target) catch reason {
@@ -83,9 +89,9 @@ pub fn move(pointer: Int, cell: Cell?) {
     }
   }
 
-  first = if ongoing.first is none { cell } else { ongoing.first }
+  first = if ongoing.first is none { spot?.cell } else { ongoing.first }
   is_far = first is some(start) and passed.any(center => grid.distance(start, center) > 1)
-  @stroke = Stroke { pointer, first, last: cell, is_drag: ongoing.is_drag or is_far, refusal }
+  @stroke = Stroke { pointer, first, last: spot, is_drag: ongoing.is_drag or is_far, refusal }
 }
 
 pub fn release(pointer: Int) {
@@ -103,7 +109,7 @@ pub fn nudge(down: Int, across: Int) {
 // Uses the tool once, at the cursor.
 pub fn dab() {
   finish()
-  press(keyboard, @cursor)
+  press(keyboard, @cursor.map(hexes.middle_of))
   finish()
 }
 
