@@ -132,6 +132,43 @@ test "redoing a fresh start keeps the plan that it replaces" {
   expect open_plan(tab) == own_plan()
 }
 
+test "undoing a fresh start puts back the former plan, and redoing it keeps the replaced one" {
+  set_time_limit(120s)
+  (is_redone, is_reloaded) = each((false, false), (false, true), (true, false))
+  tab = open_tab("/")
+  tab.click("Farm")
+  stroke(tab, "F11")
+  start_over(tab, "New landscape")
+  tab.reload()
+  elsewhere = open_plan(tab)
+  start_over(tab, "Back to the example")
+  tab.click("Undo")
+  if is_redone { tab.click("Redo") }
+  if is_reloaded { tab.reload() }
+  expect open_plan(tab) == if is_redone { example_plan() } else { elsewhere }
+  start_over(tab, bring_back)
+  expect open_plan(tab)
+    == if is_redone { elsewhere } else { with_marks(example_plan(), :farm, "F11") }
+}
+
+fn has_former(tab: BrowserTab) -> Bool {
+  tab.click("Start over")
+  is_offered = tab.is_enabled(bring_back)
+  tab.press("escape")
+  is_offered
+}
+
+test "undoing the first fresh start leaves no former plan, in any tab" {
+  set_time_limit(120s)
+  (first, second) = (open_tab("/"), open_tab("/"))
+  start_over(first, "Clear the map")
+  expect has_former(first) and has_former(second)
+  first.click("Undo")
+  expect not has_former(first) and not has_former(second)
+  first.reload()
+  expect not has_former(first)
+}
+
 test "a plan that's replaced while the storage is full can still be had" {
   set_time_limit(120s)
   afterward = each("reload", "bring back", "make room")
