@@ -1,4 +1,5 @@
 import json
+import random
 import test_tabs { BrowserTab, css, open_tab }
 import ../driving { cells_drawn, has_message, left, open_with, orders, pioneers, stroke, supplies }
 import ../rules/samples {
@@ -167,6 +168,83 @@ test "undoing the first fresh start leaves no former plan, in any tab" {
   expect not has_former(first) and not has_former(second)
   first.reload()
   expect not has_former(first)
+}
+
+// The saved plan and the former one.
+fn kept_plans(tab: BrowserTab) -> (Text?, Text?) {
+  (tab.stored(:local, "plan"), tab.stored(:local, "plan.former"))
+}
+
+test "after any steps, Undo and Redo give both plans as they were" {
+  set_time_limit(120s)
+  var rng = random.new(each(0..3))
+  tab = open_with(own_plan())
+  var earlier = List<(Text?, Text?)>(), later = List<(Text?, Text?)>()
+  for number in 0..30 {
+    before = kept_plans(tab)
+    match rng.below(9) {
+      0..=2 => {
+        tab.press("ctrl+z")
+        if not earlier.is_empty() { later.push(before) }
+        expect kept_plans(tab) == (earlier.pop() else before)
+        continue
+      }
+      3 => {
+        tab.press("ctrl+shift+z")
+        if not later.is_empty() { earlier.push(before) }
+        expect kept_plans(tab) == (later.pop() else before)
+        continue
+      }
+      4 => {
+        driving.set_supply(tab, 0, number)
+        tab.focus("Help")
+      }
+      5 => start_over(tab, "Clear the map")
+      6 => start_over(tab, "New landscape")
+      7 => start_over(tab, "Back to the example")
+      else => if before.1 is not none { start_over(tab, bring_back) }
+    }
+
+    if kept_plans(tab) != before {
+      earlier.push(before)
+      later.clear()
+    }
+  }
+}
+
+test "an Undo loses no plan while the storage is full, and is saved once there's room" {
+  set_time_limit(120s)
+  (choice, had_former) = each(("Clear the map", false), ("Clear the map", true), (bring_back, true))
+  is_step_saved = each(false, true)
+  earlier: Text? = if had_former { json.encode(saved.of(two_seasons())) } else { none }
+  tab = open_with(own_plan())
+  tab.store(:local, "plan.former", earlier)
+  tab.set_storage_full(not is_step_saved)
+  start_over(tab, choice)
+  tab.set_storage_full(true)
+  tab.click("Undo")
+  expect open_plan(tab) == own_plan() and has_former(tab) == had_former
+  (open, former) = kept_plans(tab)
+  expect [open, former].has(json.encode(saved.of(own_plan())))
+  tab.set_storage_full(false)
+  driving.set_supply(tab, 0, 1234)
+  expect kept_plans(tab).1 == earlier and not tab.has_text(css("body"), "couldn't be saved")
+  tab.reload()
+  expect supplies(tab)[0] == "1234" and pioneers(tab) == "K6 K7"
+}
+
+test "Undo doesn't save over a former plan that another tab has kept" {
+  set_time_limit(120s)
+  is_heard = each(true, false)
+  is_fresh_start = each(true, false)
+  tab = open_with(own_plan())
+  if is_fresh_start { start_over(tab, "Clear the map") } else { stroke(tab, "I5") }
+
+  // The other tab began another plan, worked on it, and brought this one back.
+  tab.store(:local, "plan.former", json.encode(saved.of(two_seasons())), is_heard: is_heard)
+  before = kept_plans(tab)
+  tab.press("ctrl+z")
+  expect kept_plans(tab) == before and tab.is_disabled("Undo")
 }
 
 test "a plan that's replaced while the storage is full can still be had" {

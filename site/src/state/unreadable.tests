@@ -120,3 +120,21 @@ test "a former plan that can't be read is offered too, even once another has tak
   tab.reload()
   expect offered(tab) == [plan_with_a_bad_cell()]
 }
+
+test "undoing a fresh start doesn't take away a former plan that can't be read" {
+  set_time_limit(120s)
+  is_untouched = each(true, false)
+  arrives_first = each(true, false)
+  tab = open_tab("/")
+  if not is_untouched { set_supply(tab, 0, 50_000) }
+  if arrives_first { tab.store(:local, "plan.former", plan_with_a_bad_cell()) }
+  for button in ["Start over", "Clear the map"] { tab.click(button) }
+  if not arrives_first {
+    tab.store(:local, "plan.former", plan_with_a_bad_cell(), is_heard: false)
+  }
+
+  for button in ["Undo", "Start over"] { tab.click(button) }
+  expect tab.is_disabled("Bring back the former plan") and tab.is_visible("20 ha planted")
+  tab.reload()
+  expect offered(tab) == [plan_with_a_bad_cell()]
+}
