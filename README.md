@@ -33,7 +33,7 @@ decision wins: the mark is made, the planting is cleared, the page says so, and 
    mixes, and each species' altitude range, growth and losses.
 
 The plan is kept in the browser, and can be saved to a file. Changes can be undone until the page is
-reloaded or another tab changes the plan. Help lists the keys. The view follows the keyboard's cursor,
+reloaded or another tab changes the plan or the former plan. Help lists the keys. The view follows the keyboard's cursor,
 at the same zoom. On a phone, the mixes, seasons and tools are straight under the map, or beside it.
 
 Tabs share one plan. A tab that has missed another's save shows that plan in place of its own next
@@ -84,6 +84,8 @@ From the owner:
   different one, the browser keeps the whole of the replaced plan, though only the latest. *Bring back
   the former plan* swaps the two, as a step that can be undone. *Back to the example* also resets the
   species, mixes and supplies, and says so.
+- **After Undo, the plan and the former plan are both as they were** before the undone step, so there's
+  no former plan if there was none. After Redo, both are as that step left them.
 - **A saved plan that can't be read is kept,** through changes and reloads, and offered for download
   exactly as it was, until it's discarded. If there are several, each is. Discarding one asks first.
 - **A plan needn't outlast a crash of the browser,** which can lose the last minute of saves.
@@ -147,8 +149,6 @@ Where both are silent, these were decided:
   there's room close by. Old forest's dashes run just inside the cell, clear of a neighbor's red.
 - **A route** stays in woodland wherever it can, and otherwise crosses the narrowest gaps that will do,
   even if that's the longer way.
-- **Undoing *Bring back the former plan*** swaps the two plans back. Undoing any other step leaves the
-  former plan alone, and redoing a step that replaced the plan keeps the replaced one again.
 - **If the browser has no room** for a replaced or an unreadable plan, that plan isn't saved over. The
   page goes on working, and says that its changes couldn't be saved.
 

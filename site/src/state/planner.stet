@@ -10,6 +10,8 @@ import ../rules/saved { Saved }
 import ../rules/seasons { Season }
 import ./messages
 
+const former_key = "plan.former"
+
 live stored = storage.slot(
   "plan",
   saved.of(example_plan()),
@@ -18,29 +20,33 @@ live stored = storage.slot(
 )
 
 // The plan that was last replaced by another. Only `found` is read, so the default goes unused.
-live former = storage.slot("plan.former", saved.of(example_plan()), from_text: saved.from_json)
+live stored_former = storage.slot(
+  former_key,
+  saved.of(example_plan()),
+  from_text: saved.from_json,
+  on.outside_change: follow_former(),
+)
 
-// A replacement makes the open plan the former one. A swap also opens the one that was.
-type StepKind = alteration | replacement | swap
-
-data Version { plan: Plan, made_by: StepKind }
+data Version { plan: Plan, former: Saved? }
 
 pub var current = restored(@stored.value)
 
 // The plan after the last whole step. It differs from `current` only during a stroke of the brush.
 pub var settled = @current
-var settled_by = StepKind.alteration
+
+// This differs from its slot only until there's room to save it.
+var former = @stored_former.found
 var history = undo.History<Version>.new(max_steps: 200)
 
 pub live landscape = @current.landscape
 pub live marked_cells = grid.all_cells.filter(cell => @current.marks[cell] is not none)
 pub live can_undo = @history.can_undo()
 pub live can_redo = @history.can_redo()
-pub live has_former = @former.found is not none
+pub live has_former = @former is not none
 
 pub live unreadable_slots: List<Text> = [
   ("plan", @stored.is_unreadable),
-  ("plan.former", @former.is_unreadable),
+  (former_key, @stored_former.is_unreadable),
 ].filter_map(((key, is_unreadable)) => if is_unreadable { Text(key) } else { none })
 
 pub fn plant(cell: Cell, mix: MixId, season: Season) { @current.plant(cell, mix, season) }
@@ -53,8 +59,8 @@ pub fn mark(cell: Cell, kind: Mark) { @current.mark(cell, kind) }
 
 pub fn unmark(cell: Cell) { @current.unmark(cell) }
 
-// Makes one step of all that the brush has done since the last, if `keep` lets it.
-pub fn settle() -> ignorable Bool { @current == @settled or record_step(:alteration) }
+// Makes one step of all that the brush has done since the last, if `record_step` lets it.
+pub fn settle() -> ignorable Bool { @current == @settled or record_step() }
 
 // Takes back all that the brush has done since the last step.
 pub fn abandon() { @current = @settled }
@@ -65,33 +71,27 @@ pub fn set_supply(season: Season, supply: Supply) {
   change(next)
 }
 
-// Takes another plan in place of this one, as a step that can be undone, if `keep` lets it.
-pub fn change(take next: Plan) -> ignorable Bool { step_to(next, :alteration) }
+// Takes another plan in place of this one, as a step that can be undone, if `record_step` lets it.
+pub fn change(take next: Plan) -> ignorable Bool { step_to(next) }
 
 // Like `change`, but the open plan is kept as the former one, unless the two are the same.
-pub fn start_over(take next: Plan) -> Bool { step_to(next, :replacement) }
+pub fn start_over(take next: Plan) -> Bool { step_to(next, keeps_former: true) }
 
 pub fn bring_back_former() -> Bool {
-  if not @former.has_failed { @former.read_again() }
-  step_to(restored(@former.found else return false), :swap)
+  catch_up_on_former()
+  start_over(restored(@former else return false))
 }
 
 pub fn step_back() {
   settle()
   var version = settled_version()
-  if not @history.undo(edit version) { return }
-  messages.forget_step()
-  @current = version.plan
-  keep(version.made_by, keeps_former: @settled_by == :swap)
+  if @history.undo(edit version) { return_to(version) }
 }
 
 pub fn step_forward() {
   settle()
   var version = settled_version()
-  if not @history.redo(edit version) { return }
-  messages.forget_step()
-  @current = version.plan
-  keep(version.made_by, keeps_former: version.made_by != :alteration)
+  if @history.redo(edit version) { return_to(version) }
 }
 
 // Saves the open plan if the browser has no readable one, so that a reload comes back to it.
@@ -100,41 +100,63 @@ pub fn save_if_missing() {
   if @stored.found is none { @stored.set(saved.of(@settled)) }
 }
 
-fn step_to(take next: Plan, kind: StepKind) -> Bool {
+fn step_to(take next: Plan, keeps_former: Bool = false) -> Bool {
   if not settle() { return false }
   @current = next
-  @current == @settled or record_step(kind)
+  @current == @settled or record_step(keeps_former: keeps_former)
 }
-
-fn record_step(kind: StepKind) -> Bool {
-  @history.record(settled_version())
-  keep(kind, keeps_former: kind != :alteration)
-}
-
-fn settled_version() -> Version { Version { plan: @settled, made_by: @settled_by } }
 
 // A tab that has missed a save gives up its own step, and this returns false.
-fn keep(made_by: StepKind, keeps_former: Bool = false) -> ignorable Bool {
+fn record_step(keeps_former: Bool = false) -> Bool {
   if catch_up() {
-    // This is a toast, since it has to be seen over an open form, and far from the map.
-    toasts.show(
-      "Another tab had changed the plan, so your last change wasn't made.",
-      kind: :warning,
-    )
+    report_lost_step()
     return false
   }
 
-  if keeps_former {
-    @former.set(saved.of(@settled))
-  } else if @former.has_failed and @former.found is some(unsaved) {
-    @former.set(unsaved)
+  catch_up_on_former()
+  @history.record(settled_version())
+  if keeps_former { @former = saved.of(@settled) }
+  keep()
+  true
+}
+
+fn return_to(version: Version) {
+  messages.forget_step()
+  if catch_up() or catch_up_on_former() { return report_lost_step() }
+  @current = version.plan
+  @former = version.former
+  keep()
+}
+
+fn settled_version() -> Version { Version { plan: @settled, former: @former } }
+
+// This is a toast, since it has to be seen over an open form, and far from the map.
+fn report_lost_step() {
+  toasts.show("Another tab had changed the plan, so your last change wasn't made.", kind: :warning)
+}
+
+// A plan that moves from one slot to the other is saved in the new one first. While there's no room
+// for it there, its old copy mustn't be saved over.
+fn keep() {
+  if @stored_former.has_failed or @former == saved.of(@settled) { save_former() }
+  if not @stored_former.has_failed {
+    @stored.set(saved.of(@current))
+    if not @stored.has_failed { save_former() }
   }
 
-  // While there's no room for a replaced plan, its old copy mustn't be saved over.
-  if not @former.has_failed { @stored.set(saved.of(@current)) }
   @settled = @current
-  @settled_by = made_by
-  true
+}
+
+fn save_former() {
+  if @stored_former.found == @former and not @stored_former.has_failed { return }
+
+  // A slot can't be emptied, so its key is removed. A save comes first even then, since that's what
+  // sets aside a text that can't be read, and ends an earlier failure.
+  @stored_former.set(@former else saved.of(@current))
+  if @former is not none or @stored_former.has_failed { return }
+  if saved.from_json(Storage.get(:local, former_key) else return) is none { return }
+  _ = Storage.set(:local, former_key, none)
+  @stored_former.read_again()
 }
 
 // A frozen tab doesn't hear of the others' saves. If it has missed one, it takes that plan, and
@@ -147,6 +169,16 @@ fn catch_up() -> ignorable Bool {
   is_behind
 }
 
+// The same for the former plan, which another tab can replace and yet leave the open one as it was.
+fn catch_up_on_former() -> ignorable Bool {
+  if @stored_former.has_failed { return false }
+  known = @stored_former.found
+  @stored_former.read_again()
+  if @stored_former.found == known { return false }
+  follow_former()
+  @former is not none
+}
+
 fn restored(kept: Saved) -> Plan { kept.restore() else panic("only a valid plan is read") }
 
 fn follow_other_tab() {
@@ -155,6 +187,12 @@ fn follow_other_tab() {
   @current = restored(newest)
   @settled = @current
   @history.clear()  // Undo would otherwise erase the other tab's work.
+  if not @stored_former.has_failed { @former = @stored_former.found }
+}
+
+fn follow_former() {
+  @former = @stored_former.found
+  if @former is not none { @history.clear() }  // Undo would otherwise save over it.
 }
 
 task report_damage {
