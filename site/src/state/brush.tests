@@ -1,7 +1,7 @@
 import test_tabs { css }
 import ../driving {
-  cells_drawn, has_message, left, open_empty, open_with, orders, pioneers, place_of, point,
-  set_supply, stored_plan, stroke,
+  cells_drawn, changed_cells, has_message, left, open_empty, open_phone, open_with, orders,
+  pioneers, place_of, point, set_supply, stored_plan, stroke, touch,
 }
 import ../rules/samples { at, plan_with, quick_pioneers, two_seasons, valley_shade, with_marks }
 
@@ -189,6 +189,25 @@ test "a palm that touches the map doesn't wipe out the corridor that's being dra
   expect pioneers(tab) == "L2 L3 L4 L5 L6 L7"
   tab.click("Undo")
   expect pioneers(tab) == ""
+}
+
+test "a third finger erases nothing, whether the second has cancelled a stroke or ended it" {
+  tab = open_phone(390, 800)
+  tab.click("Erase")
+  for i, name in ["F20", "P4", "J12"] { touch(tab, name, finger: i + 1) }
+  for finger in 1..=3 { tab.finger_up(finger: finger) }
+  expect changed_cells(tab) == "" and tab.is_disabled("Undo")
+
+  (x, y) = place_of("O26")
+  touch(tab, "O23")
+  tab.finger_move(css("#surface"), x, y)
+  for i, name in ["P4", "J12"] { touch(tab, name, finger: i + 2) }
+  for finger in 1..=3 { tab.finger_up(finger: finger) }
+  expect changed_cells(tab) == "O23 O24 O25 O26"
+
+  touch(tab, "J12")
+  tab.finger_up()
+  expect changed_cells(tab) == "J12 O23 O24 O25 O26"
 }
 
 type Interruption = other_finger | mouse | key | other_tool | incoming_call
