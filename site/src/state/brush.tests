@@ -1,3 +1,4 @@
+import random
 import test_tabs { css }
 import ../driving {
   cells_drawn, changed_cells, has_message, left, open_empty, open_phone, open_with, orders,
@@ -208,6 +209,42 @@ test "a third finger erases nothing, whether the second has cancelled a stroke o
   touch(tab, "J12")
   tab.finger_up()
   expect changed_cells(tab) == "J12 O23 O24 O25 O26"
+}
+
+// Each finger has a planted cell of its own, which is put back whenever they've all lifted.
+test "however fingers land and lift, a tap counts just when it was alone on the map" {
+  set_time_limit(120s)
+  var rng = random.new(each(0..2))
+  cells = ["J12", "F27", "O24", "L7"]
+  tab = open_phone(390, 800)
+  tab.click("Erase")
+  var down = List<Int>(), landings = 0
+  for _ in 0..60 {
+    // Lifting is the likelier, so that there are lone taps too.
+    finger = if rng.below(3) == 0 and not down.is_empty() { down[0] } else { rng.below(cells.size) }
+    if not down.has(finger) {
+      touch(tab, cells[finger], finger: finger + 1)
+      down.push(finger)
+      landings += 1
+      expect tab.is_visible(if landings == 1 { "19 ha planted" } else { "20 ha planted" })
+      continue
+    }
+
+    tab.finger_up(finger: finger + 1)
+    down.retain(other => other != finger)
+    if not down.is_empty() { continue }
+    expect changed_cells(tab) == if landings == 1 { cells[finger] } else { "" }
+    tab.press("ctrl+z")
+    landings = 0
+  }
+}
+
+test "fingers that rest on the map don't stop the mouse or the keys" {
+  tab = open_empty()
+  for i, name in ["F20", "P4"] { touch(tab, name, finger: i + 1) }
+  stroke(tab, "K6")
+  for key in ["right", "enter"] { tab.press_in(css("#surface"), key) }
+  expect pioneers(tab) == "K6 K7"
 }
 
 type Interruption = other_finger | mouse | key | other_tool | incoming_call
