@@ -100,6 +100,7 @@ From the owner:
   has none. A file that marks anything but the landscape's open land is refused.
 - **Undo and Redo take away a message** that tells of a step.
 - **A weak cell's outline shows whole,** with no name or number over it.
+- **Once a second finger has cancelled or ended a stroke,** no finger uses a tool until all have lifted.
 - **A stroke changes only cells within the brush's reach of where its pointer passed,** on the part of
   the map that's in view. No tool does anything while the pointer is outside the map's frame. If it
   comes back, the stroke goes on from there. The wide brush keeps its reach at the edge.

@@ -41,6 +41,7 @@ view Surface() {
     role="application"
     aria-label="Cells of the map"
     tabindex="0"
+    on.mount={watch_for_first_finger()}
     on.keydown={press_key(event)}
     on.pointerenter={if event.touch or event.pen { leave_field() }}
     on.pointerdown={press(event)}
@@ -66,6 +67,15 @@ fn leave_field() {
   if document.active_element?.as<HTMLInputElement>() is some(field) { field.blur() }
 }
 
+// The browser calls a finger primary if all the others had lifted before it landed, on the map or off
+// it. Counting them here would leave the tools dead if a lift were ever missed.
+fn watch_for_first_finger() {
+  window.on_pointerdown(
+    event => if event.pointer_type == "touch" and event.is_primary { brush.allow_fingers() },
+    capture: true,
+  )
+}
+
 fn press(event: PointerEvent) {
   if event.button != 0 { return }
   if brush.tool == :look { return move(event) }
@@ -73,7 +83,7 @@ fn press(event: PointerEvent) {
   // Otherwise the frame around the map would take the drag, and pan.
   event.stop_propagation()
   stillness.note_heights()
-  brush.press(event.id, spot_under(event))
+  brush.press(event.id, spot_under(event), is_finger: event.touch)
 }
 
 fn move(event: PointerEvent) {

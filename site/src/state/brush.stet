@@ -35,6 +35,9 @@ pub var is_wide = false
 pub var cursor: Cell? = none
 var stroke: Stroke? = none
 
+// Once a second pointer has stopped a stroke, no finger may begin one until all have lifted.
+var are_fingers_barred = false
+
 pub live is_stroking = @stroke is not none
 pub live last_spot = @stroke?.last
 pub live footprint = if @cursor is some(cell) { reach(cell) } else { [] }
@@ -52,8 +55,12 @@ fn reach(cell: Cell) -> List<Cell> {
   grid.cells_within(cell, if @is_wide and @tool != :look { 1 } else { 0 })
 }
 
-pub fn press(pointer: Int, spot: Spot?) {
+pub fn allow_fingers() { @are_fingers_barred = false }
+
+pub fn press(pointer: Int, spot: Spot?, is_finger: Bool = false) {
   if @stroke is some(ongoing) and ongoing.pointer != pointer {
+    @are_fingers_barred = true
+
     // A stray touch ends a drag, and what it has planted is kept.
     if ongoing.is_drag { return finish() }
 
@@ -63,6 +70,7 @@ pub fn press(pointer: Int, spot: Spot?) {
     return messages.show("To pinch or move the map, choose Look.")
   }
 
+  if is_finger and @are_fingers_barred { return }
   finish()
   @stroke = Stroke { pointer }
   move(pointer, spot)
