@@ -290,3 +290,22 @@ test "a double click doesn't zoom, and a right click doesn't plant" {
   test_tabs.wait(1s)
   expect pioneers(tab) != "" and tab.bounding_box(css("#surface")) == before
 }
+
+test "a refusal isn't told if the stroke comes back and plants that cell" {
+  set_time_limit(120s)
+  comes_back = each(true, false)
+  tab = test_tabs.open_tab("/")
+  for button in ["Start over", "Clear the map"] { tab.click(button) }
+  stroke(tab, "K6")
+  set_supply(tab, 0, 2400)
+  tab.click("Quick pioneers")
+  if comes_back {
+    stroke(tab, "K7 K6 K7")
+    expect pioneers(tab) == "K6 K7" and orders(tab)[0] == "2,301"
+    expect not has_message(tab, "wasn't")
+  } else {
+    stroke(tab, "K7 K6")
+    expect pioneers(tab) == "K6" and orders(tab)[0] == "1,151"
+    expect has_message(tab, "K7 wasn't planted.")
+  }
+}
