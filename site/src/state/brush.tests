@@ -309,3 +309,30 @@ test "a refusal isn't told if the stroke comes back and plants that cell" {
     expect has_message(tab, "K7 wasn't planted.")
   }
 }
+
+// Pioneers need fewer seedlings, so there's enough for J5 once they've replaced both other cells.
+// J4 is old forest, and there's never enough for a fourth cell.
+test "a stroke names the first open cell that it leaves unplanted, and no other" {
+  set_time_limit(120s)
+  var before = plan_with(valley_shade, "J6 J7")
+  before.supplies[0] = 3500
+  tab = open_with(before)
+  var rng = random.new(0)
+  for _ in 0..25 {
+    // Each cell touches the one before it.
+    var path: List<Cell> = [at("J5")]
+    for _ in 0..rng.below(9) {
+      onward = ["J4", "J5", "J6", "J7", "K7"]
+        .map(name => at(name))
+        .filter(cell => grid.distance(cell, path[path.size - 1]) == 1)
+      path.push(onward[rng.below(onward.size)])
+    }
+
+    stroke(tab, path.map(grid.name_of).join(" "))
+    planted = pioneers(tab).split(' ').list()
+    missed = path.map(grid.name_of).first_where(name => name != "J4" and not planted.has(name))
+    told = tab.texts(css(".message p")).map(text => Text(text.cut('.').0))
+    expect told == if missed is some(name) { ["{name} wasn't planted"] } else { [] }
+    tab.press("ctrl+z")
+  }
+}
