@@ -98,6 +98,7 @@ From the owner:
 - **A plan comes back with just the marks that it had,** after a reload, from a file, or as the former
   plan. Older plans and files have none. *Clear the map* keeps them, and a new landscape or the example
   has none. A file that marks anything but the landscape's open land is refused.
+- **A stroke reports only a refusal that still stands** when it ends.
 - **Undo and Redo take away a message** that tells of a step.
 - **A weak cell's outline shows whole,** with no name or number over it.
 - **Once a second finger has cancelled or ended a stroke,** no finger uses a tool until all have lifted.

@@ -2,7 +2,7 @@
 import ../map/hexes { Spot }
 import ../rules/catalog { MixId }
 import ../rules/grid { Cell }
-import ../rules/plan { Mark, Refusal }
+import ../rules/plan { Mark, Planting, Refusal }
 import ../rules/seasons { Season }
 import ../wording
 import ./messages
@@ -22,11 +22,12 @@ data Stroke {
   first: Cell? = none,
   last: Spot? = none,
   is_drag: Bool = false,
-  refusal: Refused? = none,
+  refusals: List<Refused> = [],
 }
 
-// The tool is noted, since a key can change it before the stroke ends.
-data Refused { cell: Cell, tool: Tool, reason: Refusal }
+// The tool is noted, since a key can change it before the stroke ends. A refusal stands for as long
+// as its cell has the planting that it was `left_with`.
+data Refused { cell: Cell, tool: Tool, reason: Refusal, left_with: Planting? }
 
 // This is Church forest, which suits most of the map and grows tall enough for every animal.
 pub var tool = Tool.plant(2)
@@ -78,7 +79,7 @@ pub fn press(pointer: Int, spot: Spot?, is_finger: Bool = false) {
 
 pub fn move(pointer: Int, spot: Spot?) {
   @cursor = spot?.cell
-  if @stroke is not some(ongoing) { return }
+  if edit @stroke is not some(ongoing) { return }
   if ongoing.pointer != pointer { return }
 
   // A quick drag skips cells, and a corridor with holes in it would be of no use.
@@ -87,19 +88,19 @@ pub fn move(pointer: Int, spot: Spot?) {
     else => []
   }
 
-  var refusal = ongoing.refusal
-  for target in passed.flat_map(center => reach(center)) {
-    apply(target) catch reason {
-      // Dragging from one patch to another is no mistake, so any other reason matters more.
-      if refusal is none | some(Refused { reason: :already_forest, .. }) {
-        refusal = Refused { cell: target, tool: @tool, reason }
-      }
+  for cell in passed.flat_map(center => reach(center)) {
+    apply(cell) catch reason {
+      left_with = planner.current.plantings[cell]
+      ongoing.refusals.push(Refused { cell, tool: @tool, reason, left_with })
     }
   }
 
-  first = if ongoing.first is none { spot?.cell } else { ongoing.first }
-  is_far = first is some(start) and passed.any(center => grid.distance(start, center) > 1)
-  @stroke = Stroke { pointer, first, last: spot, is_drag: ongoing.is_drag or is_far, refusal }
+  if ongoing.first is none { ongoing.first = spot?.cell }
+  if ongoing.first is some(start) and passed.any(center => grid.distance(start, center) > 1) {
+    ongoing.is_drag = true
+  }
+
+  ongoing.last = spot
 }
 
 pub fn release(pointer: Int) {
@@ -140,7 +141,10 @@ fn finish() {
     return messages.show(wording.cleared_by_marking(cleared), kind: :warning, duration: 20s)
   }
 
-  Refused { cell, tool: used, reason } = ended.refusal else return
+  // Dragging from one patch to another is no mistake, so any other reason matters more.
+  standing = ended.refusals.filter(it => planner.current.plantings[it.cell] == it.left_with)
+  told = standing.first_where(it => it.reason != :already_forest) else standing.last()
+  Refused { cell, tool: used, reason, .. } = told else return
   outcome = if used == :move { "moved" } else { "planted" }
   if reason != :already_forest or not has_changed {
     messages.show(
