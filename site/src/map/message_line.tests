@@ -81,3 +81,23 @@ test "Undo and Redo leave the news that the saved plan couldn't be read" {
     expect has_message(tab, "Your saved plan couldn't be read")
   }
 }
+
+test "an offer of Undo goes when the plan next changes, in this tab or another" {
+  set_time_limit(120s)
+  (first, second) = (open_tab("/"), open_tab("/"))
+  first.click("Farm")
+  stroke(first, "J12")
+  expect has_message(first, "Marking cleared the planting at J12. Undo brings it back.")
+  if each(true, false) {
+    stroke(first, "F11")
+  } else {
+    second.click("Erase")
+    stroke(second, "K13")
+  }
+
+  expect first.count(css(".message")) == 0
+  for button in ["Start over", "Clear the map", "Church forest"] { first.click(button) }
+  expect has_message(first, "Undo brings back your plan.")
+  stroke(first, "K6")
+  expect first.count(css(".message")) == 0
+}

@@ -48,3 +48,13 @@ test "a supply may have commas, or the digits of another script" {
     expect supplies(tab)[4] == read
   }
 }
+
+test "the page says that a supply wasn't changed until it's entered properly" {
+  tab = open_tab("/")
+  tab.type("Supply for season 1", "10.000")
+  tab.press("enter")
+  stroke(tab, "F11")
+  expect tab.is_visible("21 ha planted") and has_message(tab, "Season 1's supply wasn't changed.")
+  set_supply(tab, 1, 10_000)
+  expect supplies(tab)[1] == "10000" and tab.count(css(".message")) == 0
+}
