@@ -1,5 +1,6 @@
-import test_tabs { css, open_tab, wait }
-import ../driving { has_message, open_empty, orders, set_supply, stroke }
+import test_tabs { BrowserTab, css, open_tab, wait }
+import ../driving { has_message, open_empty, open_with, orders, point, set_supply, stroke }
+import ../rules/samples { plan_with, quick_pioneers }
 
 with test_tabs
 
@@ -100,4 +101,58 @@ test "an offer of Undo goes when the plan next changes, in this tab or another" 
   expect has_message(first, "Undo brings back your plan.")
   stroke(first, "K6")
   expect first.count(css(".message")) == 0
+}
+
+test "an offer of Undo goes as soon as Undo would do anything else, and doesn't come back" {
+  set_time_limit(120s)
+  tab = open_tab("/")
+  for button in ["Start over", "Clear the map", "Erase"] { tab.click(button) }
+  stroke(tab, "K6")
+  expect has_message(tab, "The map is cleared. Undo brings back your plan.")
+  if each(true, false) {
+    tab.click("Church forest")
+    point(tab, "K6")
+    tab.pointer_down()
+    expect tab.count(css(".message")) == 0
+    tab.pointer_up()
+    tab.click("Erase")
+    stroke(tab, "K6")
+  } else {
+    tab.store(:local, "plan.former", tab.stored(:local, "plan"))
+  }
+
+  expect tab.count(css(".message")) == 0
+}
+
+type Attempt = plant | move | supply
+
+// Season 1 has no seedlings at first.
+fn attempt(tab: BrowserTab, what: Attempt, supply: Str) {
+  match what {
+    :plant | :move => {
+      for button in [if what == :move { "Move" } else { "Quick pioneers" }, "Season 1"] {
+        tab.click(button)
+      }
+
+      stroke(tab, if what == :move { "K6" } else { "K7" })
+    }
+    :supply => {
+      tab.type("Supply for season 1", supply)
+      tab.press("enter")
+    }
+  }
+}
+
+test "a refusal is told through other changes, until any tab makes the one that was refused" {
+  set_time_limit(120s)
+  what = each(Attempt.all)
+  var before = plan_with(quick_pioneers, "K6")
+  before.supplies[1] = 0
+  tab = open_with(before)
+  maker = if each(true, false) { tab } else { open_tab("/") }
+  attempt(tab, what, "lots")
+  set_supply(maker, if what == :supply { 2 } else { 1 }, 9000)
+  expect has_message(tab, "wasn't")
+  attempt(maker, what, "9000")
+  expect tab.count(css(".message")) == 0
 }

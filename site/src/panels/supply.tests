@@ -58,3 +58,13 @@ test "the page says that a supply wasn't changed until it's entered properly" {
   set_supply(tab, 1, 10_000)
   expect supplies(tab)[1] == "10000" and tab.count(css(".message")) == 0
 }
+
+test "correcting a supply to what it already was takes the refusal away too" {
+  tab = open_tab("/")
+  tab.type("Supply for season 1", "15.000")
+  tab.press("enter")
+  expect has_message(tab, "wasn't changed")
+  tab.type("Supply for season 1", each("15000", "15,000"))
+  tab.press(each("enter", "tab"))
+  expect tab.count(css(".message")) == 0
+}

@@ -127,6 +127,20 @@ test "no step saves over a plan that its tab hasn't shown, or says that it was m
     and tab.count(css(".message, .toast")) == 1
 }
 
+test "whatever step comes next, an offer of Undo stays just if the plan does" {
+  set_time_limit(120s)
+  step = each(Step.all)
+  tab = open_with(plan_with(quick_pioneers, "I5 I6", season: 1))
+  tab.store(:local, "plan.former", json.encode(saved.of(plan_with(quick_pioneers, "J12"))))
+  tab.click("Farm")
+  stroke(tab, "I6")
+  offer = "Marking cleared the planting at I6. Undo brings it back."
+  expect has_message(tab, offer)
+  before = tab.stored(:local, "plan")
+  take_step(tab, step)
+  expect has_message(tab, offer) == (tab.stored(:local, "plan") == before)
+}
+
 type Mishap = removed | damaged | full
 
 test "only another plan takes the place of the open one, whatever becomes of the storage" {
