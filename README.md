@@ -99,6 +99,9 @@ From the owner:
   plan. Older plans and files have none. *Clear the map* keeps them, and a new landscape or the example
   has none. A file that marks anything but the landscape's open land is refused.
 - **A stroke reports only a refusal that still stands** when it ends.
+- **A message never says that a change was refused when it was made, or offers an Undo that would do
+  something else.** One that offers Undo goes when the plan next changes, in any tab. One that says that
+  a supply wasn't changed goes once that supply is entered properly.
 - **Undo and Redo take away a message** that tells of a step.
 - **A weak cell's outline shows whole,** with no name or number over it.
 - **Once a second finger has cancelled or ended a stroke,** no finger uses a tool until all have lifted.
@@ -144,6 +147,8 @@ Where both are silent, these were decided:
 - **There's one message at a time,** on a line under the map, for 10 seconds, or 20 if it tells of
   replaced or cleared cells or a lost link. The next one takes its place. A change that was lost to
   another tab is told in a toast, so that it shows over an open form.
+- **A message about a refused cell or supply** goes when any tab changes that cell's planting or that
+  supply, and stays through other changes.
 - **Undo and Redo take away any message,** if they have a step to take, except the one that says that
   the saved plan couldn't be read.
 - **Names and numbers make way for outlines.** A patch's name moves the least that clears every weak

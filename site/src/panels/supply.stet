@@ -1,4 +1,5 @@
 // How much of each season's supply of seedlings the plan takes.
+import browser
 import fields
 import extra/data_table
 import ../entries
@@ -46,13 +47,7 @@ pub view Supplies() {
           "order" => <Order row={row}/>
           "left" if row.left >= 0 => "{row.left.with_commas()}"
           "left" => <b class="danger" role="alert">"{(-row.left).with_commas()} over"</b>
-          else => <input
-            aria-label="Supply for season {row.season}"
-            class.long={row.supply >= 10_000_000}
-            inputmode="numeric"
-            value="{row.supply}"
-            on.change={enter_supply(row.season, value)}
-          />
+          else => <SupplyField row={row}/>
         }
       }
     </data_table.Table>
@@ -70,13 +65,34 @@ view Order(row: Row) {
   ></progress>
 }
 
+view SupplyField(row: Row) {
+  // The browser sends no `change` for a field that's typed back to what it had. This listens from
+  // outside the field, since an `on.input` of its own would undo each key.
+  fn notice_typing() {
+    field = document.active_element?.as<HTMLInputElement>() else return
+    if field.value == "{row.supply}" { messages.forget(:supply(row.season)) }
+  }
+
+  <span on.input={notice_typing()}>
+    <input
+      aria-label="Supply for season {row.season}"
+      class.long={row.supply >= 10_000_000}
+      inputmode="numeric"
+      value="{row.supply}"
+      on.change={enter_supply(row.season, value)}
+    />
+  </span>
+}
+
 fn enter_supply(season: Season, typed: Str) {
   if entries.whole_number(typed) is some(number) and Supply.of(number) is some(supply) {
+    messages.forget(:supply(season))
     return planner.set_supply(season, supply)
   }
 
   messages.show(
     "Season {season}'s supply wasn't changed. It has to be a whole number from 0 to {largest_supply.with_commas()}.",
     kind: :warning,
+    about: :supply(season),
   )
 }

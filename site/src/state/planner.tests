@@ -137,7 +137,9 @@ test "whatever step comes next, an offer of Undo stays just if the plan does" {
   offer = "Marking cleared the planting at I6. Undo brings it back."
   expect has_message(tab, offer)
   before = tab.stored(:local, "plan")
-  take_step(tab, step)
+
+  // There's nothing to redo, so that button is disabled.
+  if step == :redo { tab.press("ctrl+shift+z") } else { take_step(tab, step) }
   expect has_message(tab, offer) == (tab.stored(:local, "plan") == before)
 }
 
