@@ -45,6 +45,7 @@ test "a tab that slept through another's work doesn't save over it" {
   stroke(tab, "I5")
   expect pioneers(tab) == "K6 K7" and has_message(tab, "your last change wasn't made")
   stroke(tab, "I5")
+  expect not has_message(tab, "wasn't made")
   tab.reload()
   expect pioneers(tab) == "I5 K6 K7"
 }
