@@ -130,9 +130,17 @@ fn return_to(version: Version) {
 
 fn settled_version() -> Version { Version { plan: @settled, former: @former } }
 
-// This is a toast, since it has to be seen over an open form, and far from the map.
-fn report_lost_step() {
-  toasts.show("Another tab had changed the plan, so your last change wasn't made.", kind: :warning)
+// This is a toast, since it has to be seen over an open form, and far from the map. Only one with a
+// button can be taken away, which the next step does by stopping this.
+action report_lost_step() {
+  restart if running
+
+  _ = await toasts.show_with_button(
+    "Another tab had changed the plan, so your last change wasn't made.",
+    "OK",
+    kind: :warning,
+    duration: 5s,
+  )
 }
 
 // A plan that moves from one slot to the other is saved in the new one first. While there's no room
@@ -145,6 +153,7 @@ fn keep() {
   }
 
   @settled = @current
+  report_lost_step.stop()
 }
 
 fn save_former() {
