@@ -9,12 +9,6 @@ experimental and have been tried mostly in Chromium.
     stet prove          # proves the claims
     stet release        # writes the site to site/dist
 
-## A question for the owner
-
-**Should marking a planted cell clear it, or be refused?** The ticket for marks doesn't say, and a
-cell can't be both, since nothing is ever planted on the villagers' land. For now the village's
-decision wins: the mark is made, the planting is cleared, the page says so, and one Undo brings it back.
-
 ## Using it
 
 1. **Choose a mix and a rainy season, and drag across open land.** Or press *Suggest a link*, which
@@ -32,9 +26,10 @@ decision wins: the mark is made, the planting is cleared, the page says so, and 
 6. **Read or download the nursery order,** and download the crews' planting list. The pencils edit the
    mixes, and each species' altitude range, growth and losses.
 
-The plan is kept in the browser, and can be saved to a file. Changes can be undone until the page is
-reloaded or another tab changes the plan or the former plan. Help lists the keys. The view follows the keyboard's cursor,
-at the same zoom. On a phone, the mixes, seasons and tools are straight under the map, or beside it.
+The plan is kept in the browser, and can be saved to a file. The last 200 changes can be undone, until
+the page is reloaded or another tab changes the plan or the former plan. Help lists the keys. The view
+follows the keyboard's cursor, at the same zoom. On a phone, the mixes, seasons and tools are straight
+under the map, or beside it.
 
 Tabs share one plan. A tab that has missed another's save shows that plan in place of its own next
 change, and says so. An open form follows other tabs in the fields that haven't been edited. On a
@@ -93,6 +88,7 @@ From the owner:
 - **Farm and Grazing mark open land** as that kind, in place of any earlier mark, for all seasons and
   years. A marked cell is farm or grazing land like any other. *Unmark* returns it to open land, and
   *Erase* leaves it alone. The three work like painting, and each stroke is one step to undo.
+- **Marking a planted cell clears it.**
 - **Marking and unmarking never change** old forest, an altitude, or the landscape's own farms, grazing
   land and villages. They pass over those cells.
 - **A plan comes back with just the marks that it had,** after a reload, from a file, or as the former
@@ -108,6 +104,14 @@ From the owner:
 - **A stroke changes only cells within the brush's reach of where its pointer passed,** on the part of
   the map that's in view. No tool does anything while the pointer is outside the map's frame. If it
   comes back, the stroke goes on from there. The wide brush keeps its reach at the edge.
+- **Undo goes back 200 steps.**
+- **A mix's shares count as one field** between tabs, so a form in which any has been edited saves them
+  all. Two mixes may have one name.
+- **The downloaded lists are UTF-8 with no byte-order mark,** so a spreadsheet may need to be told that.
+- **A file that was edited by hand gets no checks of its own.** Unknown fields are passed over, a cell
+  that's listed twice takes its last entry, and a mix's name may be blank.
+- **An untouched example may not be kept** as the former plan past a reload, if the former plan before
+  it was unreadable.
 
 Where both are silent, these were decided:
 
@@ -124,9 +128,9 @@ Where both are silent, these were decided:
 - **Weak planted cells** are ranked by the pairs of patches that their loss would part, and then by
   the forest cut off.
 - **An order** is trees ÷ (1 − loss), rounded up once for each species in each season.
-- **Marking a planted cell clears it,** and its seedlings leave the order. Unmarking doesn't plant it
-  again. The message names up to eight cleared cells, and counts any more. A file that both marks
-  and plants a cell is refused.
+- **A cell that marking clears** leaves the order, and unmarking doesn't plant it again. The message
+  names up to eight cleared cells, and counts any more. A file that both marks and plants a cell is
+  refused.
 - **A quick drag is filled in** along the straight line between two places where the pointer was seen
   on the map. What's scrolled out of the window, or is under a message, counts as outside the frame.
 - **Planting stops at the supply.** If an edit puts an order over it, the page says by how much, and
@@ -146,7 +150,8 @@ Where both are silent, these were decided:
   are planted.
 - **There's one message at a time,** on a line under the map, for 10 seconds, or 20 if it tells of
   replaced or cleared cells or a lost link. The next one takes its place. A change that was lost to
-  another tab is told in a toast, so that it shows over an open form.
+  another tab is told in a toast, so that it shows over an open form. That goes after 5 seconds, or when
+  the next change is made.
 - **A message about a refused cell or supply** goes when any tab changes that cell's planting or that
   supply, and stays through other changes.
 - **Undo and Redo take away any message,** if they have a step to take, except the one that says that
@@ -252,7 +257,12 @@ reaches, what's drawn and said, and what the browser keeps are only tested.
   forest. That a seed gives the same landscape in a later version is pinned for five seeds.
 - Undo, the browser's storage, the former plan, unreadable plans, several tabs, the forms, the CSV
   files, what the messages say, and which reason is given for a refusal.
-- All that the page draws, and how it answers the pointer, fingers and keys.
+- That a stroke keeps to where its pointer passed in view, and that only a lone finger uses a tool. These
+  are tried with random drags and touches. That the map stays still is tried down the whole page, in five
+  windows. Touch is only emulated.
+- That Undo and Redo give both plans as they were, which is compared with a plain list on random steps,
+  and that no offer of Undo or refusal is told once it's untrue.
+- All that the page draws, and how else it answers the pointer, fingers and keys.
 
 ## The code
 
@@ -260,7 +270,7 @@ reaches, what's drawn and said, and what the browser keeps are only tested.
 |-|-|
 | rules/ | Plain types and functions, with their claims. Start at plan.stet and movement.stet |
 | state/ | The open, former and unreadable plans, the history, the brush and its season, the chosen animal and year, and the latest message |
-| map/ | The map's geometry, its layers, and where its labels go |
+| map/ | The map's geometry, its layers, where its labels go, and what holds it still |
 | panels/, editors/ | Everything around the map, and the two forms |
 
 The page uses Stet's look, data_table, zoomable, undo, uploads, icons, dialog, menus, toasts, tooltips
