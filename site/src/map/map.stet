@@ -67,8 +67,8 @@ fn leave_field() {
   if document.active_element?.as<HTMLInputElement>() is some(field) { field.blur() }
 }
 
-// The browser calls a finger primary if all the others had lifted before it landed, on the map or off
-// it. Counting them here would leave the tools dead if a lift were ever missed.
+// The browser calls a finger primary if all the others had lifted before it landed, on the map or
+// off it. Counting them here would leave the tools dead if a lift were ever missed.
 fn watch_for_first_finger() {
   window.on_pointerdown(
     event => if event.pointer_type == "touch" and event.is_primary { brush.allow_fingers() },

@@ -20,4 +20,6 @@ pub action keep_place() {
   window.scroll_by(0.0, map_top() - before)
 }
 
-fn map_top() -> F64 { page.rect("#surface")?.y else panic("the map is always drawn") }
+fn map_top() -> F64 {
+  page.rect("#surface")?.y else panic("the map is always drawn")
+}

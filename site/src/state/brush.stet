@@ -138,7 +138,12 @@ fn finish() {
   has_changed = planner.current != planner.settled
   cleared = planner.settled.planted_cells().filter(cell => planner.current.marks[cell] is not none)
   if planner.settle() and not cleared.is_empty() {
-    return messages.show(wording.cleared_by_marking(cleared), kind: :warning, duration: 20s, about: :undo)
+    return messages.show(
+      wording.cleared_by_marking(cleared),
+      kind: :warning,
+      duration: 20s,
+      about: :undo,
+    )
   }
 
   // Dragging from one patch to another is no mistake, so any other reason matters more.
