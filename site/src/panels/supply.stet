@@ -47,7 +47,14 @@ pub view Supplies() {
           "order" => <Order row={row}/>
           "left" if row.left >= 0 => "{row.left.with_commas()}"
           "left" => <b class="danger" role="alert">"{(-row.left).with_commas()} over"</b>
-          else => <SupplyField row={row}/>
+          else => <input
+            aria-label="Supply for season {row.season}"
+            class.long={row.supply >= 10_000_000}
+            inputmode="numeric"
+            value="{row.supply}"
+            on.mount={watch_for_same_supply(element, row.season)}
+            on.change={enter_supply(row.season, value)}
+          />
         }
       }
     </data_table.Table>
@@ -65,23 +72,12 @@ view Order(row: Row) {
   ></progress>
 }
 
-view SupplyField(row: Row) {
-  // The browser sends no `change` for a field that's typed back to what it had. This listens from
-  // outside the field, since an `on.input` of its own would undo each key.
-  fn notice_typing() {
-    field = document.active_element?.as<HTMLInputElement>() else return
-    if field.value == "{row.supply}" { messages.forget(:supply(row.season)) }
-  }
-
-  <span on.input={notice_typing()}>
-    <input
-      aria-label="Supply for season {row.season}"
-      class.long={row.supply >= 10_000_000}
-      inputmode="numeric"
-      value="{row.supply}"
-      on.change={enter_supply(row.season, value)}
-    />
-  </span>
+// The browser sends no `change` for a field that's typed back to what it had. An `on.input` won't
+// do here, since the field would then be set to the saved supply after each key.
+fn watch_for_same_supply(field: HTMLInputElement, season: Season) {
+  field.on_input(_ => {
+    if field.value == "{planner.current.supplies[season]}" { messages.forget(:supply(season)) }
+  })
 }
 
 fn enter_supply(season: Season, typed: Str) {
