@@ -1,18 +1,17 @@
 // Steps and questions that the page tests share.
-import json
 import test_tabs { BrowserTab, css, open_blank_tab }
 import ./map/hexes
 import ./rules/example { example_plan }
 import ./rules/grid
 import ./rules/plan { Plan }
-import ./rules/samples { at, empty_plan }
+import ./rules/samples { at, empty_plan, saved_text }
 import ./rules/saved
 
 // Most tests plan for the bushbuck in year 12, when a single cell of pioneers can make a link.
 pub fn open_with(plan: Plan) -> BrowserTab {
   tab = open_blank_tab()
   tab.resize(1440, 900)
-  tab.store(:local, "plan", json.encode(saved.of(plan)))
+  tab.store(:local, "plan", saved_text(plan))
   tab.visit("/")
   tab.click("Quick pioneers")
   tab.click("Bushbuck")

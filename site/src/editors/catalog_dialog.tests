@@ -1,9 +1,7 @@
-import json
 import test_tabs { BrowserTab, css }
 import ../driving { open_empty }
 import ../rules/catalog { Mix }
-import ../rules/samples { empty_plan, quick_pioneers }
-import ../rules/saved
+import ../rules/samples { empty_plan, quick_pioneers, saved_text }
 import ../rules/species { Profile, Species }
 
 with test_tabs
@@ -22,7 +20,7 @@ fn change_elsewhere(tab: BrowserTab) {
 
   changed.mixes[quick_pioneers] = Mix { name: "Nurse trees", shares: [10, 50, 20, 5, 5, 10, 0] }
   plan.revise(changed)
-  tab.store(:local, "plan", json.encode(saved.of(plan)))
+  tab.store(:local, "plan", saved_text(plan))
 }
 
 test "a species' form keeps the field that was typed in, and follows another tab in the rest" {

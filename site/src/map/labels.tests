@@ -1,10 +1,9 @@
 import test_tabs { BrowserTab, css, open_tab }
 import ../driving { cells_drawn, open_empty, stroke }
-import ../rules/advisor
 import ../rules/animals { Animal }
 import ../rules/landscape { Seed }
 import ../rules/model { Scatter }
-import ../rules/samples { at }
+import ../rules/samples { after_advice, at }
 import ../rules/weak_forest
 import ../rules/weak_links
 
@@ -84,11 +83,7 @@ test "a name finds room when weak cells run slantwise through its patch" {
 }
 
 fn are_labels_clear(seed: Seed, attempts: Scatter, animal: Animal) -> Bool {
-  var plan = model.scattered_plan(seed, attempts)
-  for _ in 0..6 {
-    plan = advisor.next_link(plan, animal, 0).plan catch _ { break }
-  }
-
+  plan = after_advice(model.scattered_plan(seed, attempts), animal, 6)
   (woods, patches) = (animal.woods(plan, 30), plan.landscape.patches)
   links = weak_links.weak_links(woods, patches, plan.planted_cells()).map(link => link.cells)
   weak = links.flat_map(cells => cells)

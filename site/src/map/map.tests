@@ -1,4 +1,3 @@
-import json
 import random
 import test_tabs { BoundingBox, BrowserTab, css }
 import ../driving {
@@ -6,8 +5,7 @@ import ../driving {
   touch,
 }
 import ../rules/plan { Plan }
-import ../rules/samples { empty_plan }
-import ../rules/saved
+import ../rules/samples { empty_plan, saved_text }
 import ../rules/grid
 
 with test_tabs
@@ -171,7 +169,7 @@ test "the map stays still under a finger, whatever else changes on the page" {
   match upheaval {
     :years_play => tab.press("p")
     :long_message_goes => test_tabs.wait(20s)
-    :other_tab_clears => tab.store(:local, "plan", json.encode(saved.of(empty_plan())))
+    :other_tab_clears => tab.store(:local, "plan", saved_text(empty_plan()))
     :notice_comes => tab.store(:local, "plan.former", "nonsense")
   }
 

@@ -3,7 +3,7 @@ import random
 import test_tabs { BrowserTab, css, open_tab }
 import ../driving { cells_drawn, has_message, left, open_with, orders, pioneers, stroke, supplies }
 import ../rules/samples {
-  at, empty_plan, plan_with, quick_pioneers, two_seasons, with_loss, with_marks,
+  at, empty_plan, plan_with, quick_pioneers, saved_text, two_seasons, with_loss, with_marks,
 }
 import ../rules/species { Species }
 
@@ -94,7 +94,7 @@ test "each way of replacing a plan keeps the whole of it, through later changes"
   choice = each("Clear the map", "New landscape", "Back to the example", "Open")
   tab = open_with(own_plan())
   if choice == "Open" {
-    choose_file(tab, json.encode(saved.of(example_plan())).bytes)
+    choose_file(tab, saved_text(example_plan()).bytes)
     expect test_tabs.becomes_true(5s, () => has_message(tab, "The file is open."))
   } else {
     start_over(tab, choice)
@@ -216,7 +216,7 @@ test "an Undo loses no plan while the storage is full, and is saved once there's
   set_time_limit(120s)
   (choice, had_former) = each(("Clear the map", false), ("Clear the map", true), (bring_back, true))
   is_step_saved = each(false, true)
-  earlier: Text? = if had_former { json.encode(saved.of(two_seasons())) } else { none }
+  earlier: Text? = if had_former { saved_text(two_seasons()) } else { none }
   tab = open_with(own_plan())
   tab.store(:local, "plan.former", earlier)
   tab.set_storage_full(not is_step_saved)
@@ -225,7 +225,7 @@ test "an Undo loses no plan while the storage is full, and is saved once there's
   tab.click("Undo")
   expect open_plan(tab) == own_plan() and has_former(tab) == had_former
   (open, former) = kept_plans(tab)
-  expect [open, former].has(json.encode(saved.of(own_plan())))
+  expect [open, former].has(saved_text(own_plan()))
   tab.set_storage_full(false)
   driving.set_supply(tab, 0, 1234)
   expect kept_plans(tab).1 == earlier and not tab.has_text(css("body"), "couldn't be saved")
@@ -241,7 +241,7 @@ test "Undo doesn't save over a former plan that another tab has kept" {
   if is_fresh_start { start_over(tab, "Clear the map") } else { stroke(tab, "I5") }
 
   // The other tab began another plan, worked on it, and brought this one back.
-  tab.store(:local, "plan.former", json.encode(saved.of(two_seasons())), is_heard: is_heard)
+  tab.store(:local, "plan.former", saved_text(two_seasons()), is_heard: is_heard)
   before = kept_plans(tab)
   tab.press("ctrl+z")
   expect kept_plans(tab) == before and tab.is_disabled("Undo")
@@ -271,7 +271,7 @@ test "tabs share the former plan, even one that slept while it was kept" {
   start_over(second, bring_back)
   expect open_plan(first) == own_plan()
   second.close()
-  first.store(:local, "plan.former", json.encode(saved.of(example_plan())), is_heard: false)
+  first.store(:local, "plan.former", saved_text(example_plan()), is_heard: false)
   start_over(first, bring_back)
   expect open_plan(first) == example_plan()
 }
@@ -319,7 +319,7 @@ test "a plan from before there were seasons opens in season 0, wherever it was k
 
 test "a file with a cell in season 5 is refused, and the open plan stays" {
   tab = open_with(own_plan())
-  choose_file(tab, json.encode(saved.of(two_seasons())).replace(`"season":3`, `"season":5`).bytes)
+  choose_file(tab, saved_text(two_seasons()).replace(`"season":3`, `"season":5`).bytes)
   expect test_tabs.becomes_true(5s, () => has_message(tab, "That file isn't a plan"))
   expect open_plan(tab) == own_plan()
 }

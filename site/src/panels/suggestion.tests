@@ -1,8 +1,7 @@
 import test_tabs { css }
 import ../driving { cells_drawn, has_message, left, open_empty, open_with, pioneers, stored_plan }
-import ../rules/advisor
 import ../rules/samples {
-  at, church_forest, empty_plan, plan_with, quick_pioneers, valley_shade, with_loss,
+  after_advice, at, church_forest, empty_plan, plan_with, quick_pioneers, valley_shade, with_loss,
 }
 
 with test_tabs
@@ -58,11 +57,7 @@ test "a suggestion names all of its cells, and doesn't turn the years back" {
 }
 
 test "having nothing left to link isn't confused with having no way to" {
-  var plan = empty_plan()
-  loop {
-    plan = advisor.next_link(plan, :bushbuck, 0).plan catch _ { break }
-  }
-
+  var plan = after_advice(empty_plan(), :bushbuck, 9)  // Nine links join all ten patches.
   var stunted = plan.catalog
   for edit profile in stunted.profiles { profile.full_height = 9 }
   plan.revise(stunted)

@@ -2,8 +2,8 @@ import ./catalog { Catalog }
 import ./landscape { Seed }
 import ./model { Outlay, Scatter, wooded_cells }
 import ./samples {
-  church_forest, empty_plan, highland, plan_with, quick_pioneers, valley_shade, with_growth,
-  with_loss, with_marks,
+  after_advice, church_forest, empty_plan, highland, linked_names, plan_with, quick_pioneers,
+  valley_shade, with_growth, with_loss, with_marks,
 }
 import ./plan { Mark, largest_supply }
 import ./seasons { season_count }
@@ -41,16 +41,8 @@ fn could_be_wooded(plan: Plan, animal: Animal, season: Season, cell: Cell) -> Bo
   })
 }
 
+// The first links are a cell or two long, so some tests take advice first, to get to longer ones.
 type Rounds = Int where 0 <= it <= 8
-
-// The first links are a cell or two long, so this takes some advice first, to get to longer ones.
-fn after_advice(take plan: Plan, animal: Animal, rounds: Rounds) -> Plan {
-  for round in 0..rounds {
-    plan = next_link(plan, animal, round % season_count).plan catch _ { break }
-  }
-
-  plan
-}
 
 test "advice has as few cells as a plain search needs, and is given whenever that finds a way" (
   seed: Seed,
@@ -69,7 +61,7 @@ test "advice has as few cells as a plain search needs, and is given whenever tha
     plan.revise(narrowed)
   }
 
-  plan = after_advice(plan, animal, rounds)
+  plan = after_advice(plan, animal, rounds, seasons_used: season_count)
   wooded = wooded_cells(plan, animal, 30)
   plantable =
     all_cells.filter(cell => not wooded.has(cell) and could_be_wooded(plan, animal, season, cell))
@@ -85,7 +77,8 @@ test "the year that's given is the first in which two patches are linked that ne
   rounds: Rounds,
 ) {
   set_time_limit(120s)
-  plan = after_advice(model.scattered_plan(seed, attempts), animal, rounds)
+  plan =
+    after_advice(model.scattered_plan(seed, attempts), animal, rounds, seasons_used: season_count)
   advice = next_link(plan, animal, season) catch _ { return }
   known = model.linked_pairs(plan, wooded_cells(plan, animal, 30), animal.widest_gap)
   for year in max(0, advice.year - 1)..=advice.year {
@@ -102,7 +95,8 @@ test "the shortest link is passed over just when the finished plan's order is to
   has_pioneers: [Bool; 3],
 ) {
   set_time_limit(120s)
-  var plan = after_advice(model.scattered_plan(seed, 0), :colobus, rounds)
+  var plan =
+    after_advice(model.scattered_plan(seed, 0), :colobus, rounds, seasons_used: season_count)
   plan.supplies[season] = largest_supply
   var entered = plan.catalog
   for i, loss in losses { entered.profiles[i].loss = loss }
@@ -169,7 +163,12 @@ test "the cheapest link is the one that a plain search finds, and its price is a
   losses: [Loss; 7]?,
 ) {
   set_time_limit(120s)
-  var plan = after_advice(model.scattered_plan(seed, attempts / 2), animal, rounds)
+  var plan = after_advice(
+    model.scattered_plan(seed, attempts / 2),
+    animal,
+    rounds,
+    seasons_used: season_count,
+  )
 
   // With no losses, every mix has the same price, so the ties decide.
   for i, loss in losses else [0; 7] { plan = with_loss(plan, Species.all[i], loss) }
@@ -254,9 +253,7 @@ test "a link that finishes a slower planting opens when that one has grown" {
 
 test "a link doesn't wait for a slower one that's elsewhere in its group" {
   // Church forest joins Giyorgis to Mikael in year 21. The new link is from Giyorgis to Selassie.
-  var plan = empty_plan()
-  for _ in 0..4 { plan = next_link(plan, :colobus, 0).plan }
-  advice = next_link(plan, :colobus, 0)
+  advice = next_link(after_advice(empty_plan(), :colobus, 4), :colobus, 0)
   expect advice.cells.map(grid.name_of) == ["P11", "Q12", "R12"] and advice.year == 14
 }
 
@@ -313,10 +310,4 @@ test "a link goes round marked land" {
 test "marked land is no barrier" {
   marked = with_marks(empty_plan(), :farm, "F10 F11 G11 G12")
   expect linked_names(marked, :turaco, 0).has("Mariam Giyorgis Mikael Gabriel Yohannes")
-}
-
-fn linked_names(plan: Plan, animal: Animal, year: Year) -> List<Text> {
-  patches = plan.landscape.patches
-  linked = links.groups(animal.woods(plan, year), patches).filter(group => group.is_linked())
-  linked.map(group => group.members.map(id => patches[id].name).join(" "))
 }

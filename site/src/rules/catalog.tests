@@ -1,7 +1,6 @@
+import ./samples { highland, quick_pioneers, valley_shade }
+
 const catalog = starting_catalog()
-const valley_shade = 0
-const quick_pioneers = 1
-const highland = 3
 
 test "a mix suits only the altitudes that all of its species do, ends included" {
   expect catalog.range(highland) == some((2450, 3200))

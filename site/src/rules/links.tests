@@ -1,15 +1,8 @@
 import ./animals { Animal }
 import ./landscape { Seed }
 import ./model { Scatter }
-import ./plan { Plan }
-import ./samples { church_forest, empty_plan, plan_with, quick_pioneers, two_seasons }
+import ./samples { church_forest, empty_plan, linked_names, plan_with, quick_pioneers, two_seasons }
 import ./species { Year }
-
-fn linked_names(plan: Plan, animal: Animal, year: Year) -> List<Text> {
-  patches = plan.landscape.patches
-  linked = groups(animal.woods(plan, year), patches).filter(group => group.is_linked())
-  linked.map(group => group.members.map(id => patches[id].name).join(" "))
-}
 
 test "before anything is planted, only the birds can get between patches" {
   expect linked_names(empty_plan(), :colobus, 30) == []

@@ -1,10 +1,15 @@
 // What the tests share. generator.tests has a drawing of the first landscape.
+import json
+import ./advisor
+import ./animals { Animal }
 import ./catalog { MixId }
 import ./generator
 import ./grid { Cell }
+import ./links
 import ./plan { Mark, Plan }
+import ./saved
 import ./seasons { Season }
-import ./species { Growth, Loss, Species }
+import ./species { Growth, Loss, Species, Year }
 
 pub const valley_shade: MixId = 0
 pub const quick_pioneers: MixId = 1
@@ -56,3 +61,22 @@ pub fn with_loss(take plan: Plan, kind: Species, loss: Loss) -> Plan {
   plan.revise(entered)
   plan
 }
+
+// The plan after this many suggestions, or as many as can be made. They go round the first few
+// seasons.
+pub fn after_advice(take plan: Plan, animal: Animal, rounds: Int, seasons_used: Int = 1) -> Plan {
+  for round in 0..rounds {
+    plan = advisor.next_link(plan, animal, round % seasons_used).plan catch _ { break }
+  }
+
+  plan
+}
+
+pub fn linked_names(plan: Plan, animal: Animal, year: Year) -> List<Text> {
+  patches = plan.landscape.patches
+  linked = links.groups(animal.woods(plan, year), patches).filter(group => group.is_linked())
+  linked.map(group => group.members.map(id => patches[id].name).join(" "))
+}
+
+// A plan as the browser or a file keeps it.
+pub fn saved_text(plan: Plan) -> Text { json.encode(saved.of(plan)) }

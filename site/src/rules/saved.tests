@@ -1,6 +1,6 @@
 import ./catalog { Mix }
 import ./model { Scatter }
-import ./samples { at, plan_with, quick_pioneers, with_marks }
+import ./samples { at, plan_with, quick_pioneers, saved_text, with_marks }
 import ./species { Profile }
 
 test "a plan reads back as it was, whatever its supplies" (
@@ -10,11 +10,11 @@ test "a plan reads back as it was, whatever its supplies" (
 ) {
   var original = model.scattered_plan(seed, attempts)
   original.supplies = supplies
-  expect from_json(json.encode(of(original)))?.restore() == original
+  expect from_json(saved_text(original))?.restore() == original
 }
 
 test "a file that breaks a rule isn't read" {
-  text = json.encode(of(plan_with(quick_pioneers, "K6")))
+  text = saved_text(plan_with(quick_pioneers, "K6"))
   expect from_json(text) is not none
   for (from, to) in [
     ("\"cell\":{at("K6")}", "\"cell\":{at("M4")}"),
@@ -45,7 +45,7 @@ test "the dearest plan there can be reads back, with its edited species and mixe
   for cell in open { original.plant(cell, 3, 0) }
   original.supplies[0] = 0
   expect original.seedlings(0) == open.size * 100_000
-  expect from_json(json.encode(of(original)))?.restore() == original
+  expect from_json(saved_text(original))?.restore() == original
 }
 
 // This is written out, so that a change to how plans are saved can't change it too.

@@ -1,10 +1,9 @@
-import ./advisor
 import ./animals { Animal }
 import ./example { example_plan }
 import ./landscape { Seed }
 import ./model { Scatter }
 import ./plan { Plan }
-import ./samples { empty_plan, plan_with, valley_shade }
+import ./samples { after_advice, empty_plan, plan_with, valley_shade }
 import ./species { Year }
 
 fn described(plan: Plan, animal: Animal, year: Year) -> Text {
@@ -37,11 +36,7 @@ test "losing each cell of old forest in turn gives the same list" (
   year: Year,
 ) {
   set_time_limit(120s)
-  var plan = model.scattered_plan(seed, attempts)
-  for _ in 0..corridors {
-    plan = advisor.next_link(plan, animal, 0).plan catch _ { break }
-  }
-
+  plan = after_advice(model.scattered_plan(seed, attempts), animal, corridors)
   wooded = grid.all_cells.filter(cell => animal.can_use(plan, cell, year))
   before = model.linked_pairs(plan, wooded, animal.widest_gap)
   var expected = List<WeakForest>()

@@ -1,8 +1,6 @@
-import json
 import test_tabs { BrowserTab, css, open_tab }
 import ../driving { has_message, left, open_empty, open_with, pioneers, stroke }
-import ../rules/samples { plan_with, quick_pioneers }
-import ../rules/saved
+import ../rules/samples { plan_with, quick_pioneers, saved_text }
 
 with test_tabs
 
@@ -40,7 +38,7 @@ test "two tabs share a plan, and one can't undo the other's work" {
 
 test "a tab that slept through another's work doesn't save over it" {
   tab = open_empty()
-  newer = json.encode(saved.of(plan_with(quick_pioneers, "K6 K7")))
+  newer = saved_text(plan_with(quick_pioneers, "K6 K7"))
   tab.store(:local, "plan", newer, is_heard: false)
   stroke(tab, "I5")
   expect pioneers(tab) == "K6 K7" and has_message(tab, "your last change wasn't made")
@@ -112,13 +110,13 @@ test "no step saves over a plan that its tab hasn't shown, or says that it was m
   set_time_limit(120s)
   step = each(Step.all)
   tab = open_empty()
-  earlier = json.encode(saved.of(plan_with(quick_pioneers, "J12")))
+  earlier = saved_text(plan_with(quick_pioneers, "J12"))
   tab.store(:local, "plan.former", earlier)
   tab.click("Season 1")
   stroke(tab, "I5")
   stroke(tab, "I6")
   tab.click("Undo")
-  newer = json.encode(saved.of(plan_with(quick_pioneers, "K6 K7")))
+  newer = saved_text(plan_with(quick_pioneers, "K6 K7"))
   tab.store(:local, "plan", newer, is_heard: false)
   take_step(tab, step)
   expect tab.stored(:local, "plan") == newer and pioneers(tab) == "K6 K7"
@@ -132,7 +130,7 @@ test "whatever step comes next, an offer of Undo stays just if the plan does" {
   set_time_limit(120s)
   step = each(Step.all)
   tab = open_with(plan_with(quick_pioneers, "I5 I6", season: 1))
-  tab.store(:local, "plan.former", json.encode(saved.of(plan_with(quick_pioneers, "J12"))))
+  tab.store(:local, "plan.former", saved_text(plan_with(quick_pioneers, "J12")))
   tab.click("Farm")
   stroke(tab, "I6")
   offer = "Marking cleared the planting at I6. Undo brings it back."
