@@ -7,12 +7,18 @@ import ./rules/plan { Plan }
 import ./rules/samples { at, empty_plan, saved_text }
 import ./rules/saved
 
-// Most tests plan for the bushbuck in year 12, when a single cell of pioneers can make a link.
-pub fn open_with(plan: Plan) -> BrowserTab {
+// Opens the page with this text as its saved plan, whether or not it can be read.
+pub fn open_on(stored: Str) -> BrowserTab {
   tab = open_blank_tab()
   tab.resize(1440, 900)
-  tab.store(:local, "plan", saved_text(plan))
+  tab.store(:local, "plan", stored)
   tab.visit("/")
+  tab
+}
+
+// Most tests plan for the bushbuck in year 12, when a single cell of pioneers can make a link.
+pub fn open_with(plan: Plan) -> BrowserTab {
+  tab = open_on(saved_text(plan))
   tab.click("Quick pioneers")
   tab.click("Bushbuck")
   tab.type("Year", "12")
@@ -29,6 +35,23 @@ pub fn open_phone(width: Int, height: Int) -> BrowserTab {
   tab.resize(width, height)
   tab.visit("/")
   tab
+}
+
+pub fn start_over(tab: BrowserTab, choice: Str) {
+  tab.click("Start over")
+  tab.click(choice)
+}
+
+pub fn has_former(tab: BrowserTab) -> Bool {
+  tab.click("Start over")
+  is_offered = tab.is_enabled("Bring back the former plan")
+  tab.press("escape")
+  is_offered
+}
+
+pub fn choose_file(tab: BrowserTab, contents: [u8]) {
+  tab.add_file("plan.json", "application/json", contents)
+  tab.type(css("input[type=file]"), "plan.json")
 }
 
 pub fn stored_plan(tab: BrowserTab) -> Plan? {
@@ -70,9 +93,16 @@ pub fn place_on_page(tab: BrowserTab, name: Str) -> (F64, F64) {
   (map.x - page.x + x * scale, map.y - page.y + y * scale)
 }
 
+// Puts a finger on a cell, and leaves it there.
 pub fn touch(tab: BrowserTab, name: Str, finger: Int = 1) {
   (x, y) = place_on_page(tab, name)
   tab.finger_down(css("html"), x, y, finger: finger)
+}
+
+// Moves a finger that's down to another cell.
+pub fn slide(tab: BrowserTab, name: Str, finger: Int = 1) {
+  (x, y) = place_on_page(tab, name)
+  tab.finger_move(css("html"), x, y, finger: finger)
 }
 
 // The names of the cells that the saved plan plants or marks otherwise than the example does.
@@ -106,9 +136,13 @@ pub fn supplies(tab: BrowserTab) -> List<Text> {
   List.filled_by(5, season => tab.value("Supply for season {season}"))
 }
 
-pub fn set_supply(tab: BrowserTab, season: Int, supply: Int) {
-  tab.type("Supply for season {season}", "{supply}")
+pub fn submit_supply(tab: BrowserTab, season: Int, typed: Str) {
+  tab.type("Supply for season {season}", typed)
   tab.press("enter")
+}
+
+pub fn set_supply(tab: BrowserTab, season: Int, supply: Int) {
+  submit_supply(tab, season, "{supply}")
 }
 
 pub fn has_message(tab: BrowserTab, text: Str) -> Bool {

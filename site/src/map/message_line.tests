@@ -1,5 +1,8 @@
 import test_tabs { BrowserTab, css, open_tab, wait }
-import ../driving { has_message, open_empty, open_with, orders, point, set_supply, stroke }
+import ../driving {
+  has_message, open_empty, open_on, open_with, orders, point, set_supply, start_over, stroke,
+  submit_supply,
+}
 import ../rules/samples { plan_with, quick_pioneers }
 
 with test_tabs
@@ -73,9 +76,7 @@ test "the keys for Undo and Redo take a message away, unless they have nothing t
 
 test "Undo and Redo leave the news that the saved plan couldn't be read" {
   set_time_limit(120s)
-  tab = test_tabs.open_blank_tab()
-  tab.store(:local, "plan", "nonsense")
-  tab.visit("/")
+  tab = open_on("nonsense")
   set_supply(tab, 0, 50_000)
   for button in ["Undo", "Redo"] {
     tab.click(button)
@@ -97,7 +98,8 @@ test "an offer of Undo goes when the plan next changes, in this tab or another" 
   }
 
   expect first.count(css(".message")) == 0
-  for button in ["Start over", "Clear the map", "Church forest"] { first.click(button) }
+  start_over(first, "Clear the map")
+  first.click("Church forest")
   expect has_message(first, "Undo brings back your plan.")
   stroke(first, "K6")
   expect first.count(css(".message")) == 0
@@ -106,7 +108,8 @@ test "an offer of Undo goes when the plan next changes, in this tab or another" 
 test "an offer of Undo goes as soon as Undo would do anything else, and doesn't come back" {
   set_time_limit(120s)
   tab = open_tab("/")
-  for button in ["Start over", "Clear the map", "Erase"] { tab.click(button) }
+  start_over(tab, "Clear the map")
+  tab.click("Erase")
   stroke(tab, "K6")
   expect has_message(tab, "The map is cleared. Undo brings back your plan.")
   if each(true, false) {
@@ -136,10 +139,7 @@ fn attempt(tab: BrowserTab, what: Attempt, supply: Str) {
 
       stroke(tab, if what == :move { "K6" } else { "K7" })
     }
-    :supply => {
-      tab.type("Supply for season 1", supply)
-      tab.press("enter")
-    }
+    :supply => submit_supply(tab, 1, supply)
   }
 }
 

@@ -1,5 +1,5 @@
 import test_tabs { BrowserTab, css, open_tab }
-import ../driving { cells_drawn, open_empty, orders, place_of, reading, stored_plan, stroke }
+import ../driving { cells_drawn, open_empty, orders, reading, stored_plan, stroke, touch }
 import ../rules/samples { empty_plan, with_marks }
 
 with test_tabs
@@ -92,14 +92,13 @@ test "the keyboard and a finger mark and unmark, and a pinch doesn't" {
   }
 
   expect marks(tab) == "K16:farm J16:grazing"
-  (first, second) = (place_of("K16"), place_of("J16"))
-  tab.finger_down(css("#surface"), first.0, first.1)
+  touch(tab, "K16")
   tab.finger_up()
   expect marks(tab) == "J16:grazing"
   tab.click("Farm")
-  tab.finger_down(css("#surface"), first.0, first.1)
+  touch(tab, "K16")
   expect marks(tab) == "K16:farm J16:grazing"
-  tab.finger_down(css("#surface"), second.0, second.1, finger: 2)
+  touch(tab, "J16", finger: 2)
   expect marks(tab) == "J16:grazing"
 }
 

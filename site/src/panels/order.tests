@@ -1,5 +1,7 @@
 import test_tabs { BrowserTab, css }
-import ../driving { has_message, left, open_empty, open_with, pioneers, place_of, point, stroke }
+import ../driving {
+  has_message, left, open_empty, open_with, pioneers, point, slide, stroke, submit_supply, touch,
+}
 import ../rules/samples {
   at, church_forest, empty_plan, highland, plan_with, quick_pioneers, two_seasons, valley_shade,
 }
@@ -129,9 +131,8 @@ test "painting stops where the seedlings run out" {
 test "a finger's stroke keeps to a supply that has only just been typed" {
   tab = open_empty()
   tab.type("Supply for season 0", "1000")
-  (from, to) = (place_of("I5"), place_of("I7"))
-  tab.finger_down(css("#surface"), from.0, from.1)
-  tab.finger_move(css("#surface"), to.0, to.1)
+  touch(tab, "I5")
+  slide(tab, "I7")
   tab.finger_up()
   expect pioneers(tab) == "" and left(tab)[0] == "1,000"
 }
@@ -143,8 +144,7 @@ fn plant_one_cell(tab: BrowserTab, way: Way) {
   match way {
     :mouse => stroke(tab, "K6")
     :finger => {
-      (x, y) = place_of("K6")
-      tab.finger_down(css("#surface"), x, y)
+      touch(tab, "K6")
       tab.finger_up()
     }
     :key => {
@@ -170,8 +170,7 @@ test "however a cell is planted, the supply that counts is the one in the field"
 test "a supply that's too small is flagged, and one that isn't a number is ignored" {
   tab = open_with(plan_with(quick_pioneers, "K6"))
   for typed in ["1000", "-5", "lots", ""] {
-    tab.type("Supply for season 0", typed)
-    tab.press("enter")
+    submit_supply(tab, 0, typed)
     expect left(tab)[0] == "151 over"
   }
 

@@ -1,23 +1,16 @@
 import json
 import random
 import test_tabs { BrowserTab, css, open_tab }
-import ../driving { cells_drawn, has_message, left, open_with, orders, pioneers, stroke, supplies }
+import ../driving {
+  cells_drawn, choose_file, has_former, has_message, left, open_with, orders, pioneers, set_supply,
+  start_over, stroke, supplies,
+}
 import ../rules/samples {
   at, empty_plan, plan_with, quick_pioneers, saved_text, two_seasons, with_loss, with_marks,
 }
 import ../rules/species { Species }
 
 with test_tabs
-
-fn start_over(tab: BrowserTab, choice: Str) {
-  tab.click("Start over")
-  tab.click(choice)
-}
-
-fn choose_file(tab: BrowserTab, contents: [u8]) {
-  tab.add_file("plan.json", "application/json", contents)
-  tab.type(css("input[type=file]"), "plan.json")
-}
 
 test "a first visit opens the example, which can be cleared and brought back" {
   tab = open_tab("/")
@@ -85,8 +78,7 @@ test "there's no former plan until one has been replaced" {
   tab = open_tab("/")
   start_over(tab, "Back to the example")
   tab.click("Suggest a link")
-  tab.click("Start over")
-  expect tab.is_disabled(bring_back)
+  expect not has_former(tab)
 }
 
 test "each way of replacing a plan keeps the whole of it, through later changes" {
@@ -100,8 +92,7 @@ test "each way of replacing a plan keeps the whole of it, through later changes"
     start_over(tab, choice)
   }
 
-  tab.type("Supply for season 0", "1234")
-  tab.press("enter")
+  set_supply(tab, 0, 1234)
   tab.reload()
   start_over(tab, bring_back)
   expect open_plan(tab) == own_plan()
@@ -152,13 +143,6 @@ test "undoing a fresh start puts back the former plan, and redoing it keeps the 
     == if is_redone { elsewhere } else { with_marks(example_plan(), :farm, "F11") }
 }
 
-fn has_former(tab: BrowserTab) -> Bool {
-  tab.click("Start over")
-  is_offered = tab.is_enabled(bring_back)
-  tab.press("escape")
-  is_offered
-}
-
 test "undoing the first fresh start leaves no former plan, in any tab" {
   set_time_limit(120s)
   (first, second) = (open_tab("/"), open_tab("/"))
@@ -196,7 +180,7 @@ test "after any steps, Undo and Redo give both plans as they were" {
         continue
       }
       4 => {
-        driving.set_supply(tab, 0, number)
+        set_supply(tab, 0, number)
         tab.focus("Help")
       }
       5 => start_over(tab, "Clear the map")
@@ -227,7 +211,7 @@ test "an Undo loses no plan while the storage is full, and is saved once there's
   (open, former) = kept_plans(tab)
   expect [open, former].has(saved_text(own_plan()))
   tab.set_storage_full(false)
-  driving.set_supply(tab, 0, 1234)
+  set_supply(tab, 0, 1234)
   expect kept_plans(tab).1 == earlier and not tab.has_text(css("body"), "couldn't be saved")
   tab.reload()
   expect supplies(tab)[0] == "1234" and pioneers(tab) == "K6 K7"

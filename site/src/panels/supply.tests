@@ -1,5 +1,7 @@
 import test_tabs { css, open_tab }
-import ../driving { has_message, left, open_empty, open_with, orders, set_supply, stroke, supplies }
+import ../driving {
+  has_message, left, open_empty, open_with, orders, set_supply, stroke, submit_supply, supplies,
+}
 import ../rules/samples { two_seasons }
 
 with test_tabs
@@ -25,8 +27,7 @@ test "all five seasons are shown together, and follow the brush" {
 test "a bad supply says what's allowed, and changes nothing" {
   tab = open_empty()
   for typed in ["-5", "lots", "", "1.5", "1,5", "100000001", "9".repeat(30)] {
-    tab.type("Supply for season 2", typed)
-    tab.press("enter")
+    submit_supply(tab, 2, typed)
     expect has_message(
       tab,
       "Season 2's supply wasn't changed. It has to be a whole number from 0 to 100,000,000.",
@@ -43,16 +44,14 @@ test "a supply may have commas, or the digits of another script" {
     ("100,000,000", "100000000"),
     ("١٢٣", "123"),
   ] {
-    tab.type("Supply for season 4", typed)
-    tab.press("enter")
+    submit_supply(tab, 4, typed)
     expect supplies(tab)[4] == read
   }
 }
 
 test "the page says that a supply wasn't changed until it's entered properly" {
   tab = open_tab("/")
-  tab.type("Supply for season 1", "10.000")
-  tab.press("enter")
+  submit_supply(tab, 1, "10.000")
   stroke(tab, "F11")
   expect tab.is_visible("21 ha planted") and has_message(tab, "Season 1's supply wasn't changed.")
   set_supply(tab, 1, 10_000)
@@ -61,8 +60,7 @@ test "the page says that a supply wasn't changed until it's entered properly" {
 
 test "correcting a supply to what it already was takes the refusal away too" {
   tab = open_tab("/")
-  tab.type("Supply for season 1", "15.000")
-  tab.press("enter")
+  submit_supply(tab, 1, "15.000")
   expect has_message(tab, "wasn't changed")
   tab.type("Supply for season 1", each("15000", "15,000"))
   tab.press(each("enter", "tab"))

@@ -2,7 +2,7 @@ import random
 import test_tabs { css }
 import ../driving {
   cells_drawn, changed_cells, has_message, left, open_empty, open_phone, open_with, orders,
-  pioneers, place_of, point, set_supply, stored_plan, stroke, touch,
+  pioneers, point, set_supply, slide, start_over, stored_plan, stroke, touch,
 }
 import ../rules/samples { at, plan_with, quick_pioneers, two_seasons, valley_shade, with_marks }
 
@@ -137,9 +137,8 @@ test "looking plants nothing, and painting finds its cells on a zoomed map" {
 test "a finger paints, and two quick taps don't zoom" {
   tab = open_empty()
   before = tab.bounding_box(css("#surface"))
-  (x, y) = place_of("K6")
   for _ in 0..2 {
-    tab.finger_down(css("#surface"), x, y)
+    touch(tab, "K6")
     tab.finger_up()
   }
 
@@ -159,11 +158,10 @@ test "undoing in the middle of a stroke takes back what it has planted so far" {
 
 test "a pinch plants nothing" {
   tab = open_empty()
-  (first, second, end) = (place_of("K6"), place_of("M12"), place_of("M14"))
-  tab.finger_down(css("#surface"), first.0, first.1)
+  touch(tab, "K6")
   expect pioneers(tab) == "K6"
-  tab.finger_down(css("#surface"), second.0, second.1, finger: 2)
-  tab.finger_move(css("#surface"), end.0, end.1, finger: 2)
+  touch(tab, "M12", finger: 2)
+  slide(tab, "M14", finger: 2)
   tab.finger_up(finger: 2)
   tab.finger_up()
   expect pioneers(tab) == "" and tab.is_disabled("Undo")
@@ -171,20 +169,18 @@ test "a pinch plants nothing" {
 
 test "a pinch plants nothing, even if its first finger has slipped into the next cell" {
   tab = open_empty()
-  (first, slip, second) = (place_of("K6"), place_of("K7"), place_of("M12"))
-  tab.finger_down(css("#surface"), first.0, first.1)
-  tab.finger_move(css("#surface"), slip.0, slip.1)
+  touch(tab, "K6")
+  slide(tab, "K7")
   expect pioneers(tab) == "K6 K7"
-  tab.finger_down(css("#surface"), second.0, second.1, finger: 2)
+  touch(tab, "M12", finger: 2)
   expect pioneers(tab) == "" and tab.is_disabled("Undo")
 }
 
 test "a palm that touches the map doesn't wipe out the corridor that's being drawn" {
   tab = open_empty()
-  (from, to, palm) = (place_of("L2"), place_of("L7"), place_of("U25"))
-  tab.finger_down(css("#surface"), from.0, from.1)
-  tab.finger_move(css("#surface"), to.0, to.1)
-  tab.finger_down(css("#surface"), palm.0, palm.1, finger: 2)
+  touch(tab, "L2")
+  slide(tab, "L7")
+  touch(tab, "U25", finger: 2)
   tab.finger_up(finger: 2)
   tab.finger_up()
   expect pioneers(tab) == "L2 L3 L4 L5 L6 L7"
@@ -199,9 +195,8 @@ test "a third finger erases nothing, whether the second has cancelled a stroke o
   for finger in 1..=3 { tab.finger_up(finger: finger) }
   expect changed_cells(tab) == "" and tab.is_disabled("Undo")
 
-  (x, y) = place_of("O26")
   touch(tab, "O23")
-  tab.finger_move(css("#surface"), x, y)
+  slide(tab, "O26")
   for i, name in ["P4", "J12"] { touch(tab, name, finger: i + 2) }
   for finger in 1..=3 { tab.finger_up(finger: finger) }
   expect changed_cells(tab) == "O23 O24 O25 O26"
@@ -255,11 +250,10 @@ test "whatever interrupts a drag, the cells that it has planted are kept and sav
   tab = open_empty()
 
   // This is the shortest drag, and it comes back to where it began.
-  (from, to, farm) = (place_of("L2"), place_of("L4"), place_of("M4"))
-  tab.finger_down(css("#surface"), from.0, from.1)
-  for (x, y) in [to, from] { tab.finger_move(css("#surface"), x, y) }
+  touch(tab, "L2")
+  for name in ["L4", "L2"] { slide(tab, name) }
   match interruption {
-    :other_finger => tab.finger_down(css("#surface"), farm.0, farm.1, finger: 2)
+    :other_finger => touch(tab, "M4", finger: 2)
     :mouse => stroke(tab, "M4")
     :key => tab.press_in(css("#surface"), "enter")
     :other_tool => tab.press("e")
@@ -273,8 +267,7 @@ test "whatever interrupts a drag, the cells that it has planted are kept and sav
 
 test "a stroke that the browser interrupts is kept as far as it got" {
   tab = open_empty()
-  (x, y) = place_of("K6")
-  tab.finger_down(css("#surface"), x, y)
+  touch(tab, "K6")
   tab.cancel_touch()
   point(tab, "I6")
   expect pioneers(tab) == "K6" and tab.is_enabled("Undo")
@@ -295,7 +288,7 @@ test "a refusal isn't told if the stroke comes back and plants that cell" {
   set_time_limit(120s)
   comes_back = each(true, false)
   tab = test_tabs.open_tab("/")
-  for button in ["Start over", "Clear the map"] { tab.click(button) }
+  start_over(tab, "Clear the map")
   stroke(tab, "K6")
   set_supply(tab, 0, 2400)
   tab.click("Quick pioneers")

@@ -20,8 +20,7 @@ test "a redo and a new supply outlast a reload" {
   tab.click("Redo")
   tab.reload()
   expect pioneers(tab) == "K6"
-  tab.type("Supply for season 0", "2000")
-  tab.press("enter")
+  driving.set_supply(tab, 0, 2000)
   tab.reload()
   expect left(tab)[0] == "849"
 }
@@ -83,24 +82,15 @@ fn take_step(tab: BrowserTab, step: Step) {
       stroke(tab, "I5")
     }
     :spread => tab.click("Spread over the seasons")
-    :supply => {
-      tab.type("Supply for season 0", "9000")
-      tab.press("enter")
-    }
+    :supply => driving.set_supply(tab, 0, 9000)
     :suggest => tab.click("Suggest a link")
     :edit_species => {
       tab.click("Edit Girar")
       tab.type("Seedlings lost (%)", "50")
       tab.click("Save")
     }
-    :clear_map => {
-      tab.click("Start over")
-      tab.click("Clear the map")
-    }
-    :bring_back => {
-      tab.click("Start over")
-      tab.click("Bring back the former plan")
-    }
+    :clear_map => driving.start_over(tab, "Clear the map")
+    :bring_back => driving.start_over(tab, "Bring back the former plan")
     :undo => tab.click("Undo")
     :redo => tab.click("Redo")
   }

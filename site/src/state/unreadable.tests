@@ -1,6 +1,6 @@
 import json
-import test_tabs { BrowserTab, css, open_blank_tab, open_tab }
-import ../driving { has_message, set_supply }
+import test_tabs { BrowserTab, css, open_tab }
+import ../driving { has_former, has_message, open_on, set_supply, start_over }
 import ../rules/samples { at, plan_with, quick_pioneers }
 import ../rules/saved { PlantedCell }
 
@@ -11,13 +11,6 @@ fn plan_with_a_bad_cell() -> Text {
   var kept = saved.of(plan_with(quick_pioneers, "J12 K13"))
   kept.plantings.push(PlantedCell { cell: at("A1"), mix: quick_pioneers })
   json.encode(kept)
-}
-
-fn open_on(stored: Str) -> BrowserTab {
-  tab = open_blank_tab()
-  tab.store(:local, "plan", stored)
-  tab.visit("/")
-  tab
 }
 
 // Downloads each unreadable plan that the page offers.
@@ -114,9 +107,8 @@ test "a former plan that can't be read is offered too, even once another has tak
   tab = open_tab("/")
   tab.store(:local, "plan.former", plan_with_a_bad_cell())
   expect offered(tab) == [plan_with_a_bad_cell()]
-  tab.click("Start over")
-  expect tab.is_disabled("Bring back the former plan")
-  tab.click("Clear the map")
+  expect not has_former(tab)
+  start_over(tab, "Clear the map")
   tab.reload()
   expect offered(tab) == [plan_with_a_bad_cell()]
 }
@@ -128,13 +120,13 @@ test "undoing a fresh start doesn't take away a former plan that can't be read" 
   tab = open_tab("/")
   if not is_untouched { set_supply(tab, 0, 50_000) }
   if arrives_first { tab.store(:local, "plan.former", plan_with_a_bad_cell()) }
-  for button in ["Start over", "Clear the map"] { tab.click(button) }
+  start_over(tab, "Clear the map")
   if not arrives_first {
     tab.store(:local, "plan.former", plan_with_a_bad_cell(), is_heard: false)
   }
 
-  for button in ["Undo", "Start over"] { tab.click(button) }
-  expect tab.is_disabled("Bring back the former plan") and tab.is_visible("20 ha planted")
+  tab.click("Undo")
+  expect not has_former(tab) and tab.is_visible("20 ha planted")
   tab.reload()
   expect offered(tab) == [plan_with_a_bad_cell()]
 }
