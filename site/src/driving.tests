@@ -1,5 +1,5 @@
 // Steps and questions that the page tests share.
-import test_tabs { BrowserTab, css, open_blank_tab }
+import test_tabs { BoundingBox, BrowserTab, css, open_blank_tab }
 import ./map/hexes
 import ./rules/example { example_plan }
 import ./rules/grid
@@ -58,6 +58,19 @@ pub fn stored_plan(tab: BrowserTab) -> Plan? {
   saved.from_json(try tab.stored(:local, "plan"))?.restore()
 }
 
+pub fn is_inside(inner: BoundingBox, outer: BoundingBox) -> Bool {
+  outer.x <= inner.x
+    and inner.x + inner.width <= outer.x + outer.width
+    and outer.y <= inner.y
+    and inner.y + inner.height <= outer.y + outer.height
+}
+
+pub fn map_box(tab: BrowserTab) -> BoundingBox { tab.bounding_box(css("#surface")) }
+
+pub fn scroll_to(tab: BrowserTab, top: F64) {
+  tab.scroll_by(css("html"), 0.0, top + tab.bounding_box(css("html")).y)
+}
+
 // Where a cell is, in the drawing's own units.
 pub fn place_of(name: Str) -> (F64, F64) {
   center = hexes.center(at(name))
@@ -87,10 +100,19 @@ pub fn stroke(tab: BrowserTab, names: Str) {
 // Where a cell is, in pixels from the page's corner. A step that's aimed at the map itself would
 // first scroll all of it into view.
 pub fn place_on_page(tab: BrowserTab, name: Str) -> (F64, F64) {
-  (map, page) = (tab.bounding_box(css("#surface")), tab.bounding_box(css("html")))
+  (map, page) = (map_box(tab), tab.bounding_box(css("html")))
   (x, y) = place_of(name)
   scale = map.width / F64(hexes.width)
   (map.x - page.x + x * scale, map.y - page.y + y * scale)
+}
+
+pub fn point_on_page(tab: BrowserTab, place: (F64, F64)) {
+  tab.point_at(css("html"), place.0, place.1)
+}
+
+pub fn hold_mouse(tab: BrowserTab, name: Str) {
+  point_on_page(tab, place_on_page(tab, name))
+  tab.pointer_down()
 }
 
 // Puts a finger on a cell, and leaves it there.

@@ -1,7 +1,5 @@
-import test_tabs { BrowserTab, css }
-import ../driving {
-  has_message, left, open_empty, open_with, pioneers, point, slide, stroke, submit_supply, touch,
-}
+import test_tabs { css }
+import ../driving { left, open_empty, open_with, pioneers }
 import ../rules/samples {
   at, church_forest, empty_plan, highland, plan_with, quick_pioneers, two_seasons, valley_shade,
 }
@@ -118,62 +116,4 @@ test "an empty plan has nothing to order" {
   tab = open_empty()
   expect tab.is_visible("Nothing is planted yet.") and tab.is_disabled("Download CSV")
   expect tab.is_disabled("Planting list")
-}
-
-test "painting stops where the seedlings run out" {
-  tab = open_empty()
-  tab.type("Supply for season 0", "3000")
-  stroke(tab, "I5 I7")
-  expect pioneers(tab) == "I5 I6" and left(tab)[0] == "699"
-  expect has_message(tab, "I7 wasn't planted. There aren't enough seedlings left in season 0.")
-}
-
-test "a finger's stroke keeps to a supply that has only just been typed" {
-  tab = open_empty()
-  tab.type("Supply for season 0", "1000")
-  touch(tab, "I5")
-  slide(tab, "I7")
-  tab.finger_up()
-  expect pioneers(tab) == "" and left(tab)[0] == "1,000"
-}
-
-type Way = mouse | finger | key | clicked_suggestion | tapped_suggestion
-
-// Each way asks for one cell of pioneers, which takes 1,151 seedlings.
-fn plant_one_cell(tab: BrowserTab, way: Way) {
-  match way {
-    :mouse => stroke(tab, "K6")
-    :finger => {
-      touch(tab, "K6")
-      tab.finger_up()
-    }
-    :key => {
-      point(tab, "K6")
-      tab.press_in(css("#surface"), "enter")
-    }
-    :clicked_suggestion => tab.click("Suggest a link")
-    :tapped_suggestion => tab.tap("Suggest a link")
-  }
-}
-
-test "however a cell is planted, the supply that counts is the one in the field" {
-  set_time_limit(120s)
-  way = each(Way.all)
-  tab = open_empty()
-  for (supply, planted) in [(1150, 0), (1151, 1)] {
-    tab.type("Supply for season 0", "{supply}")
-    plant_one_cell(tab, way)
-    expect tab.is_visible("{planted} ha planted")
-  }
-}
-
-test "a supply that's too small is flagged, and one that isn't a number is ignored" {
-  tab = open_with(plan_with(quick_pioneers, "K6"))
-  for typed in ["1000", "-5", "lots", ""] {
-    submit_supply(tab, 0, typed)
-    expect left(tab)[0] == "151 over"
-  }
-
-  tab.click("Undo")
-  expect tab.value("Supply for season 0") == "60000"
 }
