@@ -49,6 +49,18 @@ test "a form with a mistake can't be saved, and canceling forgets it" {
   expect tab.is_disabled("Undo")
 }
 
+test "growth may be up to 300 cm a year, and a height up to 60 m" {
+  tab = open_tab("/")
+  tab.click("Edit Girar")
+  tab.type("Growth (cm a year)", "301")
+  expect tab.is_visible("Growth has to be from 1 to 300 cm a year.") and tab.is_disabled("Save")
+  tab.type("Growth (cm a year)", "300")
+  tab.type("Full height (m)", "61")
+  expect tab.is_visible("The height has to be from 1 to 60 m.") and tab.is_disabled("Save")
+  tab.type("Full height (m)", "60")
+  expect tab.is_enabled("Save")
+}
+
 test "a form that was left open doesn't take back a range that another tab has entered" {
   first = open_with(plan_with(quick_pioneers, "K6"))
   second = open_tab("/")

@@ -3,7 +3,7 @@ import ../driving {
   has_message, open_empty, open_on, open_with, orders, point, set_supply, start_over, stroke,
   submit_supply,
 }
-import ../rules/samples { plan_with, quick_pioneers }
+import ../rules/samples { plan_with, quick_pioneers, saved_text }
 
 with test_tabs
 
@@ -155,4 +155,44 @@ test "a refusal is told through other changes, until any tab makes the one that 
   expect has_message(tab, "wasn't")
   attempt(maker, what, "9000")
   expect tab.count(css(".message")) == 0
+}
+
+test "marking names eight cleared cells, for 20 seconds" {
+  set_time_limit(120s)
+  tab = open_tab("/")
+  tab.click("Farm")
+  stroke(tab, "J5 J7 K7 K6 L7 M8 J12")
+  expect tab.is_visible("16,813 to order")
+  wait(19s)
+  expect tab.texts(css(".message p"))
+    == ["Marking cleared the planting at J5, J6, J7, J12, K6, K7, L7 and M8. Undo brings it back."]
+  wait(2s)
+  expect tab.count(css(".message")) == 0
+}
+
+// Paints F11 just after another tab has saved a plan that this one hasn't heard of.
+fn lose_a_step(tab: BrowserTab, planted_elsewhere: Str) {
+  tab.store(
+    :local,
+    "plan",
+    saved_text(plan_with(quick_pioneers, planted_elsewhere)),
+    is_heard: false,
+  )
+  stroke(tab, "F11")
+}
+
+test "the toast about a lost change goes when OK is pressed, or after 5 seconds" {
+  set_time_limit(120s)
+  tab = open_tab("/")
+  lose_a_step(tab, "K6")
+  expect has_message(tab, "Another tab had changed the plan, so your last change wasn't made.")
+  if each(true, false) {
+    tab.click("OK")
+  } else {
+    wait(4s)
+    expect tab.count(css(".toast")) == 1
+    wait(2s)
+  }
+
+  expect tab.count(css(".toast")) == 0
 }

@@ -1,5 +1,5 @@
-import test_tabs { css }
-import ../driving { left, open_empty, open_with, pioneers }
+import test_tabs { css, open_tab }
+import ../driving { left, open_empty, open_with, stored_plan }
 import ../rules/samples {
   at, church_forest, empty_plan, highland, plan_with, quick_pioneers, two_seasons, valley_shade,
 }
@@ -110,6 +110,25 @@ test "the planting list goes by season, row and column, and quotes a mix's name"
     "1,K6,2140,Quick pioneers",
     "1,K13,2120,Quick pioneers",
   ]
+}
+
+test "two mixes may share a name, and the files are named and have no byte-order mark" {
+  set_time_limit(120s)
+  tab = open_tab("/")
+  for mix in ["Valley shade", "Highland"] {
+    tab.click("Edit {mix}")
+    tab.type("Name", "ዝግባ")
+    tab.click("Save")
+  }
+
+  expect stored_plan(tab)?.catalog.mixes.map(mix => mix.name).join(", ")
+    == "ዝግባ, Quick pioneers, Church forest, ዝግባ"
+  for button in ["Planting list", "Download CSV", "Save a copy"] { tab.click(button) }
+  downloads = tab.downloads()
+  expect downloads.map(file => file.name)
+    == ["planting-list.csv", "nursery-order.csv", "corridor-plan-1.json"]
+  expect downloads[0].text().lines()[1] == "0,F26,2700,ዝግባ"
+  for file in downloads[..2] { expect file.body.starts_with("Season") }
 }
 
 test "an empty plan has nothing to order" {

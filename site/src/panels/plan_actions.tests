@@ -6,7 +6,8 @@ import ../driving {
   start_over, stroke, supplies,
 }
 import ../rules/samples {
-  at, empty_plan, plan_with, quick_pioneers, saved_text, two_seasons, with_loss, with_marks,
+  at, empty_plan, highland, plan_with, quick_pioneers, saved_text, two_seasons, valley_shade,
+  with_loss, with_marks,
 }
 import ../rules/species { Species }
 
@@ -327,4 +328,19 @@ test "a file that marks old forest or a village is refused, and the open plan st
   choose_file(tab, json.encode(edited).bytes)
   expect test_tabs.becomes_true(5s, () => has_message(tab, "That file isn't a plan"))
   expect open_plan(tab) == own_plan()
+}
+
+test "a file that was edited by hand may have an unknown field, a blank name and a cell twice" {
+  var edited = saved.of(empty_plan())
+  edited.catalog.mixes[highland].name = ""
+  edited.plantings = [
+    saved.PlantedCell { cell: at("J12"), mix: valley_shade, season: 0 },
+    saved.PlantedCell { cell: at("J12"), mix: quick_pioneers, season: 2 },
+  ]
+
+  tab = open_tab("/")
+  choose_file(tab, (`{"note":"For the village meeting",` + json.encode(edited)[1..]).bytes)
+  expect test_tabs.becomes_true(5s, () => has_message(tab, "The file is open."))
+  expect pioneers(tab) == "J12" and orders(tab) == ["0", "0", "1,151", "0", "0"]
+  expect open_plan(tab)?.catalog.mixes[highland].name == ""
 }

@@ -1,5 +1,5 @@
-import test_tabs { BrowserTab, css }
-import ../driving { has_message, open_with, orders, stored_plan }
+import test_tabs { BrowserTab, css, open_tab }
+import ../driving { has_message, open_with, orders, set_supply, stored_plan }
 import ../rules/example { example_plan }
 import ../rules/plan { Plan, Supplies }
 import ../rules/samples { at, plan_with, two_seasons, valley_shade, with_growth }
@@ -59,4 +59,21 @@ test "an animal that loses a link is named, whichever is chosen" {
     == [some(3), some(4)]
   expect tab.texts(css(".message p"))
     == ["The cells are spread over the seasons. In year 30, the colobus has lost a link."]
+}
+
+test "every animal that loses a link is named" {
+  set_time_limit(120s)
+  tab = open_tab("/")
+  for (kind, growth) in [("Wanza", 22), ("Girar", 22), ("Bisana", 22), ("Koso", 40)] {
+    tab.click("Edit {kind}")
+    tab.type("Growth (cm a year)", "{growth}")
+    tab.click("Save")
+  }
+
+  for season, supply in [0, 0, 0, 0, 30_000] { set_supply(tab, season, supply) }
+  tab.click(button)
+  expect orders(tab) == ["0", "0", "0", "0", "27,473"]
+  expect tab.texts(css(".message p")) == [
+    "The cells are spread over the seasons. In year 30, the colobus and the turaco have each lost a link.",
+  ]
 }

@@ -1,10 +1,22 @@
-import test_tabs { css }
+import test_tabs { css, open_tab }
 import ../driving { cells_drawn, has_message, left, open_empty, open_with, pioneers, stored_plan }
 import ../rules/samples {
   after_advice, at, church_forest, empty_plan, plan_with, quick_pioneers, valley_shade, with_loss,
 }
 
 with test_tabs
+
+// README.md walks a newcomer through this.
+test "the example's first suggestion links one more patch for the colobus" {
+  tab = open_tab("/")
+  expect tab.texts(css(".score"))[0] == "5/10" and tab.is_visible("27,473 to order")
+  tab.click("Suggest a link")
+  expect tab.texts(css(".message p"))
+    == ["Planted G11, F11 in season 0. The link opens for the colobus in year 14."]
+  expect tab.texts(css(".score"))[0] == "6/10" and tab.is_visible("29,988 to order")
+  tab.click("Undo")
+  expect tab.texts(css(".score"))[0] == "5/10" and tab.is_visible("27,473 to order")
+}
 
 test "a suggestion is planted as one step, and shown in a year when it works" {
   tab = open_empty()

@@ -1,5 +1,5 @@
 import test_tabs { BrowserTab, css, open_tab }
-import ../driving { has_message, left, open_empty, open_with, pioneers, stroke }
+import ../driving { has_message, left, open_empty, open_with, pioneers, stroke, supplies }
 import ../rules/samples { plan_with, quick_pioneers, saved_text }
 
 with test_tabs
@@ -23,6 +23,14 @@ test "a redo and a new supply outlast a reload" {
   driving.set_supply(tab, 0, 2000)
   tab.reload()
   expect left(tab)[0] == "849"
+}
+
+test "Undo goes back 200 steps, and no further" {
+  set_time_limit(300s)
+  tab = open_tab("/")
+  for supply in 1..=201 { driving.set_supply(tab, 1, supply) }
+  for _ in 0..200 { tab.click("Undo") }
+  expect tab.is_disabled("Undo") and supplies(tab)[1] == "1"
 }
 
 test "two tabs share a plan, and one can't undo the other's work" {
