@@ -73,7 +73,7 @@ fn bring_back_former() {
 fn replace_plan(plan: Plan, notice: Str) {
   if plan == planner.current { return messages.show(notice) }
   if planner.start_over(plan) {
-    messages.show("{notice} Undo brings back your plan.", about: :undo)
+    messages.show("{notice} Undo brings back your plan.", about: :fresh_start)
   }
 }
 

@@ -44,6 +44,6 @@ fn spread() {
   messages.show(
     "The cells are spread over the seasons. In year {last_year}, {names} {verb} lost a link.",
     kind: :warning,
-    duration: 20s,
+    about: :lost_link,
   )
 }

@@ -30,9 +30,10 @@ fn suggest() {
   replaced = replacements(planner.current, advice)
   if not planner.change(advice.plan) { return }
   outlook.show_year(max(outlook.year, advice.year))
-
-  // News of replaced cells takes longer to read, and mustn't be missed.
-  messages.show(describe(advice, replaced), duration: if replaced.is_empty() { 10s } else { 20s })
+  messages.show(
+    describe(advice, replaced),
+    about: if replaced.is_empty() { :news } else { :replaced_cells },
+  )
 }
 
 fn describe(advice: Advice, replaced: [Text]) -> Text {

@@ -76,19 +76,21 @@ view Order(row: Row) {
 // do here, since the field would then be set to the saved supply after each key.
 fn watch_for_same_supply(field: HTMLInputElement, season: Season) {
   field.on_input(_ => {
-    if field.value == "{planner.current.supplies[season]}" { messages.forget(:supply(season)) }
+    if field.value == "{planner.current.supplies[season]}" {
+      messages.hear(:supply_entered(season))
+    }
   })
 }
 
 fn enter_supply(season: Season, typed: Str) {
   if entries.whole_number(typed) is some(number) and Supply.of(number) is some(supply) {
-    messages.forget(:supply(season))
+    messages.hear(:supply_entered(season))
     return planner.set_supply(season, supply)
   }
 
   messages.show(
     "Season {season}'s supply wasn't changed. It has to be a whole number from 0 to {largest_supply.with_commas()}.",
     kind: :warning,
-    about: :supply(season),
+    about: :refused_supply(season),
   )
 }

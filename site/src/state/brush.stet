@@ -138,12 +138,7 @@ fn finish() {
   has_changed = planner.current != planner.settled
   cleared = planner.settled.planted_cells().filter(cell => planner.current.marks[cell] is not none)
   if planner.settle() and not cleared.is_empty() {
-    return messages.show(
-      wording.cleared_by_marking(cleared),
-      kind: :warning,
-      duration: 20s,
-      about: :undo,
-    )
+    return messages.show(wording.cleared_by_marking(cleared), kind: :warning, about: :cleared_cells)
   }
 
   // Dragging from one patch to another is no mistake, so any other reason matters more.
@@ -155,7 +150,7 @@ fn finish() {
     messages.show(
       "{grid.name_of(cell)} wasn't {outcome}. {wording.refusal(planner.current, cell, reason)}",
       kind: :warning,
-      about: :planting(cell),
+      about: :refused_cell(cell),
     )
   }
 }

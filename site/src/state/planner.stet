@@ -1,14 +1,12 @@
 // The plan that's open, its history, and what the browser's storage keeps of it.
 import storage
 import extra/undo
-import widgets/toasts
 import ../rules/catalog { MixId }
 import ../rules/example { example_plan }
 import ../rules/grid { Cell }
 import ../rules/plan { Mark, Plan, Supply }
 import ../rules/saved { Saved }
 import ../rules/seasons { Season }
-import ./messages
 
 const former_key = "plan.former"
 
@@ -38,11 +36,18 @@ pub var settled = @current
 var former = @stored_former.found
 var history = undo.History<Version>.new(max_steps: 200)
 
+// How many times Undo or Redo has had a step to take.
+pub var steps_retraced = 0
+
+// How many steps in a row this tab has given up, because it had missed another's save.
+pub var steps_lost = 0
+
 pub live landscape = @current.landscape
 pub live marked_cells = grid.all_cells.filter(cell => @current.marks[cell] is not none)
 pub live can_undo = @history.can_undo()
 pub live can_redo = @history.can_redo()
 pub live has_former = @former is not none
+pub live is_unreadable = @stored.is_unreadable
 
 pub live unreadable_slots: List<Text> = [
   ("plan", @stored.is_unreadable),
@@ -109,7 +114,7 @@ fn step_to(take next: Plan, keeps_former: Bool = false) -> Bool {
 // A tab that has missed a save gives up its own step, and this returns false.
 fn record_step(keeps_former: Bool = false) -> Bool {
   if catch_up() {
-    report_lost_step()
+    @steps_lost += 1
     return false
   }
 
@@ -121,27 +126,18 @@ fn record_step(keeps_former: Bool = false) -> Bool {
 }
 
 fn return_to(version: Version) {
-  messages.forget_step()
-  if catch_up() or catch_up_on_former() { return report_lost_step() }
+  @steps_retraced += 1
+  if catch_up() or catch_up_on_former() {
+    @steps_lost += 1
+    return
+  }
+
   @current = version.plan
   @former = version.former
   keep()
 }
 
 fn settled_version() -> Version { Version { plan: @settled, former: @former } }
-
-// This is a toast, since it has to be seen over an open form, and far from the map. Only one with a
-// button can be taken away, which the next step does by stopping this.
-action report_lost_step() {
-  restart if running
-
-  _ = await toasts.show_with_button(
-    "Another tab had changed the plan, so your last change wasn't made.",
-    "OK",
-    kind: :warning,
-    duration: 5s,
-  )
-}
 
 // A plan that moves from one slot to the other is saved in the new one first. While there's no room
 // for it there, its old copy mustn't be saved over.
@@ -153,7 +149,7 @@ fn keep() {
   }
 
   @settled = @current
-  report_lost_step.stop()
+  @steps_lost = 0
 }
 
 fn save_former() {
@@ -202,14 +198,4 @@ fn follow_other_tab() {
 fn follow_former() {
   @former = @stored_former.found
   if @former is not none { @history.clear() }  // Undo would otherwise save over it.
-}
-
-task report_damage {
-  if @stored.is_unreadable {
-    messages.show(
-      "Your saved plan couldn't be read, so this is the example.",
-      kind: :error,
-      duration: none,
-    )
-  }
 }
