@@ -2,13 +2,14 @@
 // then copies it to a key of its own, such as "plan.unread" or "plan.unread.2", or else won't save.
 import storage
 import ./planner
+import ./slots { open_key }
 
 pub var texts: List<Text> = []
 
-live other_tabs = storage.watch("plan", on.outside_change: look_again())
+live other_tabs = storage.watch(open_key, on.outside_change: look_again())
 
 task follow_saves {
-  restart on planner.settled, planner.unreadable_slots
+  restart on planner.settled, planner.unreadable_keys
 
   look_again()
 }
@@ -32,6 +33,6 @@ fn look_again() {
 
 fn keys() -> List<Text> {
   set_aside =
-    Storage.keys(:local).filter(key => key.starts_with("plan") and key.contains(".unread"))
-  set_aside + planner.unreadable_slots
+    Storage.keys(:local).filter(key => key.starts_with(open_key) and key.contains(".unread"))
+  set_aside + planner.unreadable_keys
 }
