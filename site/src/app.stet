@@ -15,14 +15,14 @@ import ./panels/supply { Supplies }
 import ./panels/top_bar { TopBar }
 import ./panels/unreadable_plans { UnreadablePlans }
 import ./panels/years { Years }
-import ./state/brush
+import ./state/strokes
 import ./state/unreadable
 
 // An unreadable plan is discarded only once the planner has said so.
 claim before unreadable.discard(_) { dialog.confirm returned true }
 
 view Page() {
-  <div class="page" class.stroking={brush.is_stroking} on.keydown={commands.press(event)}>
+  <div class="page" class.stroking={strokes.is_stroking} on.keydown={commands.press(event)}>
     <TopBar/>
     <main>
       <div class="notices"><UnreadablePlans/></div>

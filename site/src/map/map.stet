@@ -5,6 +5,7 @@ import extra/zoomable { Zoom, Zoomable }
 import ../state/brush
 import ../state/outlook
 import ../state/planner
+import ../state/strokes
 import ./hexes { Spot }
 import ./plantings { OutOfRange, Plantings, SeasonNumbers }
 import ./routes { PatchLabels, Routes }
@@ -48,7 +49,7 @@ view Surface() {
     on.pointermove={move(event)}
     on.pointerup={release(event)}
     on.pointercancel={release(event)}
-    on.pointerleave={if not event.touch { brush.move(event.id, none) }}
+    on.pointerleave={if not event.touch { strokes.lose_sight_of(event.id) }}
   >
     <Spotlight/>
     <Routes/>
@@ -71,7 +72,7 @@ fn leave_field() {
 // off it. Counting them here would leave the tools dead if a lift were ever missed.
 fn watch_for_first_finger() {
   window.on_pointerdown(
-    event => if event.pointer_type == "touch" and event.is_primary { brush.allow_fingers() },
+    event => if event.pointer_type == "touch" and event.is_primary { strokes.allow_fingers() },
     capture: true,
   )
 }
@@ -83,18 +84,25 @@ fn press(event: PointerEvent) {
   // Otherwise the frame around the map would take the drag, and pan.
   event.stop_propagation()
   stillness.note_heights()
-  brush.press(event.id, spot_under(event), is_finger: event.touch)
+  if strokes.begin(event.id, is_finger: event.touch) { track(event) }
 }
 
 fn move(event: PointerEvent) {
   // The map may have been scrolled or zoomed since the pointer last moved.
-  if brush.last_spot is some(last) and not is_in_view(last) { brush.move(event.id, none) }
-  brush.move(event.id, spot_under(event))
+  if strokes.last_spot is some(last) and not is_in_view(last) { strokes.lose_sight_of(event.id) }
+  track(event)
+}
+
+fn track(event: PointerEvent) {
+  match spot_under(event) {
+    some(spot) => strokes.follow(event.id, spot)
+    none => strokes.lose_sight_of(event.id)
+  }
 }
 
 fn release(event: PointerEvent) {
-  if brush.is_stroking { stillness.keep_place() }
-  brush.release(event.id)
+  if strokes.is_stroking { stillness.keep_place() }
+  strokes.release(event.id)
 }
 
 fn press_key(event: KeyEvent) {
@@ -104,7 +112,7 @@ fn press_key(event: KeyEvent) {
     "ArrowRight" => brush.nudge(0, 1)
     "ArrowUp" => brush.nudge(-1, 0)
     "ArrowDown" => brush.nudge(1, 0)
-    "Enter" | " " => brush.dab()
+    "Enter" | " " => strokes.dab()
     "+" | "=" | "-" | "0" => return show_cursor_after_zoom()
     else => return
   }

@@ -6,9 +6,6 @@ import ../driving {
   orders, pioneers, place_on_page, point, point_on_page, scroll_to, set_supply, slide, start_over,
   stored_plan, stroke, touch,
 }
-import ../map/hexes
-import ../rules/grid { Cell }
-import ../rules/plan { Plan }
 import ../rules/samples {
   at, empty_plan, plan_with, quick_pioneers, two_seasons, valley_shade, with_marks,
 }
