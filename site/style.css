@@ -12,8 +12,8 @@
   --village: #d49a6a;
   --grazing: #d9dda0;
   --tuft: #939c55;
-  --fragile: #d8350f;
-  --fragile-forest: #ffe9b0;
+  --alarm: #d8350f;
+  --weak-forest: #ffe9b0;
   --old-forest: #23603c;
 }
 

@@ -7,13 +7,13 @@ import ./map/map { ForestMap }
 import ./map/message_line { MessageLine }
 import ./map/readout { Legend, Readout }
 import ./panels/animal_picker { AnimalPicker }
-import ./panels/key_cells { KeyCells }
 import ./panels/order { NurseryOrder }
 import ./panels/palette { Palette }
 import ./panels/species_table { SpeciesTable }
 import ./panels/supply { Supplies }
 import ./panels/top_bar { TopBar }
 import ./panels/unreadable_plans { UnreadablePlans }
+import ./panels/weak_cells { WeakCells }
 import ./panels/years { Years }
 import ./state/strokes
 import ./state/unreadable
@@ -33,7 +33,7 @@ view Page() {
         </div>
         <div class="board"><ForestMap/><Readout/><MessageLine/></div>
         <div class="growth"><Legend/><Years/></div>
-        <div class="findings"><AnimalPicker/><KeyCells/></div>
+        <div class="findings"><AnimalPicker/><WeakCells/></div>
       </div>
       <div class="tables"><NurseryOrder/><SpeciesTable/></div>
     </main>

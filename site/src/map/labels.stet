@@ -23,12 +23,12 @@ const long_shifts: List<(Int, Int)> = shifts_within(80)
 // Just past each corner of a cell, where a number lies between two neighbors' signs.
 const past_corners = [(25, -14), (0, -28), (0, 28), (-25, -14), (25, 14), (-25, 14)]
 
-live outlines = around(outlook.key_cells + outlook.old_key_cells, outline_radius)
+live outlines = around(outlook.weak_planted_cells + outlook.weak_old_cells, outline_radius)
 live numbered_cells = if outlook.shows_seasons { planner.current.planted_cells() } else { [] }
 live signs = around(planner.marked_cells + @numbered_cells, sign_radius)
 
 pub live names = place_names(outlook.patches, @outlines, @signs)
-pub live ranks = place_ranks(outlook.weak.map(link => link.cells), @outlines, @signs + @names)
+pub live ranks = place_ranks(outlook.weak_links.map(link => link.cells), @outlines, @signs + @names)
 
 pub fn name_width(patch: Patch) -> Int { 16 + patch.name.size * 6 }
 

@@ -39,7 +39,7 @@ fn middle_of(tab: BrowserTab, selector: Str, text: Str) -> Point {
 
 test "in the example, no name or number touches a weak cell's outline" with test_tabs {
   tab = open_tab("/")
-  weak = "{cells_drawn(tab, ".old-key-cells")} {cells_drawn(tab, ".key-cells")}".split(' ')
+  weak = "{cells_drawn(tab, ".weak-old")} {cells_drawn(tab, ".weak-planted")}".split(' ')
     .list()
     .map(name => at(name))
   expect weak.size == 24 and weak.has(at("K14"))
@@ -55,8 +55,8 @@ test "in the example, no name or number touches a weak cell's outline" with test
   }
 
   // If a label ever has no room, it's under the outlines.
-  expect tab.count(css("#surface .patch ~ .old-key-cells")) == 1
-  expect tab.count(css("#surface .rank ~ .old-key-cells")) == 1
+  expect tab.count(css("#surface .patch ~ .weak-old")) == 1
+  expect tab.count(css("#surface .rank ~ .weak-old")) == 1
 }
 
 test "a name moves off a marked cell's sign, and comes back" with test_tabs {

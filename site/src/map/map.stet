@@ -9,7 +9,7 @@ import ./pointers
 import ./routes { PatchLabels, Routes }
 import ./terrain { Ground, OldForest, Signs }
 import ./viewport { Frame }
-import ./warnings { KeyCellMarks, Ranks, Spotlight }
+import ./warnings { WeakOutlines, Ranks, Spotlight }
 
 pub view ForestMap() {
   <Frame>
@@ -48,7 +48,7 @@ view Surface() {
     <PatchLabels/>
     <Ranks/>
     // An outline goes over any label that has found no room elsewhere.
-    <KeyCellMarks/>
+    <WeakOutlines/>
     if outlook.shows_seasons { <SeasonNumbers/> }
     <path id="cursor" class="cursor" d={hexes.outline(brush.footprint)}/>
   </svg>

@@ -13,7 +13,7 @@ p { flex: 1; margin: 0 }
   background: color-mix(in oklab, var(--tone) 16%, var(--card));
 }
 .message[data-kind="warning"] { --tone: #d98a0b }
-.message[data-kind="error"] { --tone: var(--fragile) }
+.message[data-kind="error"] { --tone: var(--alarm) }
 .message p { max-height: 30vh; padding-block: 2px; overflow-y: auto }
 button { flex: none; width: 30px; min-width: 0; height: 30px; min-height: 0 }
 

@@ -36,8 +36,8 @@ i { width: 13px; height: 13px; border-radius: 4px }
 .grazed { background: var(--grazing) }
 .sign { width: 13px; height: 13px; border-radius: 4px; background: var(--farm) }
 .unsuited { background: repeating-linear-gradient(-45deg, #cbc6ba 0 3px, #9a958c 0 4px) }
-.fragile { border: 2px solid var(--fragile) }
-.fragile-forest { outline: 1.5px dashed var(--fragile-forest); outline-offset: -3px }
+.weak { border: 2px solid var(--alarm) }
+.weak-forest { outline: 1.5px dashed var(--weak-forest); outline-offset: -3px }
 .crossing { width: 16px; height: 0; border-top: 3px dotted #3c74e0; border-radius: 0 }
 
 @media (width < 600px), (height <= 500px) {

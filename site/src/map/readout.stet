@@ -27,12 +27,12 @@ fn describe(cell: Cell) -> Text {
   plan = planner.current
   if plan.plantings[cell] is some(planting) {
     name = plan.catalog.mixes[planting.mix].name
-    weakness = if outlook.key_cells.has(cell) { " A link depends on it." } else { "" }
+    weakness = if outlook.weak_planted_cells.has(cell) { " A link depends on it." } else { "" }
     return "{name}, season {planting.season}, {growth(cell)}. {prospect(cell, planting)}{weakness}"
   }
 
   if plan.landscape.patch_at(cell) is some(patch) {
-    weakness = if outlook.old_key_cells.has(cell) { ". A link depends on this cell." } else { "" }
+    weakness = if outlook.weak_old_cells.has(cell) { ". A link depends on this cell." } else { "" }
     return "{patch.name} forest, {patch.cells.size} ha{weakness}"
   }
 
@@ -80,8 +80,8 @@ pub view Legend() {
       "Marked"
     </li>
     <li><i class="unsuited"></i>"Wrong altitude"</li>
-    <li><i class="fragile"></i>"A link depends on it"</li>
-    <li><i class="old fragile-forest"></i>"Old forest to protect"</li>
+    <li><i class="weak"></i>"A link depends on it"</li>
+    <li><i class="old weak-forest"></i>"Old forest to protect"</li>
     <li><i class="crossing"></i>"Gap crossed"</li>
     if outlook.shows_seasons { <li><b>"0–4"</b>" Season"</li> }
   </ul>

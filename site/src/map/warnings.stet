@@ -1,15 +1,15 @@
-// Marks the cells that links depend on, and numbers the planted ones as their list does.
+// Outlines the weak cells, and numbers the planted ones as their list does.
 import ../state/outlook
 import ./hexes
 import ./labels
 
-pub view KeyCellMarks() {
-  live old_outlines = outlook.old_key_cells.map(hexes.inner_shape).join("")
+pub view WeakOutlines() {
+  live old_outlines = outlook.weak_old_cells.map(hexes.inner_shape).join("")
 
   <path class="old-casing" d={@old_outlines}/>
-  <path class="old-key-cells" d={@old_outlines}/>
-  <path class="halo" d={hexes.shapes(outlook.key_cells)}/>
-  <path class="key-cells" d={hexes.shapes(outlook.key_cells)}/>
+  <path class="weak-old" d={@old_outlines}/>
+  <path class="halo" d={hexes.shapes(outlook.weak_planted_cells)}/>
+  <path class="weak-planted" d={hexes.shapes(outlook.weak_planted_cells)}/>
 }
 
 pub view Ranks() {

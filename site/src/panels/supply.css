@@ -9,8 +9,8 @@ header small { font-size: 0.8rem }
 .chosen { background: var(--primary); color: var(--primary-foreground) }
 .danger { display: block; line-height: 1.1; white-space: normal }
 progress { display: block; width: 100%; min-width: 0; height: 3px }
-progress.over::-webkit-progress-value { background: var(--fragile) }
-progress.over::-moz-progress-bar { background: var(--fragile) }
+progress.over::-webkit-progress-value { background: var(--alarm) }
+progress.over::-moz-progress-bar { background: var(--alarm) }
 input {
   width: calc(7ch + 10px);
   min-width: 0;

@@ -33,7 +33,7 @@ pub fn generate(seed: Seed) -> Landscape {
     invariant land.size == cell_count
       and every patch in patches { is_remnant(land, patch.cells, patch.heart) }
 
-    _ = spread(edit land, clearing(land, edit rng), :grazing, rng.between(12, 22), edit rng)
+    _ = grow_area(edit land, clearing(land, edit rng), :grazing, rng.between(12, 22), edit rng)
   }
 
   ground = all_cells.map(cell => Ground { altitude: altitudes[cell], land: land[cell] })
@@ -47,8 +47,7 @@ spec fn is_remnant(land: [Land], cells: [Cell], heart: Cell) -> Bool {
     and every cell in cells { land[cell] == :forest }
 }
 
-// Only open land is changed.
-spec fn keeps_marks(before: [Land], after: [Land]) -> Bool {
+spec fn changes_only_open_land(before: [Land], after: [Land]) -> Bool {
   before.size == cell_count
     and after.size == cell_count
     and every cell: Cell { before[cell] == :open or after[cell] == before[cell] }
@@ -83,7 +82,7 @@ fn grow_patches(edit land: List<Land>, edit rng: Rng) -> List<Patch> {
       and every cells in remnants { cells.size > 0 and is_remnant(land, cells, cells[0]) }
 
     heart = clearing(land, edit rng)
-    remnants.push(spread(edit land, heart, :forest, rng.between(4, 15), edit rng))
+    remnants.push(grow_area(edit land, heart, :forest, rng.between(4, 15), edit rng))
   }
 
   remnants.sort_by(cells => column_of(cells[0]))
@@ -94,9 +93,9 @@ fn grow_patches(edit land: List<Land>, edit rng: Rng) -> List<Patch> {
 
 fn settle_village(edit land: List<Land>, edit rng: Rng) {
   require land.size == cell_count
-  claim keeps_marks(old land, land)
+  claim changes_only_open_land(old land, land)
 
-  fields = spread(edit land, clearing(land, edit rng), :farm, rng.between(20, 32), edit rng)
+  fields = grow_area(edit land, clearing(land, edit rng), :farm, rng.between(20, 32), edit rng)
   for cell in fields[..min(2, fields.size)] { land[cell] = :village }
 }
 
@@ -122,10 +121,16 @@ fn is_free(land: [Land], cell: Cell, own_cells: [Cell]) -> Bool {
     and grid.neighbors(cell).all(near => land[near] != :forest or own_cells.has(near))
 }
 
-// Marks up to `size` cells in one piece, and returns them with `start` first.
-fn spread(edit land: List<Land>, start: Cell, kind: Land, size: Int, edit rng: Rng) -> List<Cell> {
+// Makes up to `size` open cells into one piece of this kind, and returns them with `start` first.
+fn grow_area(
+  edit land: List<Land>,
+  start: Cell,
+  kind: Land,
+  size: Int,
+  edit rng: Rng,
+) -> List<Cell> {
   require land.size == cell_count and land[start] == :open
-  claim keeps_marks(old land, land) and landscape.is_one_piece(result, start)
+  claim changes_only_open_land(old land, land) and landscape.is_one_piece(result, start)
   claim every cell in result { (old land)[cell] == :open and land[cell] == kind }
 
   var cells: List<Cell> = [start]
@@ -140,7 +145,7 @@ fn spread(edit land: List<Land>, start: Cell, kind: Land, size: Int, edit rng: R
   cells
 }
 
-// A cell is listed once for each of these that it touches, which keeps a spreading shape compact.
+// A cell is listed once for each of these that it touches, which keeps a growing area compact.
 fn neighbors_of(cells: [Cell]) -> List<Cell> {
   claim every near in result {
     any i in 0..cells.size { grid.touches(cells[i], near) }

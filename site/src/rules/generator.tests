@@ -2,8 +2,8 @@ fn drawing(seed: Seed) -> Text {
   landscape = generate(seed)
   var lines = List<Text>()
   for row, cells in all_cells.chunks(grid.columns).list() {
-    marks = cells.map(cell => Text([".", "#", "f", "g", "v"][Int(landscape.land(cell))]))
-    lines.push("{grid.row_letter(row)} {" ".repeat(row % 2)}{marks.join(" ")}")
+    symbols = cells.map(cell => Text([".", "#", "f", "g", "v"][Int(landscape.land(cell))]))
+    lines.push("{grid.row_letter(row)} {" ".repeat(row % 2)}{symbols.join(" ")}")
   }
 
   lines.join("\n")

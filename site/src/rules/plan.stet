@@ -260,7 +260,7 @@ pub fn Plan.seedlings(self, season: Season) -> Int {
   claim result == @order(season).sum(line => line.seedlings)
   claim result == needed_in(@catalog, @plantings, season)
 
-  seedlings_for(@catalog, @plantings, season)
+  season_seedlings(@catalog, @plantings, season)
 }
 
 // Each line is the sum of the seasons' lines, and isn't rounded afresh.
@@ -276,7 +276,7 @@ pub fn Plan.total_order(self) -> List<nursery.OrderLine> {
 
 pub fn Plan.total_seedlings(self) -> Int { all_seasons.sum(season => @seedlings(season)) }
 
-fn seedlings_for(catalog: Catalog, plantings: [Planting?], season: Season) -> Int {
+fn season_seedlings(catalog: Catalog, plantings: [Planting?], season: Season) -> Int {
   // The largest supply is enough for any plan, even one that loses 99 seedlings in 100.
   claim if plantings.size <= cell_count { result <= largest_supply }
   claim result == needed_in(catalog, plantings, season)
@@ -319,7 +319,7 @@ pub fn Plan.objection(self, cell: Cell, mix: MixId) -> Refusal? {
 pub fn Plan.plant(edit self, cell: Cell, mix: MixId, season: Season) {
   spec wanted = with_planting(old @plantings, cell, Planting { mix, season })
   spec most = max(old @supplies[season], old @seedlings(season))
-  spec is_affordable = seedlings_for(old @catalog, wanted, season) <= most
+  spec is_affordable = season_seedlings(old @catalog, wanted, season) <= most
   claim succeeds == (old @objection(cell, mix) is none and is_affordable)
   claim if succeeds { identical(self, Plan { ..old self, plantings: wanted }) }
   claim if fails { identical(self, old self) }
@@ -336,7 +336,7 @@ pub fn Plan.plant(edit self, cell: Cell, mix: MixId, season: Season) {
 
   if @objection(cell, mix) is some(refusal) { fail refusal }
   plantings = with_planting(@plantings, cell, Planting { mix, season })
-  if seedlings_for(@catalog, plantings, season) > max(@supplies[season], @seedlings(season)) {
+  if season_seedlings(@catalog, plantings, season) > max(@supplies[season], @seedlings(season)) {
     fail Refusal.too_few_seedlings(season)
   }
 
@@ -382,7 +382,7 @@ pub fn Plan.move(edit self, cell: Cell, season: Season) {
   spec most = max(old @supplies[season], old @seedlings(season))
   claim fails
     == (old @plantings[cell] is some(planting)
-      and seedlings_for(
+      and season_seedlings(
         old @catalog,
         with_planting(old @plantings, cell, Planting { ..planting, season }),
         season,

@@ -27,10 +27,10 @@ pub fn weak_links(woods: Woods, patches: [Patch], planted: [Cell]) -> List<WeakL
     }
 
     spec before = found
-    keys = key_cells_of(woods, patches, group, planted)
-    for done, cell in keys {
+    weak = weak_cells_of(woods, patches, group, planted)
+    for done, cell in weak {
       invariant every other: Cell {
-        lists(found, other) == (lists(before, other) or keys[..done].has(other))
+        lists(found, other) == (lists(before, other) or weak[..done].has(other))
       }
 
       pieces =
@@ -84,7 +84,7 @@ fn record(edit found: List<WeakLink>, cell: Cell, group: Group, take pieces: Lis
 }
 
 // The planted cells whose loss would split a group.
-fn key_cells_of(woods: Woods, patches: [Patch], group: Group, planted: [Cell]) -> List<Cell> {
+fn weak_cells_of(woods: Woods, patches: [Patch], group: Group, planted: [Cell]) -> List<Cell> {
   proved require links.is_whole_group(woods, patches, group)
   claim every cell: Cell {
     result.has(cell) == (planted.has(cell) and is_split(without(woods, cell), patches, group))
@@ -100,7 +100,7 @@ fn key_cells_of(woods: Woods, patches: [Patch], group: Group, planted: [Cell]) -
     splitting_cuts_off_from_the_leader(without(woods, cell), patches, group, hearts)
   }
 
-  key_cells(range, hearts, planted)
+  weak_cells(range, hearts, planted)
 }
 
 proof fn splitting_cuts_off_from_the_leader(
@@ -127,7 +127,7 @@ pub fn WeakLink.cut_off(self, patches: [Patch]) -> List<Group> {
 }
 
 // The planted cells without which the animal couldn't get home from all of `starts`.
-fn key_cells(range: Range, starts: [Cell], planted: [Cell]) -> List<Cell> {
+fn weak_cells(range: Range, starts: [Cell], planted: [Cell]) -> List<Cell> {
   claim every cell: Cell {
     result.has(cell)
       == (planted.has(cell) and is_cut_off(without(range.woods, cell), starts, range.home))

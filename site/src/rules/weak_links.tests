@@ -15,11 +15,11 @@ fn described(planted: Str, animal: Animal) -> List<Text> {
   })
 }
 
-test "every cell of a narrow corridor is a key cell, but a stray one isn't" {
+test "every cell of a narrow corridor is weak, but a stray one isn't" {
   expect described("K6 K7 G6", :colobus) == ["K6 K7: 1"]
 }
 
-test "a second way round leaves no key cell" {
+test "a second way round leaves no weak cell" {
   expect described("K6", :bushbuck) == ["K6: 1"]
   expect described("K6 K7", :bushbuck) == []
   expect described("K6 K7 I5 I6 I7", :colobus) == []

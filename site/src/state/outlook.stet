@@ -20,13 +20,13 @@ pub live patches = planner.landscape.patches
 pub live woods = @animal.woods(planner.current, @year)
 pub live groups = links.groups(@woods, @patches)
 pub live linked_groups = @groups.filter(group => group.is_linked())
-pub live weak = weak_links.weak_links(@woods, @patches, planner.current.planted_cells())
-pub live key_cells = @weak.flat_map(link => link.cells)
+pub live weak_links = weak_links.weak_links(@woods, @patches, planner.current.planted_cells())
+pub live weak_planted_cells = @weak_links.flat_map(link => link.cells)
 pub live weak_old_forest = weak_forest.weak_forest(@woods, planner.landscape)
-pub live old_key_cells = @weak_old_forest.map(forest => forest.cell)
+pub live weak_old_cells = @weak_old_forest.map(forest => forest.cell)
 
 pub live spotlight: WeakLink? =
-  @weak.first_where(link => link.cells.any(cell => cell == @spotlit_cell))
+  @weak_links.first_where(link => link.cells.any(cell => cell == @spotlit_cell))
 
 pub fn toggle_spotlight(link: WeakLink) {
   @spotlit_cell = if @spotlight == link { none } else { link.cells[0] }

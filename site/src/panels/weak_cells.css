@@ -17,7 +17,7 @@ p { font-size: 0.9rem }
   width: 24px;
   height: 24px;
   border-radius: 50%;
-  background: var(--fragile);
+  background: var(--alarm);
   color: #fff;
   font-size: 0.85rem;
   font-weight: 700;

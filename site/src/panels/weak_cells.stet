@@ -4,27 +4,29 @@ import ../rules/weak_links { WeakLink }
 import ../state/outlook
 import ../wording
 
-pub view KeyCells() {
-  <section class="panel" aria-labelledby="key-cells-title">
+pub view WeakCells() {
+  <section class="panel" aria-labelledby="weak-cells-title">
     <header>
-      <h2 id="key-cells-title">"Cells that matter most"</h2>
+      <h2 id="weak-cells-title">"Cells that matter most"</h2>
       <small>"{outlook.animal.label}, year {outlook.year}"</small>
     </header>
     if outlook.linked_groups.is_empty() {
       <p class="muted">
         "No patches are linked yet. Plant between two of them, or look at a later year."
       </p>
-    } else if outlook.weak.is_empty() {
+    } else if outlook.weak_links.is_empty() {
       <p class="muted">"No link depends on a single planted cell."</p>
     } else {
       <p class="muted">
         "Each is the only way across. Those that link the most pairs of patches come first."
       </p>
       <ol>
-        for i, link in outlook.weak key link.cells[0] { <li><Entry rank={i + 1} link={link}/></li> }
+        for i, link in outlook.weak_links key link.cells[0] {
+          <li><Entry rank={i + 1} link={link}/></li>
+        }
       </ol>
     }
-    if not outlook.linked_groups.is_empty() { <OldKeyCells/> }
+    if not outlook.linked_groups.is_empty() { <WeakOldForest/> }
   </section>
 }
 
@@ -52,7 +54,7 @@ view Entry(rank: Int, link: WeakLink) {
   </button>
 }
 
-view OldKeyCells() {
+view WeakOldForest() {
   <h3 id="old-cells-title">"Old forest to protect"</h3>
   if outlook.weak_old_forest.is_empty() {
     <p class="muted">"No link depends on a single cell of old forest."</p>
