@@ -74,10 +74,10 @@ pub fn next_link(plan: Plan, animal: Animal, season: Season) -> Advice {
   woods = animal.woods(plan, last_year)
   if links.groups(woods, plan.landscape.patches).size == 1 { fail NoAdvice.all_linked }
 
-  most_seedlings = max(plan.supplies[season], plan.seedlings(season))
+  limit = plan.order_limit(season)
   shortest = plant_link(plan, animal, season, :shortest) else fail NoAdvice.no_way
   shortest_order = shortest.plan.seedlings(season)
-  (aim, link) = if shortest_order <= most_seedlings {
+  (aim, link) = if shortest_order <= limit {
     (Aim.shortest, shortest)
   } else {
     (
@@ -87,7 +87,7 @@ pub fn next_link(plan: Plan, animal: Animal, season: Season) -> Advice {
   }
 
   order = link.plan.seedlings(season)
-  if order > most_seedlings { fail NoAdvice.too_few_seedlings(min(order, shortest_order)) }
+  if order > limit { fail NoAdvice.too_few_seedlings(min(order, shortest_order)) }
 
   prove every other: Season {
     other == season
