@@ -172,8 +172,8 @@ keys. On a phone, the mixes, seasons and tools are straight under the map, or be
 - **Undo goes back 200 steps,** until the page is reloaded or another tab changes the plan or the former
   plan.
 - **Starting over keeps some things.** *Clear the map* keeps the marks and all five supplies. *New
-  landscape* keeps the supplies, and has no marks. *Back to the example* has none either, and it resets
-  the species, mixes and supplies, and says so.
+  landscape* keeps the species, mixes and supplies, and *Back to the example* resets them, and says so.
+  Neither has any marks.
 - **The former plan is kept past a reload.** When *Start over* or *Open* replaces the plan with a
   different one, the browser keeps the whole of the replaced plan, though only the latest. *Bring back
   the former plan* swaps the two, as a step that can be undone. As an exception, an untouched example
